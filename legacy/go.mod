@@ -1,0 +1,3 @@
+module ridefare/legacy
+
+go 1.23
