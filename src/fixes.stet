@@ -1,0 +1,47 @@
+// Where a phone said it was, and whether a motorcycle could get from one such place to another.
+import ./regions { SpeedLimit }
+
+// Seven places are about a centimeter. Unlike floats, these can be compared exactly.
+pub type Degrees = Decimal(7)
+pub type Latitude = Degrees where -90 <= it <= 90
+pub type Longitude = Degrees where -180 <= it <= 180
+
+// Fixes sort by time, and then by place.
+pub data Fix { time: Moment, latitude: Latitude, longitude: Longitude }
+pub Fix is Ordered
+
+// No two places are further apart than half of the way around the Earth.
+pub type HopLength = Int where 0 <= it <= 20_015_114_443
+
+pub const earth_radius_millimeters = 6_371_008_800.0
+
+pub fn to_float(degrees: Degrees) -> F64 { F64(degrees.units) / 1e7 }
+
+// The great-circle distance in millimeters. It's rounded up, as the Go module's is, so that the
+// two agree on a trip with nothing wrong in it.
+pub fn distance(from: Fix, to: Fix) -> HopLength {
+  (from_latitude, to_latitude) = (to_float(from.latitude), to_float(to.latitude))
+  north = ((to_latitude - from_latitude).to_radians() / 2.0).sin()
+  east = ((to_float(to.longitude) - to_float(from.longitude)).to_radians() / 2.0).sin()
+  narrowing = from_latitude.to_radians().cos() * to_latitude.to_radians().cos()
+  haversine = min(north * north + narrowing * east * east, 1.0)
+  millimeters = (2.0 * earth_radius_millimeters * haversine.sqrt().asin()).ceil()
+  millimeters.to_int(0, 20_015_114_443) else panic("an arc is at most half of a circle")
+}
+
+// Covering this distance in this time doesn't exceed the limit. A kilometer is 1,000,000 mm, and
+// an hour is 3,600,000,000 microseconds.
+pub spec fn is_within_limit(millimeters: Int, microseconds: Int, limit: SpeedLimit) -> Bool {
+  millimeters * 3_600_000_000 <= limit * 1_000_000 * microseconds
+}
+
+pub spec fn is_plausible(from: Fix, to: Fix, limit: SpeedLimit) -> Bool {
+  from.time < to.time
+    and is_within_limit(distance(from, to), to.time.micros() - from.time.micros(), limit)
+}
+
+pub fn can_reach(from: Fix, to: Fix, limit: SpeedLimit) -> Bool {
+  claim result == is_plausible(from, to, limit)
+
+  from.time < to.time and distance(from, to) * 3600 <= i128((to.time - from.time).micros()) * limit
+}

@@ -1,0 +1,37 @@
+import ./helpers { at }
+import ./legacy { Legacy, Point }
+
+fn place(latitude: Latitude, longitude: Longitude) -> Fix {
+  Fix { time: Moment.epoch(), latitude, longitude }
+}
+
+test "known distances" {
+  expect distance(place(-6, 106), place(-5, 106)) == 111_195_081
+  expect distance(place(60, 0), place(60, 0.001)) == 55_598
+  expect distance(place(0, 179.5), place(0, -179.5)) == 111_195_081
+  expect distance(place(90, 0), place(-90, 0)) == 20_015_114_443
+  expect distance(place(-6, 106), place(-6, 106)) == 0
+}
+
+test "a hop is as long as the Go module says" (from: Fix, to: Fix) {
+  points = [from, to].map(fix => Point {
+    latitude: to_float(fix.latitude),
+    longitude: to_float(fix.longitude),
+  })
+
+  expect distance(from, to) == Legacy.distance(points)
+}
+
+test "90 km/h is 25 meters a second" {
+  expect can_reach(at(0, 0), at(10, 249), 90)
+  expect not can_reach(at(0, 0), at(10, 251), 90)
+}
+
+test "a hop has to go forward in time" {
+  expect not can_reach(at(0, 0), at(0, 0), 90)
+  expect not can_reach(at(1, 0), at(0, 0), 90)
+}
+
+test "the longest time doesn't overflow" {
+  expect can_reach(at(-500_000_000_000, 0), at(500_000_000_000, 9), 255)
+}
