@@ -1,0 +1,51 @@
+import tasks
+
+const header = "trip,region,time,latitude,longitude\n"
+const row = "a,jakarta,2027-01-04T08:30:00+07:00,-6.2,106.8\n"
+
+test "rows are gathered by trip, and keep their lines" {
+  trips = read(header + row + row.replace("a,jakarta", "b,bandung") + "\n" + row)
+  expect trips.map(trip => "{trip.id} {trip.region} {trip.records.map(record => record.line)}")
+    == ["a jakarta [2, 5]", "b bandung [3]"]
+}
+
+test "columns are found by name, and long coordinates are rounded" {
+  trips = read("""
+    longitude,latitude,battery,time,region,trip
+    106.80000006, -6.19999999999,71,1970-01-01T07:00:01.5+07:00,jakarta,a
+    """)
+  expect trips[0].records[0].fix
+    == Fix { time: Moment.from_ms(1500), latitude: -6.2, longitude: 106.8000001 }
+}
+
+expect read(header).is_empty()
+expect read("") fails InvalidLine { problem: :bad_header, .. }
+expect read(row) fails InvalidLine { line: 1, problem: :bad_header }
+expect read(header + "a,jakarta\n") fails csv.ParseError { line: 2, .. }
+
+fn problem_with(good: Str, bad: Str) -> Problem? {
+  _ = read(header + row + row.replace(good, bad)) catch InvalidLine(invalid) {
+    return if invalid.line == 3 { invalid.problem } else { none }
+  }
+
+  none
+}
+
+test "a bad cell is reported with its line" {
+  expect problem_with("a,j", " ,j") == :blank_trip
+  expect problem_with("jakarta", "atlantis") == :bad_region
+  expect problem_with("jakarta", "bandung") == :second_region
+  expect problem_with("+07:00", "") == :bad_time
+  expect problem_with("-6.2", each("", "90.1", "-90.1", "NaN", "1e300")) == :bad_latitude
+  expect problem_with("106.8", each("east", "180.1", "-180.1", "inf")) == :bad_longitude
+}
+
+test "damaged input is read or refused, and never panics" (position: u16, new_byte: u8?) {
+  var input = concat([header, row, row])
+  index = Int(position) % input.size
+  if new_byte is some(byte) { input[index] = byte } else { input.truncate(index) }
+  _ = tasks.isolated(
+    limits: tasks.Limits { cpu: :total(1s), memory: 1 << 28 },
+    () => read(input.utf8_lossy()).size catch _ { 0 },
+  )
+}
