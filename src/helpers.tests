@@ -7,3 +7,14 @@ fn degrees(meters: Int) -> Degrees { Degrees.units(meters * 10_000_000_000 / 111
 pub fn at(second: Int, east: Int, north: Int = 0) -> Fix {
   Fix { time: Moment.from_seconds(second), latitude: degrees(north), longitude: degrees(east) }
 }
+
+// A fix each second, at these numbers of meters east.
+pub fn track(meters: [Int]) -> List<Fix> { List.filled_by(meters.size, i => at(i, meters[i])) }
+
+// Generated times and places are from a small range, so that they often tie or are within reach.
+pub type Small = Int where 0 <= it <= 12
+pub data Spot { time: Small, east: Small, north: Small }
+
+pub fn Spot.fix(self, seconds_apart: Int, meters_apart: Int) -> Fix {
+  at(@time * seconds_apart, @east * meters_apart, @north * meters_apart)
+}
