@@ -1,0 +1,68 @@
+import ./helpers { Spot, at }
+
+// The billed meters, and the seconds spent moving, waiting and unknown.
+fn summary(sent: [Fix]) -> (Int, Int, Int, Int) {
+  measured = measure(sent, 90)
+  time = measured.timeline
+  meters = (measured.millimeters + 500) / 1000
+  (meters, time.moving.seconds(), time.waiting.seconds(), time.unknown.seconds())
+}
+
+expect summary([at(5, 0)]) == (0, 0, 0, 0)
+
+test "a ride with a wait and a jump" {
+  waiting = [at(20, 108), at(30, 95), at(40, 104)]
+  riding_on = [at(50, 200), at(60, 9000), at(70, 400)]
+  expect summary([at(0, 0), at(10, 100)] + waiting + riding_on) == (400, 40, 30, 0)
+}
+
+test "the time before the first good fix and after the last is unknown" {
+  expect summary([at(0, 9000), at(4, 0), at(14, 100), at(24, 200), at(27, 9000)]) == (200, 20, 0, 7)
+}
+
+test "a silence is unknown after 30 seconds, and isn't billed after 15 minutes" {
+  expect summary([at(0, 0), at(30, 500)]) == (500, 30, 0, 0)
+  expect summary([at(0, 0), at(31, 500)]) == (500, 0, 0, 31)
+  expect summary([at(0, 0), at(900, 500)]) == (500, 0, 0, 900)
+  expect summary([at(0, 0), at(901, 500)]) == (0, 0, 0, 901)
+}
+
+test "a long wait isn't a silence" {
+  waiting = List.filled_by(121, i => at(10 * i, i % 2 * 5))
+  expect summary(waiting + [at(1210, 100)]) == (100, 10, 1200, 0)
+}
+
+test "a record with the wrong date adds no distance" {
+  stray = at(each(-1_000_000_000, 1_000_000_000), 9_000_000)
+  expect summary([at(0, 0), stray, at(10, 100)]).0 == 100
+}
+
+test "a crawl through traffic is billed, though it counts as waiting" {
+  expect summary(List.filled_by(321, i => at(i * 5, i * 4))) == (1280, 200, 1400, 0)
+}
+
+test "five minutes at a tower are billed as the straight line that was ridden" {
+  ride = List.filled_by(1001, i => if 400 <= i < 700 { at(i, 2000, 3000) } else { at(i, 5 * i) })
+  expect summary(ride) == (5000, 699, 0, 301)
+}
+
+test "standing still costs nothing" (drifts: List<Spot>) {
+  // Each fix is in a square that's 12 m wide.
+  var sent: List<Fix> = [at(0, 6, 6)]
+  for i, drift in drifts { sent.push(at(i + 1, drift.east, drift.north)) }
+  sent.push(at(drifts.size + 20, 6, 6))
+  expect summary(sent).0 == 0 and summary(sent).1 == 0
+}
+
+test "all the time is counted, and no more is billed than could be ridden in it" (
+  first: Spot,
+  spots: List<Spot>,
+) {
+  (seconds_apart, meters_apart) = each((1, 10), (10, 5), (10, 300), (200, 900))
+  sent = ([first] + spots).map(spot => spot.fix(seconds_apart, meters_apart))
+  seconds = sent.map(fix => fix.time.seconds()).sorted()
+  duration = seconds[seconds.size - 1] - seconds[0]
+  (meters, moving, waiting, unknown) = summary(sent)
+  expect moving + waiting + unknown == duration
+  expect meters <= 25 * duration
+}
