@@ -19,6 +19,8 @@ test "a trip is priced from a file or from standard input" with scenarios {
   expected = """
     Trip a in jakarta
       old fare  Rp30,000 for 11,279 m
+      new fare  Rp10,500 for 444 m
+      time      40s moving, 0s waiting, 0s unknown
 
     """
   with_tool(() => {

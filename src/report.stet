@@ -3,9 +3,12 @@ import printf
 import ./comparison { Bill, Comparison }
 
 pub fn trip(compared: Comparison) -> Text {
+  time = compared.timeline
   """
     Trip {printf.replace_control_chars(compared.id)} in {compared.region}
       old fare  {describe_bill(compared.old_bill)}
+      new fare  {describe_bill(compared.new_bill)}
+      time      {time.moving} moving, {time.waiting} waiting, {time.unknown} unknown
 
     """
 }

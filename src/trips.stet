@@ -7,7 +7,7 @@ import ./regions { Region }
 pub data Record { line: Size, fix: Fix }
 
 // The records are in the file's order, which needn't be that of their times.
-pub data Trip { id: Text, region: Region, records: List<Record> }
+pub data Trip { id: Text, region: Region, records: List<Record> } where records.size > 0
 
 pub table Problem | message: Str {
   bad_header      | "the first row has to name the columns trip, region, time, latitude and longitude"
@@ -51,9 +51,13 @@ fn add_row(edit trips: Map<Text, Trip>, row: csv.Reader) {
     longitude: read_longitude(cell(row, "longitude")) else fail Problem.bad_longitude,
   }
 
-  edit trip = trips.get_or_insert_by(id, () => Trip { id, region, records: [] })
-  if trip.region != region { fail Problem.second_region }
-  trip.records.push(Record { line: row.line, fix })
+  record = Record { line: row.line, fix }
+  if edit trips.get(id) is some(trip) {
+    if trip.region != region { fail Problem.second_region }
+    trip.records.push(record)
+  } else {
+    trips[id] = Trip { id, region, records: [record] }
+  }
 }
 
 fn cell(row: csv.Reader, column: Str) -> Str {

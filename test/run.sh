@@ -26,6 +26,7 @@ a,jakarta,2027-01-04T08:00:20+07:00,-6.198,106.80
 END
 expect_exit 0 "$PROGRAM" compare ride.csv
 expect_text out 'old fare  Rp29,500'
+expect_text out 'new fare  Rp10,500'
 
 expect_exit 2 "$PROGRAM" compare missing
 expect_text err 'no such file or folder'

@@ -1,0 +1,52 @@
+// These tests call the real Go code.
+import ./helpers { Spot, at }
+import ./trips { Record }
+
+// The first record is on line 2, as in a file with a header.
+fn trip_of(region: Region, sent: [Fix]) -> Trip {
+  records = List.filled_by(sent.size, i => Record { line: i + 2, fix: sent[i] })
+  Trip { id: "a", region, records }
+}
+
+test "the region sets both the speed limit and the tariff" {
+  // This is 5 km at 100 km/h, which is plausible in Makassar but not in Bandung.
+  sent = [at(0, 0), at(180, 5000)]
+  expect compare(trip_of(:makassar, sent)).new_bill.rupiah == 12_000
+  expect compare(trip_of(:bandung, sent)).old_bill.rupiah == 10_000
+  expect compare(trip_of(:bandung, sent)).new_bill == Bill { millimeters: 0, rupiah: 8000 }
+}
+
+test "a trip with nothing wrong in it costs what it did before" (
+  region: Region,
+  turns: List<Spot>,
+) {
+  // Each hop takes 20 seconds, and is from 200 m to 341 m long.
+  var sent: List<Fix> = [at(0, 0)], east = 0
+  for i, turn in turns {
+    east += 200 + 10 * turn.east
+    sent.push(at(20 * (i + 1), east, 10 * turn.north))
+  }
+
+  compared = compare(trip_of(region, sent))
+  expect compared.new_bill == compared.old_bill
+}
+
+test "repeating a record never changes the new fare" (
+  first: Spot,
+  spots: List<Spot>,
+  pick: u8,
+  place: u8,
+) {
+  var sent = ([first] + spots).map(spot => spot.fix(60, 900))
+  before = compare(trip_of(:jakarta, sent))
+  sent.insert(Int(place) % (sent.size + 1), sent[Int(pick) % sent.size])
+  expect compare(trip_of(:jakarta, sent)).new_bill == before.new_bill
+}
+
+test "records that arrive in order never cost more than they did" (first: Spot, spots: List<Spot>) {
+  (seconds_apart, meters_apart) = each((10, 5), (60, 900))
+  sent = ([first] + spots).map(spot => spot.fix(seconds_apart, meters_apart)).sorted()
+  compared = compare(trip_of(:jakarta, sent))
+  expect compared.new_bill.millimeters <= compared.old_bill.millimeters
+  expect compared.new_bill.rupiah <= compared.old_bill.rupiah
+}
