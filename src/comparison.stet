@@ -1,5 +1,4 @@
 // Prices a trip's old and new distances under the same tariff.
-import ./fixes { Fix }
 import ./legacy { Legacy, Point }
 import ./measurement
 import ./regions { Region }
@@ -11,7 +10,7 @@ pub data Comparison { id: Text, region: Region, old_bill: Bill, new_bill: Bill, 
 
 pub fn compare(trip: Trip) -> Comparison {
   sent = trip.records.map(record => record.fix)
-  old_bill = bill(trip.region, Legacy.distance(sent.map(to_point)))
+  old_bill = bill(trip.region, Legacy.distance(sent.map(Point.from_fix)))
   measured = measurement.measure(sent, trip.region.speed_limit)
   new_bill = bill(trip.region, measured.millimeters)
   Comparison { id: trip.id, region: trip.region, old_bill, new_bill, timeline: measured.timeline }
@@ -19,8 +18,4 @@ pub fn compare(trip: Trip) -> Comparison {
 
 fn bill(region: Region, millimeters: Int) -> Bill {
   Bill { millimeters, rupiah: Legacy.fare(region.name, millimeters) }
-}
-
-fn to_point(fix: Fix) -> Point {
-  Point { latitude: fixes.to_float(fix.latitude), longitude: fixes.to_float(fix.longitude) }
 }

@@ -1,11 +1,9 @@
 // These tests call the real Go code.
-import ./helpers { Spot, at }
-import ./trips { Record }
+import ./fixes { Fix }
+import ./helpers { Spot, at, records_of }
 
-// The first record is on line 2, as in a file with a header.
 fn trip_of(region: Region, sent: [Fix]) -> Trip {
-  records = List.filled_by(sent.size, i => Record { line: i + 2, fix: sent[i] })
-  Trip { id: "a", region, records }
+  Trip { id: "a", region, records: records_of(sent) }
 }
 
 test "the region sets both the speed limit and the tariff" {

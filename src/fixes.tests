@@ -14,12 +14,7 @@ test "known distances" {
 }
 
 test "a hop is as long as the Go module says" (from: Fix, to: Fix) {
-  points = [from, to].map(fix => Point {
-    latitude: to_float(fix.latitude),
-    longitude: to_float(fix.longitude),
-  })
-
-  expect distance(from, to) == Legacy.distance(points)
+  expect distance(from, to) == Legacy.distance([from, to].map(Point.from_fix))
 }
 
 test "90 km/h is 25 meters a second" {

@@ -1,5 +1,6 @@
 // Builds fixes for tests, on a flat map whose origin is on the equator.
 import ./fixes { Degrees, Fix }
+import ./trips { Record }
 
 fn degrees(meters: Int) -> Degrees { Degrees.units(meters * 10_000_000_000 / 111_195_081) }
 
@@ -10,6 +11,11 @@ pub fn at(second: Int, east: Int, north: Int = 0) -> Fix {
 
 // A fix each second, at these numbers of meters east.
 pub fn track(meters: [Int]) -> List<Fix> { List.filled_by(meters.size, i => at(i, meters[i])) }
+
+// The first record is on line 2, as in a file with a header.
+pub fn records_of(sent: [Fix]) -> List<Record> {
+  List.filled_by(sent.size, i => Record { line: i + 2, fix: sent[i] })
+}
 
 // Generated times and places are from a small range, so that they often tie or are within reach.
 pub type Small = Int where 0 <= it <= 12

@@ -1,0 +1,60 @@
+import ./helpers { Spot, at, records_of }
+import ./legacy { Legacy, Point }
+import ./measurement
+
+fn findings_in(sent: [Fix]) -> List<Text> {
+  explain(records_of(sent), measurement.measure(sent, 90)).map(finding => {
+    meters = (finding.millimeters + 500).floor_div(1000)
+    "{finding.cause} {finding.lines} {meters}"
+  })
+}
+
+expect findings_in([at(0, 0), at(10, 100), at(20, 200)]).is_empty()
+
+test "each jump is named, with the distance that it added" {
+  sent = [
+    at(0, -5000),
+    at(10, 0),
+    at(20, 100),
+    at(30, 9000),
+    at(31, 9001),
+    at(40, 200),
+    at(50, 300),
+  ]
+  expect findings_in(sent) == ["jump [2] -5000", "jump [5, 6] -17602"]
+}
+
+test "a repeat is named only if it added distance" {
+  expect findings_in([at(0, 0), at(0, 0), at(10, 100), at(20, 200), at(10, 100)])
+    == ["repeat [6] -100"]
+}
+
+test "a late record is named, and not those that overtook it" {
+  expect findings_in([at(0, 0), at(20, 200), at(30, 300), at(10, 100), at(40, 400)])
+    == ["late [5] -400"]
+}
+
+test "putting records in order can make the trip longer" {
+  expect findings_in([at(0, 0), at(20, 100), at(10, 200)]) == ["late [4] 100"]
+}
+
+test "jitter is named" {
+  expect findings_in([at(0, 0), at(10, 10), at(20, -10), at(30, 100)]) == ["jitter [3, 4] -40"]
+}
+
+test "both ends of a long gap are named" {
+  expect findings_in([at(0, 0), at(10, 100), at(5000, 900)]) == ["blackout [3, 4] -800"]
+}
+
+test "the findings add up to the difference from the Go module's distance" (
+  first: Spot,
+  spots: List<Spot>,
+) {
+  (seconds_apart, meters_apart) = each((1, 10), (10, 5), (10, 300), (200, 5), (200, 900))
+  sent = ([first] + spots).map(spot => spot.fix(seconds_apart, meters_apart))
+  measured = measurement.measure(sent, 90)
+  findings = explain(records_of(sent), measured)
+  expect Legacy.distance(sent.map(Point.from_fix)) + findings.sum(finding => finding.millimeters)
+    == measured.millimeters
+  expect findings.all(finding => not finding.lines.is_empty())
+}
