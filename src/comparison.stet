@@ -1,4 +1,5 @@
 // Prices a trip's old and new distances under the same tariff.
+import ./explanation { Cause, Finding }
 import ./legacy { Legacy, Point }
 import ./measurement
 import ./regions { Region }
@@ -6,14 +7,44 @@ import ./timeline { Timeline }
 import ./trips { Trip }
 
 pub data Bill { millimeters: Int, rupiah: Int }
-pub data Comparison { id: Text, region: Region, old_bill: Bill, new_bill: Bill, timeline: Timeline }
+
+// What correcting for one cause did to the fare.
+pub data Change { cause: Cause, rupiah: Int, findings: List<Finding> }
+
+pub data Comparison {
+  id: Text,
+  region: Region,
+  old_bill: Bill,
+  new_bill: Bill,
+  timeline: Timeline,
+  changes: List<Change>,
+}
 
 pub fn compare(trip: Trip) -> Comparison {
   sent = trip.records.map(record => record.fix)
-  old_bill = bill(trip.region, Legacy.distance(sent.map(Point.from_fix)))
   measured = measurement.measure(sent, trip.region.speed_limit)
-  new_bill = bill(trip.region, measured.millimeters)
-  Comparison { id: trip.id, region: trip.region, old_bill, new_bill, timeline: measured.timeline }
+  old_bill = bill(trip.region, Legacy.distance(sent.map(Point.from_fix)))
+  Comparison {
+    id: trip.id,
+    region: trip.region,
+    old_bill,
+    new_bill: bill(trip.region, measured.millimeters),
+    timeline: measured.timeline,
+    changes: price_findings(trip.region, old_bill, explanation.explain(trip.records, measured)),
+  }
+}
+
+// A tariff has a minimum and rounds, so a distance has no price of its own. Instead the trip is
+// priced again after each cause is corrected.
+fn price_findings(region: Region, old_bill: Bill, all_findings: [Finding]) -> List<Change> {
+  var changes = List<Change>(), before = old_bill
+  for cause, findings in all_findings.group_by(finding => finding.cause) {
+    after = bill(region, before.millimeters + findings.sum(finding => finding.millimeters))
+    changes.push(Change { cause, rupiah: after.rupiah - before.rupiah, findings })
+    before = after
+  }
+
+  changes
 }
 
 fn bill(region: Region, millimeters: Int) -> Bill {

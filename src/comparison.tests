@@ -48,3 +48,11 @@ test "records that arrive in order never cost more than they did" (first: Spot, 
   expect compared.new_bill.millimeters <= compared.old_bill.millimeters
   expect compared.new_bill.rupiah <= compared.old_bill.rupiah
 }
+
+test "the causes add up to the difference in the fare" (first: Spot, spots: List<Spot>) {
+  (seconds_apart, meters_apart) = each((10, 5), (60, 900), (200, 900))
+  sent = ([first] + spots).map(spot => spot.fix(seconds_apart, meters_apart))
+  compared = compare(trip_of(:jakarta, sent))
+  expect compared.old_bill.rupiah + compared.changes.sum(change => change.rupiah)
+    == compared.new_bill.rupiah
+}

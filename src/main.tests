@@ -18,9 +18,11 @@ fn with_tool(scene: fn()) {
 test "a trip is priced from a file or from standard input" with scenarios {
   expected = """
     Trip a in jakarta
-      old fare  Rp30,000 for 11,279 m
-      new fare  Rp10,500 for 444 m
+      old fare  Rp30,000 for 11,279.1 m
+      new fare  Rp10,500 for 444.8 m
       time      40s moving, 0s waiting, 0s unknown
+      -Rp19,500 for location jumps
+        -10,834.4 m  line 4
 
     """
   with_tool(() => {

@@ -1,0 +1,8 @@
+expect describe_lines([4]) == "line 4"
+expect describe_lines([4, 5]) == "lines 4-5"
+expect describe_lines([4, 5, 6, 9, 11, 12]) == "lines 4-6, 9, 11-12"
+expect describe_lines([9, 8]) == "lines 9, 8"
+
+expect signed(-1500, rupiah) == "-Rp1,500"
+expect signed(0, rupiah) == "Rp0"
+expect signed(1_234_960, meters) == "+1,235.0 m"
