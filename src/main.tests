@@ -49,3 +49,12 @@ test "a trip's id can't send commands to the terminal" with scenarios {
     expect result.exit_code == 0 and not result.stdout.contains("\x1b")
   })
 }
+
+test "made-up trips can be compared" with scenarios {
+  with_tool(() => {
+    result = run_command("compare", input: run_command("sample --trips 3 --seed 7").stdout)
+    expect result.exit_code == 0
+    expect result.stdout.lines().filter(line => line.starts_with("Trip"))
+      == ["Trip 1-clean in jakarta", "Trip 2-spikes in bandung", "Trip 3-tower in surabaya"]
+  })
+}

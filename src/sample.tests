@@ -1,0 +1,43 @@
+import ./comparison
+import ./explanation { Cause }
+import ./helpers { records_of }
+import ./trips { Trip }
+
+test "the rows can be read back, and depend on the seed" {
+  read = trips.read(header() + rows(1, 0) + rows(1, 1))
+  expect read.map(trip => "{trip.id} {trip.region}") == ["1-clean jakarta", "2-spikes bandung"]
+  expect rows(1, 0) != rows(2, 0)
+}
+
+table cause_of(fault: Fault) -> Cause? {
+  :clean or :tunnel => none
+  :spikes or :tower => :jump
+  :wait             => :jitter
+  :resent           => :repeat
+  :delayed          => :late
+  :wrong_date       => :blackout
+}
+
+test "the new distance is close to what was ridden, and the right fault is blamed" (
+  seed: u32,
+  region: Region,
+) {
+  fault = each(Fault.all)
+  var rng = random.new(seed)
+  made_up = ride(edit rng, region, fault)
+  compared = comparison.compare(Trip { id: "a", region, records: records_of(made_up.sent) })
+
+  // A straight line stands in for the hops that were lost, and each of those is at most 55 m.
+  lost_hops = match fault {
+    :tower => 13
+    :tunnel => 11
+    :spikes => 5
+    else => 0
+  }
+
+  error = F64(compared.new_bill.millimeters) / 1000.0 - made_up.meters
+  expect -55.0 * F64(lost_hops) - 60.0 <= error <= 60.0
+
+  causes = compared.changes.map(change => change.cause)
+  if cause_of(fault) is some(cause) { expect causes == [cause] } else { expect causes.is_empty() }
+}
