@@ -2,16 +2,21 @@ import cli
 import io
 import system
 import ./comparison
+import ./regions { Region }
 import ./report
 import ./sample
-import ./trips
+import ./trips { Trip }
 
 // Compares the old and the new fares of motorcycle taxi trips.
 type Command =
   | compare(Compare)  // price each trip in a CSV file, or in standard input
   | sample(Sample)    // print made-up trips as CSV
 
-data Compare { file: cli.FileOrDash? }
+data Compare {
+  file: cli.FileOrDash?,
+  region: Region?,  // use this region's speed limit and tariff for every trip
+  summary: Bool,    // print only the totals for each region
+}
 
 data Sample {
   trips: Size = 8,  // how many trips to make up
@@ -19,7 +24,7 @@ data Sample {
 }
 
 Command is cli.Cli
-Compare is cli.Cli { file as "FILE" }
+Compare is cli.Cli { file as "FILE", region as "--region" }
 Sample is cli.Cli
 
 table Failure   | exit_code: u8 {
@@ -32,19 +37,33 @@ table Failure   | exit_code: u8 {
 data Stop { failure: Failure, message: Text }
 
 fn compare(options: Compare) {
-  input = io.reader_or_stdin(options.file?.path()).read_all() catch e {
-    fail Stop { failure: :unreadable, message: "{e}" }
+  var all_trips = read_trips(options.file)
+  if options.region is some(region) {
+    for edit trip in all_trips { trip.region = region }
   }
 
-  text = input.utf8() else fail Stop { failure: :invalid_trips, message: "the input isn't UTF-8" }
-  all_trips = trips.read(text) catch e { fail Stop { failure: :invalid_trips, message: "{e}" } }
   comparisons = all_trips.map(comparison.compare) catch e {
     fail Stop { failure: :no_tariff, message: e.message }
   }
 
-  io.with_stdout(add => add(comparisons.map(report.trip).join("\n"))) catch e {
+  io.with_stdout(add => {
+    if not options.summary {
+      for compared in comparisons { add(report.trip(compared) + "\n") }
+    }
+
+    add(report.summary(comparisons))
+  }) catch e {
     fail output_lost(e)
   }
+}
+
+fn read_trips(file: cli.FileOrDash?) -> List<Trip> {
+  input = io.reader_or_stdin(file?.path()).read_all() catch e {
+    fail Stop { failure: :unreadable, message: "{e}" }
+  }
+
+  text = input.utf8() else fail Stop { failure: :invalid_trips, message: "the input isn't UTF-8" }
+  trips.read(text) catch e { fail Stop { failure: :invalid_trips, message: "{e}" } }
 }
 
 fn print_sample(options: Sample) {

@@ -24,10 +24,39 @@ test "a trip is priced from a file or from standard input" with scenarios {
       -Rp19,500 for location jumps
         -10,834.4 m  line 4
 
+    region   trips  cheaper  dearer  old fares  new fares     change
+    jakarta      1        1       0   Rp30,000   Rp10,500  -Rp19,500
+    all          1        1       0   Rp30,000   Rp10,500  -Rp19,500
+
     """
   with_tool(() => {
     expect run_command("compare ride.csv") == CommandResult { stdout: expected }
     expect run_command("compare", input: ride) == CommandResult { stdout: expected }
+  })
+}
+
+test "the summary totals each region, or prices every trip in one" with scenarios {
+  // Trip b's last record came late, so it's longer than the old calculation made it.
+  input = ride + "\n" + """
+    b,bandung,2027-01-04T08:00:00+07:00,-6.90,107.6
+    b,bandung,2027-01-04T08:14:00+07:00,-6.93,107.6
+    c,bandung,2027-01-04T08:00:00+07:00,-6.90,107.6
+    b,bandung,2027-01-04T08:07:00+07:00,-6.94,107.6
+    """
+  with_tool(() => {
+    expect run_command("compare --summary", input: input).stdout == """
+      region   trips  cheaper  dearer  old fares  new fares     change
+      jakarta      1        1       0   Rp30,000   Rp10,500  -Rp19,500
+      bandung      2        0       1   Rp17,000   Rp19,500   +Rp2,500
+      all          3        1       1   Rp47,000   Rp30,000  -Rp17,000
+
+      """
+    expect run_command("compare --summary --region denpasar", input: input).stdout == """
+      region    trips  cheaper  dearer  old fares  new fares     change
+      denpasar      3        1       1   Rp50,500   Rp33,500  -Rp17,000
+      all           3        1       1   Rp50,500   Rp33,500  -Rp17,000
+
+      """
   })
 }
 

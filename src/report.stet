@@ -1,6 +1,8 @@
 // Writes comparisons out for people to read.
 import printf
+import unicode
 import ./comparison { Bill, Comparison }
+import ./regions { Region }
 
 pub fn trip(compared: Comparison) -> Text {
   time = compared.timeline
@@ -19,6 +21,36 @@ pub fn trip(compared: Comparison) -> Text {
   }
 
   text
+}
+
+// A table with a row for each region that has trips, and one for all of them.
+pub fn summary(comparisons: [Comparison]) -> Text {
+  var rows: List<List<Text>> = [
+    ["region", "trips", "cheaper", "dearer", "old fares", "new fares", "change"],
+  ]
+  for region in Region.all {
+    in_region = comparisons.filter(compared => compared.region == region)
+    if not in_region.is_empty() { rows.push(summary_row(region.name, in_region)) }
+  }
+
+  rows.push(summary_row("all", comparisons))
+  unicode.format_table(rows, [:left, :right, :right, :right, :right, :right, :right])
+}
+
+fn summary_row(label: Str, comparisons: [Comparison]) -> List<Text> {
+  cheaper = comparisons.count(compared => compared.new_bill.rupiah < compared.old_bill.rupiah)
+  dearer = comparisons.count(compared => compared.new_bill.rupiah > compared.old_bill.rupiah)
+  old_fares = comparisons.sum(compared => compared.old_bill.rupiah)
+  new_fares = comparisons.sum(compared => compared.new_bill.rupiah)
+  [
+    label,
+    comparisons.size.with_commas(),
+    cheaper.with_commas(),
+    dearer.with_commas(),
+    rupiah(old_fares),
+    rupiah(new_fares),
+    signed(new_fares - old_fares, rupiah),
+  ]
 }
 
 fn describe_bill(bill: Bill) -> Text { "{rupiah(bill.rupiah)} for {meters(bill.millimeters)}" }
