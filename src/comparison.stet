@@ -21,6 +21,13 @@ pub data Comparison {
 }
 
 pub fn compare(trip: Trip) -> Comparison {
+  // The new bill and the timeline are those of all the trip's fixes, under its region's limit.
+  claim if succeeds {
+    expected = measurement.measure(trip.records.map(record => record.fix), trip.region.speed_limit)
+    result.new_bill.millimeters == expected.millimeters
+      and identical(result.timeline, expected.timeline)
+  }
+
   sent = trip.records.map(record => record.fix)
   measured = measurement.measure(sent, trip.region.speed_limit)
   old_bill = bill(trip.region, Legacy.distance(sent.map(Point.from_fix)))

@@ -19,18 +19,34 @@ fn Run.add(edit self, fix: Fix) {
   @fixes.push(fix)
 }
 
+fn joined(take first: Run, second: Run) -> Run {
+  claim result.fixes == (old first).fixes + second.fixes
+
+  for fix in second.fixes { first.add(fix) }
+  first
+}
+
+spec fn Run.is_drawn_from(self, fixes: [Fix]) -> Bool {
+  every fix in @fixes { fixes.has(fix) }
+}
+
 // The fixes have to be in order of time.
 pub fn remove(fixes: [Fix], limit: SpeedLimit) -> List<Fix> {
+  claim every fix in result { fixes.has(fix) }
+
   var runs = List<Run>()
-  for next in take split_at_jumps(fixes, limit) {
+  for next in split_at_jumps(fixes, limit) {
+    invariant every run in runs { run.is_drawn_from(fixes) }
+
     var latest = next
     while resumed_run(runs, latest, limit) is some(at) {
+      invariant latest.is_drawn_from(fixes) and every run in runs { run.is_drawn_from(fixes) }
+
       runs.truncate(at + 1)
 
       // A run that starts far away may be a second tower, so it's kept apart to be judged later.
       if distance(runs[at].last(), latest.first()) >= min_jump_millimeters { break }
-      for fix in latest.fixes { runs[at].add(fix) }
-      latest = runs.remove(at)
+      latest = joined(runs.remove(at), latest)
     }
 
     runs.push(latest)
@@ -40,6 +56,8 @@ pub fn remove(fixes: [Fix], limit: SpeedLimit) -> List<Fix> {
 }
 
 fn split_at_jumps(fixes: [Fix], limit: SpeedLimit) -> List<Run> {
+  claim every run in result { run.is_drawn_from(fixes) }
+
   var runs = List<Run>()
   for i, fix in fixes {
     if i == 0 or is_jump(fixes[i - 1], fix, limit) {
