@@ -5,97 +5,95 @@
 import ./fixes { Fix, can_reach, distance }
 import ./regions { SpeedLimit }
 
-// A shorter hop that's too fast is only noise, which is left to the chain.
-const min_jump_millimeters = 250_000
+// Fixes this close are at the same place. A shorter hop that's too fast is only noise, which is
+// left to the chain.
+const place_millimeters = 250_000
 
-// Fixes with no jump between them. The radius is the furthest that they get from the first.
-type Run { fixes: List<Fix>, radius: Int = 0 } where fixes.size > 0
+fn is_near(from: Fix, to: Fix) -> Bool { distance(from, to) < place_millimeters }
+
+// Fixes with no jump between them.
+type Run { fixes: List<Fix> } where fixes.size > 0
 
 fn Run.first(self) -> Fix { @fixes[0] }
 fn Run.last(self) -> Fix { @fixes[@fixes.size - 1] }
+fn Run.travels(self) -> Bool { @fixes.any(fix => not is_near(@first(), fix)) }
 
-fn Run.add(edit self, fix: Fix) {
-  @radius = max(@radius, distance(@first(), fix))
-  @fixes.push(fix)
-}
-
-fn joined(take first: Run, second: Run) -> Run {
-  claim result.fixes == (old first).fixes + second.fixes
-
-  for fix in second.fixes { first.add(fix) }
-  first
-}
-
-spec fn Run.is_drawn_from(self, fixes: [Fix]) -> Bool {
-  every fix in @fixes { fixes.has(fix) }
+spec fn are_drawn_from(runs: [Run], fixes: [Fix]) -> Bool {
+  every run in runs {
+    every fix in run.fixes { fixes.has(fix) }
+  }
 }
 
 // The fixes have to be in order of time.
 pub fn remove(fixes: [Fix], limit: SpeedLimit) -> List<Fix> {
   claim every fix in result { fixes.has(fix) }
 
-  var runs = List<Run>()
-  for next in split_at_jumps(fixes, limit) {
-    invariant every run in runs { run.is_drawn_from(fixes) }
+  // Small excursions go first. Otherwise the pieces of a ride between spikes, which haven't been
+  // joined up yet, could pass for excursions themselves.
+  var runs = split_at_jumps(fixes, limit), max_size = 1
+  while max_size < 2 * fixes.size {
+    invariant are_drawn_from(runs, fixes)
 
-    var latest = next
-    while resumed_run(runs, latest, limit) is some(at) {
-      invariant latest.is_drawn_from(fixes) and every run in runs { run.is_drawn_from(fixes) }
+    var kept = List<Run>()
+    for next in runs {
+      invariant are_drawn_from(kept, fixes)
 
-      runs.truncate(at + 1)
-
-      // A run that starts far away may be a second tower, so it's kept apart to be judged later.
-      if distance(runs[at].last(), latest.first()) >= min_jump_millimeters { break }
-      latest = joined(runs.remove(at), latest)
+      add_run(edit kept, next, max_size, limit)
     }
 
-    runs.push(latest)
+    runs = kept
+    max_size *= 2
   }
 
   runs.flat_map(run => run.fixes)
 }
 
 fn split_at_jumps(fixes: [Fix], limit: SpeedLimit) -> List<Run> {
-  claim every run in result { run.is_drawn_from(fixes) }
+  claim are_drawn_from(result, fixes)
 
   var runs = List<Run>()
   for i, fix in fixes {
-    if i == 0 or is_jump(fixes[i - 1], fix, limit) {
-      runs.push(Run { fixes: [fix] })
+    if i > 0 and (is_near(fixes[i - 1], fix) or can_reach(fixes[i - 1], fix, limit)) {
+      runs[runs.size - 1].fixes.push(fix)
     } else {
-      runs[runs.size - 1].add(fix)
+      runs.push(Run { fixes: [fix] })
     }
   }
 
   runs
 }
 
-fn is_jump(from: Fix, to: Fix, limit: SpeedLimit) -> Bool {
-  distance(from, to) >= min_jump_millimeters and not can_reach(from, to, limit)
-}
+// Adds `next`, in place of the last run if that was an excursion of at most `max_size` fixes.
+fn add_run(edit runs: List<Run>, next: Run, max_size: Int, limit: SpeedLimit) {
+  last = runs.size - 1
+  if last > 0
+      and runs[last].fixes.size <= max_size
+      and is_excursion(runs[last - 1], runs[last], next, limit) {
+    runs.truncate(last)
 
-// Finds the largest earlier run that `latest` carries on from, such that the runs in between are an
-// excursion. They have to be outnumbered, or the ride between two jumps would pass for one.
-fn resumed_run(runs: [Run], latest: Run, limit: SpeedLimit) -> Size? {
-  var largest: Size? = none, largest_size = 0, skipped = 0, arrival = latest.first()
-  for stray in reverse 1..runs.size {
-    before = runs[stray - 1]
-    if not goes_nowhere(before.last(), runs[stray], arrival) { break }
-    skipped += runs[stray].fixes.size
-    arrival = runs[stray].first()
-
-    if before.fixes.size > largest_size
-        and skipped < before.fixes.size + latest.fixes.size
-        and can_reach(before.last(), latest.first(), limit) {
-      largest = stray - 1
-      largest_size = before.fixes.size
+    // A run that starts far away may be a second tower, so it's kept apart to be judged in turn.
+    if is_near(runs[last - 1].last(), next.first()) {
+      runs[last - 1].fixes.extend(next.fixes)
+      return
     }
   }
 
-  largest
+  runs.push(next)
 }
 
-// The run covers less ground than the jump into it, and than the jump out.
-fn goes_nowhere(before: Fix, run: Run, after: Fix) -> Bool {
-  run.radius < min(distance(before, run.first()), distance(run.last(), after))
+// An excursion stays in one place, so taking a real run for one costs the driver very little. Its
+// neighbors have to be more credible than it is, or a wait between two spikes would pass for one.
+fn is_excursion(before: Run, run: Run, after: Run, limit: SpeedLimit) -> Bool {
+  if run.travels() { return false }
+  is_outnumbered = run.fixes.size < before.fixes.size + after.fixes.size
+  if is_near(before.last(), after.first()) and is_outnumbered { return true }
+
+  could_fool_the_chain(before, run, after, limit)
+    and (is_outnumbered or before.travels() or after.travels())
+}
+
+// The stay is long enough to hide a ride to it or from it, and the trip makes sense without it.
+fn could_fool_the_chain(before: Run, run: Run, after: Run, limit: SpeedLimit) -> Bool {
+  (can_reach(before.last(), run.last(), limit) or can_reach(run.first(), after.first(), limit))
+    and can_reach(before.last(), after.first(), limit)
 }

@@ -47,3 +47,26 @@ test "the ride between two times that a phone catches up is kept" {
 
   expect remove(lagging, 90) == lagging
 }
+
+// After the stay, each spike is within reach of the ride before it, and has few fixes to outnumber.
+test "spikes after a stay at a tower don't take the ride between them" {
+  var fixes = ride(0, 400) + tower(400, 700)
+  var good = ride(0, 400)
+  for start in 700..1500 by 10 {
+    fixes += ride(start, start + 9) + tower(start + 9, start + 10, north: -3000)
+    good += ride(start, start + 9)
+  }
+
+  expect remove(fixes + ride(1500, 1510), 90) == good + ride(1500, 1510)
+}
+
+test "a stay is removed if it's longer than the ride around it" {
+  expect remove(ride(0, 100) + tower(100, 500) + ride(500, 600), 90)
+    == ride(0, 100) + ride(500, 600)
+}
+
+test "a wait between two spikes is kept" {
+  waiting = List.filled_by(600, i => at(i + 1, 0))
+  fixes = tower(0, 1) + waiting + tower(601, 602, north: each(3000, -3000))
+  expect remove(fixes, 90) == fixes
+}

@@ -1,3 +1,4 @@
+import random
 import ./helpers { Spot, at }
 
 // The billed meters, and the seconds spent moving, waiting and unknown.
@@ -65,4 +66,15 @@ test "all the time is counted, and no more is billed than could be ridden in it"
   (meters, moving, waiting, unknown) = summary(sent)
   expect moving + waiting + unknown == duration
   expect meters <= 25 * duration
+}
+
+test "hours of frequent spikes cost the driver nothing" (seed: u8) {
+  var rng = random.new(seed)
+  sent = List.filled_by(5001, i => {
+    is_spike = 100 < i < 4900 and rng.chance(0.1)
+    at(i, 5 * i, if is_spike { rng.between(100, 11_000) } else { 0 })
+  })
+
+  // Each of the 5,000 hops is rounded up by less than a millimeter.
+  expect 25_000 <= summary(sent).0 <= 25_005
 }
