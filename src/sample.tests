@@ -1,4 +1,4 @@
-import ./comparison
+import ./comparison { Change }
 import ./explanation { Cause }
 import ./helpers { records_of }
 import ./trips { Trip }
@@ -22,7 +22,14 @@ test "the new distance is close to what was ridden, and the right fault is blame
   seed: u32,
   region: Region,
 ) {
-  fault = each(Fault.all)
+  check_ride(seed, region, each(Fault.all))
+}
+
+test "so it is for a ride that goes around the block in a tunnel" {
+  check_ride(each(4478, 4840), :jakarta, :tunnel)
+}
+
+fn check_ride(seed: Int, region: Region, fault: Fault) {
   var rng = random.new(seed)
   made_up = ride(edit rng, region, fault)
   compared = comparison.compare(Trip { id: "a", region, records: records_of(made_up.sent) })
@@ -38,6 +45,17 @@ test "the new distance is close to what was ridden, and the right fault is blame
   error = F64(compared.new_bill.millimeters) / 1000.0 - made_up.meters
   expect -55.0 * F64(lost_hops) - 60.0 <= error <= 60.0
 
-  causes = compared.changes.map(change => change.cause)
+  causes = compared.changes
+    .filter(change => not went_around_the_block(change, made_up.sent))
+    .map(change => change.cause)
   if cause_of(fault) is some(cause) { expect causes == [cause] } else { expect causes.is_empty() }
+}
+
+// About one ride in 2,500 comes back to where its fixes were lost, and so seems to have stood
+// there.
+fn went_around_the_block(change: Change, sent: [Fix]) -> Bool {
+  change.cause == :jitter and change.findings.all(finding => finding.lines.any(line => {
+    (before, fix) = (sent[line - 3], sent[line - 2])
+    fix.time - before.time > interval or fixes.distance(before, fix) > 1_000_000
+  }))
 }
