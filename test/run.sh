@@ -33,3 +33,10 @@ expect_text err 'no such file or folder'
 
 expect_exit 0 "$PROGRAM" --help
 expect_text out usage
+
+printf '\377' > binary
+expect_exit 1 "$PROGRAM" compare binary
+expect_text err "isn't UTF-8"
+
+expect_exit 2 "$PROGRAM" compare --region atlantis ride.csv
+expect_text err jakarta

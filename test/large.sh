@@ -1,0 +1,26 @@
+#!/bin/sh
+# Runs the built program on many trips, and on one very long one.
+set -eu
+
+# About 440,000 records. Sending each of them again, in reverse, must leave every new fare alone.
+"$PROGRAM" sample --trips 2000 > trips.csv
+"$PROGRAM" compare trips.csv > once
+{ cat trips.csv; tail -n +2 trips.csv | sort -r; } | "$PROGRAM" compare > twice
+grep -E '^  (new fare|time) ' once > once.new
+grep -E '^  (new fare|time) ' twice > twice.new
+test "$(wc -l < once.new)" -eq 4000
+cmp once.new twice.new
+
+# A day of records, one each second, of which every tenth is at latitude 0 and longitude 0.
+awk 'BEGIN {
+  print "trip,region,time,latitude,longitude"
+  for (i = 0; i < 86400; i++) {
+    place = i % 10 == 5 ? "0,0" : sprintf("0,%.5f", 106 + i * 0.00005)
+    printf "day,jakarta,2027-01-04T%02d:%02d:%02dZ,%s\n", i / 3600, i / 60 % 60, i % 60, place
+  }
+}' > day.csv
+"$PROGRAM" compare day.csv > day
+
+# The ride covers 4.31995 degrees of the equator, which is 480.4 km.
+grep -q 'new fare  .* for 480,3[0-9][0-9]\.[0-9] m' day
+grep -q '86399s moving, 0s waiting, 0s unknown' day
