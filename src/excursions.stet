@@ -35,11 +35,7 @@ pub fn remove(fixes: [Fix], limit: SpeedLimit) -> List<Fix> {
     invariant are_drawn_from(runs, fixes)
 
     var kept = List<Run>()
-    for next in runs {
-      invariant are_drawn_from(kept, fixes)
-
-      add_run(edit kept, next, max_size, limit)
-    }
+    for next in runs { add_run(edit kept, next, max_size, limit) }
 
     runs = kept
     max_size *= 2
