@@ -87,3 +87,100 @@ test "made-up trips can be compared" with scenarios {
       == ["Trip 1-clean in jakarta", "Trip 2-spikes in bandung", "Trip 3-tower in surabaya"]
   })
 }
+
+// Meters east and north of a place in Jakarta.
+type Place = (F64, F64)
+
+// Each place is `step` on from the one before it.
+fn places(count: Size, from: Place, step: Place = (0.0, 0.0)) -> List<Place> {
+  List.filled_by(count, i => (from.0 + step.0 * F64(i), from.1 + step.1 * F64(i)))
+}
+
+fn ride_east(count: Size, from: F64 = 0.0) -> List<Place> {
+  places(count, (from, 0.0), (200.0, 0.0))
+}
+
+fn rows(
+  trip_and_region: Str,
+  path: [Place],
+  interval: Duration = 20s,
+  from: Duration = 0s,
+) -> Text {
+  meters_per_degree = 111_195.0802
+  var text = ""
+  for i, (east, north) in path {
+    time = Moment.from_seconds(1_799_024_400) + from + interval * i
+    latitude = -6.2 + north / meters_per_degree
+    longitude = 106.8 + east / meters_per_degree / F64(6.2).to_radians().cos()
+    text.add("{trip_and_region},{time},{latitude.to_fixed(7)},{longitude.to_fixed(7)}\n")
+  }
+
+  text
+}
+
+// Checks all that's printed about one trip, up to the totals.
+fn expect_report(trip_rows: Str, expected: Str) {
+  with_tool(() => {
+    result = run_command("compare", input: "trip,region,time,latitude,longitude\n" + trip_rows)
+    expect result.exit_code == 0
+    expect result.stdout.cut_text("\n\n").0 == expected
+  })
+}
+
+test "a jump at the drop-off isn't billed" with scenarios {
+  expect_report(rows("dropoff,jakarta", ride_east(31) + places(9, (6000.0, 3000.0))), """
+    Trip dropoff in jakarta
+      old fare  Rp24,000 for 9,000.0 m
+      new fare  Rp16,000 for 6,000.0 m
+      time      600s moving, 0s waiting, 180s unknown
+      -Rp8,000 for location jumps
+        -3,000.0 m  lines 33-41
+    """)
+}
+
+test "a jump at the pickup isn't billed" with scenarios {
+  expect_report(rows("pickup,jakarta", places(9, (0.0, 3000.0)) + ride_east(31)), """
+    Trip pickup in jakarta
+      old fare  Rp24,000 for 9,000.0 m
+      new fare  Rp16,000 for 6,000.0 m
+      time      600s moving, 0s waiting, 180s unknown
+      -Rp8,000 for location jumps
+        -3,000.0 m  lines 2-10
+    """)
+}
+
+test "a jump at each end isn't billed, though the phone drifts there" with scenarios {
+  opening = List.filled_by(12, i => (F64(i % 2 * 40), -2500.0))
+  closing = List.filled_by(12, i => (7000.0, F64(2000 + i % 2 * 40)))
+  expect_report(rows("both,surabaya", opening + ride_east(26) + closing), """
+    Trip both in surabaya
+      old fare  Rp25,500 for 11,208.7 m
+      new fare  Rp12,500 for 5,000.0 m
+      time      500s moving, 0s waiting, 480s unknown
+      -Rp13,000 for location jumps
+        -2,940.3 m  lines 2-13
+        -3,268.4 m  lines 40-51
+    """)
+}
+
+test "a phone that freezes in the middle of a ride is billed for catching up" with scenarios {
+  path = ride_east(10) + places(10, (2000.0, 0.0)) + places(11, (4000.0, 0.0), (0.0, 200.0))
+  expect_report(rows("frozen,jakarta", path), """
+    Trip frozen in jakarta
+      old fare  Rp16,000 for 6,000.0 m
+      new fare  Rp14,500 for 5,354.1 m
+      time      320s moving, 180s waiting, 100s unknown
+      -Rp1,500 for location jumps
+        -645.9 m  lines 22-25
+    """)
+}
+
+test "a stay that could have been ridden to during a silence is billed" with scenarios {
+  stay = rows("silent,jakarta", places(4, (7000.0, 0.0)), from: 700s)
+  expect_report(rows("silent,jakarta", ride_east(21)) + stay, """
+    Trip silent in jakarta
+      old fare  Rp18,500 for 7,000.0 m
+      new fare  Rp18,500 for 7,000.0 m
+      time      400s moving, 60s waiting, 300s unknown
+    """)
+}
