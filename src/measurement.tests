@@ -1,4 +1,4 @@
-import random
+import random { Rng }
 import ./helpers { Spot, at }
 
 // The billed meters, and the seconds spent moving, waiting and unknown.
@@ -77,4 +77,55 @@ test "hours of frequent spikes cost the driver nothing" (seed: u8) {
 
   // Each of the 5,000 hops is rounded up by less than a millimeter.
   expect 25_000 <= summary(sent).0 <= 25_005
+}
+
+// A ride of at least 500 m to the north and east, which may wait at either end. Its phone may
+// report one spike, anywhere but at the very start or end.
+fn made_up_ride(edit rng: Rng, interval: Int) -> List<Fix> {
+  (departure, hops) = (rng.below(2) * rng.below(30), 100 / interval + rng.below(60))
+  var ride = List<Fix>(), east = 0, north = 0
+  for i in 0..=departure + hops + rng.below(2) * rng.below(30) {
+    ride.push(at(i * interval, east, north))
+    step = if departure <= i < departure + hops { rng.between(8, 15) * interval } else { 0 }
+    if rng.chance(0.5) { east += step } else { north += step }
+  }
+
+  if rng.chance(0.5) {
+    i = rng.between(1, ride.size - 2)
+    ride[i] = at(i * interval, 90_000, -90_000)
+  }
+
+  ride
+}
+
+// Up to an hour at one place, with a fix each `step` seconds away from the end of the ride. The
+// place is too far to reach in one step, and the phone drifts by up to 225 m there.
+fn stay_beyond(edit rng: Rng, end: Fix, step: Int) -> List<Fix> {
+  (reach, drift) = (25 * step.abs() + 500 + rng.below(6000), rng.between(1, 160))
+  List.filled_by(rng.between(1, 180), i => {
+    offset = at(0, step.sign() * reach + rng.below(drift), rng.below(drift))
+    Fix {
+      time: end.time + 1s * (step * (i + 1)),
+      latitude: end.latitude + offset.latitude,
+      longitude: end.longitude + offset.longitude,
+    }
+  })
+}
+
+test "a stay that the phone jumps from or to at an end of a ride only adds unknown time" (
+  seed: u32,
+) {
+  var rng = random.new(seed)
+  interval = each(1, 5, 20)
+  (opens, closes) = each((true, false), (false, true), (true, true))
+  ride = made_up_ride(edit rng, interval)
+  var stays = List<Fix>()
+  if opens { stays += stay_beyond(edit rng, ride[0], -interval) }
+  if closes {
+    stays += stay_beyond(edit rng, ride[ride.size - 1], interval)
+  }
+
+  (meters, moving, waiting, unknown) = summary(ride)
+  expect summary(ride + stays) == (meters, moving, waiting, unknown + interval * stays.size)
+  expect measure(ride + stays, 90).believed == measure(ride, 90).believed
 }
