@@ -1,22 +1,10 @@
 # Notes
 
 ## Open questions
-SPEC.md is a short brief, so these were decided without the owner.
-
-- **What are the real tariffs and speed limits?** None were given, so the regions, their tariffs and
-  their limits are made up.
-- **Is waiting charged for?** Not here. The tariff is kept, and it only prices distance.
-- **Who pays when the phone is silent?** A silence of up to 15 minutes is billed as a straight line,
-  which is the least that the driver can have ridden. A longer one isn't billed, or one record with a
-  wrong date could put any distance on the fare. A driver who really rode through it loses that part.
-- **What about a jump that the phone never takes back?** If a phone reports one place for longer than
-  it would take to ride to the next, it may have frozen during a real ride, or have been wrong all
-  along. The records can't tell these apart, and the straight line is billed.
-- **Should a badly damaged trip go to a person?** Every trip gets a fare. Where faults overlap, as
-  when spikes break up a stay at a cell tower, the chain can still take a plausible detour, or miss
-  some real travel. Much unknown time is the sign of such a trip.
-- **Does "each region's tariff" mean the trip's own?** By default it does. `--region` measures and
-  prices every trip as if it were in another.
+- **What if a trip starts or ends with several stays, and jumps between them?** The rule for a stay at
+  an end needs a ride on the other side of its jump, and here there's another stay. The records don't
+  say which one is real, so the outermost isn't dropped, and a ride to it may be billed. That can
+  fall short of rule 7. Dropping them all would mend it, and cost a driver whose phone froze twice.
 
 ## Rules that must always hold
 1. I'm never billed for a hop that's faster than my region's speed limit.
@@ -25,8 +13,19 @@ SPEC.md is a short brief, so these were decided without the owner.
 4. I don't pay for my phone's jitter while we stand still.
 5. As a driver, I earn what I did before on a trip with no stops and nothing wrong in its records.
 6. Every meter of difference between the old distance and the new one is traced to lines of the file.
+7. I never pay for a ride to or from a stay that my phone jumped to at the end of my ride, or from at
+   its start.
 
 ## Other rules
+- The regions, their tariffs and their limits are made up.
+- Waiting isn't charged for, since the tariff only prices distance.
+- A driver who rides through a silence of over 15 minutes loses that part. Otherwise one record with a
+  wrong date could put any distance on the fare.
+- Every trip gets a fare. Where faults overlap, as when spikes break up a stay at a cell tower, the
+  chain can still take a plausible detour, or miss some real travel. Much unknown time is the sign of
+  such a trip.
+- A phone that freezes in the middle of a ride is billed the straight line to where it catches up. A
+  stay that could have been ridden to during a silence is billed too.
 - One invalid row, or a trip with rows in two regions, stops the run before anything is printed.
 - Coordinates are rounded to seven places, and times are cut to microseconds. Other columns are
   ignored, so records that agree on those are repeats.

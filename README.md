@@ -39,9 +39,14 @@ output was lost, and 4 if the Go module has no tariff for a region.
 ## How a trip is measured
 1. Its records are sorted by time, and repeats are dropped.
 2. A stay at one far-off place, such as a cell tower, is dropped if the phone jumps there and back.
-3. Of the rest, it believes the longest chain in which no hop is over the speed limit.
-4. Staying within 30 m of a point for 20 seconds or more is waiting, and the drift isn't billed.
-5. Over 30 seconds without a believed record is unknown time. The straight line across it is billed,
+3. So is a stay that the phone jumps from as a ride starts, or to as it ends, however long it lasts.
+   Its time is unknown. A jump is a hop of 250 m or more that's over the speed limit. The stay's
+   records have to be within 250 m of the first of them, and those on the other side of the jump, as
+   far as the next one, mustn't be. The records can't always tell this from a frozen phone, so **a
+   driver whose phone freezes at the very start or end loses that part.**
+4. Of the rest, it believes the longest chain in which no hop is over the speed limit.
+5. Staying within 30 m of a point for 20 seconds or more is waiting, and the drift isn't billed.
+6. Over 30 seconds without a believed record is unknown time. The straight line across it is billed,
    unless the gap is over 15 minutes.
 
 ## What's proved
@@ -60,6 +65,7 @@ that formula is only tested.
 ## What's only tested
 - Real travel is billed. A trip with no faults or stops costs just what it did, the chain is the
   best that a search of every subset finds, and made-up rides come out close to their true length.
+- A stay that the phone jumps from or to at an end of a ride only adds unknown time.
 - Standing still costs nothing, and records that arrive in order never cost more than they did.
 - The lines that are named account for the whole difference, in both meters and rupiah.
 - Reading CSV, the report, and the Go module.

@@ -1,4 +1,4 @@
-// Removes the jumps that a phone later takes back.
+// Removes the jumps that a phone later takes back, and those at either end of a trip.
 //
 // The longest chain isn't enough for these. If a phone sticks to a cell tower for five minutes,
 // a chain can drop good fixes until there's time to ride to the tower, and still come out longer.
@@ -10,6 +10,10 @@ import ./regions { SpeedLimit }
 const place_millimeters = 250_000
 
 fn is_near(from: Fix, to: Fix) -> Bool { distance(from, to) < place_millimeters }
+
+fn is_jump(from: Fix, to: Fix, limit: SpeedLimit) -> Bool {
+  not is_near(from, to) and not can_reach(from, to, limit)
+}
 
 // Fixes with no jump between them.
 type Run { fixes: List<Fix> } where fixes.size > 0
@@ -49,7 +53,7 @@ fn split_at_jumps(fixes: [Fix], limit: SpeedLimit) -> List<Run> {
 
   var runs = List<Run>()
   for i, fix in fixes {
-    if i > 0 and (is_near(fixes[i - 1], fix) or can_reach(fixes[i - 1], fix, limit)) {
+    if i > 0 and not is_jump(fixes[i - 1], fix, limit) {
       runs[runs.size - 1].fixes.push(fix)
     } else {
       runs.push(Run { fixes: [fix] })
@@ -92,4 +96,58 @@ fn is_excursion(before: Run, run: Run, after: Run, limit: SpeedLimit) -> Bool {
 fn could_fool_the_chain(before: Run, run: Run, after: Run, limit: SpeedLimit) -> Bool {
   (can_reach(before.last(), run.last(), limit) or can_reach(run.first(), after.first(), limit))
     and can_reach(before.last(), after.first(), limit)
+}
+
+// Removes the excursions, and a stay that the phone jumps from at the start of a ride, or to at its
+// end. It may have been frozen there and not wrong, but the doubt goes the rider's way.
+pub fn remove_with_end_stays(fixes: [Fix], limit: SpeedLimit) -> List<Fix> {
+  claim every fix in result { fixes.has(fix) }
+
+  // An excursion can hide an end stay, so they're looked for afterward. But those that already show
+  // go first, or a real wait between one and a spike could pass for an excursion.
+  remove_end_stays(remove(remove_end_stays(fixes, limit), limit), limit)
+}
+
+fn remove_end_stays(fixes: [Fix], limit: SpeedLimit) -> List<Fix> {
+  claim every fix in result { fixes.has(fix) }
+
+  runs = join_across_spikes(split_at_jumps(fixes, limit), limit)
+  var kept = copy fixes
+  if runs is [opening, ride, ..] and opening.is_stay() and not ride.is_stay() {
+    kept.retain(fix => fix > opening.last())
+  }
+
+  if runs is [.., ride, closing] and closing.is_stay() and not ride.is_stay() {
+    kept.retain(fix => fix < closing.first())
+  }
+
+  kept
+}
+
+// Unlike in `travels`, a fix that's exactly 250 m away is still part of the stay.
+fn Run.is_stay(self) -> Bool {
+  @fixes.all(fix => distance(@first(), fix) <= place_millimeters)
+}
+
+// `remove` may leave a spike to the chain. But that jump is taken back too, so it mustn't cut off
+// the end of a ride and make it look like a second stay.
+fn join_across_spikes(take runs: List<Run>, limit: SpeedLimit) -> List<Run> {
+  var joined = List<Run>()
+  for next in take runs {
+    if joined is [.., before, run] and is_spike(before, run, next, limit) {
+      joined.truncate(joined.size - 1)
+      joined[joined.size - 1].fixes.extend(next.fixes)
+    } else {
+      joined.push(next)
+    }
+  }
+
+  joined
+}
+
+fn is_spike(before: Run, run: Run, after: Run, limit: SpeedLimit) -> Bool {
+  run.fixes.size <= min(before.fixes.size, after.fixes.size)
+    and not run.travels()
+    and not is_jump(before.last(), after.first(), limit)
+    and not could_fool_the_chain(before, run, after, limit)
 }

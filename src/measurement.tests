@@ -92,7 +92,7 @@ fn made_up_ride(edit rng: Rng, interval: Int) -> List<Fix> {
 
   if rng.chance(0.5) {
     i = rng.between(1, ride.size - 2)
-    ride[i] = at(i * interval, 90_000, -90_000)
+    ride[i] = at(i * interval, rng.between(-3000, 3000), -rng.between(1500, 6000))
   }
 
   ride
