@@ -129,3 +129,88 @@ test "a stay that the phone jumps from or to at an end of a ride only adds unkno
   expect summary(ride + stays) == (meters, moving, waiting, unknown + interval * stays.size)
   expect measure(ride + stays, 90).believed == measure(ride, 90).believed
 }
+
+// Fixes from second 0 on, all within 30 m of the origin. The phone may keep to the rim, and may
+// linger in one place before it drifts to another.
+fn drift(edit rng: Rng, seconds: Int, interval: Int) -> List<Fix> {
+  (inner_radius, restlessness) = (28 * rng.below(2), 0.05 + 0.95 * rng.float())
+  var fixes = List<Fix>(), east = 0, north = 0
+  for second in 0..=seconds by interval {
+    if second == 0 or rng.chance(restlessness) {
+      loop {
+        east = rng.between(-30, 30)
+        north = rng.between(-30, 30)
+        if inner_radius.pow(2) <= east.pow(2) + north.pow(2) <= 900 { break }
+      }
+    }
+
+    fixes.push(at(second, east, north))
+  }
+
+  fixes
+}
+
+table Heading | eastward: Int | northward: Int {
+  north       | 0             | 1
+  east        | 1             | 0
+  south       | 0             | -1
+  west        | -1            | 0
+}
+
+// A straight ride of 200 hops out from the origin. With a negative interval, it's a ride in.
+fn spoke(heading: Heading, from: Int, interval: Int, hop_meters: Int) -> List<Fix> {
+  List.filled_by(200, i => {
+    meters = (i + 1) * hop_meters
+    at(from + (i + 1) * interval, meters * heading.eastward, meters * heading.northward)
+  })
+}
+
+test "standing longer adds no distance" (
+  seed: u32,
+  came_from: Heading,
+  went: Heading,
+) {
+  var rng = random.new(seed)
+  interval = each(3, 5, 20)
+  arrival = spoke(came_from, 0, -interval, rng.between(2 * interval, 14 * interval))
+  hop_meters = rng.between(2 * interval, 14 * interval)
+  seconds = 60 + interval * rng.between(1, 200)
+  stop = drift(edit rng, seconds, interval)
+
+  brief = measure(arrival + stop[..60 / interval + 1] + spoke(went, 60, interval, hop_meters), 90)
+  long = measure(arrival + stop + spoke(went, seconds, interval, hop_meters), 90)
+
+  // Each hop is rounded up to a millimeter, and a few more or fewer may count as part of the stop.
+  expect (long.millimeters - brief.millimeters).abs() <= 20
+  expect is_waiting_throughout(long.timeline, stop)
+}
+
+test "however we came to a stop and left it, its time is waiting and its drift isn't summed" (
+  seed: u32,
+  came_from: Heading,
+  went: Heading,
+) {
+  var rng = random.new(seed)
+  interval = each(3, 5, 20)
+  seconds = 60 + interval * rng.below(2) * rng.below(200)
+  stop = drift(edit rng, seconds, interval)
+  var sent = copy stop
+  if rng.chance(0.8) {
+    sent += spoke(came_from, 0, -interval, rng.between(1, 3 * interval))
+  }
+
+  if rng.chance(0.8) {
+    sent += spoke(went, seconds, interval, rng.between(1, 3 * interval))
+  }
+
+  // A hop can end in the stop and another begin there, but none joins two of its fixes.
+  measured = measure(sent, 90)
+  expect not measured.billed.any(hop => stop.has(hop.from) and stop.has(hop.to))
+  expect is_waiting_throughout(measured.timeline, stop)
+}
+
+fn is_waiting_throughout(timeline: Timeline, stop: [Fix]) -> Bool {
+  timeline.spans.all(span => {
+    span.activity == :waiting or span.end <= stop[0].time or span.start >= stop[stop.size - 1].time
+  })
+}
