@@ -5,12 +5,17 @@
   an end needs a ride on the other side of its jump, and here there's another stay. The records don't
   say which one is real, so the outermost isn't dropped, and a ride to it may be billed. That can
   fall short of rule 7. Dropping them all would mend it, and cost a driver whose phone froze twice.
+- **Where does a crawl end and a stop begin?** Any minute of a slow crawl looks like standing, so rule
+  4 can't hold to the meter there if the crawl is to be billed. In a stop that's reached or left at a
+  crawl, or close to another stop or a turn, the drift can move the point where two billed hops meet.
+  The change is bounded, and doesn't build up with the time stood.
 
 ## Rules that must always hold
 1. I'm never billed for a hop that's faster than my region's speed limit.
 2. Every second of my trip is counted once, as moving, waiting or unknown.
 3. My new fare is the same however often, and in whatever order, my phone sends its records.
-4. I don't pay for my phone's jitter while we stand still.
+4. I don't pay for my phone's jitter while we stand still. If we stand for a minute or more and my
+   phone stays within 30 m of the spot, standing longer adds no distance.
 5. As a driver, I earn what I did before on a trip with no stops and nothing wrong in its records.
 6. Every meter of difference between the old distance and the new one is traced to lines of the file.
 7. I never pay for a ride to or from a stay that my phone jumped to at the end of my ride, or from at
@@ -34,7 +39,10 @@
 - Of two places reported for one instant, at most one is believed, and the other is called a jump.
 - Of two chains with as many records, the shorter is billed.
 - The time before the first believed record and after the last is unknown.
-- A crawl through traffic counts as waiting, but its distance is billed, in hops of about 30 m.
+- A crawl that's too fast for a long stop, but under 5.4 km/h, is a row of short stops. It's mostly
+  waiting, and is billed in hops of about 30 m.
+- Riding that stays within 60 m for a minute, such as a slow U-turn, can't be told from drift, and
+  counts as a stop.
 - Jitter while moving, or in a stop of under 20 seconds, is billed as it was before.
 - Causes are priced in this order: repeats, jumps, late records, jitter, long gaps. Each gets what it
   changes after those before it, which is Rp0 once the trip is down to the base fare.

@@ -45,9 +45,25 @@ output was lost, and 4 if the Go module has no tariff for a region.
    far as the next one, mustn't be. The records can't always tell this from a frozen phone, so **a
    driver whose phone freezes at the very start or end loses that part.**
 4. Of the rest, it believes the longest chain in which no hop is over the speed limit.
-5. Staying within 30 m of a point for 20 seconds or more is waiting, and the drift isn't billed.
+5. Staying within 30 m of one spot for a minute or more is a standstill, and so is staying within
+   30 m of a record for 20 seconds from it. Its time is waiting. Only the hop from its first record
+   to the record after it is billed, and not the drift.
 6. Over 30 seconds without a believed record is unknown time. The straight line across it is billed,
    unless the gap is over 15 minutes.
+
+### The exact limits of a standstill
+- A **long stop** begins with a minute or more in which no two believed records are over 60.1 m
+  apart. It lasts until one is over 60.1 m from the record that ended that minute. Drift within 30 m
+  of a spot always fits, and a steady, straight ride at 6 km/h or more never does.
+- So it can take in up to about 60 m of riding on each side of the drift. That time is waiting, and a
+  turn there is billed as a straight line.
+- A **short stop** lasts until a record is over 30 m from its first one, or a long stop begins. Drift
+  that fits neither kind is billed as moving.
+- A crawl of up to 60 m a minute is a row of long stops. It's all waiting, and is billed in straight
+  hops of about 60 m, of which the first can be about 120 m. If you crawl into a stop, or make it
+  close to another, one hop may end in its drift and the next begin there. That's at most 60 m more
+  than riding through the spot itself, however long you stand.
+- A standstill that ends the trip has no record after it, so nothing is billed from its first one on.
 
 ## What's proved
 These hold for every trip that gets a result. They take the length of a single hop as given, since
@@ -66,7 +82,9 @@ that formula is only tested.
 - Real travel is billed. A trip with no faults or stops costs just what it did, the chain is the
   best that a search of every subset finds, and made-up rides come out close to their true length.
 - A stay that the phone jumps from or to at an end of a ride only adds unknown time.
-- Standing still costs nothing, and records that arrive in order never cost more than they did.
+- Standing still is waiting, and after a straight ride in and out, standing longer adds no distance.
+  A crawl is billed, and so is a slow, steady ride.
+- Records that arrive in order never cost more than they did.
 - The lines that are named account for the whole difference, in both meters and rupiah.
 - Reading CSV, the report, and the Go module.
 

@@ -91,7 +91,7 @@ fn measure_distinct(fixes: [Fix], limit: SpeedLimit) -> Measurement {
   var measured = Measurement { believed, timeline: Timeline.new(fixes[0].time) }
   measured.timeline.extend(believed[0].time, :unknown)
 
-  var first: Size = 0
+  var first: Size = 0, long_stop = standstill.next_long_stop(believed, 0)
   loop {
     invariant measured.timeline.start == fixes[0].time
     invariant first < believed.size and measured.timeline.end == believed[first].time
@@ -104,14 +104,19 @@ fn measure_distinct(fixes: [Fix], limit: SpeedLimit) -> Measurement {
       limit,
     )
 
-    last = standstill.last_position(believed, first, limit)
+    last = standstill.last_position(believed, first, long_stop, limit)
     for fix in believed[first + 1..last + 1] {
       measured.jitter.push(fix)
       count_time(edit measured.timeline, fix, :waiting)
     }
 
     next = believed.get(last + 1) else break
-    count_time(edit measured.timeline, next, :moving)
+    if long_stop is some(stop) and stop.last <= last {
+      long_stop = standstill.next_long_stop(believed, last + 1)
+    }
+
+    is_waiting = long_stop is some(stop) and stop.first <= last
+    count_time(edit measured.timeline, next, if is_waiting { :waiting } else { :moving })
     hop = Hop { from: believed[first], to: next }
     if next.time - believed[last].time > max_billed_gap {
       measured.blackouts.push(hop)

@@ -39,7 +39,36 @@ test "a record with the wrong date adds no distance" {
 }
 
 test "a crawl through traffic is billed, though it counts as waiting" {
-  expect summary(List.filled_by(321, i => at(i * 5, i * 4))) == (1280, 200, 1400, 0)
+  crawl = List.filled_by(321, i => at(i * 5, i * 4))
+  expect summary(crawl + [at(1610, 1380)]) == (1380, 10, 1600, 0)
+
+  // If the trip ends in it, its last standstill has no record after it to bill a hop to.
+  expect summary(crawl) == (1264, 0, 1600, 0)
+}
+
+test "a crawl around a corner is billed all but a short cut" {
+  (step, corner) = (each(1, 3, 5), each(200..260))
+  crawl = List.filled_by(501, i => at(i * 5, step * min(i, corner), step * max(i - corner, 0)))
+  meters = summary(crawl + [at(2510, step * corner, step * (500 - corner) + 100)]).0
+  expect -30 <= meters - (500 * step + 100) <= 0
+}
+
+test "a steady, straight ride at 6 km/h or more is all moving" {
+  (interval, step) = each((3, 5), (6, 10), (30, 50), (1, 2), (20, 34), (5, 100))
+  (east, north) = each((5, 0), (3, 4))
+  ride = List.filled_by(101, i => at(i * interval, i * step * east / 5, i * step * north / 5))
+  measured = measure(ride, 90)
+  expect measured.billed.size == 100 and measured.timeline.moving == 100s * interval
+}
+
+test "drift that a long stop would excuse is billed in a stop of under a minute" {
+  drifting = [at(0, -16), at(20, 16), at(40, -16), at(59, 16)]
+  expect summary([at(-20, -216)] + drifting + [at(79, 216)]) == (496, 99, 0, 0)
+}
+
+test "a silence in a long stop is unknown" {
+  expect summary([at(0, -25), at(20, 25), at(60, -25), at(80, 25), at(100, 200)])
+    == (225, 20, 40, 40)
 }
 
 test "five minutes at a tower are billed as the straight line that was ridden" {
@@ -165,11 +194,7 @@ fn spoke(heading: Heading, from: Int, interval: Int, hop_meters: Int) -> List<Fi
   })
 }
 
-test "standing longer adds no distance" (
-  seed: u32,
-  came_from: Heading,
-  went: Heading,
-) {
+test "standing longer adds no distance" (seed: u32, came_from: Heading, went: Heading) {
   var rng = random.new(seed)
   interval = each(3, 5, 20)
   arrival = spoke(came_from, 0, -interval, rng.between(2 * interval, 14 * interval))

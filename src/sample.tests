@@ -29,6 +29,10 @@ test "so it is for a ride that goes around the block in a tunnel" {
   check_ride(each(4478, 4840), :jakarta, :tunnel)
 }
 
+test "so it is for a ride that turns back beside a wait" {
+  check_ride(each(1924, 723_372_425), :surabaya, :wait)
+}
+
 fn check_ride(seed: Int, region: Region, fault: Fault) {
   var rng = random.new(seed)
   made_up = ride(edit rng, region, fault)
@@ -43,12 +47,23 @@ fn check_ride(seed: Int, region: Region, fault: Fault) {
   }
 
   error = F64(compared.new_bill.millimeters) / 1000.0 - made_up.meters
-  expect -55.0 * F64(lost_hops) - 60.0 <= error <= 60.0
+  corners = if fault == :wait { corners_beside_wait(made_up.sent) } else { 0.0 }
+  expect -55.0 * F64(lost_hops) - corners - 60.0 <= error <= 60.0
 
   causes = compared.changes
     .filter(change => not went_around_the_block(change, made_up.sent))
     .map(change => change.cause)
   if cause_of(fault) is some(cause) { expect causes == [cause] } else { expect causes.is_empty() }
+}
+
+// A long stop takes in the riding near it, and is billed as one hop. So it may cut off this many
+// meters, which is none if the five hops on each side are in a straight line.
+fn corners_beside_wait(sent: [Fix]) -> F64 {
+  middle = sent.size / 2
+  path = sent[middle - 6..middle] + sent[middle + 60..middle + 65]
+  var millimeters = -fixes.distance(path[0], path[path.size - 1])
+  for i in 1..path.size { millimeters += fixes.distance(path[i - 1], path[i]) }
+  F64(millimeters) / 1000.0
 }
 
 // About one ride in 2,500 comes back to where its fixes were lost, and so seems to have stood

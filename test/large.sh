@@ -24,3 +24,20 @@ awk 'BEGIN {
 # The ride covers 4.31995 degrees of the equator, which is 480.4 km.
 grep -q 'new fare  .* for 480,3[0-9][0-9]\.[0-9] m' day
 grep -q '86399s moving, 0s waiting, 0s unknown' day
+
+# An hour at a tower, and then a ride of 3 km, and the rest of the day drifting on a circle of 29 m.
+awk 'BEGIN {
+  print "trip,region,time,latitude,longitude"
+  for (i = 0; i < 86400; i++) {
+    if (i < 3600) { east = 0; north = 5000 }
+    else if (i < 3900) { east = (i - 3600) * 10; north = 0 }
+    else { east = 3000 - 29 * cos((i - 3900) / 2); north = 29 * sin((i - 3900) / 2) }
+    printf "parked,jakarta,2027-01-04T%02d:%02d:%02dZ,%.7f,%.7f\n", \
+      i / 3600, i / 60 % 60, i % 60, north / 111195.08, 106 + east / 111195.08
+  }
+}' > parked.csv
+"$PROGRAM" compare parked.csv > parked
+
+# The stop begins at 2,970 m, which is the first record within 60 m of the circle's far side.
+grep -q 'new fare  .* for 2,970\.[0-9] m' parked
+grep -q '297s moving, 82502s waiting, 3600s unknown' parked
