@@ -32,9 +32,22 @@ spec fn are_drawn_from(runs: [Run], fixes: [Fix]) -> Bool {
 pub fn remove(fixes: [Fix], limit: SpeedLimit) -> List<Fix> {
   claim every fix in result { fixes.has(fix) }
 
+  // An excursion can hide a stay at an end, so those are looked for afterward. But the ones that
+  // already show go first, or a real wait between one and a spike could pass for an excursion.
+  var runs = split_at_jumps(fixes, limit)
+  remove_end_stays(edit runs, limit)
+  remove_excursions(edit runs, fixes, limit)
+  remove_end_stays(edit runs, limit)
+  runs.flat_map(run => run.fixes)
+}
+
+fn remove_excursions(edit runs: List<Run>, fixes: [Fix], limit: SpeedLimit) {
+  proved require are_drawn_from(runs, fixes)
+  claim are_drawn_from(runs, fixes)
+
   // Small excursions go first. Otherwise the pieces of a ride between spikes, which haven't been
   // joined up yet, could pass for excursions themselves.
-  var runs = split_at_jumps(fixes, limit), max_size = 1
+  var max_size = 1
   while max_size < 2 * fixes.size {
     invariant are_drawn_from(runs, fixes)
 
@@ -44,8 +57,6 @@ pub fn remove(fixes: [Fix], limit: SpeedLimit) -> List<Fix> {
     runs = kept
     max_size *= 2
   }
-
-  runs.flat_map(run => run.fixes)
 }
 
 fn split_at_jumps(fixes: [Fix], limit: SpeedLimit) -> List<Run> {
@@ -98,30 +109,19 @@ fn could_fool_the_chain(before: Run, run: Run, after: Run, limit: SpeedLimit) ->
     and can_reach(before.last(), after.first(), limit)
 }
 
-// Removes the excursions, and a stay that the phone jumps from at the start of a ride, or to at its
-// end. It may have been frozen there and not wrong, but the doubt goes the rider's way.
-pub fn remove_with_end_stays(fixes: [Fix], limit: SpeedLimit) -> List<Fix> {
-  claim every fix in result { fixes.has(fix) }
+// Removes a stay that the phone jumps from at the start of a ride, or to at its end. It may have
+// been frozen there and not wrong, but the doubt goes the rider's way.
+fn remove_end_stays(edit runs: List<Run>, limit: SpeedLimit) {
+  claim every run in runs { (old runs).has(run) }
 
-  // An excursion can hide an end stay, so they're looked for afterward. But those that already show
-  // go first, or a real wait between one and a spike could pass for an excursion.
-  remove_end_stays(remove(remove_end_stays(fixes, limit), limit), limit)
-}
-
-fn remove_end_stays(fixes: [Fix], limit: SpeedLimit) -> List<Fix> {
-  claim every fix in result { fixes.has(fix) }
-
-  runs = join_across_spikes(split_at_jumps(fixes, limit), limit)
-  var kept = copy fixes
-  if runs is [opening, ride, ..] and opening.is_stay() and not ride.is_stay() {
-    kept.retain(fix => fix > opening.last())
+  joined = join_across_spikes(runs, limit)
+  if joined is [opening, ride, ..] and opening.is_stay() and not ride.is_stay() {
+    runs.retain(run => run.first() > opening.last())
   }
 
-  if runs is [.., ride, closing] and closing.is_stay() and not ride.is_stay() {
-    kept.retain(fix => fix < closing.first())
+  if joined is [.., ride, closing] and closing.is_stay() and not ride.is_stay() {
+    runs.retain(run => run.first() < closing.first())
   }
-
-  kept
 }
 
 // Unlike in `travels`, a fix that's exactly 250 m away is still part of the stay.
@@ -129,12 +129,14 @@ fn Run.is_stay(self) -> Bool {
   @fixes.all(fix => distance(@first(), fix) <= place_millimeters)
 }
 
-// `remove` may leave a spike to the chain. But that jump is taken back too, so it mustn't cut off
-// the end of a ride and make it look like a second stay.
-fn join_across_spikes(take runs: List<Run>, limit: SpeedLimit) -> List<Run> {
+// Returns the runs between the jumps that remain. A spike that's left to the chain is taken back
+// too, so it mustn't cut off the end of a ride and make it look like a second stay.
+fn join_across_spikes(runs: [Run], limit: SpeedLimit) -> List<Run> {
   var joined = List<Run>()
-  for next in take runs {
-    if joined is [.., before, run] and is_spike(before, run, next, limit) {
+  for next in runs {
+    if joined is [.., run] and not is_jump(run.last(), next.first(), limit) {
+      joined[joined.size - 1].fixes.extend(next.fixes)
+    } else if joined is [.., before, run] and is_spike(before, run, next, limit) {
       joined.truncate(joined.size - 1)
       joined[joined.size - 1].fixes.extend(next.fixes)
     } else {

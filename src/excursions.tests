@@ -10,6 +10,13 @@ fn tower(from: Int, to: Int, north: Int = 3000) -> List<Fix> {
   List.filled_by(to - from, i => at(from + i, 2000 + i % 2 * 50, north))
 }
 
+// This leaves any stay at an end where it is.
+fn without_excursions(fixes: [Fix]) -> List<Fix> {
+  var runs = split_at_jumps(fixes, 90)
+  remove_excursions(edit runs, fixes, 90)
+  runs.flat_map(run => run.fixes)
+}
+
 expect remove([], 90).is_empty()
 
 test "a stay at a tower is removed, however long it would take to ride there" {
@@ -31,11 +38,12 @@ test "so is a stay that a few good fixes interrupt" {
 
 test "the ride between two jumps to one tower is kept" {
   fixes = tower(0, 1) + ride(1, 100) + tower(100, 101)
-  expect remove(fixes, 90) == fixes
+  expect without_excursions(fixes) == fixes
+  expect remove(fixes, 90) == ride(1, 100)
 }
 
 test "a wrong first fix doesn't take the start of the ride with it" {
-  expect remove(tower(0, 1) + ride(1, 200) + tower(200, 201) + ride(201, 900), 90)
+  expect without_excursions(tower(0, 1) + ride(1, 200) + tower(200, 201) + ride(201, 900))
     == tower(0, 1) + ride(1, 200) + ride(201, 900)
 }
 
@@ -74,46 +82,43 @@ test "a wait between two spikes is kept" {
 test "a stay at an end is removed, however long it lasts, and a wait before its jump is kept" {
   size = each(1, 30, 5000)
   waiting = List.filled_by(600, i => at(100 + i, 500))
-  expect remove_with_end_stays(tower(-size, 0) + ride(0, 100), 90) == ride(0, 100)
-  expect remove_with_end_stays(ride(0, 100) + waiting + tower(700, 700 + size), 90)
-    == ride(0, 100) + waiting
+  expect remove(tower(-size, 0) + ride(0, 100), 90) == ride(0, 100)
+  expect remove(ride(0, 100) + waiting + tower(700, 700 + size), 90) == ride(0, 100) + waiting
 }
 
 test "a stay at an end can spread over 250 m, and no more" {
   stay = [at(100, 0, 3000), at(120, 0, 3250)]
   expect distance(stay[0], stay[1]) == 250_000
-  expect remove_with_end_stays(ride(0, 100) + stay, 90) == ride(0, 100)
+  expect remove(ride(0, 100) + stay, 90) == ride(0, 100)
 
   second_ride = [at(100, 0, 3000), at(120, 0, 3251)]
-  expect remove_with_end_stays(ride(0, 100) + second_ride, 90) == ride(0, 100) + second_ride
+  expect remove(ride(0, 100) + second_ride, 90) == ride(0, 100) + second_ride
 }
 
 test "a stay is kept if there's only another stay across its jump" {
   stays = tower(100, 110) + tower(110, 120, north: -3000)
   fixes = each(stays, ride(0, 100) + stays, stays + ride(120, 220))
-  expect remove_with_end_stays(fixes, 90) == fixes
+  expect remove(fixes, 90) == fixes
 }
 
 test "a wait at an end is kept if the jump beside it is taken back" {
-  expect remove_with_end_stays(ride(0, 100) + tower(100, 400) + ride(400, 420), 90)
+  expect remove(ride(0, 100) + tower(100, 400) + ride(400, 420), 90)
     == ride(0, 100) + ride(400, 420)
-  expect remove_with_end_stays(ride(0, 20) + tower(20, 320) + ride(320, 420), 90)
-    == ride(0, 20) + ride(320, 420)
+  expect remove(ride(0, 20) + tower(20, 320) + ride(320, 420), 90) == ride(0, 20) + ride(320, 420)
 }
 
 test "an excursion doesn't hide a stay at an end" {
   waiting = List.filled_by(20, i => at(200 + i, 500))
   last_stay = tower(220, 230, north: -3000)
-  expect remove_with_end_stays(ride(0, 100) + tower(100, 200) + waiting + last_stay, 90)
-    == ride(0, 100) + waiting
+  expect remove(ride(0, 100) + tower(100, 200) + waiting + last_stay, 90) == ride(0, 100) + waiting
 }
 
-// With a fix every 20 seconds, the ride goes on too far from the spike for `remove` to take it.
+// With a fix every 20 seconds, the ride goes on too far from the spike for it to be an excursion.
 test "nor does a spike, even if it could have been ridden to from the stay" {
   stay = List.filled_by(100, i => at(20 * (i - 100), -5000))
   waited = each(1, 18)
   rest = List.filled_by(waited, i => at(20 * i, 0))
     + [at(20 * waited, 200, -3000)]
     + List.filled_by(20, i => at(20 * (waited + 1 + i), 400 + 200 * i))
-  expect remove_with_end_stays(stay + rest, 90) == rest
+  expect remove(stay + rest, 90) == rest
 }

@@ -87,7 +87,7 @@ fn measure_distinct(fixes: [Fix], limit: SpeedLimit) -> Measurement {
     limit,
   )
 
-  believed = chain.longest(excursions.remove_with_end_stays(fixes, limit), limit)
+  believed = chain.longest(excursions.remove(fixes, limit), limit)
   var measured = Measurement { believed, timeline: Timeline.new(fixes[0].time) }
   measured.timeline.extend(believed[0].time, :unknown)
 

@@ -10,7 +10,8 @@ const min_duration = 20s
 // Fixes within the radius of one spot can be twice as far from each other, and a little more once
 // their coordinates are rounded. Staying this close for a minute is slower than walking.
 const spread_millimeters = 2 * radius_millimeters + 100
-const long_duration = 1m
+
+fn spans_a_minute(from: Fix, to: Fix) -> Bool { to.time - from.time >= 1m }
 
 // The positions of the first and last fixes of a standstill that lasts a minute or more.
 pub data LongStop { first: Size, last: Size }
@@ -21,18 +22,27 @@ pub fn next_long_stop(chain: [Fix], from: Size) -> LongStop? {
   require from < chain.size
   claim if result is some(stop) { from <= stop.last < chain.size }
 
-  var first =
-    chain[..from].find_last_where(fix => chain[from].time - fix.time >= long_duration) else 0
-  for at in first..chain.size {
-    // No two of chain[first..=at] are further apart than drift can explain.
-    if chain[first..at].find_last_where(fix => distance(fix, chain[at]) > spread_millimeters)
-        is some(far) {
-      first += far + 1
+  // No two of chain[first..checked] are further apart than drift can explain.
+  var first = chain[..from].find_last_where(fix => spans_a_minute(fix, chain[from])) else 0
+  var checked = first
+  for at in from..chain.size {
+    if not spans_a_minute(chain[first], chain[at]) { continue }
+
+    // The newest go first, so that on a ride a few distances rule out most of the minute.
+    for later in reverse checked..=at {
+      if later <= first { break }
+      if chain[first..later].find_last_where(
+        fix => distance(fix, chain[later]) > spread_millimeters
+      ) is some(far) {
+        first += far + 1
+      }
     }
+
+    checked = at + 1
 
     // The minute may have begun as the motorcycle pulled up, but it ends at the spot. So measuring
     // from there takes in all the drift to come, however long it goes on.
-    if at >= from and chain[at].time - chain[first].time >= long_duration {
+    if spans_a_minute(chain[first], chain[at]) {
       return LongStop { first, last: last_within(chain, at, spread_millimeters) }
     }
   }
