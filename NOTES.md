@@ -5,6 +5,7 @@
   an end needs a ride on the other side of its jump, and here there's another stay. The records don't
   say which one is real, so the outermost isn't dropped, and a ride to it may be billed. That can
   fall short of rule 7. Dropping them all would mend it, and cost a driver whose phone froze twice.
+  One spike during a wait at an end does no harm, but two in a row to different places count as stays.
 - **Where does a crawl end and a stop begin?** Any minute of a slow crawl looks like standing, so rule
   4 can't hold to the meter there if the crawl is to be billed. In a stop that's reached or left at a
   crawl, or close to another stop or a turn, the drift can move the point where two billed hops meet.

@@ -93,4 +93,5 @@ Coordinates, times and regions are checked as they're read.
 ## Speed
 The whole input is held in memory. 20,000 made-up trips, which are 4.4 million records, take about
 5 seconds and 700 MB. A trip in which almost no two records fit together takes time by the square of
-its length, such as 13 seconds for 20,000 records.
+its length, such as 13 seconds for 20,000 records. A crawl takes longer the more records it has each
+minute: a whole day of one at ten records a second takes about 5 seconds.
