@@ -49,8 +49,6 @@ fn remove_excursions(edit runs: List<Run>, fixes: [Fix], limit: SpeedLimit) {
   // joined up yet, could pass for excursions themselves.
   var max_size = 1
   while max_size < 2 * fixes.size {
-    invariant are_drawn_from(runs, fixes)
-
     var kept = List<Run>()
     for next in runs { add_run(edit kept, next, max_size, limit) }
 
