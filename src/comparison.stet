@@ -20,15 +20,38 @@ pub data Comparison {
   changes: List<Change>,
 }
 
+// The Go module was asked what this region charges for the bill's distance, and that's the fare.
+pub spec fn is_priced(bill: Bill, region: Region) -> Bool {
+  any Legacy.fare(name, millimeters) returned rupiah {
+    name == region.name and millimeters == bill.millimeters and rupiah == bill.rupiah
+  }
+}
+
+// The Go module was asked to sum the trip's fixes, in the file's order, and that's the distance.
+pub spec fn is_summed(bill: Bill, trip: Trip) -> Bool {
+  any Legacy.distance(points) returned millimeters {
+    identical(points, trip.fixes().map(Point.from_fix)) and millimeters == bill.millimeters
+  }
+}
+
+// The new bill and the timeline are those of all the trip's fixes, under its region's limit.
+pub spec fn is_measured(compared: Comparison, trip: Trip) -> Bool {
+  expected = measurement.measure(trip.fixes(), trip.region.speed_limit)
+  compared.new_bill.millimeters == expected.millimeters
+    and identical(compared.timeline, expected.timeline)
+}
+
 pub fn compare(trip: Trip) -> Comparison {
-  // The new bill and the timeline are those of all the trip's fixes, under its region's limit.
+  claim if succeeds { result.id == trip.id and result.region == trip.region }
   claim if succeeds {
-    expected = measurement.measure(trip.records.map(record => record.fix), trip.region.speed_limit)
-    result.new_bill.millimeters == expected.millimeters
-      and identical(result.timeline, expected.timeline)
+    is_summed(result.old_bill, trip) and is_priced(result.old_bill, trip.region)
   }
 
-  sent = trip.records.map(record => record.fix)
+  claim if succeeds {
+    is_measured(result, trip) and is_priced(result.new_bill, trip.region)
+  }
+
+  sent = trip.fixes()
   measured = measurement.measure(sent, trip.region.speed_limit)
   old_bill = bill(trip.region, Legacy.distance(sent.map(Point.from_fix)))
   Comparison {

@@ -56,3 +56,15 @@ test "the causes add up to the difference in the fare" (first: Spot, spots: List
   expect compared.old_bill.rupiah + compared.changes.sum(change => change.rupiah)
     == compared.new_bill.rupiah
 }
+
+test "each fare is the region's tariff for its distance" (
+  region: Region,
+  first: Spot,
+  spots: List<Spot>,
+) {
+  sent = ([first] + spots).map(spot => spot.fix(200, 900))
+  compared = compare(trip_of(region, sent))
+  for priced in [compared.old_bill, compared.new_bill] {
+    expect priced.rupiah == Legacy.fare(region.name, priced.millimeters)
+  }
+}

@@ -9,6 +9,12 @@ pub data Record { line: Size, fix: Fix }
 // The records are in the file's order, which needn't be that of their times.
 pub data Trip { id: Text, region: Region, records: List<Record> } where records.size > 0
 
+pub fn Trip.fixes(self) -> List<Fix> {
+  claim result == @records.map(record => record.fix)
+
+  @records.map(record => record.fix)
+}
+
 pub table Problem | message: Str {
   bad_header      | "the first row has to name the columns trip, region, time, latitude and longitude"
   blank_trip      | "the trip has no id"
