@@ -41,15 +41,17 @@ pub spec fn is_measured(compared: Comparison, trip: Trip) -> Bool {
     and identical(compared.timeline, expected.timeline)
 }
 
-pub fn compare(trip: Trip) -> Comparison {
-  claim if succeeds { result.id == trip.id and result.region == trip.region }
-  claim if succeeds {
-    is_summed(result.old_bill, trip) and is_priced(result.old_bill, trip.region)
-  }
+pub spec fn is_comparison_of(compared: Comparison, trip: Trip) -> Bool {
+  compared.id == trip.id
+    and compared.region == trip.region
+    and is_summed(compared.old_bill, trip)
+    and is_priced(compared.old_bill, trip.region)
+    and is_measured(compared, trip)
+    and is_priced(compared.new_bill, trip.region)
+}
 
-  claim if succeeds {
-    is_measured(result, trip) and is_priced(result.new_bill, trip.region)
-  }
+pub fn compare(trip: Trip) -> Comparison {
+  claim if succeeds { is_comparison_of(result, trip) }
 
   sent = trip.fixes()
   measured = measurement.measure(sent, trip.region.speed_limit)

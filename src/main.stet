@@ -1,7 +1,7 @@
 import cli
 import io
 import system
-import ./comparison
+import ./comparison { Comparison }
 import ./regions { Region }
 import ./report
 import ./sample
@@ -37,24 +37,49 @@ table Failure   | exit_code: u8 {
 data Stop { failure: Failure, message: Text }
 
 fn compare(options: Compare) {
-  var all_trips = read_trips(options.file)
-  if options.region is some(region) {
-    for edit trip in all_trips { trip.region = region }
+  // What's printed is the report on the trips that were read, and nothing else.
+  claim if succeeds {
+    any read_trips(file) returned all_trips {
+      any compare_all(given, region) returned comparisons {
+        identical(file, options.file)
+          and identical(given, all_trips)
+          and region == options.region
+          and io.printed() == joined(report.sections(comparisons, options.summary))
+      }
+    }
   }
 
-  comparisons = all_trips.map(comparison.compare) catch e {
-    fail Stop { failure: :no_tariff, message: e.message }
+  comparisons = compare_all(read_trips(options.file), options.region)
+  print(report.sections(comparisons, options.summary))
+}
+
+// With a region, every trip is treated as if it had been ridden there.
+fn compare_all(take all_trips: List<Trip>, region: Region?) -> List<Comparison> {
+  claim if succeeds { result.size == all_trips.size }
+  claim if succeeds {
+    every i, trip in all_trips {
+      comparison.is_comparison_of(result[i], Trip { ..trip, region: region else trip.region })
+    }
   }
 
-  io.with_stdout(add => {
-    if not options.summary {
-      for compared in comparisons { add(report.trip(compared) + "\n") }
+  var comparisons = List<Comparison>()
+  for trip in take all_trips {
+    compared = comparison.compare(Trip { ..trip, region: region else trip.region }) catch e {
+      fail Stop { failure: :no_tariff, message: e.message }
     }
 
-    add(report.summary(comparisons))
-  }) catch e {
-    fail output_lost(e)
+    comparisons.push(compared)
   }
+
+  comparisons
+}
+
+spec fn joined(sections: [Text]) -> [u8] { sections.flat_map(section => section.bytes) }
+
+fn print(sections: [Text]) {
+  claim if succeeds { io.printed() == joined(sections) }
+
+  io.with_stdout(add => for section in sections { add(section) }) catch e { fail output_lost(e) }
 }
 
 fn read_trips(file: cli.FileOrDash?) -> List<Trip> {

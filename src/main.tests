@@ -1,5 +1,7 @@
 // These tests run the real main, and the real Go code, on a simulated machine.
+import glue
 import server/scenarios { CommandResult, run_command }
+import ./legacy { Legacy }
 
 // A ride north, with a jump of 5.5 km to the east on line 4.
 const ride = """
@@ -69,6 +71,14 @@ test "nothing is priced if the input is bad or missing" with scenarios {
 
     expect run_command("compare x")
       == CommandResult { exit_code: 2, stderr: "ridefare: \"x\": no such file or folder\n" }
+  })
+}
+
+test "a region with no tariff stops the run before anything is printed" with scenarios {
+  with_tool(() => {
+    Legacy.fare.answer_next(glue.LibraryError { message: "no tariff" })
+    expect run_command("compare ride.csv")
+      == CommandResult { exit_code: 4, stderr: "ridefare: no tariff\n" }
   })
 }
 

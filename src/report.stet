@@ -3,16 +3,88 @@ import printf
 import unicode
 import ./comparison { Bill, Comparison }
 import ./regions { Region }
+import ./timeline { Timeline }
 
-pub fn trip(compared: Comparison) -> Text {
-  time = compared.timeline
-  var text = """
-    Trip {printf.replace_control_chars(compared.id)} in {compared.region}
-      old fare  {describe_bill(compared.old_bill)}
-      new fare  {describe_bill(compared.new_bill)}
-      time      {time.moving} moving, {time.waiting} waiting, {time.unknown} unknown
+// What the claims below expect to be printed. These share no code with what prints it.
+spec fn in_rupiah(amount: Int) -> [u8] { "Rp".bytes + decimal_with_commas(amount) }
 
-    """
+spec fn in_meters(millimeters: Int) -> [u8] {
+  tenths = millimeters / 100 + if millimeters % 100 >= 50 { 1 } else { 0 }
+  decimal_with_commas(tenths / 10) + ".".bytes + signed_decimal(tenths % 10) + " m".bytes
+}
+
+spec fn as_change(amount: Int) -> [u8] {
+  if amount < 0 { return "-".bytes + in_rupiah(-amount) }
+  if amount > 0 { "+".bytes + in_rupiah(amount) } else { in_rupiah(0) }
+}
+
+spec fn shows_totals(row: [Text], label: [u8], comparisons: [Comparison]) -> Bool {
+  changes = comparisons.map(compared => compared.new_bill.rupiah - compared.old_bill.rupiah)
+  row.size == 7
+    and row[0].bytes == label
+    and row[1].bytes == decimal_with_commas(comparisons.size)
+    and row[2].bytes == decimal_with_commas(changes.count(change => change < 0))
+    and row[3].bytes == decimal_with_commas(changes.count(change => change > 0))
+    and row[4].bytes == in_rupiah(comparisons.sum(compared => compared.old_bill.rupiah))
+    and row[5].bytes == in_rupiah(comparisons.sum(compared => compared.new_bill.rupiah))
+    and row[6].bytes == as_change(changes.sum())
+}
+
+// Each trip in turn, unless only the summary is wanted, and then the totals.
+pub fn sections(comparisons: [Comparison], is_summary: Bool) -> List<Text> {
+  claim result.size == 1 + if is_summary { 0 } else { comparisons.size }
+  claim every i in 0..result.size - 1 {
+    heading(comparisons[i]).bytes.is_prefix_of(result[i].bytes)
+  }
+
+  claim result[result.size - 1] == align(summary_rows(comparisons))
+
+  var printed = List<Text>()
+  if not is_summary {
+    for compared in comparisons { printed.push(heading(compared) + causes(compared) + "\n") }
+  }
+
+  printed.push(align(summary_rows(comparisons)))
+  printed
+}
+
+fn heading(compared: Comparison) -> Text {
+  claim result.bytes
+    == "Trip {printf.replace_control_chars(compared.id)} in {compared.region}\n".bytes
+      + bill_line("old fare", compared.old_bill).bytes
+      + bill_line("new fare", compared.new_bill).bytes
+      + time_line(compared.timeline).bytes
+
+  "Trip {printf.replace_control_chars(compared.id)} in {compared.region}\n"
+    + bill_line("old fare", compared.old_bill)
+    + bill_line("new fare", compared.new_bill)
+    + time_line(compared.timeline)
+}
+
+fn bill_line(label: Str, bill: Bill) -> Text {
+  claim if bill.millimeters >= 0 {
+    result.bytes
+      == "  {label}  ".bytes
+        + in_rupiah(bill.rupiah)
+        + " for ".bytes
+        + in_meters(bill.millimeters)
+        + "\n".bytes
+  }
+
+  "  {label}  {rupiah(bill.rupiah)} for {meters(bill.millimeters)}\n"
+}
+
+fn time_line(time: Timeline) -> Text {
+  claim result.bytes
+    == "  time      {seconds(time.moving)} moving, ".bytes
+      + "{seconds(time.waiting)} waiting, {seconds(time.unknown)} unknown\n".bytes
+
+  (moving, waiting, unknown) = (seconds(time.moving), seconds(time.waiting), seconds(time.unknown))
+  "  time      {moving} moving, {waiting} waiting, {unknown} unknown\n"
+}
+
+fn causes(compared: Comparison) -> Text {
+  var text = ""
   for change in compared.changes {
     text.add("  {signed(change.rupiah, rupiah)} for {change.cause.description}\n")
     for finding in change.findings {
@@ -23,8 +95,25 @@ pub fn trip(compared: Comparison) -> Text {
   text
 }
 
-// A table with a row for each region that has trips, and one for all of them.
-pub fn summary(comparisons: [Comparison]) -> Text {
+fn align(rows: [List<Text>]) -> Text {
+  unicode.format_table(rows, [:left, :right, :right, :right, :right, :right, :right])
+}
+
+// A row for each region that has trips, and one for all of them.
+fn summary_rows(comparisons: [Comparison]) -> List<List<Text>> {
+  claim result.size >= 2
+  claim shows_totals(result[result.size - 1], "all", comparisons)
+  claim every row in result[1..result.size - 1] {
+    any region in Region.all {
+      shows_totals(row, region.name, comparisons.filter(compared => compared.region == region))
+    }
+  }
+
+  claim every region in Region.all {
+    in_region = comparisons.filter(compared => compared.region == region)
+    in_region.is_empty() or any row in result { shows_totals(row, region.name, in_region) }
+  }
+
   var rows: List<List<Text>> = [
     ["region", "trips", "cheaper", "dearer", "old fares", "new fares", "change"],
   ]
@@ -34,10 +123,12 @@ pub fn summary(comparisons: [Comparison]) -> Text {
   }
 
   rows.push(summary_row("all", comparisons))
-  unicode.format_table(rows, [:left, :right, :right, :right, :right, :right, :right])
+  rows
 }
 
 fn summary_row(label: Str, comparisons: [Comparison]) -> List<Text> {
+  claim shows_totals(result, label, comparisons)
+
   cheaper = comparisons.count(compared => compared.new_bill.rupiah < compared.old_bill.rupiah)
   dearer = comparisons.count(compared => compared.new_bill.rupiah > compared.old_bill.rupiah)
   old_fares = comparisons.sum(compared => compared.old_bill.rupiah)
@@ -52,8 +143,6 @@ fn summary_row(label: Str, comparisons: [Comparison]) -> List<Text> {
     signed(new_fares - old_fares, rupiah),
   ]
 }
-
-fn describe_bill(bill: Bill) -> Text { "{rupiah(bill.rupiah)} for {meters(bill.millimeters)}" }
 
 // As in "lines 4-6, 9". Another trip's rows may be in between, so only neighbors make a range.
 fn describe_lines(lines: [Size]) -> Text {
@@ -71,9 +160,13 @@ fn describe_lines(lines: [Size]) -> Text {
   text
 }
 
+fn seconds(duration: Duration) -> Text { "{duration}" }
+
 fn rupiah(amount: Int) -> Text { "Rp{amount.with_commas()}" }
 
 fn meters(millimeters: Int) -> Text {
+  claim if millimeters >= 0 { result.bytes == in_meters(millimeters) }
+
   tenths = (millimeters + 50) / 100
   "{(tenths / 10).with_commas()}.{tenths % 10} m"
 }

@@ -6,3 +6,10 @@ expect describe_lines([9, 8]) == "lines 9, 8"
 expect signed(-1500, rupiah) == "-Rp1,500"
 expect signed(0, rupiah) == "Rp0"
 expect signed(1_234_960, meters) == "+1,235.0 m"
+
+test meters {
+  0       => "0.0 m"
+  49      => "0.0 m"
+  50      => "0.1 m"
+  999_950 => "1,000.0 m"
+}

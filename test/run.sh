@@ -40,3 +40,6 @@ expect_text err "isn't UTF-8"
 
 expect_exit 2 "$PROGRAM" compare --region atlantis ride.csv
 expect_text err jakarta
+
+expect_exit 3 sh -c '"$PROGRAM" compare ride.csv > /dev/full'
+expect_text err 'the output is incomplete'
