@@ -33,37 +33,146 @@ InvalidLine is Shown {
 
 pub const columns: List<Text> = ["trip", "region", "time", "latitude", "longitude"]
 
+pub data Row { id: Text, region: Region, record: Record }
+
+// The file's rows, one by one. Only claims and tests call this, as it keeps an id for each row.
+pub fn rows_of(text: Str) -> List<Row> {
+  var reader = csv.named_reader(text, ','), rows = List<Row>()
+  while reader.next() { rows.push(read_row(reader)) }
+  rows
+}
+
+fn read_row(row: csv.Reader) -> Row {
+  Row { id: cell(row, "trip"), region: read_region(row), record: read_record(row) }
+}
+
+// The trip has all the rows with its id and no others, and they're all in its region.
+pub spec fn is_gathered_from(trip: Trip, rows: [Row]) -> Bool {
+  trip.records == rows.filter(row => row.id == trip.id).map(row => row.record)
+    and every row in rows {
+      if row.id == trip.id { row.region == trip.region }
+    }
+}
+
+spec fn are_gathered_from(trips: Map<Text, Trip>, rows: [Row]) -> Bool {
+  (every id, trip in trips { trip.id == id and is_gathered_from(trip, rows) })
+    and every row in rows { trips.has(row.id) }
+}
+
+pub spec fn is_each_row_in_one_trip(trips: [Trip], rows: [Row]) -> Bool {
+  (every trip in trips { is_gathered_from(trip, rows) })
+    and (every row in rows {
+      any trip in trips { trip.id == row.id }
+    })
+    and every j in 0..trips.size {
+      every i in 0..j { trips[i].id != trips[j].id }
+    }
+}
+
 // Returns the trips in the order of their first rows. Different trips' rows may be mixed.
 pub fn read(text: Str) -> List<Trip> {
-  var rows = csv.named_reader(text, ','), trips = Map<Text, Trip>()
-  if not columns.all(column => rows.names.has(column)) {
-    fail InvalidLine { line: rows.line, problem: :bad_header }
+  claim if succeeds {
+    if rows_of(text) returns rows { is_each_row_in_one_trip(result, rows) }
   }
 
-  while rows.next() {
-    add_row(edit trips, rows) catch problem { fail InvalidLine { line: rows.line, problem } }
+  var reader = csv.named_reader(text, ','), trips = Map<Text, Trip>()
+  if not columns.all(column => reader.names.has(column)) {
+    fail InvalidLine { line: reader.line, problem: :bad_header }
   }
 
+  spec var count = 0
+  spec var done = List<Row>()
+  while reader.next() {
+    invariant if rows_of(text) returns _ {
+      identical(reader, rows_of.given(text).after(count).reader)
+    }
+
+    invariant if rows_of(text) returns _ { identical(done, rows_of.given(text).after(count).rows) }
+    invariant are_gathered_from(trips, done)
+
+    {
+      id = cell(reader, "trip")
+      if id.is_empty() { fail Problem.blank_trip }
+      add_row(edit trips, id, read_region(reader), read_record(reader), proof_only(done))
+    } catch problem {
+      fail InvalidLine { line: reader.line, problem }
+    }
+
+    spec count += 1
+    spec done += [read_row(reader)]
+  }
+
+  proof values_hold_each_row(trips, done)
   trips.values()
 }
 
-fn add_row(edit trips: Map<Text, Trip>, row: csv.Reader) {
-  id = cell(row, "trip")
-  if id.is_empty() { fail Problem.blank_trip }
-  region = Region.from_name(cell(row, "region")) else fail Problem.bad_region
-  fix = Fix {
-    time: time.parse(cell(row, "time")) else fail Problem.bad_time,
-    latitude: read_latitude(cell(row, "latitude")) else fail Problem.bad_latitude,
-    longitude: read_longitude(cell(row, "longitude")) else fail Problem.bad_longitude,
+proof fn values_hold_each_row(trips: Map<Text, Trip>, rows: [Row]) {
+  require are_gathered_from(trips, rows)
+  claim is_each_row_in_one_trip(trips.values(), rows)
+
+  prove every i, trip in trips.values() { trip.id == trips.keys()[i] }
+}
+
+fn add_row(
+  edit trips: Map<Text, Trip>,
+  id: Str,
+  region: Region,
+  record: Record,
+  done: ProofOnly<List<Row>>,
+) {
+  proved require are_gathered_from(trips, done)
+  claim if succeeds {
+    are_gathered_from(trips, done + [Row { id, region, record }])
   }
 
-  record = Record { line: row.line, fix }
   if edit trips.get(id) is some(trip) {
     if trip.region != region { fail Problem.second_region }
     trip.records.push(record)
   } else {
     trips[id] = Trip { id, region, records: [record] }
   }
+}
+
+fn read_region(row: csv.Reader) -> Region {
+  Region.from_name(cell(row, "region")) else fail Problem.bad_region
+}
+
+fn read_record(row: csv.Reader) -> Record {
+  fix = read_fix(cell(row, "time"), cell(row, "latitude"), cell(row, "longitude"))
+  Record { line: row.line, fix }
+}
+
+fn read_fix(timestamp: Str, latitude: Str, longitude: Str) -> Fix {
+  Fix {
+    time: time.parse(timestamp) else fail Problem.bad_time,
+    latitude: read_latitude(latitude) else fail Problem.bad_latitude,
+    longitude: read_longitude(longitude) else fail Problem.bad_longitude,
+  }
+}
+
+// A record is the same in any time zone, and with any number of zeros after its coordinates.
+pub proof fn spelling_changes_nothing(
+  times: [Text; 2],
+  latitudes: [Text; 2],
+  longitudes: [Text; 2],
+) {
+  require is_same_instant(times[0], times[1])
+  require is_same_number(latitudes[0], latitudes[1]), is_same_number(longitudes[0], longitudes[1])
+  claim if read_fix(times[0], latitudes[0], longitudes[0]) returns fix {
+    read_fix(times[1], latitudes[1], longitudes[1]) == fix
+  }
+}
+
+// By RFC 3339, whatever their offsets from UTC.
+spec fn is_same_instant(one: Str, other: Str) -> Bool {
+  time.parsed_timestamp(one) is some((seconds, nanoseconds, _))
+    and time.parsed_timestamp(other) is some((other_seconds, other_nanoseconds, _))
+    and (seconds, nanoseconds) == (other_seconds, other_nanoseconds)
+}
+
+// Both have only zeros after their seventh place.
+spec fn is_same_number(one: Str, other: Str) -> Bool {
+  Degrees.read(one) is some(degrees) and Degrees.read(other) == degrees
 }
 
 fn cell(row: csv.Reader, column: Str) -> Str {
@@ -73,5 +182,7 @@ fn cell(row: csv.Reader, column: Str) -> Str {
 fn read_latitude(text: Str) -> Latitude? { Latitude.of(try read_degrees(text)) }
 fn read_longitude(text: Str) -> Longitude? { Longitude.of(try read_degrees(text)) }
 
-// Phones write floats, with any number of places, so this rounds them.
-fn read_degrees(text: Str) -> Degrees? { Degrees.from_float(try text.to_float(), :half_even) }
+// Phones write floats, with any number of places, so this rounds those that it can't read exactly.
+fn read_degrees(text: Str) -> Degrees? {
+  Degrees.read(text) else Degrees.from_float(try text.to_float(), :half_even)
+}

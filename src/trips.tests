@@ -48,4 +48,30 @@ test "damaged input is read or refused, and never panics" (position: u16, new_by
     limits: tasks.Limits { cpu: :total(1s), memory: 1 << 28 },
     () => read(input.utf8_lossy()).size catch _ { 0 },
   )
+
+  // The claim on `read` is about these rows, so it would say nothing if they were refused.
+  trips = read(input.utf8_lossy()) catch _ { return }
+  expect rows_of(input.utf8_lossy()).size == trips.sum(trip => trip.records.size)
+}
+
+test "a coordinate is the same to any number of places, as an exact number or as a float" (
+  longitude: Longitude,
+) {
+  float = fixes.to_float(longitude)
+  written = each("{longitude}", "{longitude}000", "{float}", float.to_fixed(9), float.to_fixed(17))
+  expect read_longitude(written) == longitude
+}
+
+test read_degrees {
+  "0.00000005"  => 0
+  "0.00000015"  => 0.0000002
+  "-0.00000004" => 0
+  "-0.0"        => 0
+  "+1.068e2"    => 106.8
+}
+
+test "the rows that the claims speak of are the file's" {
+  text = header + row + row.replace("a,jakarta", "b,bandung") + "\n" + row
+  expect rows_of(text).map(each_row => "{each_row.id} {each_row.region} {each_row.record.line}")
+    == ["a jakarta 2", "b bandung 3", "a jakarta 5"]
 }
