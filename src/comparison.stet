@@ -36,9 +36,10 @@ pub spec fn is_summed(bill: Bill, trip: Trip) -> Bool {
 
 // The new bill and the timeline are those of all the trip's fixes, under its region's limit.
 pub spec fn is_measured(compared: Comparison, trip: Trip) -> Bool {
-  expected = measurement.measure(trip.fixes(), trip.region.speed_limit)
-  compared.new_bill.millimeters == expected.millimeters
-    and identical(compared.timeline, expected.timeline)
+  (fixes, limit) = (trip.fixes(), trip.region.speed_limit)
+  measurement.measure(fixes, limit) returns _
+    and compared.new_bill.millimeters == measurement.measure(fixes, limit).millimeters
+    and identical(compared.timeline, measurement.measure(fixes, limit).timeline)
 }
 
 pub spec fn is_comparison_of(compared: Comparison, trip: Trip) -> Bool {
@@ -48,6 +49,23 @@ pub spec fn is_comparison_of(compared: Comparison, trip: Trip) -> Bool {
     and is_priced(compared.old_bill, trip.region)
     and is_measured(compared, trip)
     and is_priced(compared.new_bill, trip.region)
+}
+
+// With a region, every trip is treated as if it had been ridden there.
+pub fn compare_all(take all_trips: List<Trip>, region: Region?) -> List<Comparison> {
+  claim if succeeds { result.size == all_trips.size }
+  claim if succeeds {
+    every i, trip in all_trips {
+      is_comparison_of(result[i], Trip { ..trip, region: region else trip.region })
+    }
+  }
+
+  var comparisons = List<Comparison>()
+  for trip in take all_trips {
+    comparisons.push(compare(Trip { ..trip, region: region else trip.region }))
+  }
+
+  comparisons
 }
 
 pub fn compare(trip: Trip) -> Comparison {

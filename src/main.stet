@@ -1,7 +1,7 @@
 import cli
 import io
 import system
-import ./comparison { Comparison }
+import ./comparison
 import ./regions { Region }
 import ./report
 import ./sample
@@ -40,7 +40,7 @@ fn compare(options: Compare) {
   // What's printed is the report on the trips that were read, and nothing else.
   claim if succeeds {
     any read_trips(file) returned all_trips {
-      any compare_all(given, region) returned comparisons {
+      any comparison.compare_all(given, region) returned comparisons {
         identical(file, options.file)
           and identical(given, all_trips)
           and region == options.region
@@ -49,29 +49,12 @@ fn compare(options: Compare) {
     }
   }
 
-  comparisons = compare_all(read_trips(options.file), options.region)
+  all_trips = read_trips(options.file)
+  comparisons = comparison.compare_all(all_trips, options.region) catch e {
+    fail Stop { failure: :no_tariff, message: e.message }
+  }
+
   print(report.sections(comparisons, options.summary))
-}
-
-// With a region, every trip is treated as if it had been ridden there.
-fn compare_all(take all_trips: List<Trip>, region: Region?) -> List<Comparison> {
-  claim if succeeds { result.size == all_trips.size }
-  claim if succeeds {
-    every i, trip in all_trips {
-      comparison.is_comparison_of(result[i], Trip { ..trip, region: region else trip.region })
-    }
-  }
-
-  var comparisons = List<Comparison>()
-  for trip in take all_trips {
-    compared = comparison.compare(Trip { ..trip, region: region else trip.region }) catch e {
-      fail Stop { failure: :no_tariff, message: e.message }
-    }
-
-    comparisons.push(compared)
-  }
-
-  comparisons
 }
 
 spec fn joined(sections: [Text]) -> [u8] { sections.flat_map(section => section.bytes) }
@@ -83,6 +66,10 @@ fn print(sections: [Text]) {
 }
 
 fn read_trips(file: cli.FileOrDash?) -> List<Trip> {
+  claim if succeeds {
+    last trips.read(_) returned all_trips and identical(all_trips, result)
+  }
+
   input = io.reader_or_stdin(file?.path()).read_all() catch e {
     fail Stop { failure: :unreadable, message: "{e}" }
   }
