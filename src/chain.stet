@@ -7,6 +7,12 @@ pub spec fn is_chain(chain: [Fix], limit: SpeedLimit) -> Bool {
   every i in 1..chain.size { is_plausible(chain[i - 1], chain[i], limit) }
 }
 
+pub spec fn is_in_order(chain: [Fix]) -> Bool {
+  every j in 0..chain.size {
+    every i in 0..j { chain[i].time < chain[j].time }
+  }
+}
+
 // The best chain that ends at some fix.
 data Ending { count: Int, millimeters: Int, previous: Size? }
 
@@ -18,7 +24,7 @@ fn Ending.beats(self, other: Ending) -> Bool {
 // The fixes have to be in order of time. Every fix is weighed against the rest of the trip, so a
 // wrong first one is dropped like any other.
 pub fn longest(fixes: [Fix], limit: SpeedLimit) -> List<Fix> {
-  claim is_chain(result, limit)
+  claim is_chain(result, limit) and is_in_order(result)
   claim every fix in result { fixes.has(fix) }
 
   endings = best_endings(fixes, limit)

@@ -1,5 +1,5 @@
 // Tells a phone that's drifting at a standstill from one that's traveling.
-import ./chain { is_chain }
+import ./chain { is_chain, is_in_order }
 import ./fixes { Fix, can_reach, distance, is_plausible }
 import ./regions { SpeedLimit }
 
@@ -13,41 +13,112 @@ const spread_millimeters = 2 * radius_millimeters + 100
 
 fn spans_a_minute(from: Fix, to: Fix) -> Bool { to.time - from.time >= 1m }
 
-// The positions of the first and last fixes of a standstill that lasts a minute or more.
-pub data LongStop { first: Size, last: Size }
+// The claims spell out README.md's limits, and don't use the constants above.
+
+// No two of chain[start..end] are over 60.1 m apart.
+spec fn are_close(chain: [Fix], start: Int, end: Int) -> Bool {
+  0 <= start and end <= chain.size and every j in start..end {
+    every i in start..j { distance(chain[i], chain[j]) <= 60_100 }
+  }
+}
+
+// From `first` to `last` is a minute or more in which no two fixes are over 60.1 m apart.
+pub spec fn is_still_minute(chain: [Fix], first: Int, last: Int) -> Bool {
+  0 <= first < last < chain.size
+    and chain[last].time.micros() - chain[first].time.micros() >= 60_000_000
+    and are_close(chain, first, last + 1)
+}
+
+// `last` is the last position before the phone is further than this from chain[center].
+spec fn is_last_within(chain: [Fix], center: Int, last: Int, millimeters: Int) -> Bool {
+  0 <= center <= last < chain.size
+    and (every i in center + 1..last + 1 { distance(chain[center], chain[i]) <= millimeters })
+    and (last + 1 == chain.size or distance(chain[center], chain[last + 1]) > millimeters)
+}
+
+pub spec fn is_short_stop(chain: [Fix], first: Int, last: Int) -> Bool {
+  is_last_within(chain, first, last, 30_000)
+    and chain[last].time.micros() - chain[first].time.micros() >= 20_000_000
+}
+
+pub spec fn is_long_stop(chain: [Fix], first: Int, center: Int, last: Int) -> Bool {
+  is_still_minute(chain, first, center) and is_last_within(chain, center, last, 60_100)
+}
+
+// A standstill of a minute or more: the positions of its first fix, of the one that ends its still
+// minute, and of its last.
+pub data LongStop { first: Size, center: Size, last: Size }
+
+// No still minute that reaches `from` ends before the stop's does, or has time from there on that
+// comes before the stop.
+spec fn misses_nothing(chain: [Fix], from: Int, found: LongStop?) -> Bool {
+  every last in from..chain.size {
+    every first in 0..last {
+      if is_still_minute(chain, first, last) {
+        found is some(stop) and stop.center <= last and (stop.first <= first or stop.first < from)
+      }
+    }
+  }
+}
 
 // Finds the next long stop that reaches `from` or beyond. In a crawl it begins before `from`, and
 // so overlaps the one before it.
 pub fn next_long_stop(chain: [Fix], from: Size) -> LongStop? {
   require from < chain.size
-  claim if result is some(stop) { from <= stop.last < chain.size }
+  proved require is_in_order(chain)
+  claim if result is some(stop) { from <= stop.center <= stop.last < chain.size }
+  claim if result is some(stop) { is_long_stop(chain, stop.first, stop.center, stop.last) }
+  claim misses_nothing(chain, from, result)
 
-  // No two of chain[first..checked] are further apart than drift can explain.
   var first = chain[..from].find_last_where(fix => spans_a_minute(fix, chain[from])) else 0
   var checked = first
+  spec earliest = first
   for at in from..chain.size {
-    if not spans_a_minute(chain[first], chain[at]) { continue }
-
-    // The newest go first, so that on a ride a few distances rule out most of the minute.
-    for later in reverse checked..=at {
-      if later <= first { break }
-      if chain[first..later].find_last_where(
-        fix => distance(fix, chain[later]) > spread_millimeters
-      ) is some(far) {
-        first += far + 1
-      }
+    invariant earliest <= first <= at and checked <= at and are_close(chain, first, checked)
+    invariant first == earliest or not are_close(chain, first - 1, at)
+    invariant every last in from..at {
+      every start in 0..last { not is_still_minute(chain, start, last) }
     }
 
+    if not spans_a_minute(chain[first], chain[at]) { continue }
+    first = first_close(chain, first, checked, at)
     checked = at + 1
 
     // The minute may have begun as the motorcycle pulled up, but it ends at the spot. So measuring
     // from there takes in all the drift to come, however long it goes on.
     if spans_a_minute(chain[first], chain[at]) {
-      return LongStop { first, last: last_within(chain, at, spread_millimeters) }
+      return LongStop { first, center: at, last: last_within(chain, at, spread_millimeters) }
     }
   }
 
   none
+}
+
+// Returns the first position, of `start` and those after it, from which no two fixes up to `last`
+// are further apart than drift can explain. That's already known of those before `checked`.
+fn first_close(chain: [Fix], start: Size, checked: Size, last: Size) -> Size {
+  require start <= last < chain.size, checked <= last
+  proved require are_close(chain, start, checked)
+  claim start <= result <= last and are_close(chain, result, last + 1)
+  claim result == start or not are_close(chain, result - 1, last + 1)
+
+  // The newest go first, so that on a ride a few distances rule out most of the minute.
+  var first = start
+  for later in reverse checked..last + 1 {
+    invariant start <= first <= last
+    invariant first == start or not are_close(chain, first - 1, last + 1)
+    invariant every j in later..last + 1 {
+      every i in first..j { distance(chain[i], chain[j]) <= 60_100 }
+    }
+
+    if later <= first { break }
+    if chain[first..later].find_last_where(fix => distance(fix, chain[later]) > spread_millimeters)
+        is some(far) {
+      first += far + 1
+    }
+  }
+
+  first
 }
 
 // Returns the position of the last fix in the standstill that begins at `first`, or `first` if none
@@ -77,6 +148,12 @@ pub fn last_position(chain: [Fix], first: Size, long_stop: LongStop?, limit: Spe
 }
 
 fn end_of_short_stop(chain: [Fix], first: Size) -> Size {
+  require first < chain.size
+  claim result == first or is_short_stop(chain, first, result)
+  claim every last in first..chain.size {
+    if is_short_stop(chain, first, last) { result == last }
+  }
+
   last = last_within(chain, first, radius_millimeters)
   if chain[last].time - chain[first].time < min_duration { first } else { last }
 }
@@ -85,6 +162,7 @@ fn end_of_short_stop(chain: [Fix], first: Size) -> Size {
 fn last_within(chain: [Fix], center: Size, millimeters: Int) -> Size {
   require center < chain.size
   claim center <= result < chain.size
+  claim is_last_within(chain, center, result, millimeters)
 
   var last = center
   while last + 1 < chain.size and distance(chain[center], chain[last + 1]) <= millimeters {

@@ -17,14 +17,15 @@ test "a trip can end in one" {
 }
 
 test "a long stop takes a minute in which no two fixes are over 60.1 m apart" {
-  expect next_long_stop([at(0, 30), at(30, -30), at(60, 30)], 0) == LongStop { first: 0, last: 2 }
+  expect next_long_stop([at(0, 30), at(30, -30), at(60, 30)], 0)
+    == LongStop { first: 0, center: 2, last: 2 }
   expect next_long_stop([at(0, 30), at(30, -30), at(59, 30)], 0) is none
   expect next_long_stop([at(0, 0), at(20, 31), at(40, -30), at(60, 0)], 0) is none
 }
 
 test "it lasts until the phone is over 60.1 m from where that minute ended" {
   fixes = [at(0, -200), at(10, -85), at(40, -30), at(70, -30), at(80, 30), at(90, 31)]
-  expect next_long_stop(fixes, 0) == LongStop { first: 1, last: 4 }
+  expect next_long_stop(fixes, 0) == LongStop { first: 1, center: 3, last: 4 }
 }
 
 test "a short stop ends where a long one begins" {
