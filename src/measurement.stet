@@ -3,7 +3,7 @@ import ./chain
 import ./excursions
 import ./fixes { Fix, distance, is_plausible, is_within_limit }
 import ./regions { SpeedLimit }
-import ./standstill
+import ./standstill { Step }
 import ./timeline { Activity, Timeline }
 
 // If no fix is believed for longer than this, nobody knows whether the motorcycle was moving.
@@ -88,52 +88,51 @@ fn measure_distinct(fixes: [Fix], limit: SpeedLimit) -> Measurement {
   )
 
   believed = chain.longest(excursions.remove(fixes, limit), limit)
-  var measured = Measurement { believed, timeline: Timeline.new(fixes[0].time) }
-  measured.timeline.extend(believed[0].time, :unknown)
-
-  var first: Size = 0, long_stop = standstill.next_long_stop(believed, 0)
-  loop {
-    invariant measured.timeline.start == fixes[0].time
-    invariant first < believed.size and measured.timeline.end == believed[first].time
+  steps = standstill.steps_of(believed, limit)
+  timeline = count_time(believed, steps, fixes[0].time, fixes[fixes.size - 1].time)
+  var measured = Measurement { believed, timeline }
+  spec var from = 0
+  for at, step in steps {
+    invariant from == if at > 0 and steps[at - 1].is_drift { steps[at - 1].from } else { at }
+    invariant 0 <= from <= at
     invariant is_fairly_billed(measured.billed, fixes, limit)
-    invariant every hop in measured.billed { hop.to.time <= believed[first].time }
+    invariant every hop in measured.billed { hop.to.time <= believed[from].time }
     invariant measured.millimeters == total_length(measured.billed)
     invariant is_within_limit(
       measured.millimeters,
-      believed[first].time.micros() - fixes[0].time.micros(),
+      believed[from].time.micros() - fixes[0].time.micros(),
       limit,
     )
 
-    last = standstill.last_position(believed, first, long_stop, limit)
-    for fix in believed[first + 1..last + 1] {
-      measured.jitter.push(fix)
-      count_time(edit measured.timeline, fix, :waiting)
-    }
-
-    next = believed.get(last + 1) else break
-    if long_stop is some(stop) and stop.last <= last {
-      long_stop = standstill.next_long_stop(believed, last + 1)
-    }
-
-    is_waiting = long_stop is some(stop) and stop.first <= last
-    count_time(edit measured.timeline, next, if is_waiting { :waiting } else { :moving })
-    hop = Hop { from: believed[first], to: next }
-    if next.time - believed[last].time > max_billed_gap {
+    hop = Hop { from: believed[step.from], to: believed[at + 1] }
+    if step.is_drift {
+      measured.jitter.push(hop.to)
+    } else if hop.to.time - believed[at].time > max_billed_gap {
       measured.blackouts.push(hop)
     } else {
       measured.billed.push(hop)
       measured.millimeters += distance(hop.from, hop.to)
     }
 
-    first = last + 1
+    spec from = if step.is_drift { from } else { at + 1 }
   }
 
-  measured.timeline.extend(fixes[fixes.size - 1].time, :unknown)
   measured
 }
 
-// Counts the time up to this fix as the activity, unless the gap is too long to tell.
-fn count_time(edit timeline: Timeline, fix: Fix, activity: Activity) {
-  is_known = fix.time - timeline.end <= max_known_gap
-  timeline.extend(fix.time, if is_known { activity } else { :unknown })
+fn count_time(believed: [Fix], steps: [Step], start: Moment, end: Moment) -> Timeline {
+  require believed.size == steps.size + 1
+  claim result.start == start and result.end == end
+  claim start <= believed[0].time and believed[steps.size].time <= end
+
+  var timeline = Timeline.new(start)
+  timeline.extend(believed[0].time, :unknown)
+  for at, step in steps {
+    time = believed[at + 1].time
+    activity: Activity = if step.is_waiting { :waiting } else { :moving }
+    timeline.extend(time, if time - timeline.end <= max_known_gap { activity } else { :unknown })
+  }
+
+  timeline.extend(end, :unknown)
+  timeline
 }

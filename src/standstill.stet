@@ -47,7 +47,92 @@ pub spec fn is_long_stop(chain: [Fix], first: Int, center: Int, last: Int) -> Bo
 
 // A standstill of a minute or more: the positions of its first fix, of the one that ends its still
 // minute, and of its last.
-pub data LongStop { first: Size, center: Size, last: Size }
+data LongStop { first: Size, center: Size, last: Size }
+
+// The fixes at these two positions are in one still minute.
+pub spec fn are_in_a_still_minute(chain: [Fix], from: Int, to: Int) -> Bool {
+  any last in to..chain.size {
+    any first in 0..from + 1 { is_still_minute(chain, first, last) }
+  }
+}
+
+// The fix at this position is in a stop of either kind.
+pub spec fn is_at_rest(chain: [Fix], at: Int) -> Bool {
+  any first in 0..at + 1 {
+    any last in at..chain.size {
+      is_short_stop(chain, first, last)
+        or any center in first..last + 1 { is_long_stop(chain, first, center, last) }
+    }
+  }
+}
+
+// A shortcut is no faster than the hops that it replaces. That's so on a sphere, but floats can't
+// promise it.
+pub spec fn has_plausible_shortcuts(chain: [Fix], limit: SpeedLimit) -> Bool {
+  every j in 0..chain.size {
+    every i in 0..j { is_plausible(chain[i], chain[j], limit) }
+  }
+}
+
+// What happened between one fix of a chain and the next.
+pub data Step {
+  from: Size,      // the position of the latest fix before the next that isn't drift
+  is_drift: Bool,  // the next fix only drifts at a standstill, so no hop ends there
+  is_waiting: Bool,
+}
+
+// The step from chain[at] to the next fix.
+pub spec fn is_right(step: Step, chain: [Fix], at: Int, limit: SpeedLimit) -> Bool {
+  step.from <= at < chain.size - 1
+    and (step.is_drift or is_plausible(chain[step.from], chain[at + 1], limit))
+    and (if step.is_drift { step.is_waiting and is_at_rest(chain, at + 1) })
+    and (if step.is_waiting { is_at_rest(chain, at) })
+    and (if are_in_a_still_minute(chain, at, at + 1) { step.is_waiting })
+    and if not step.is_drift and has_plausible_shortcuts(chain, limit) {
+      not are_in_a_still_minute(chain, step.from, at + 1)
+    }
+}
+
+pub spec fn are_linked(steps: [Step]) -> Bool {
+  every at, step in steps {
+    step.from == if at > 0 and steps[at - 1].is_drift { steps[at - 1].from } else { at }
+  }
+}
+
+// Returns the step from each fix to the next.
+pub fn steps_of(chain: [Fix], limit: SpeedLimit) -> List<Step> {
+  require not chain.is_empty()
+  proved require is_chain(chain, limit) and is_in_order(chain)
+  claim result.size == chain.size - 1 and are_linked(result)
+  claim every at, step in result { is_right(step, chain, at, limit) }
+
+  var steps = List<Step>(), first: Size = 0, long_stop = next_long_stop(chain, 0)
+  loop {
+    invariant steps.size == first < chain.size and are_linked(steps)
+    invariant first == 0 or not steps[first - 1].is_drift
+    invariant every at, step in steps { is_right(step, chain, at, limit) }
+    invariant is_next(long_stop, chain, first, limit)
+
+    last = last_position(chain, first, long_stop, limit)
+    steps.grow_by(last - first, Step { from: first, is_drift: true, is_waiting: true })
+    if last + 1 == chain.size { return steps }
+    if long_stop is some(stop) and stop.last <= last { long_stop = next_long_stop(chain, last + 1) }
+
+    is_waiting = long_stop is some(stop) and stop.first <= last
+    steps.push(Step { from: first, is_drift: false, is_waiting })
+    first = last + 1
+  }
+}
+
+// This is the next long stop that reaches `from` or beyond.
+spec fn is_next(found: LongStop?, chain: [Fix], from: Int, limit: SpeedLimit) -> Bool {
+  misses_nothing(chain, from, found)
+    and if found is some(stop) {
+      is_long_stop(chain, stop.first, stop.center, stop.last)
+        and from <= stop.last
+        and if has_plausible_shortcuts(chain, limit) { from <= stop.center }
+    }
+}
 
 // No still minute that reaches `from` ends before the stop's does, or has time from there on that
 // comes before the stop.
@@ -63,7 +148,7 @@ spec fn misses_nothing(chain: [Fix], from: Int, found: LongStop?) -> Bool {
 
 // Finds the next long stop that reaches `from` or beyond. In a crawl it begins before `from`, and
 // so overlaps the one before it.
-pub fn next_long_stop(chain: [Fix], from: Size) -> LongStop? {
+fn next_long_stop(chain: [Fix], from: Size) -> LongStop? {
   require from < chain.size
   proved require is_in_order(chain)
   claim if result is some(stop) { from <= stop.center <= stop.last < chain.size }
@@ -124,12 +209,29 @@ fn first_close(chain: [Fix], start: Size, checked: Size, last: Size) -> Size {
 // Returns the position of the last fix in the standstill that begins at `first`, or `first` if none
 // does. The caller bills the hop from `first` to the fix after the standstill, so a crawl through
 // traffic is still billed. `long_stop` is the next one that reaches `first` or beyond.
-pub fn last_position(chain: [Fix], first: Size, long_stop: LongStop?, limit: SpeedLimit) -> Size {
+fn last_position(chain: [Fix], first: Size, long_stop: LongStop?, limit: SpeedLimit) -> Size {
   require first < chain.size
   require if long_stop is some(stop) { first <= stop.last < chain.size }
   proved require is_chain(chain, limit)
+  proved require is_next(long_stop, chain, first, limit)
   claim first <= result < chain.size
   claim if result + 1 < chain.size { is_plausible(chain[first], chain[result + 1], limit) }
+  claim if result > first {
+    every at in first..result + 1 { is_at_rest(chain, at) }
+  }
+
+  claim if long_stop is some(stop) and first < stop.first { result < stop.first }
+  claim if has_plausible_shortcuts(chain, limit) {
+    if long_stop is some(stop) and stop.first <= first {
+      result == stop.last
+    } else {
+      every last in first..chain.size {
+        if is_short_stop(chain, first, last) {
+          result == if long_stop is some(stop) { min(last, stop.first - 1) } else { last }
+        }
+      }
+    }
+  }
 
   last = match long_stop {
     some(stop) if stop.first <= first => stop.last
