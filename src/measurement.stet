@@ -3,8 +3,10 @@ import ./chain
 import ./excursions
 import ./fixes { Fix, distance, is_plausible, is_within_limit }
 import ./regions { SpeedLimit }
-import ./standstill { Step }
-import ./timeline { Activity, Timeline }
+import ./standstill {
+  Step, are_in_a_still_minute, has_plausible_shortcuts, is_at_rest, is_still_minute,
+}
+import ./timeline { Activity, Span, Timeline }
 
 // If no fix is believed for longer than this, nobody knows whether the motorcycle was moving.
 const max_known_gap = 30s
@@ -29,6 +31,9 @@ pub fn measure(sent: [Fix], limit: SpeedLimit) -> Measurement {
   claim is_fairly_billed(result.billed, sent, limit)
   claim result.millimeters == total_length(result.billed)
   claim spans_the_trip(result.timeline, sent)
+  claim is_fairly_timed(result.timeline, result.believed)
+  claim bills_travel(result.billed, result.believed, result.believed.size - 1)
+  claim bills_no_drift(result.billed, result.believed, limit)
 
   // However the hops are chosen, nobody pays for more than could be ridden in the trip's time.
   claim is_within_limit(
@@ -57,6 +62,57 @@ pub spec fn spans_the_trip(timeline: Timeline, fixes: [Fix]) -> Bool {
     and any fix in fixes { fix.time == timeline.end }
 }
 
+spec fn gap_after(believed: [Fix], at: Int) -> Int {
+  require 0 <= at < believed.size - 1
+
+  believed[at + 1].time.micros() - believed[at].time.micros()
+}
+
+// There's a span from each believed fix to the next, and an unknown one before and after them all.
+pub spec fn is_fairly_timed(timeline: Timeline, believed: [Fix]) -> Bool {
+  timeline.spans.size == believed.size + 1
+    and timeline.spans[0].activity == :unknown
+    and timeline.spans[believed.size].activity == :unknown
+    and every at in 0..believed.size - 1 { is_fair_span(timeline.spans[at + 1], believed, at) }
+}
+
+// Only a gap of over 30 seconds is unknown. A still minute is never moving, and only a stop waits.
+spec fn is_fair_span(span: Span, believed: [Fix], at: Int) -> Bool {
+  require 0 <= at < believed.size - 1
+
+  span.start == believed[at].time
+    and span.end == believed[at + 1].time
+    and (span.activity == :unknown) == (gap_after(believed, at) > 30_000_000)
+    and (if are_in_a_still_minute(believed, at, at + 1) { span.activity != :moving })
+    and if not is_at_rest(believed, at) { span.activity != :waiting }
+}
+
+// Up to `end`, each hop from a fix that isn't in a stop is billed, unless it takes over 15 minutes.
+pub spec fn bills_travel(billed: [Hop], believed: [Fix], end: Int) -> Bool {
+  end < believed.size and every at in 0..end {
+    if not is_at_rest(believed, at) and gap_after(believed, at) <= 900_000_000 {
+      billed.has(Hop { from: believed[at], to: believed[at + 1] })
+    }
+  }
+}
+
+// No hop both starts and ends during a still minute, however long that goes on.
+pub spec fn bills_no_drift(billed: [Hop], believed: [Fix], limit: SpeedLimit) -> Bool {
+  if has_plausible_shortcuts(believed, limit) {
+    every hop in billed { not is_during_a_still_minute(hop, believed) }
+  }
+}
+
+spec fn is_during_a_still_minute(hop: Hop, believed: [Fix]) -> Bool {
+  any last in 0..believed.size {
+    any first in 0..last {
+      is_still_minute(believed, first, last)
+        and believed[first].time <= hop.from.time
+        and hop.to.time <= believed[last].time
+    }
+  }
+}
+
 // Only which fixes were sent matters, and not how often or in what order.
 pub proof fn repeats_change_nothing(sent: [Fix], resent: [Fix], limit: SpeedLimit) {
   require not sent.is_empty(), not resent.is_empty()
@@ -80,6 +136,9 @@ fn distinct_in_order(sent: [Fix]) -> List<Fix> {
 fn measure_distinct(fixes: [Fix], limit: SpeedLimit) -> Measurement {
   claim is_fairly_billed(result.billed, fixes, limit)
   claim result.millimeters == total_length(result.billed)
+  claim is_fairly_timed(result.timeline, result.believed)
+  claim bills_travel(result.billed, result.believed, result.believed.size - 1)
+  claim bills_no_drift(result.billed, result.believed, limit)
   claim result.timeline.start == fixes[0].time and result.timeline.end == fixes[fixes.size - 1].time
   claim is_within_limit(
     result.millimeters,
@@ -97,6 +156,8 @@ fn measure_distinct(fixes: [Fix], limit: SpeedLimit) -> Measurement {
     invariant 0 <= from <= at
     invariant is_fairly_billed(measured.billed, fixes, limit)
     invariant every hop in measured.billed { hop.to.time <= believed[from].time }
+    invariant bills_travel(measured.billed, believed, at)
+    invariant bills_no_drift(measured.billed, believed, limit)
     invariant measured.millimeters == total_length(measured.billed)
     invariant is_within_limit(
       measured.millimeters,
@@ -122,12 +183,18 @@ fn measure_distinct(fixes: [Fix], limit: SpeedLimit) -> Measurement {
 
 fn count_time(believed: [Fix], steps: [Step], start: Moment, end: Moment) -> Timeline {
   require believed.size == steps.size + 1
+  proved require every at, step in steps { standstill.is_rightly_timed(step, believed, at) }
+  claim is_fairly_timed(result, believed)
   claim result.start == start and result.end == end
   claim start <= believed[0].time and believed[steps.size].time <= end
 
   var timeline = Timeline.new(start)
   timeline.extend(believed[0].time, :unknown)
   for at, step in steps {
+    invariant timeline.start == start and timeline.end == believed[at].time
+    invariant timeline.spans.size == at + 1 and timeline.spans[0].activity == :unknown
+    invariant every i in 0..at { is_fair_span(timeline.spans[i + 1], believed, i) }
+
     time = believed[at + 1].time
     activity: Activity = if step.is_waiting { :waiting } else { :moving }
     timeline.extend(time, if time - timeline.end <= max_known_gap { activity } else { :unknown })

@@ -51,6 +51,8 @@ data LongStop { first: Size, center: Size, last: Size }
 
 // The fixes at these two positions are in one still minute.
 pub spec fn are_in_a_still_minute(chain: [Fix], from: Int, to: Int) -> Bool {
+  opaque
+
   any last in to..chain.size {
     any first in 0..from + 1 { is_still_minute(chain, first, last) }
   }
@@ -58,6 +60,8 @@ pub spec fn are_in_a_still_minute(chain: [Fix], from: Int, to: Int) -> Bool {
 
 // The fix at this position is in a stop of either kind.
 pub spec fn is_at_rest(chain: [Fix], at: Int) -> Bool {
+  opaque
+
   any first in 0..at + 1 {
     any last in at..chain.size {
       is_short_stop(chain, first, last)
@@ -86,11 +90,14 @@ pub spec fn is_right(step: Step, chain: [Fix], at: Int, limit: SpeedLimit) -> Bo
   step.from <= at < chain.size - 1
     and (step.is_drift or is_plausible(chain[step.from], chain[at + 1], limit))
     and (if step.is_drift { step.is_waiting and is_at_rest(chain, at + 1) })
-    and (if step.is_waiting { is_at_rest(chain, at) })
-    and (if are_in_a_still_minute(chain, at, at + 1) { step.is_waiting })
+    and is_rightly_timed(step, chain, at)
     and if not step.is_drift and has_plausible_shortcuts(chain, limit) {
       not are_in_a_still_minute(chain, step.from, at + 1)
     }
+}
+
+pub spec fn is_rightly_timed(step: Step, chain: [Fix], at: Int) -> Bool {
+  if step.is_waiting { is_at_rest(chain, at) } else { not are_in_a_still_minute(chain, at, at + 1) }
 }
 
 pub spec fn are_linked(steps: [Step]) -> Bool {

@@ -39,7 +39,7 @@ spec fn time_spent(spans: [Span], activity: Activity) -> Int {
 }
 
 pub fn Timeline.new(start: Moment) -> Timeline {
-  claim result.start == start and result.end == start
+  claim result.start == start and result.end == start and result.spans.is_empty()
 
   Timeline { start, end: start }
 }
@@ -48,6 +48,7 @@ pub fn Timeline.new(start: Moment) -> Timeline {
 pub fn Timeline.extend(edit self, end: Moment, activity: Activity) {
   require @end <= end
   claim @start == old @start and @end == end
+  claim @spans == old @spans + [Span { start: old @end, end, activity }]
 
   match activity {
     :moving => @moving += end - @end
