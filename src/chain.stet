@@ -13,6 +13,17 @@ pub spec fn is_in_order(chain: [Fix]) -> Bool {
   }
 }
 
+// Unlike in a chain, fixes may be at one time.
+pub spec fn is_by_time(fixes: [Fix]) -> Bool {
+  every j in 0..fixes.size {
+    every i in 0..j { fixes[i].time <= fixes[j].time }
+  }
+}
+
+pub spec fn is_chain_of(chain: [Fix], fixes: [Fix], limit: SpeedLimit) -> Bool {
+  is_chain(chain, limit) and every fix in chain { fixes.has(fix) }
+}
+
 // The best chain that ends at some fix.
 data Ending { count: Int, millimeters: Int, previous: Size? }
 
@@ -26,14 +37,41 @@ fn Ending.beats(self, other: Ending) -> Bool {
 pub fn longest(fixes: [Fix], limit: SpeedLimit) -> List<Fix> {
   claim is_chain(result, limit) and is_in_order(result)
   claim every fix in result { fixes.has(fix) }
+  claim if is_chain(fixes, limit) { result == fixes }
+  claim if is_by_time(fixes) {
+    every other: List<Fix> {
+      if is_chain_of(other, fixes, limit) { other.size <= result.size }
+    }
+  }
 
   endings = best_endings(fixes, limit)
+  prove if is_by_time(fixes) {
+    every other: List<Fix> {
+      if is_chain_of(other, fixes, limit) and other.size > 0 {
+        any ending in endings { other.size <= ending.count }
+      }
+    }
+  } by {
+    prove every other: List<Fix> {
+      if is_chain_of(other, fixes, limit) and other.size > 0 {
+        any ending in endings { other.size <= ending.count }
+      }
+    } by {
+      counts_are_highest(endings, fixes, other, fixes.find(other[other.size - 1]) else 0, limit)
+    }
+  }
+
   var at = endings.find_min_by(ending => (-ending.count, ending.millimeters)) else return []
   var backwards: List<Fix> = [fixes[at]]
   while endings[at].previous is some(previous) {
     invariant at < fixes.size and backwards.last() == fixes[at]
     invariant every i in 1..backwards.size { is_plausible(backwards[i], backwards[i - 1], limit) }
     invariant every fix in backwards { fixes.has(fix) }
+    invariant every ending in endings { ending.count < backwards.size + endings[at].count }
+    invariant if is_chain(fixes, limit) {
+      backwards.size + at == fixes.size
+        and every i, fix in backwards { fix == fixes[fixes.size - 1 - i] }
+    }
 
     at = previous
     backwards.push(fixes[at])
@@ -42,23 +80,80 @@ pub fn longest(fixes: [Fix], limit: SpeedLimit) -> List<Fix> {
   backwards.reversed()
 }
 
-spec fn can_end_at(ending: Ending, fixes: [Fix], at: Int, limit: SpeedLimit) -> Bool {
+spec fn can_end_at(
+  ending: Ending,
+  endings: [Ending],
+  fixes: [Fix],
+  at: Int,
+  limit: SpeedLimit,
+) -> Bool {
   if ending.previous is some(previous) {
-    previous < at < fixes.size and is_plausible(fixes[previous], fixes[at], limit)
+    previous < at < fixes.size
+      and at <= endings.size
+      and is_plausible(fixes[previous], fixes[at], limit)
+      and ending.count == endings[previous].count + 1
+      and 1 < ending.count <= previous + 2
   } else {
-    true
+    ending.count == 1
+  }
+}
+
+// No chain gains by taking another last hop.
+spec fn are_unbeaten(endings: [Ending], fixes: [Fix], limit: SpeedLimit) -> Bool {
+  endings.size <= fixes.size and every at, ending in endings {
+    ending.count >= 1 and every previous in 0..at {
+      if is_plausible(fixes[previous], fixes[at], limit) { endings[previous].count < ending.count }
+    }
+  }
+}
+
+proof fn counts_are_highest(
+  endings: [Ending],
+  fixes: [Fix],
+  other: [Fix],
+  at: Int,
+  limit: SpeedLimit,
+) {
+  require endings.size == fixes.size, are_unbeaten(endings, fixes, limit), is_by_time(fixes)
+  require is_chain_of(other, fixes, limit), 0 <= at < fixes.size, other.last() == fixes[at]
+  decreases other.size
+  claim other.size <= endings[at].count
+
+  if other.size > 1 and fixes.find(other[other.size - 2]) is some(previous) {
+    counts_are_highest(endings, fixes, other[..other.size - 1], previous, limit)
   }
 }
 
 fn best_endings(fixes: [Fix], limit: SpeedLimit) -> List<Ending> {
   claim result.size == fixes.size
-  claim every at, ending in result { can_end_at(ending, fixes, at, limit) }
+  claim every at, ending in result { can_end_at(ending, result, fixes, at, limit) }
+  claim are_unbeaten(result, fixes, limit)
+  claim if is_chain(fixes, limit) {
+    every at, ending in result { ending.count == at + 1 }
+  }
 
   // highest_counts[i] is the most fixes in any chain that ends at i or before it.
   var endings = List<Ending>(), highest_counts = List<Int>(), highest = 0
   for at, fix in fixes {
+    invariant endings.size == at and highest_counts.size == at
+    invariant every i, ending in endings { can_end_at(ending, endings, fixes, i, limit) }
+    invariant are_unbeaten(endings, fixes, limit)
+    invariant every i, ending in endings { ending.count <= highest and ending.count <= i + 1 }
+    invariant every j in 0..at {
+      every i in 0..j + 1 { endings[i].count <= highest_counts[j] }
+    }
+
+    invariant if is_chain(fixes, limit) {
+      every i, ending in endings { ending.count == i + 1 }
+    }
+
     var best = Ending { count: 1, millimeters: 0, previous: none }
     for previous in reverse 0..at {
+      invariant can_end_at(best, endings, fixes, at, limit)
+      invariant every i in previous..at {
+        if is_plausible(fixes[i], fix, limit) { endings[i].count < best.count }
+      }
+
       // Nothing further back can do as well. On a clean trip, this is true at the second step.
       if highest_counts[previous] + 1 < best.count { break }
       before = endings[previous]
