@@ -2,7 +2,9 @@
 //
 // The longest chain isn't enough for these. If a phone sticks to a cell tower for five minutes,
 // a chain can drop good fixes until there's time to ride to the tower, and still come out longer.
-import ./fixes { Fix, can_reach, distance }
+part proofs/excursions
+
+import ./fixes { Fix, can_reach, distance, is_plausible }
 import ./regions { SpeedLimit }
 
 // Fixes this close are at the same place. A shorter hop that's too fast is only noise, which is
@@ -20,37 +22,137 @@ type Run { fixes: List<Fix> } where fixes.size > 0
 
 fn Run.first(self) -> Fix { @fixes[0] }
 fn Run.last(self) -> Fix { @fixes[@fixes.size - 1] }
-fn Run.travels(self) -> Bool { @fixes.any(fix => not is_near(@first(), fix)) }
 
-spec fn are_drawn_from(runs: [Run], fixes: [Fix]) -> Bool {
-  every run in runs {
-    every fix in run.fixes { fixes.has(fix) }
+fn Run.travels(self) -> Bool {
+  claim result or is_one_place(self)
+
+  @fixes.any(fix => not is_near(@first(), fix))
+}
+
+// The claims spell out README.md's limits, and don't use the constant above.
+spec fn jumps_at(fixes: [Fix], at: Int, limit: SpeedLimit) -> Bool {
+  0 < at < fixes.size
+    and distance(fixes[at - 1], fixes[at]) >= 250_000
+    and not is_plausible(fixes[at - 1], fixes[at], limit)
+}
+
+// fixes[start..end] has no jump in it, and has a jump or an end of the trip on each side.
+pub spec fn is_run(fixes: [Fix], start: Int, end: Int, limit: SpeedLimit) -> Bool {
+  0 <= start < end <= fixes.size
+    and (start == 0 or jumps_at(fixes, start, limit))
+    and (end == fixes.size or jumps_at(fixes, end, limit))
+    and every at in start + 1..end { not jumps_at(fixes, at, limit) }
+}
+
+spec fn is_around(place: Fix, fixes: [Fix]) -> Bool {
+  every fix in fixes { distance(place, fix) <= 250_000 }
+}
+
+// No fix of the trip has all of these within 250 m of it, as is so if two are over 500 m apart.
+spec fn is_wide(ride: [Fix], fixes: [Fix]) -> Bool {
+  every place in fixes { not is_around(place, ride) }
+}
+
+// The trip begins with a stay, which ends at `start` with a jump to a ride.
+pub spec fn opens_with_stay(fixes: [Fix], start: Int, end: Int, limit: SpeedLimit) -> Bool {
+  is_run(fixes, 0, start, limit)
+    and is_run(fixes, start, end, limit)
+    and is_around(fixes[0], fixes[..start])
+    and not is_around(fixes[start], fixes[start..end])
+}
+
+// The trip ends with a stay, which begins at `end` with a jump from a ride.
+pub spec fn closes_with_stay(fixes: [Fix], start: Int, end: Int, limit: SpeedLimit) -> Bool {
+  is_run(fixes, start, end, limit)
+    and is_run(fixes, end, fixes.size, limit)
+    and is_around(fixes[end], fixes[end..])
+    and not is_around(fixes[start], fixes[start..end])
+}
+
+// The trip has no jumps, except from a stay before fixes[start..end] and to one after it.
+pub spec fn is_ride_between_stays(fixes: [Fix], start: Int, end: Int, limit: SpeedLimit) -> Bool {
+  is_run(fixes, start, end, limit)
+    and (start == 0 or opens_with_stay(fixes, start, end, limit))
+    and (end == fixes.size or closes_with_stay(fixes, start, end, limit))
+}
+
+// Nothing of a stay at an end is kept, whatever else is wrong beyond the ride next to it.
+pub spec fn drops_end_stays(fixes: [Fix], kept: [Fix], limit: SpeedLimit) -> Bool {
+  opaque
+
+  every end in 0..fixes.size + 1 {
+    every start in 0..end {
+      (if opens_with_stay(fixes, start, end, limit) {
+        every fix in kept { fix >= fixes[start] }
+      })
+        and if closes_with_stay(fixes, start, end, limit) and is_wide(fixes[start..end], fixes) {
+          every fix in kept { fix < fixes[end] }
+        }
+    }
   }
 }
 
-// The fixes have to be in order of time.
+pub spec fn is_ascending(fixes: [Fix]) -> Bool {
+  every j in 0..fixes.size {
+    every i in 0..j { fixes[i] < fixes[j] }
+  }
+}
+
+// The fixes have to be in order, without repeats.
 pub fn remove(fixes: [Fix], limit: SpeedLimit) -> List<Fix> {
+  proved require is_ascending(fixes)
   claim every fix in result { fixes.has(fix) }
+  claim is_ascending(result)
+  claim drops_end_stays(fixes, result, limit)
+  claim every end in 0..fixes.size + 1 {
+    every start in 0..end {
+      if is_ride_between_stays(fixes, start, end, limit) { result == fixes[start..end] }
+    }
+  }
 
   // An excursion can hide a stay at an end, so those are looked for afterward. But the ones that
   // already show go first, or a real wait between one and a spike could pass for an excursion.
   var runs = split_at_jumps(fixes, limit)
+  spec split = runs
   remove_end_stays(edit runs, limit)
+  spec trimmed = runs
+  prove every end in 0..fixes.size + 1 {
+    every start in 0..end {
+      if is_run(fixes, start, end, limit) { is_trimmed_around(fixes, trimmed, start, end, limit) }
+    }
+  } by {
+    trimming_drops_stays(fixes, split, trimmed, start, end, limit)
+  }
+
   remove_excursions(edit runs, fixes, limit)
   remove_end_stays(edit runs, limit)
-  runs.flat_map(run => run.fixes)
+  proof joining_keeps_order(runs)
+  kept = runs.flat_map(run => run.fixes)
+  prove every fix in kept { holds(trimmed, fix) }
+  prove if trimmed.size == 1 { kept == trimmed[0].fixes }
+  kept
 }
 
 fn remove_excursions(edit runs: List<Run>, fixes: [Fix], limit: SpeedLimit) {
-  proved require are_drawn_from(runs, fixes)
-  claim are_drawn_from(runs, fixes)
+  proved require are_drawn_from(runs, fixes) and are_in_order(runs)
+  claim are_drawn_from(runs, fixes) and are_in_order(runs) and are_within(runs, old runs)
+  claim if (old runs).size == 1 { runs == old runs }
 
   // Small excursions go first. Otherwise the pieces of a ride between spikes, which haven't been
   // joined up yet, could pass for excursions themselves.
   var max_size = 1
   while max_size < 2 * fixes.size {
     var kept = List<Run>()
-    for next in runs { add_run(edit kept, next, max_size, limit) }
+    for at, next in runs {
+      invariant are_drawn_from(kept, fixes) and are_in_order(kept)
+      invariant if at == 0 {
+        kept.is_empty()
+      } else {
+        kept.last() is some(run) and run.last() == runs[at - 1].last()
+      }
+
+      add_run(edit kept, next, max_size, limit)
+    }
 
     runs = kept
     max_size *= 2
@@ -58,14 +160,39 @@ fn remove_excursions(edit runs: List<Run>, fixes: [Fix], limit: SpeedLimit) {
 }
 
 fn split_at_jumps(fixes: [Fix], limit: SpeedLimit) -> List<Run> {
-  claim are_drawn_from(result, fixes)
+  proved require is_ascending(fixes)
+  claim are_drawn_from(result, fixes) and are_in_order(result)
+  claim every end in 0..fixes.size + 1 {
+    every start in 0..end {
+      if is_run(fixes, start, end, limit) { has_run(result, fixes, start, end, limit) }
+    }
+  }
 
-  var runs = List<Run>()
-  for i, fix in fixes {
-    if i > 0 and not is_jump(fixes[i - 1], fix, limit) {
-      runs[runs.size - 1].fixes.push(fix)
-    } else {
-      runs.push(Run { fixes: [fix] })
+  var runs = List<Run>(), start = 0
+  spec var bounds: List<Int> = [0]
+  for end in 1..fixes.size + 1 {
+    invariant bounds.size == runs.size + 1 and bounds[0] == 0 and bounds[runs.size] == start
+    invariant 0 <= start < end
+      and (start == 0 or start == fixes.size or jumps_at(fixes, start, limit))
+    invariant if end > fixes.size { start == fixes.size }
+    invariant every at in start + 1..end { not jumps_at(fixes, at, limit) }
+    invariant every i, run in runs {
+      is_run(fixes, bounds[i], bounds[i + 1], limit)
+        and run.fixes == fixes[bounds[i]..bounds[i + 1]]
+    }
+
+    invariant every j in 0..bounds.size {
+      every i in 0..j { bounds[i] < bounds[j] }
+    }
+
+    invariant every at in 0..start {
+      any i in 0..runs.size { bounds[i] <= at < bounds[i + 1] }
+    }
+
+    if end == fixes.size or is_jump(fixes[end - 1], fixes[end], limit) {
+      runs.push(Run { fixes: copy fixes[start..end] })
+      spec bounds += [end]
+      start = end
     }
   }
 
@@ -74,6 +201,10 @@ fn split_at_jumps(fixes: [Fix], limit: SpeedLimit) -> List<Run> {
 
 // Adds `next`, in place of the last run if that was an excursion of at most `max_size` fixes.
 fn add_run(edit runs: List<Run>, next: Run, max_size: Int, limit: SpeedLimit) {
+  proved require are_in_order(runs) and is_ascending(next.fixes)
+  proved require if runs.last() is some(run) { run.last() < next.first() }
+  claim are_in_order(runs) and runs.last() is some(run) and run.last() == next.last()
+
   last = runs.size - 1
   if last > 0
       and runs[last].fixes.size <= max_size
@@ -110,28 +241,83 @@ fn could_fool_the_chain(before: Run, run: Run, after: Run, limit: SpeedLimit) ->
 // Removes a stay that the phone jumps from at the start of a ride, or to at its end. It may have
 // been frozen there and not wrong, but the doubt goes the rider's way.
 fn remove_end_stays(edit runs: List<Run>, limit: SpeedLimit) {
+  proved require are_in_order(runs)
   claim every run in runs { (old runs).has(run) }
+  claim are_in_order(runs)
+  claim is_trimmed(old runs, runs, limit)
+  claim if (old runs).size == 1 { runs == old runs }
 
   joined = join_across_spikes(runs, limit)
   if joined is [opening, ride, ..] and opening.is_stay() and not ride.is_stay() {
+    proof filter_keeps_order(runs, run => run.first() > opening.last())
     runs.retain(run => run.first() > opening.last())
   }
 
   if joined is [.., ride, closing] and closing.is_stay() and not ride.is_stay() {
+    proof filter_keeps_order(runs, run => run.first() < closing.first())
     runs.retain(run => run.first() < closing.first())
   }
 }
 
 // Unlike in `travels`, a fix that's exactly 250 m away is still part of the stay.
 fn Run.is_stay(self) -> Bool {
+  claim result == is_one_place(self)
+
   @fixes.all(fix => distance(@first(), fix) <= place_millimeters)
 }
 
 // Returns the runs between the jumps that remain. A spike that's left to the chain is taken back
 // too, so it mustn't cut off the end of a ride and make it look like a second stay.
 fn join_across_spikes(runs: [Run], limit: SpeedLimit) -> List<Run> {
+  claim if has_opening(runs, limit) {
+    result.size >= 2 and result[0] == runs[0] and runs[1].fixes.is_prefix_of(result[1].fixes)
+  }
+
+  claim if has_closing(runs, limit) and is_wide_among(runs[runs.size - 2], runs) {
+    result.size >= 2
+      and result[result.size - 1] == runs[runs.size - 1]
+      and not is_one_place(result[result.size - 2])
+  }
+
+  claim if runs.size == 1
+      or (runs.size == 2 and is_jump_between(runs[0], runs[1], limit))
+      or (runs.size == 3 and has_opening(runs, limit) and has_closing(runs, limit)) {
+    result == runs
+  }
+
   var joined = List<Run>()
-  for next in runs {
+  for at, next in runs {
+    invariant if at <= 1 { joined == runs[..at] } else { joined.size >= 1 }
+    invariant every run in joined {
+      any first in runs { first.first() == run.first() }
+    }
+
+    invariant if at > 0 {
+      joined.last() is some(run)
+        and run.last() == runs[at - 1].last()
+        and every fix in runs[at - 1].fixes { run.fixes.has(fix) }
+    }
+
+    invariant if at >= 2 and has_opening(runs, limit) {
+      joined.size >= 2 and joined[0] == runs[0] and runs[1].fixes.is_prefix_of(joined[1].fixes)
+    }
+
+    invariant if at == 2 and is_jump_between(runs[0], runs[1], limit) { joined == runs[..2] }
+    invariant if at == 3
+        and runs.size == 3
+        and has_opening(runs, limit)
+        and has_closing(runs, limit) {
+      joined == runs
+    }
+
+    invariant if at == runs.size
+        and has_closing(runs, limit)
+        and is_wide_among(runs[runs.size - 2], runs) {
+      joined.size >= 2
+        and joined[joined.size - 1] == runs[runs.size - 1]
+        and not is_one_place(joined[joined.size - 2])
+    }
+
     if joined is [.., run] and not is_jump(run.last(), next.first(), limit) {
       joined[joined.size - 1].fixes.extend(next.fixes)
     } else if joined is [.., before, run] and is_spike(before, run, next, limit) {

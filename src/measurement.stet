@@ -29,11 +29,15 @@ pub data Measurement {
 pub fn measure(sent: [Fix], limit: SpeedLimit) -> Measurement {
   require not sent.is_empty()
   claim is_fairly_billed(result.billed, sent, limit)
+  claim is_fairly_billed(result.billed, result.believed, limit)
   claim result.millimeters == total_length(result.billed)
   claim spans_the_trip(result.timeline, sent)
   claim is_fairly_timed(result.timeline, result.believed)
   claim bills_travel(result.billed, result.believed, result.believed.size - 1)
   claim bills_no_drift(result.billed, result.believed, limit)
+
+  // So what that claims of the believed fixes holds here too.
+  claim identical(result, measure_distinct(distinct_in_order(sent), limit))
 
   // However the hops are chosen, nobody pays for more than could be ridden in the trip's time.
   claim is_within_limit(
@@ -62,6 +66,22 @@ pub spec fn spans_the_trip(timeline: Timeline, fixes: [Fix]) -> Bool {
     and any fix in fixes { fix.time == timeline.end }
 }
 
+// No stay at an end is believed, and a plausible ride between such stays, or with none, is.
+pub spec fn is_fairly_believed(believed: [Fix], fixes: [Fix], limit: SpeedLimit) -> Bool {
+  opaque
+
+  chain.is_chain_of(believed, fixes, limit)
+    and excursions.drops_end_stays(fixes, believed, limit)
+    and every end in 0..fixes.size + 1 {
+      every start in 0..end {
+        if excursions.is_ride_between_stays(fixes, start, end, limit)
+            and chain.is_chain(fixes[start..end], limit) {
+          believed == fixes[start..end]
+        }
+      }
+    }
+}
+
 spec fn gap_after(believed: [Fix], at: Int) -> Int {
   require 0 <= at < believed.size - 1
 
@@ -70,6 +90,8 @@ spec fn gap_after(believed: [Fix], at: Int) -> Int {
 
 // There's a span from each believed fix to the next, and an unknown one before and after them all.
 pub spec fn is_fairly_timed(timeline: Timeline, believed: [Fix]) -> Bool {
+  opaque
+
   timeline.spans.size == believed.size + 1
     and timeline.spans[0].activity == :unknown
     and timeline.spans[believed.size].activity == :unknown
@@ -78,9 +100,8 @@ pub spec fn is_fairly_timed(timeline: Timeline, believed: [Fix]) -> Bool {
 
 // Only a gap of over 30 seconds is unknown. A still minute is never moving, and only a stop waits.
 spec fn is_fair_span(span: Span, believed: [Fix], at: Int) -> Bool {
-  require 0 <= at < believed.size - 1
-
-  span.start == believed[at].time
+  0 <= at < believed.size - 1
+    and span.start == believed[at].time
     and span.end == believed[at + 1].time
     and (span.activity == :unknown) == (gap_after(believed, at) > 30_000_000)
     and (if are_in_a_still_minute(believed, at, at + 1) { span.activity != :moving })
@@ -104,6 +125,8 @@ pub spec fn bills_no_drift(billed: [Hop], believed: [Fix], limit: SpeedLimit) ->
 }
 
 spec fn is_during_a_still_minute(hop: Hop, believed: [Fix]) -> Bool {
+  opaque
+
   any last in 0..believed.size {
     any first in 0..last {
       is_still_minute(believed, first, last)
@@ -124,7 +147,7 @@ pub proof fn repeats_change_nothing(sent: [Fix], resent: [Fix], limit: SpeedLimi
 }
 
 fn distinct_in_order(sent: [Fix]) -> List<Fix> {
-  claim result.strictly_sorted((a, b) => a < b)
+  claim result.strictly_sorted((a, b) => a < b) and excursions.is_ascending(result)
   claim every fix in sent { result.has(fix) }
   claim every fix in result { sent.has(fix) }
 
@@ -134,8 +157,11 @@ fn distinct_in_order(sent: [Fix]) -> List<Fix> {
 }
 
 fn measure_distinct(fixes: [Fix], limit: SpeedLimit) -> Measurement {
-  claim is_fairly_billed(result.billed, fixes, limit)
+  proved require excursions.is_ascending(fixes)
+  claim is_fairly_billed(result.billed, result.believed, limit)
   claim result.millimeters == total_length(result.billed)
+  claim is_fairly_billed(result.billed, fixes, limit)
+  claim is_fairly_believed(result.believed, fixes, limit)
   claim is_fairly_timed(result.timeline, result.believed)
   claim bills_travel(result.billed, result.believed, result.believed.size - 1)
   claim bills_no_drift(result.billed, result.believed, limit)
@@ -146,7 +172,7 @@ fn measure_distinct(fixes: [Fix], limit: SpeedLimit) -> Measurement {
     limit,
   )
 
-  believed = chain.longest(excursions.remove(fixes, limit), limit)
+  believed = believe(fixes, limit)
   steps = standstill.steps_of(believed, limit)
   timeline = count_time(believed, steps, fixes[0].time, fixes[fixes.size - 1].time)
   var measured = Measurement { believed, timeline }
@@ -154,7 +180,7 @@ fn measure_distinct(fixes: [Fix], limit: SpeedLimit) -> Measurement {
   for at, step in steps {
     invariant from == if at > 0 and steps[at - 1].is_drift { steps[at - 1].from } else { at }
     invariant 0 <= from <= at
-    invariant is_fairly_billed(measured.billed, fixes, limit)
+    invariant is_fairly_billed(measured.billed, believed, limit)
     invariant every hop in measured.billed { hop.to.time <= believed[from].time }
     invariant bills_travel(measured.billed, believed, at)
     invariant bills_no_drift(measured.billed, believed, limit)
@@ -179,6 +205,14 @@ fn measure_distinct(fixes: [Fix], limit: SpeedLimit) -> Measurement {
   }
 
   measured
+}
+
+fn believe(fixes: [Fix], limit: SpeedLimit) -> List<Fix> {
+  proved require excursions.is_ascending(fixes)
+  claim is_fairly_believed(result, fixes, limit)
+  claim chain.is_chain_of(result, fixes, limit) and chain.is_in_order(result)
+
+  chain.longest(excursions.remove(fixes, limit), limit)
 }
 
 fn count_time(believed: [Fix], steps: [Step], start: Moment, end: Moment) -> Timeline {

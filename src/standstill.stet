@@ -121,12 +121,24 @@ pub fn steps_of(chain: [Fix], limit: SpeedLimit) -> List<Step> {
     invariant is_next(long_stop, chain, first, limit)
 
     last = last_position(chain, first, long_stop, limit)
-    steps.grow_by(last - first, Step { from: first, is_drift: true, is_waiting: true })
+    drift = Step { from: first, is_drift: true, is_waiting: true }
+    prove every at in first..last { is_right(drift, chain, at, limit) }
+    steps.grow_by(last - first, drift)
     if last + 1 == chain.size { return steps }
+
+    // A still minute that includes `first` ends no later than the long stop that does.
+    prove if has_plausible_shortcuts(chain, limit) {
+      not are_in_a_still_minute(chain, first, last + 1)
+    }
+
     if long_stop is some(stop) and stop.last <= last { long_stop = next_long_stop(chain, last + 1) }
 
     is_waiting = long_stop is some(stop) and stop.first <= last
-    steps.push(Step { from: first, is_drift: false, is_waiting })
+    hop = Step { from: first, is_drift: false, is_waiting }
+    prove is_next(long_stop, chain, last + 1, limit)
+    prove is_rightly_timed(hop, chain, last)
+    prove is_right(hop, chain, last, limit)
+    steps.push(hop)
     first = last + 1
   }
 }
