@@ -50,7 +50,18 @@ spec fn is_around(place: Fix, fixes: [Fix]) -> Bool {
 
 // No fix of the trip has all of these within 250 m of it, as is so if two are over 500 m apart.
 spec fn is_wide(ride: [Fix], fixes: [Fix]) -> Bool {
+  opaque
+
   every place in fixes { not is_around(place, ride) }
+}
+
+// The fix at this position is in a wide stretch of riding, with no jump in it.
+pub spec fn is_in_a_ride(fixes: [Fix], at: Int, limit: SpeedLimit) -> Bool {
+  any end in at + 1..fixes.size + 1 {
+    any start in 0..at + 1 {
+      is_run(fixes, start, end, limit) and is_wide(fixes[start..end], fixes)
+    }
+  }
 }
 
 // The trip begins with a stay, which ends at `start` with a jump to a ride.
@@ -104,6 +115,10 @@ pub fn remove(fixes: [Fix], limit: SpeedLimit) -> List<Fix> {
   claim every fix in result { fixes.has(fix) }
   claim is_ascending(result)
   claim drops_end_stays(fixes, result, limit)
+  claim every at, fix in fixes {
+    if is_in_a_ride(fixes, at, limit) { result.has(fix) }
+  }
+
   claim every end in 0..fixes.size + 1 {
     every start in 0..end {
       if is_ride_between_stays(fixes, start, end, limit) { result == fixes[start..end] }
@@ -114,7 +129,7 @@ pub fn remove(fixes: [Fix], limit: SpeedLimit) -> List<Fix> {
   // already show go first, or a real wait between one and a spike could pass for an excursion.
   var runs = split_at_jumps(fixes, limit)
   spec split = runs
-  remove_end_stays(edit runs, limit)
+  remove_end_stays(edit runs, proof_only(fixes), limit)
   spec trimmed = runs
   prove every end in 0..fixes.size + 1 {
     every start in 0..end {
@@ -125,10 +140,26 @@ pub fn remove(fixes: [Fix], limit: SpeedLimit) -> List<Fix> {
   }
 
   remove_excursions(edit runs, fixes, limit)
-  remove_end_stays(edit runs, limit)
+  spec smoothed = runs
+  remove_end_stays(edit runs, proof_only(fixes), limit)
   proof joining_keeps_order(runs)
   kept = runs.flat_map(run => run.fixes)
   prove every fix in kept { holds(trimmed, fix) }
+  prove keeps_rides(split, runs, fixes) by {
+    keeping_rides_twice(split, trimmed, smoothed, fixes)
+    keeping_rides_twice(split, smoothed, runs, fixes)
+  }
+
+  prove every end in 0..fixes.size + 1 {
+    every start in 0..end {
+      if is_run(fixes, start, end, limit) and is_wide(fixes[start..end], fixes) {
+        every at in start..end { kept.has(fixes[at]) }
+      }
+    }
+  } by {
+    kept_ride_is_in_the_result(fixes, split, runs, start, end, limit)
+  }
+
   prove if trimmed.size == 1 { kept == trimmed[0].fixes }
   kept
 }
@@ -136,24 +167,31 @@ pub fn remove(fixes: [Fix], limit: SpeedLimit) -> List<Fix> {
 fn remove_excursions(edit runs: List<Run>, fixes: [Fix], limit: SpeedLimit) {
   proved require are_drawn_from(runs, fixes) and are_in_order(runs)
   claim are_drawn_from(runs, fixes) and are_in_order(runs) and are_within(runs, old runs)
+  claim keeps_rides(old runs, runs, fixes)
   claim if (old runs).size == 1 { runs == old runs }
 
   // Small excursions go first. Otherwise the pieces of a ride between spikes, which haven't been
   // joined up yet, could pass for excursions themselves.
   var max_size = 1
   while max_size < 2 * fixes.size {
+    invariant keeps_rides(old runs, runs, fixes)
+
     var kept = List<Run>()
     for at, next in runs {
       invariant are_drawn_from(kept, fixes) and are_in_order(kept)
+      invariant keeps_rides(runs[..at], kept, fixes)
       invariant if at == 0 {
         kept.is_empty()
       } else {
         kept.last() is some(run) and run.last() == runs[at - 1].last()
       }
 
+      spec before = kept
       add_run(edit kept, next, max_size, limit)
+      proof adding_keeps_rides(runs[..at], before, next, kept, fixes)
     }
 
+    proof keeping_rides_twice(old runs, runs, kept, fixes)
     runs = kept
     max_size *= 2
   }
@@ -204,6 +242,7 @@ fn add_run(edit runs: List<Run>, next: Run, max_size: Int, limit: SpeedLimit) {
   proved require are_in_order(runs) and is_ascending(next.fixes)
   proved require if runs.last() is some(run) { run.last() < next.first() }
   claim are_in_order(runs) and runs.last() is some(run) and run.last() == next.last()
+  claim is_added(old runs, next, runs)
 
   last = runs.size - 1
   if last > 0
@@ -240,14 +279,19 @@ fn could_fool_the_chain(before: Run, run: Run, after: Run, limit: SpeedLimit) ->
 
 // Removes a stay that the phone jumps from at the start of a ride, or to at its end. It may have
 // been frozen there and not wrong, but the doubt goes the rider's way.
-fn remove_end_stays(edit runs: List<Run>, limit: SpeedLimit) {
-  proved require are_in_order(runs)
+fn remove_end_stays(edit runs: List<Run>, fixes: ProofOnly<List<Fix>>, limit: SpeedLimit) {
+  proved require are_drawn_from(runs, fixes) and are_in_order(runs)
+  claim every run in old runs {
+    if is_wide(run.fixes, fixes) { runs.has(run) }
+  }
+
   claim every run in runs { (old runs).has(run) }
   claim are_in_order(runs)
   claim is_trimmed(old runs, runs, limit)
   claim if (old runs).size == 1 { runs == old runs }
 
-  joined = join_across_spikes(runs, limit)
+  joined = join_across_spikes(runs, fixes, limit)
+  proof rides_lie_between_stays(runs, joined, fixes)
   if joined is [opening, ride, ..] and opening.is_stay() and not ride.is_stay() {
     proof filter_keeps_order(runs, run => run.first() > opening.last())
     runs.retain(run => run.first() > opening.last())
@@ -268,7 +312,9 @@ fn Run.is_stay(self) -> Bool {
 
 // Returns the runs between the jumps that remain. A spike that's left to the chain is taken back
 // too, so it mustn't cut off the end of a ride and make it look like a second stay.
-fn join_across_spikes(runs: [Run], limit: SpeedLimit) -> List<Run> {
+fn join_across_spikes(runs: [Run], fixes: ProofOnly<List<Fix>>, limit: SpeedLimit) -> List<Run> {
+  proved require are_drawn_from(runs, fixes) and are_in_order(runs)
+  claim are_drawn_from(result, fixes) and are_in_order(result) and keeps_rides(runs, result, fixes)
   claim if has_opening(runs, limit) {
     result.size >= 2 and result[0] == runs[0] and runs[1].fixes.is_prefix_of(result[1].fixes)
   }
@@ -287,6 +333,9 @@ fn join_across_spikes(runs: [Run], limit: SpeedLimit) -> List<Run> {
 
   var joined = List<Run>()
   for at, next in runs {
+    invariant are_drawn_from(joined, fixes)
+      and are_in_order(joined)
+      and keeps_rides(runs[..at], joined, fixes)
     invariant if at <= 1 { joined == runs[..at] } else { joined.size >= 1 }
     invariant every run in joined {
       any first in runs { first.first() == run.first() }
@@ -318,6 +367,7 @@ fn join_across_spikes(runs: [Run], limit: SpeedLimit) -> List<Run> {
         and not is_one_place(joined[joined.size - 2])
     }
 
+    spec before_next = joined
     if joined is [.., run] and not is_jump(run.last(), next.first(), limit) {
       joined[joined.size - 1].fixes.extend(next.fixes)
     } else if joined is [.., before, run] and is_spike(before, run, next, limit) {
@@ -326,6 +376,9 @@ fn join_across_spikes(runs: [Run], limit: SpeedLimit) -> List<Run> {
     } else {
       joined.push(next)
     }
+
+    prove is_added(before_next, next, joined)
+    proof adding_keeps_rides(runs[..at], before_next, next, joined, fixes)
   }
 
   joined

@@ -66,12 +66,26 @@ pub spec fn spans_the_trip(timeline: Timeline, fixes: [Fix]) -> Bool {
     and any fix in fixes { fix.time == timeline.end }
 }
 
+// These are a plausible chain, and each is from a wide stretch of riding.
+spec fn is_ridden(other: [Fix], fixes: [Fix], limit: SpeedLimit) -> Bool {
+  chain.is_chain(other, limit) and every fix in other {
+    any at in 0..fixes.size {
+      fixes[at] == fix and excursions.is_in_a_ride(fixes, at, limit)
+    }
+  }
+}
+
 // No stay at an end is believed, and a plausible ride between such stays, or with none, is.
+// Whatever else is wrong, as many fixes are believed as are in any chain through the stretches of
+// riding.
 pub spec fn is_fairly_believed(believed: [Fix], fixes: [Fix], limit: SpeedLimit) -> Bool {
   opaque
 
   chain.is_chain_of(believed, fixes, limit)
     and excursions.drops_end_stays(fixes, believed, limit)
+    and (every other: List<Fix> {
+      if is_ridden(other, fixes, limit) { other.size <= believed.size }
+    })
     and every end in 0..fixes.size + 1 {
       every start in 0..end {
         if excursions.is_ride_between_stays(fixes, start, end, limit)
@@ -192,6 +206,7 @@ fn measure_distinct(fixes: [Fix], limit: SpeedLimit) -> Measurement {
     )
 
     hop = Hop { from: believed[step.from], to: believed[at + 1] }
+    proof still_minutes_by_position(believed, step.from, at + 1)
     if step.is_drift {
       measured.jitter.push(hop.to)
     } else if hop.to.time - believed[at].time > max_billed_gap {
@@ -212,7 +227,13 @@ fn believe(fixes: [Fix], limit: SpeedLimit) -> List<Fix> {
   claim is_fairly_believed(result, fixes, limit)
   claim chain.is_chain_of(result, fixes, limit) and chain.is_in_order(result)
 
-  chain.longest(excursions.remove(fixes, limit), limit)
+  kept = excursions.remove(fixes, limit)
+  prove chain.is_by_time(kept)
+  prove every other: List<Fix> {
+    if is_ridden(other, fixes, limit) { chain.is_chain_of(other, kept, limit) }
+  }
+
+  chain.longest(kept, limit)
 }
 
 fn count_time(believed: [Fix], steps: [Step], start: Moment, end: Moment) -> Timeline {
@@ -236,4 +257,11 @@ fn count_time(believed: [Fix], steps: [Step], start: Moment, end: Moment) -> Tim
 
   timeline.extend(end, :unknown)
   timeline
+}
+
+proof fn still_minutes_by_position(believed: [Fix], from: Int, to: Int) {
+  require chain.is_in_order(believed), 0 <= from < to < believed.size
+  claim if is_during_a_still_minute(Hop { from: believed[from], to: believed[to] }, believed) {
+    are_in_a_still_minute(believed, from, to)
+  }
 }

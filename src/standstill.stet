@@ -73,6 +73,8 @@ pub spec fn is_at_rest(chain: [Fix], at: Int) -> Bool {
 // A shortcut is no faster than the hops that it replaces. That's so on a sphere, but floats can't
 // promise it.
 pub spec fn has_plausible_shortcuts(chain: [Fix], limit: SpeedLimit) -> Bool {
+  opaque
+
   every j in 0..chain.size {
     every i in 0..j { is_plausible(chain[i], chain[j], limit) }
   }

@@ -94,6 +94,71 @@ spec fn are_drawn_from(runs: [Run], fixes: [Fix]) -> Bool {
   }
 }
 
+spec fn is_part_of(part_run: Run, runs: [Run]) -> Bool {
+  any run in runs {
+    every fix in part_run.fixes { run.fixes.has(fix) }
+  }
+}
+
+// Each wide run is still there, though it may have been joined to others.
+spec fn keeps_rides(runs: [Run], kept: [Run], fixes: [Fix]) -> Bool {
+  opaque
+
+  every run in runs {
+    if is_wide(run.fixes, fixes) { is_part_of(run, kept) }
+  }
+}
+
+// Adding `next` lost no run, except for a stay.
+spec fn is_added(before: [Run], next: Run, after: [Run]) -> Bool {
+  is_part_of(next, after) and every run in before { is_one_place(run) or is_part_of(run, after) }
+}
+
+proof fn keeping_rides_twice(runs: [Run], kept: [Run], kept_again: [Run], fixes: [Fix]) {
+  require keeps_rides(runs, kept, fixes), keeps_rides(kept, kept_again, fixes)
+  claim keeps_rides(runs, kept_again, fixes)
+}
+
+proof fn adding_keeps_rides(runs: [Run], before: [Run], next: Run, after: [Run], fixes: [Fix]) {
+  require keeps_rides(runs, before, fixes),
+    are_drawn_from(before, fixes),
+    is_added(before, next, after)
+  claim keeps_rides(runs + [next], after, fixes)
+
+  prove keeps_rides(before, after, fixes)
+
+  keeping_rides_twice(runs, before, after, fixes)
+}
+
+proof fn kept_ride_is_in_the_result(
+  fixes: [Fix],
+  runs: [Run],
+  kept: [Run],
+  start: Int,
+  end: Int,
+  limit: SpeedLimit,
+) {
+  require has_run(runs, fixes, start, end, limit),
+    is_wide(fixes[start..end], fixes),
+    keeps_rides(runs, kept, fixes)
+  claim every at in start..end { kept.flat_map(run => run.fixes).has(fixes[at]) }
+}
+
+proof fn rides_lie_between_stays(runs: [Run], joined: [Run], fixes: [Fix]) {
+  require are_drawn_from(joined, fixes), are_in_order(joined), keeps_rides(runs, joined, fixes)
+  claim if joined is [opening, ..] and is_one_place(opening) {
+    every run in runs {
+      if is_wide(run.fixes, fixes) { run.first() > opening.last() }
+    }
+  }
+
+  claim if joined is [.., closing] and is_one_place(closing) {
+    every run in runs {
+      if is_wide(run.fixes, fixes) { run.first() < closing.first() }
+    }
+  }
+}
+
 proof fn filter_keeps_order(runs: [Run], is_kept: fn(Run) -> Bool) {
   require are_in_order(runs)
   claim are_in_order(runs.filter(is_kept))
