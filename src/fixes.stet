@@ -29,6 +29,12 @@ pub fn distance(from: Fix, to: Fix) -> HopLength {
   millimeters.to_int(0, 20_015_114_443) else panic("an arc is at most half of a circle")
 }
 
+// The sum of every hop, in the order given.
+pub spec fn path_length(path: [Fix]) -> Int {
+  if path.size < 2 { return 0 }
+  path_length(path[..path.size - 1]) + distance(path[path.size - 2], path[path.size - 1])
+}
+
 // Covering this distance in this time doesn't exceed the limit. A kilometer is 1,000,000 mm, and
 // an hour is 3,600,000,000 microseconds.
 pub spec fn is_within_limit(millimeters: Int, microseconds: Int, limit: SpeedLimit) -> Bool {

@@ -1,7 +1,9 @@
 // The new distance calculation, from a trip's fixes to the hops that are billed.
+part proofs/measurement
+
 import ./chain
 import ./excursions
-import ./fixes { Fix, distance, is_plausible, is_within_limit }
+import ./fixes { Fix, distance, is_plausible, is_within_limit, path_length }
 import ./regions { SpeedLimit }
 import ./standstill {
   Step, are_in_a_still_minute, has_plausible_shortcuts, is_at_rest, is_still_minute,
@@ -28,13 +30,8 @@ pub data Measurement {
 // The fixes may be in any order.
 pub fn measure(sent: [Fix], limit: SpeedLimit) -> Measurement {
   require not sent.is_empty()
-  claim is_fairly_billed(result.billed, sent, limit)
-  claim is_fairly_billed(result.billed, result.believed, limit)
-  claim result.millimeters == total_length(result.billed)
-  claim spans_the_trip(result.timeline, sent)
-  claim is_fairly_timed(result.timeline, result.believed)
-  claim bills_travel(result.billed, result.believed, result.believed.size - 1)
-  claim bills_no_drift(result.billed, result.believed, limit)
+  claim is_fairly_billed(result.billed, sent, limit) and are_hops_right(result, limit)
+  claim spans_the_trip(result.timeline, sent) and is_fairly_timed(result.timeline, result.believed)
 
   // So what that claims of the believed fixes holds here too.
   claim identical(result, measure_distinct(distinct_in_order(sent), limit))
@@ -47,6 +44,15 @@ pub fn measure(sent: [Fix], limit: SpeedLimit) -> Measurement {
   )
 
   measure_distinct(distinct_in_order(sent), limit)
+}
+
+pub spec fn are_hops_right(measured: Measurement, limit: SpeedLimit) -> Bool {
+  is_fairly_billed(measured.billed, measured.believed, limit)
+    and measured.millimeters == total_length(measured.billed)
+    and bills_travel(measured.billed, measured.believed, measured.believed.size - 1)
+    and bills_no_drift(measured.billed, measured.believed, limit)
+    and follows_the_route(measured)
+    and excuses_are_real(measured)
 }
 
 // Each hop joins two of the trip's fixes, keeps to the speed limit, and starts no earlier than the
@@ -150,6 +156,53 @@ spec fn is_during_a_still_minute(hop: Hop, believed: [Fix]) -> Bool {
   }
 }
 
+pub spec fn route(believed: [Fix], jitter: [Fix]) -> [Fix] {
+  believed.filter(fix => not jitter.has(fix))
+}
+
+// The billed hops and the blackouts make up the path through the believed fixes that aren't jitter.
+pub spec fn follows_the_route(measured: Measurement) -> Bool {
+  measured.millimeters + total_length(measured.blackouts)
+    == path_length(route(measured.believed, measured.jitter))
+}
+
+// Jitter is in a stop, and a hop is a blackout just if it ends in a gap of over 15 minutes.
+pub spec fn excuses_are_real(measured: Measurement) -> Bool {
+  believed = measured.believed
+  (every fix in measured.jitter {
+    any at in 0..believed.size { believed[at] == fix and is_at_rest(believed, at) }
+  })
+    and (every hop in measured.blackouts { ends_long_gap(hop, believed, true) })
+    and every hop in measured.billed { ends_long_gap(hop, believed, false) }
+}
+
+spec fn ends_long_gap(hop: Hop, believed: [Fix], is_long: Bool) -> Bool {
+  any at in 0..believed.size - 1 {
+    hop.to == believed[at + 1] and (gap_after(believed, at) > 900_000_000) == is_long
+  }
+}
+
+spec fn never_stops(believed: [Fix]) -> Bool {
+  (every at in 0..believed.size { not is_at_rest(believed, at) })
+    and every at in 0..believed.size - 1 { gap_after(believed, at) <= 900_000_000 }
+}
+
+// A trip with no stops and nothing wrong in its records is billed the sum of every hop, as before.
+pub proof fn clean_trips_are_billed_in_full(sent: [Fix], limit: SpeedLimit) {
+  require not sent.is_empty(), chain.is_chain(sent, limit)
+  claim if measure(sent, limit) returns measured { measured.believed == sent }
+  claim if measure(sent, limit) returns measured {
+    if never_stops(measured.believed) { measured.millimeters == path_length(measured.believed) }
+  }
+
+  if measure(sent, limit) returns measured {
+    prove chain.is_in_order(sent)
+    same_members_sorted(distinct_in_order(sent), sent, (a, b) => a < b)
+    prove measured.believed == sent
+    nothing_is_excused(measured)
+  }
+}
+
 // Only which fixes were sent matters, and not how often or in what order.
 pub proof fn repeats_change_nothing(sent: [Fix], resent: [Fix], limit: SpeedLimit) {
   require not sent.is_empty(), not resent.is_empty()
@@ -171,14 +224,12 @@ fn distinct_in_order(sent: [Fix]) -> List<Fix> {
 }
 
 fn measure_distinct(fixes: [Fix], limit: SpeedLimit) -> Measurement {
+  require not fixes.is_empty()
   proved require excursions.is_ascending(fixes)
-  claim is_fairly_billed(result.billed, result.believed, limit)
-  claim result.millimeters == total_length(result.billed)
-  claim is_fairly_billed(result.billed, fixes, limit)
   claim is_fairly_believed(result.believed, fixes, limit)
+  claim if chain.is_chain(fixes, limit) { result.believed == fixes }
+  claim is_fairly_billed(result.billed, fixes, limit) and are_hops_right(result, limit)
   claim is_fairly_timed(result.timeline, result.believed)
-  claim bills_travel(result.billed, result.believed, result.believed.size - 1)
-  claim bills_no_drift(result.billed, result.believed, limit)
   claim result.timeline.start == fixes[0].time and result.timeline.end == fixes[fixes.size - 1].time
   claim is_within_limit(
     result.millimeters,
@@ -187,29 +238,60 @@ fn measure_distinct(fixes: [Fix], limit: SpeedLimit) -> Measurement {
   )
 
   believed = believe(fixes, limit)
+  proof a_chain_is_one_ride(believed, fixes, limit)
   steps = standstill.steps_of(believed, limit)
   timeline = count_time(believed, steps, fixes[0].time, fixes[fixes.size - 1].time)
   var measured = Measurement { believed, timeline }
+  bill(edit measured, steps, limit)
+  measured
+}
+
+fn bill(edit measured: Measurement, steps: [Step], limit: SpeedLimit) {
+  require measured.believed.size == steps.size + 1
+  proved require measured.jitter.size + measured.billed.size + measured.blackouts.size == 0
+    and measured.millimeters == 0
+  proved require chain.is_in_order(measured.believed) and standstill.are_linked(steps)
+  proved require every at, step in steps { standstill.is_right(step, measured.believed, at, limit) }
+  claim are_hops_right(measured, limit)
+  claim is_within_limit(
+    measured.millimeters,
+    measured.believed[steps.size].time.micros() - measured.believed[0].time.micros(),
+    limit,
+  )
+
+  spec believed = measured.believed
   spec var from = 0
   for at, step in steps {
-    invariant from == if at > 0 and steps[at - 1].is_drift { steps[at - 1].from } else { at }
     invariant 0 <= from <= at
+    invariant from == if at > 0 and steps[at - 1].is_drift { steps[at - 1].from } else { at }
     invariant is_fairly_billed(measured.billed, believed, limit)
     invariant every hop in measured.billed { hop.to.time <= believed[from].time }
     invariant bills_travel(measured.billed, believed, at)
     invariant bills_no_drift(measured.billed, believed, limit)
+    invariant excuses_are_real(measured)
+    invariant every i, fix in believed {
+      measured.jitter.has(fix) == (0 < i <= at and steps[i - 1].is_drift)
+    }
+
+    invariant route_by_steps(believed, steps, at).last() == believed[from]
+    invariant measured.millimeters + total_length(measured.blackouts)
+      == path_length(route_by_steps(believed, steps, at))
     invariant measured.millimeters == total_length(measured.billed)
     invariant is_within_limit(
       measured.millimeters,
-      believed[from].time.micros() - fixes[0].time.micros(),
+      believed[from].time.micros() - believed[0].time.micros(),
       limit,
     )
 
-    hop = Hop { from: believed[step.from], to: believed[at + 1] }
-    proof still_minutes_by_position(believed, step.from, at + 1)
+    hop = Hop { from: measured.believed[step.from], to: measured.believed[at + 1] }
+    prove step.from == from and standstill.is_right(step, believed, at, limit)
+    proof still_minutes_by_position(believed, from, at + 1)
+    proof one_more_hop(measured.billed, hop)
+    proof one_more_hop(measured.blackouts, hop)
+    proof one_more_step(believed, steps, at)
     if step.is_drift {
       measured.jitter.push(hop.to)
-    } else if hop.to.time - believed[at].time > max_billed_gap {
+    } else if hop.to.time - measured.believed[at].time > max_billed_gap {
       measured.blackouts.push(hop)
     } else {
       measured.billed.push(hop)
@@ -219,7 +301,7 @@ fn measure_distinct(fixes: [Fix], limit: SpeedLimit) -> Measurement {
     spec from = if step.is_drift { from } else { at + 1 }
   }
 
-  measured
+  proof routes_agree(believed, steps, measured.jitter, steps.size)
 }
 
 fn believe(fixes: [Fix], limit: SpeedLimit) -> List<Fix> {
@@ -257,11 +339,4 @@ fn count_time(believed: [Fix], steps: [Step], start: Moment, end: Moment) -> Tim
 
   timeline.extend(end, :unknown)
   timeline
-}
-
-proof fn still_minutes_by_position(believed: [Fix], from: Int, to: Int) {
-  require chain.is_in_order(believed), 0 <= from < to < believed.size
-  claim if is_during_a_still_minute(Hop { from: believed[from], to: believed[to] }, believed) {
-    are_in_a_still_minute(believed, from, to)
-  }
 }
