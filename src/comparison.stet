@@ -1,5 +1,6 @@
 // Prices a trip's old and new distances under the same tariff.
 import ./explanation { Cause, Finding }
+import ./fixes { path_length }
 import ./legacy { Legacy, Point }
 import ./measurement
 import ./regions { Region }
@@ -20,11 +21,15 @@ pub data Comparison {
   changes: List<Change>,
 }
 
-// The Go module was asked what this region charges for the bill's distance, and that's the fare.
-pub spec fn is_priced(bill: Bill, region: Region) -> Bool {
-  any Legacy.fare(name, millimeters) returned rupiah {
-    name == region.name and millimeters == bill.millimeters and rupiah == bill.rupiah
+// The Go module was asked what this region charges for this distance, and that was its answer.
+pub spec fn charges(region: Region, millimeters: Int, rupiah: Int) -> Bool {
+  any Legacy.fare(name, asked) returned answer {
+    name == region.name and asked == millimeters and answer == rupiah
   }
+}
+
+pub spec fn is_priced(bill: Bill, region: Region) -> Bool {
+  charges(region, bill.millimeters, bill.rupiah)
 }
 
 // The Go module was asked to sum the trip's fixes, in the file's order, and that's the distance.
@@ -36,10 +41,10 @@ pub spec fn is_summed(bill: Bill, trip: Trip) -> Bool {
 
 // The new bill and the timeline are those of all the trip's fixes, under its region's limit.
 pub spec fn is_measured(compared: Comparison, trip: Trip) -> Bool {
-  (fixes, limit) = (trip.fixes(), trip.region.speed_limit)
-  measurement.measure(fixes, limit) returns _
-    and compared.new_bill.millimeters == measurement.measure(fixes, limit).millimeters
-    and identical(compared.timeline, measurement.measure(fixes, limit).timeline)
+  (sent, limit) = (trip.fixes(), trip.region.speed_limit)
+  measurement.measure(sent, limit) returns _
+    and compared.new_bill.millimeters == measurement.measure(sent, limit).millimeters
+    and identical(compared.timeline, measurement.measure(sent, limit).timeline)
 }
 
 pub spec fn is_comparison_of(compared: Comparison, trip: Trip) -> Bool {
@@ -49,6 +54,19 @@ pub spec fn is_comparison_of(compared: Comparison, trip: Trip) -> Bool {
     and is_priced(compared.old_bill, trip.region)
     and is_measured(compared, trip)
     and is_priced(compared.new_bill, trip.region)
+}
+
+spec fn total_length(changes: [Change]) -> Int {
+  changes.sum(change => explanation.total(change.findings))
+}
+
+// The changes lead from the old fare to the tariff for the distance that their findings lead to.
+spec fn are_priced(changes: [Change], old_bill: Bill, region: Region) -> Bool {
+  charges(
+    region,
+    old_bill.millimeters + total_length(changes),
+    old_bill.rupiah + changes.sum(change => change.rupiah),
+  )
 }
 
 // With a region, every trip is treated as if it had been ridden there.
@@ -71,6 +89,14 @@ pub fn compare_all(take all_trips: List<Trip>, region: Region?) -> List<Comparis
 pub fn compare(trip: Trip) -> Comparison {
   claim if succeeds { is_comparison_of(result, trip) }
 
+  // The findings lead from the sum of every hop to the new distance.
+  claim if succeeds and explanation.are_on_separate_lines(trip.records) {
+    path_length(explanation.fixes_of(trip.records)) + total_length(result.changes)
+      == result.new_bill.millimeters
+  }
+
+  claim if succeeds { are_priced(result.changes, result.old_bill, trip.region) }
+
   sent = trip.fixes()
   measured = measurement.measure(sent, trip.region.speed_limit)
   old_bill = bill(trip.region, Legacy.distance(sent.map(Point.from_fix)))
@@ -87,8 +113,22 @@ pub fn compare(trip: Trip) -> Comparison {
 // A tariff has a minimum and rounds, so a distance has no price of its own. Instead the trip is
 // priced again after each cause is corrected.
 fn price_findings(region: Region, old_bill: Bill, all_findings: [Finding]) -> List<Change> {
+  claim if succeeds { total_length(result) == explanation.total(all_findings) }
+  claim if succeeds { result.is_empty() or are_priced(result, old_bill, region) }
+
+  groups = all_findings.group_by(finding => finding.cause)
+  proof sum_by_groups(
+    all_findings,
+    finding => finding.cause,
+    groups,
+    finding => finding.millimeters,
+  )
   var changes = List<Change>(), before = old_bill
-  for cause, findings in all_findings.group_by(finding => finding.cause) {
+  for cause, findings in groups {
+    invariant before.millimeters == old_bill.millimeters + total_length(changes)
+    invariant before.rupiah == old_bill.rupiah + changes.sum(change => change.rupiah)
+    invariant changes.is_empty() or is_priced(before, region)
+
     after = bill(region, before.millimeters + findings.sum(finding => finding.millimeters))
     changes.push(Change { cause, rupiah: after.rupiah - before.rupiah, findings })
     before = after

@@ -31,6 +31,7 @@ pub data Measurement {
 pub fn measure(sent: [Fix], limit: SpeedLimit) -> Measurement {
   require not sent.is_empty()
   claim is_fairly_billed(result.billed, sent, limit) and are_hops_right(result, limit)
+  claim chain.is_in_order(result.believed) and every fix in result.believed { sent.has(fix) }
   claim spans_the_trip(result.timeline, sent) and is_fairly_timed(result.timeline, result.believed)
 
   // So what that claims of the believed fixes holds here too.
@@ -227,6 +228,7 @@ fn measure_distinct(fixes: [Fix], limit: SpeedLimit) -> Measurement {
   require not fixes.is_empty()
   proved require excursions.is_ascending(fixes)
   claim is_fairly_believed(result.believed, fixes, limit)
+  claim chain.is_in_order(result.believed) and every fix in result.believed { fixes.has(fix) }
   claim if chain.is_chain(fixes, limit) { result.believed == fixes }
   claim is_fairly_billed(result.billed, fixes, limit) and are_hops_right(result, limit)
   claim is_fairly_timed(result.timeline, result.believed)
