@@ -139,7 +139,7 @@ pub fn remove(fixes: [Fix], limit: SpeedLimit) -> List<Fix> {
     trimming_drops_stays(fixes, split, trimmed, start, end, limit)
   }
 
-  remove_excursions(edit runs, fixes, limit)
+  remove_excursions(edit runs, proof_only(fixes), limit)
   spec smoothed = runs
   remove_end_stays(edit runs, proof_only(fixes), limit)
   proof joining_keeps_order(runs)
@@ -164,7 +164,7 @@ pub fn remove(fixes: [Fix], limit: SpeedLimit) -> List<Fix> {
   kept
 }
 
-fn remove_excursions(edit runs: List<Run>, fixes: [Fix], limit: SpeedLimit) {
+fn remove_excursions(edit runs: List<Run>, fixes: ProofOnly<List<Fix>>, limit: SpeedLimit) {
   proved require are_drawn_from(runs, fixes) and are_in_order(runs)
   claim are_drawn_from(runs, fixes) and are_in_order(runs) and are_within(runs, old runs)
   claim keeps_rides(old runs, runs, fixes)
@@ -173,7 +173,10 @@ fn remove_excursions(edit runs: List<Run>, fixes: [Fix], limit: SpeedLimit) {
   // Small excursions go first. Otherwise the pieces of a ride between spikes, which haven't been
   // joined up yet, could pass for excursions themselves.
   var max_size = 1
-  while max_size < 2 * fixes.size {
+
+  // A later round can find more, so a stay that has been removed mustn't add to their number.
+  size = runs.sum(run => run.fixes.size)
+  while max_size < 2 * size {
     invariant keeps_rides(old runs, runs, fixes)
 
     var kept = List<Run>()

@@ -13,7 +13,7 @@ fn tower(from: Int, to: Int, north: Int = 3000) -> List<Fix> {
 // This leaves any stay at an end where it is.
 fn without_excursions(fixes: [Fix]) -> List<Fix> {
   var runs = split_at_jumps(fixes, 90)
-  remove_excursions(edit runs, fixes, 90)
+  remove_excursions(edit runs, proof_only(fixes), 90)
   runs.flat_map(run => run.fixes)
 }
 

@@ -159,6 +159,40 @@ test "a stay that the phone jumps from or to at an end of a ride only adds unkno
   expect measure(ride + stays, 90).believed == measure(ride, 90).believed
 }
 
+// A ride east whose phone has spikes and stays at towers, except in its first and last 600 m.
+fn damaged_ride(edit rng: Rng, interval: Int) -> List<Fix> {
+  margin = 60 / interval + 1
+  var ride = List.filled_by(2 * margin + 120, i => at(i * interval, 10 * i * interval))
+  for _ in 0..rng.between(2, 12) {
+    size = if rng.chance(0.7) { 1 } else { rng.between(2, 40) }
+    start = margin + rng.below(120 - size)
+    (east, north) = (rng.between(-3000, 9000), rng.between(-6000, 6000))
+    for i in start..start + size { ride[i] = at(i * interval, east, north) }
+  }
+
+  ride
+}
+
+test "nor does such a stay change what's billed if the middle of the ride is full of faults" (
+  seed: u32,
+) {
+  check_stays_beyond_damage(seed, each(1, 5, 20))
+}
+
+test "nor if its records would earn the search for excursions another round" {
+  check_stays_beyond_damage(308_169, 20)
+}
+
+fn check_stays_beyond_damage(seed: Int, interval: Int) {
+  var rng = random.new(seed)
+  ride = damaged_ride(edit rng, interval)
+  stays =
+    stay_beyond(edit rng, ride[0], -interval) + stay_beyond(edit rng, ride[ride.size - 1], interval)
+  measured = measure(ride + stays, 90)
+  expect not measured.believed.any(fix => stays.has(fix))
+  expect measured.billed == measure(ride, 90).billed
+}
+
 // Fixes from second 0 on, all within 30 m of the origin. The phone may keep to the rim, and may
 // linger in one place before it drifts to another.
 fn drift(edit rng: Rng, seconds: Int, interval: Int) -> List<Fix> {
