@@ -57,6 +57,14 @@ test "the causes add up to the difference in the fare" (first: Spot, spots: List
     == compared.new_bill.rupiah
 }
 
+test "each cause gets what it changes after those before it" {
+  // A repeat adds 6 km, a jump 20 km and a long gap 3 km, in the opposite order in the file.
+  ride = [at(-1000, -3000), at(0, 0), at(150, 3000), at(160, 13_000), at(170, 3000), at(320, 6000)]
+  compared = compare(trip_of(:bandung, ride + [at(0, 0)]))
+  expect compared.changes.map(change => (change.cause, change.rupiah))
+    == [(Cause.repeat, -12_000), (Cause.jump, -40_000), (Cause.blackout, -6000)]
+}
+
 test "each fare is the region's tariff for its distance" (
   region: Region,
   first: Spot,

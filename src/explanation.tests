@@ -58,3 +58,27 @@ test "the findings add up to the difference from the Go module's distance" (
     == measured.millimeters
   expect findings.all(finding => not finding.lines.is_empty())
 }
+
+test "each line is named for what's wrong with its own record" (first: Spot, spots: List<Spot>) {
+  (seconds_apart, meters_apart) = each((10, 5), (10, 300), (200, 5), (200, 900))
+  sent = ([first] + spots).map(spot => spot.fix(seconds_apart, meters_apart))
+  measured = measurement.measure(sent, 90)
+  for finding in explain(records_of(sent), measured) {
+    for line in finding.lines {
+      (fix, earlier) = (sent[line - 2], sent[..line - 2])
+      expect earlier.has(fix) == (finding.cause == :repeat)
+      expect match finding.cause {
+        :repeat => true
+        :jump => not measured.believed.has(fix)
+        :late => earlier.any(other => other.time > fix.time and measured.believed.has(other))
+        :jitter => measured.jitter.has(fix)
+        :blackout => measured.blackouts.any(hop => fix == hop.from or fix == hop.to)
+      }
+    }
+  }
+}
+
+test "each stretch of late records names only its own" {
+  sent = [0, 2, 1, 3, 4, 6, 5, 7].map(i => at(10 * i, 100 * i))
+  expect findings_in(sent) == ["late [4] -200", "late [8] -200"]
+}

@@ -9,6 +9,11 @@ test "rows are gathered by trip, and keep their lines" {
     == ["a jakarta [2, 5]", "b bandung [3]"]
 }
 
+test "a row that takes several lines is known by its first" {
+  two_lines = row.replace("a,jakarta", "\"a\nb\",jakarta")
+  expect read(header + two_lines + two_lines)[0].records.map(record => record.line) == [2, 4]
+}
+
 test "columns are found by name, and long coordinates are rounded" {
   trips = read("""
     longitude,latitude,battery,time,region,trip
@@ -51,7 +56,11 @@ test "damaged input is read or refused, and never panics" (position: u16, new_by
 
   // The claim on `read` is about these rows, so it would say nothing if they were refused.
   trips = read(input.utf8_lossy()) catch _ { return }
-  expect rows_of(input.utf8_lossy()).size == trips.sum(trip => trip.records.size)
+  lines = rows_of(input.utf8_lossy()).map(each_row => each_row.record.line)
+  expect lines.size == trips.sum(trip => trip.records.size)
+
+  // The claim on `explain` needs each record to have a line of its own.
+  expect Set.of(lines).size == lines.size
 }
 
 test "a coordinate is the same to any number of places, as an exact number or as a float" (
