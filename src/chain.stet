@@ -137,14 +137,9 @@ fn best_endings(fixes: [Fix], limit: SpeedLimit) -> List<Ending> {
   for at, fix in fixes {
     invariant endings.size == at and highest_counts.size == at
     invariant every i, ending in endings { can_end_at(ending, endings, fixes, i, limit) }
-    invariant are_unbeaten(endings, fixes, limit)
     invariant every i, ending in endings { ending.count <= highest and ending.count <= i + 1 }
     invariant every j in 0..at {
       every i in 0..j + 1 { endings[i].count <= highest_counts[j] }
-    }
-
-    invariant if is_chain(fixes, limit) {
-      every i, ending in endings { ending.count == i + 1 }
     }
 
     var best = Ending { count: 1, millimeters: 0, previous: none }

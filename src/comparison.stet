@@ -127,7 +127,6 @@ fn price_findings(region: Region, old_bill: Bill, all_findings: [Finding]) -> Li
   for cause, findings in groups {
     invariant before.millimeters == old_bill.millimeters + total_length(changes)
     invariant before.rupiah == old_bill.rupiah + changes.sum(change => change.rupiah)
-    invariant changes.is_empty() or is_priced(before, region)
 
     after = bill(region, before.millimeters + findings.sum(finding => finding.millimeters))
     changes.push(Change { cause, rupiah: after.rupiah - before.rupiah, findings })

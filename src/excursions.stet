@@ -160,7 +160,6 @@ pub fn remove(fixes: [Fix], limit: SpeedLimit) -> List<Fix> {
     kept_ride_is_in_the_result(fixes, split, runs, start, end, limit)
   }
 
-  prove if trimmed.size == 1 { kept == trimmed[0].fixes }
   kept
 }
 
@@ -181,14 +180,6 @@ fn remove_excursions(edit runs: List<Run>, fixes: ProofOnly<List<Fix>>, limit: S
 
     var kept = List<Run>()
     for at, next in runs {
-      invariant are_drawn_from(kept, fixes) and are_in_order(kept)
-      invariant keeps_rides(runs[..at], kept, fixes)
-      invariant if at == 0 {
-        kept.is_empty()
-      } else {
-        kept.last() is some(run) and run.last() == runs[at - 1].last()
-      }
-
       spec before = kept
       add_run(edit kept, next, max_size, limit)
       proof adding_keeps_rides(runs[..at], before, next, kept, fixes)

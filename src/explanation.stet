@@ -147,7 +147,6 @@ fn put_in_order(edit path: List<Record>) -> List<Finding> {
     }
 
     proof one_more_record(path, end)
-    proof one_more_record(sorted, end)
     if start < end {
       millimeters = length_through(sorted, start, end) - length_through(path, start, end)
       findings.push(Finding { cause: :late, lines: replace(edit late_lines, []), millimeters })

@@ -34,7 +34,7 @@ pub fn measure(sent: [Fix], limit: SpeedLimit) -> Measurement {
   claim chain.is_in_order(result.believed) and every fix in result.believed { sent.has(fix) }
   claim spans_the_trip(result.timeline, sent) and is_fairly_timed(result.timeline, result.believed)
 
-  // So what that claims of the believed fixes holds here too.
+  // The claims of `measure_distinct` say which of the fixes are believed.
   claim identical(result, measure_distinct(distinct_in_order(sent), limit))
 
   // However the hops are chosen, nobody pays for more than could be ridden in the trip's time.
@@ -264,7 +264,6 @@ fn bill(edit measured: Measurement, steps: [Step], limit: SpeedLimit) {
   spec believed = measured.believed
   spec var from = 0
   for at, step in steps {
-    invariant 0 <= from <= at
     invariant from == if at > 0 and steps[at - 1].is_drift { steps[at - 1].from } else { at }
     invariant is_fairly_billed(measured.billed, believed, limit)
     invariant every hop in measured.billed { hop.to.time <= believed[from].time }
@@ -278,7 +277,6 @@ fn bill(edit measured: Measurement, steps: [Step], limit: SpeedLimit) {
     invariant route_by_steps(believed, steps, at).last() == believed[from]
     invariant measured.millimeters + total_length(measured.blackouts)
       == path_length(route_by_steps(believed, steps, at))
-    invariant measured.millimeters == total_length(measured.billed)
     invariant is_within_limit(
       measured.millimeters,
       believed[from].time.micros() - believed[0].time.micros(),
@@ -287,9 +285,10 @@ fn bill(edit measured: Measurement, steps: [Step], limit: SpeedLimit) {
 
     hop = Hop { from: measured.believed[step.from], to: measured.believed[at + 1] }
     prove step.from == from and standstill.is_right(step, believed, at, limit)
+
+    // The steps know a still minute by its positions, and the claim knows it by its times.
     proof still_minutes_by_position(believed, from, at + 1)
     proof one_more_hop(measured.billed, hop)
-    proof one_more_hop(measured.blackouts, hop)
     proof one_more_step(believed, steps, at)
     if step.is_drift {
       measured.jitter.push(hop.to)

@@ -46,6 +46,7 @@ pub fn compare_both(
     }
   }
 
+  // Only the proof uses these rows. Reading them here shows it that they can be read.
   (_rows, _resent_rows) = (trips.rows_of(text), trips.rows_of(resent))
   (all_trips, resent_trips) = (trips.read(text), trips.read(resent))
   comparisons = comparison.compare_all(copy all_trips, region)

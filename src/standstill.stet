@@ -89,6 +89,8 @@ pub data Step {
 
 // The step from chain[at] to the next fix.
 pub spec fn is_right(step: Step, chain: [Fix], at: Int, limit: SpeedLimit) -> Bool {
+  opaque
+
   step.from <= at < chain.size - 1
     and (step.is_drift or is_plausible(chain[step.from], chain[at + 1], limit))
     and (if step.is_drift { step.is_waiting and is_at_rest(chain, at + 1) })
@@ -124,8 +126,13 @@ pub fn steps_of(chain: [Fix], limit: SpeedLimit) -> List<Step> {
 
     last = last_position(chain, first, long_stop, limit)
     drift = Step { from: first, is_drift: true, is_waiting: true }
-    prove every at in first..last { is_right(drift, chain, at, limit) }
     steps.grow_by(last - first, drift)
+
+    // The proof takes far longer without this step.
+    prove every at, step in steps { is_right(step, chain, at, limit) } by {
+      drift_is_right(drift, chain, last, limit)
+    }
+
     if last + 1 == chain.size { return steps }
 
     // A still minute that includes `first` ends no later than the long stop that does.
@@ -180,6 +187,7 @@ fn next_long_stop(chain: [Fix], from: Size) -> LongStop? {
   var checked = first
   spec earliest = first
   for at in from..chain.size {
+    // The fixes that have been compared are close, so only those from `checked` on need comparing.
     invariant earliest <= first <= at and checked <= at and are_close(chain, first, checked)
     invariant first == earliest or not are_close(chain, first - 1, at)
     invariant every last in from..at {
@@ -293,4 +301,13 @@ fn last_within(chain: [Fix], center: Size, millimeters: Int) -> Size {
   }
 
   last
+}
+
+proof fn drift_is_right(drift: Step, chain: [Fix], last: Int, limit: SpeedLimit) {
+  require drift.is_drift, drift.is_waiting, last < chain.size
+  require if last > drift.from {
+    every at in drift.from..last + 1 { is_at_rest(chain, at) }
+  }
+
+  claim every at in drift.from..last { is_right(drift, chain, at, limit) }
 }

@@ -80,6 +80,7 @@ pub fn read(text: Str) -> List<Trip> {
     fail InvalidLine { line: reader.line, problem: :bad_header }
   }
 
+  // The proof follows `rows_of` row by row.
   spec var count = 0
   spec var done = List<Row>()
   while reader.next() {
@@ -109,8 +110,6 @@ pub fn read(text: Str) -> List<Trip> {
 proof fn values_hold_each_row(trips: Map<Text, Trip>, rows: [Row]) {
   require are_gathered_from(trips, rows)
   claim is_each_row_in_one_trip(trips.values(), rows)
-
-  prove every i, trip in trips.values() { trip.id == trips.keys()[i] }
 }
 
 fn add_row(

@@ -125,8 +125,6 @@ proof fn adding_keeps_rides(runs: [Run], before: [Run], next: Run, after: [Run],
     is_added(before, next, after)
   claim keeps_rides(runs + [next], after, fixes)
 
-  prove keeps_rides(before, after, fixes)
-
   keeping_rides_twice(runs, before, after, fixes)
 }
 
@@ -163,12 +161,7 @@ proof fn filter_keeps_order(runs: [Run], is_kept: fn(Run) -> Bool) {
   require are_in_order(runs)
   claim are_in_order(runs.filter(is_kept))
 
-  if runs.size > 0 {
-    filter_keeps_order(runs[..runs.size - 1], is_kept)
-    prove every run in runs[..runs.size - 1].filter(is_kept) {
-      run.last() < runs[runs.size - 1].first()
-    }
-  }
+  if runs.size > 0 { filter_keeps_order(runs[..runs.size - 1], is_kept) }
 }
 
 proof fn joining_keeps_order(runs: [Run]) {

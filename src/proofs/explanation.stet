@@ -24,10 +24,7 @@ proof fn none_is_kept(path: [Record], start: Int, end: Int, is_kept: fn(Record) 
   decreases end
   claim path[..end].filter(is_kept) == path[..start].filter(is_kept)
 
-  if start < end {
-    none_is_kept(path, start, end - 1, is_kept)
-    prove path[..end] == path[..end - 1] + [path[end - 1]]
-  }
+  if start < end { none_is_kept(path, start, end - 1, is_kept) }
 }
 
 proof fn skipping_a_stretch(path: [Record], start: Int, end: Int, is_kept: fn(Record) -> Bool) {
@@ -47,18 +44,10 @@ proof fn skipping_a_stretch(path: [Record], start: Int, end: Int, is_kept: fn(Re
         }
   }
 
-  one_more_record(path, end)
   spec before = path[..start].filter(is_kept)
   none_is_kept(path, start, end, is_kept)
   prove if start > 0 { before.last() == path[start - 1] }
-  prove if end < path.size { path[..end + 1].filter(is_kept) == before + [path[end]] }
   if end < path.size { one_more_record(before + [path[end]], before.size) }
-}
-
-spec fn has_no_repeats(records: [Record]) -> Bool {
-  every j in 0..records.size {
-    every i in 0..j { records[i].fix != records[j].fix }
-  }
 }
 
 proof fn only_the_believed_are_left(
@@ -76,16 +65,11 @@ proof fn only_the_believed_are_left(
   require is_permutation(sorted, unsorted), is_by_time(fixes_of(sorted))
   claim fixes_of(sorted) == believed
 
-  prove are_on_separate_lines(unrepeated)
   prove are_on_separate_lines(unsorted)
-  prove are_on_separate_lines(sorted)
   prove every record in sorted {
     first_lines.get(record.fix) == record.line and believed.has(record.fix)
   }
 
-  prove has_no_repeats(sorted)
   prove is_in_order(fixes_of(sorted))
   prove every fix in believed { sorted.has(Record { line: first_lines[fix], fix }) }
-
-  same_members_sorted(fixes_of(sorted), believed, (a, b) => a.time < b.time)
 }

@@ -56,7 +56,6 @@ proof fn nothing_is_excused(measured: Measurement) {
   claim if never_stops(measured.believed) {
     measured.millimeters == path_length(measured.believed)
   } by {
-    prove measured.jitter.first() is none and measured.blackouts.first() is none
     prove route(measured.believed, measured.jitter) == measured.believed
   }
 }
