@@ -57,36 +57,89 @@ output was lost, and 4 if the Go module has no tariff for a region.
   of a spot always fits, and a steady, straight ride at 6 km/h or more never does.
 - So it can take in up to about 60 m of riding on each side of the drift. That time is waiting, and a
   turn there is billed as a straight line.
-- A **short stop** lasts until a record is over 30 m from its first one, or a long stop begins. Drift
-  that fits neither kind is billed as moving.
+- A **short stop** begins only at a record that isn't drift in an earlier stop. It lasts until a
+  record is over 30 m from its first one, or a long stop begins. Drift that fits neither kind is
+  billed as moving.
 - A crawl of up to 60 m a minute is a row of long stops. It's all waiting, and is billed in straight
   hops of about 60 m, of which the first can be about 120 m. If you crawl into a stop, or make it
   close to another, one hop may end in its drift and the next begin there. That's at most 60 m more
   than riding through the spot itself, however long you stand.
 - A standstill that ends the trip has no record after it, so nothing is billed from its first one on.
 
-## What's proved
-These hold for every trip that gets a result. They take the length of a single hop as given, since
-that formula is only tested.
+### Where the rule for a stay at an end stops
+It needs a ride right across the jump, and drops only one stay. So **a rider can still pay for a ride
+to or from a place that the phone jumped to:**
 
-- No billed hop exceeds the region's speed limit. Billed hops join the trip's own records and never
-  overlap in time, and the new distance is their sum. So it's never more than could be ridden at the
-  limit in the trip's time.
+- If there's another stay across the jump. After 6,000 m of riding, a phone that jumps to one place
+  for three minutes, and then to a second for three more, can be billed 9,000 m, to the second.
+- If spikes cut up the end of the trip, since the pieces count as stays. Two in a row to different
+  places, and then a wait before the last jump, are enough.
+- If the stay spreads more than 250 m from its first record, which makes it a ride.
+- If there's no jump, because the place is under 250 m away or could be reached during a silence.
+
+## What's proved
+These hold for every trip that gets a result, and not that a valid file gets one. They take the
+length of a single hop as given, since that formula is only tested. Nothing is proved of the Go code.
+
+**The hops**
+- No billed hop exceeds the region's speed limit. Billed hops join the trip's own believed records
+  and never overlap in time, and the new distance is their sum. So it's never more than could be
+  ridden at the limit in the trip's time.
+- Each hop from a believed record that isn't in a stop to the next one is billed, unless it takes over
+  15 minutes. Only a record in a stop is skipped as jitter, and a hop is left unbilled just if it ends
+  in such a gap. That a crawl is billed close to its length is only tested.
+- A trip with no stops, no such gaps, and its records in order and within the speed limit is billed
+  the sum of every hop. That the Go module gets the same sum is only tested.
+
+**The records that are believed**
+- If a trip's only faults are a stay at its start, at its end or at both, within the limits in step 3,
+  the whole ride is believed and nothing of the stays is.
+- Whatever else is wrong, an opening stay with a ride right across its jump isn't believed. Nor is a
+  closing one, if that ride is *wide*: it has no jump in it, and isn't all within 250 m of any one
+  record. Any ride that spans over 500 m is wide. A shorter one among other faults is only tested.
+- At least as many records are believed as are in any plausible chain through the trip's wide rides.
+  That spikes and towers in the middle are dropped, and that a tie goes to the shorter chain, is only
+  tested.
+
+**Standstills and time**
 - Every moment from a trip's earliest record to its latest is counted exactly once, as moving,
-  waiting or unknown, and the three totals add up to the trip's time. Which of the three a moment
-  gets is only tested.
-- Repeating or reordering a trip's records never changes its new distance or those totals. That the
-  Go tariff then gives the same fare is only tested.
+  waiting or unknown, and the three totals add up to the trip's time.
+- Time is unknown just if it's before the first believed record, after the last, or in a gap of over
+  30 seconds. Of the rest, time from a record that isn't in a stop is moving.
+- A minute or more in which no two believed records are over 60.1 m apart is never moving, and no
+  billed hop both starts and ends in it. So at most two billed hops touch it, however long you stand.
+  The part about hops assumes that a shortcut between believed records is within the speed limit, as
+  it is on a sphere. In floats that's only tested, and where it failed the hops would be billed.
+- Each stop that's found has the limits given above, and the search for long stops misses none. That
+  each short stop is then waiting, and where the hops beside a stop meet, is only tested.
+
+**From the file to the report**
+- Each row goes into its own trip and no other. Reading the file, and a row's cells, is only tested.
+- Each fare is what the Go module answered for the trip's region, or the one in `--region`, and for
+  the distance beside it. The old distance is its answer for the trip's records in the file's order.
+- Repeating or reordering rows never changes a trip's new distance or its times. Nor does it change
+  the new fare, as long as the Go tariff gives one answer for a region and a distance.
+- A row is the same record in any time zone, and with any zeros after its coordinates. Rounding a
+  coordinate that has other digits after the seventh place is only tested.
+- The report has every trip in order, with those fares, distances and times, and distances are rounded
+  to the nearest 0.1 m. The totals count and add up those same fares, by region and for all. How a
+  time is written, the table's headings and layout, and the lines about causes are only tested.
+- The meters that are traced to causes add up to the difference between the sum of every hop and the
+  new distance, if no two records share a line. The causes' rupiah add up to the tariff's change for
+  those meters. Which lines and which cause are named is only tested.
 
 ## What's only tested
-- Real travel is billed. A trip with no faults or stops costs just what it did, the chain is the
-  best that a search of every subset finds, and made-up rides come out close to their true length.
-- A stay that the phone jumps from or to at an end of a ride only adds unknown time.
-- Standing still is waiting, and after a straight ride in and out, standing longer adds no distance.
-  A crawl is billed, and so is a slow, steady ride.
+Besides what's said above:
+
+- Made-up rides come out close to their true length, and the right fault is blamed.
+- The chain is the best that a search of every subset finds, and standstills are those that a plain
+  search finds.
+- A stay at an end that's dropped changes nothing that's billed, with one spike inside the ride,
+  or with many spikes and towers that aren't in its first or last 600 m.
+- After a straight ride in and out, standing longer adds no distance at all. A slow, steady ride is
+  billed as moving.
 - Records that arrive in order never cost more than they did.
-- The lines that are named account for the whole difference, in both meters and rupiah.
-- Reading CSV, the report, and the Go module.
+- Which input is refused, the exit codes, and the Go module's sums and tariffs.
 
 Coordinates, times and regions are checked as they're read.
 
