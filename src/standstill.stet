@@ -1,4 +1,6 @@
 // Tells a phone that's drifting at a standstill from one that's traveling.
+part proofs/standstill
+
 import ./chain { is_chain, is_in_order }
 import ./fixes { Fix, can_reach, distance, is_plausible }
 import ./regions { SpeedLimit }
@@ -121,18 +123,14 @@ pub fn steps_of(chain: [Fix], limit: SpeedLimit) -> List<Step> {
   loop {
     invariant steps.size == first < chain.size and are_linked(steps)
     invariant first == 0 or not steps[first - 1].is_drift
-    invariant every at, step in steps { is_right(step, chain, at, limit) }
+    invariant are_right(steps, chain, limit)
     invariant is_next(long_stop, chain, first, limit)
 
     last = last_position(chain, first, long_stop, limit)
     drift = Step { from: first, is_drift: true, is_waiting: true }
+    spec before = steps
     steps.grow_by(last - first, drift)
-
-    // The proof takes far longer without this step.
-    prove every at, step in steps { is_right(step, chain, at, limit) } by {
-      drift_is_right(drift, chain, last, limit)
-    }
-
+    proof adding_drift(before, steps, drift, chain, limit)
     if last + 1 == chain.size { return steps }
 
     // A still minute that includes `first` ends no later than the long stop that does.
@@ -144,10 +142,9 @@ pub fn steps_of(chain: [Fix], limit: SpeedLimit) -> List<Step> {
 
     is_waiting = long_stop is some(stop) and stop.first <= last
     hop = Step { from: first, is_drift: false, is_waiting }
-    prove is_next(long_stop, chain, last + 1, limit)
-    prove is_rightly_timed(hop, chain, last)
-    prove is_right(hop, chain, last, limit)
+    spec before_hop = steps
     steps.push(hop)
+    proof adding_a_hop(before_hop, steps, hop, long_stop, chain, limit)
     first = last + 1
   }
 }
@@ -301,13 +298,4 @@ fn last_within(chain: [Fix], center: Size, millimeters: Int) -> Size {
   }
 
   last
-}
-
-proof fn drift_is_right(drift: Step, chain: [Fix], last: Int, limit: SpeedLimit) {
-  require drift.is_drift, drift.is_waiting, last < chain.size
-  require if last > drift.from {
-    every at in drift.from..last + 1 { is_at_rest(chain, at) }
-  }
-
-  claim every at in drift.from..last { is_right(drift, chain, at, limit) }
 }

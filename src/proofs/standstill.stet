@@ -1,0 +1,42 @@
+// The terms and lemmas that the proofs in standstill.stet use.
+part of standstill
+
+spec fn are_right(steps: [Step], chain: [Fix], limit: SpeedLimit) -> Bool {
+  opaque
+
+  every at, step in steps { is_right(step, chain, at, limit) }
+}
+
+proof fn adding_drift(before: [Step], steps: [Step], drift: Step, chain: [Fix], limit: SpeedLimit) {
+  require are_right(before, chain, limit), before.size == drift.from, before.is_prefix_of(steps)
+  require drift.is_drift, drift.is_waiting, steps.size < chain.size
+  require every at in before.size..steps.size {
+    steps[at] == drift and is_at_rest(chain, at) and is_at_rest(chain, at + 1)
+  }
+
+  claim are_right(steps, chain, limit)
+}
+
+proof fn adding_a_hop(
+  before: [Step],
+  steps: [Step],
+  hop: Step,
+  long_stop: LongStop?,
+  chain: [Fix],
+  limit: SpeedLimit,
+) {
+  require are_right(before, chain, limit), steps == before + [hop], steps.size < chain.size
+  require is_next(long_stop, chain, steps.size, limit), not hop.is_drift, hop.from < steps.size
+  require hop.is_waiting == (long_stop is some(stop) and stop.first < steps.size)
+  require is_plausible(chain[hop.from], chain[steps.size], limit)
+  require if has_plausible_shortcuts(chain, limit) {
+    not are_in_a_still_minute(chain, hop.from, steps.size)
+  }
+
+  claim are_right(steps, chain, limit)
+
+  // The proof takes far longer without these steps.
+  prove if hop.is_waiting { is_at_rest(chain, before.size) }
+  prove if are_in_a_still_minute(chain, before.size, before.size + 1) { hop.is_waiting }
+  prove is_right(hop, chain, before.size, limit)
+}
