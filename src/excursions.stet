@@ -176,8 +176,6 @@ fn remove_excursions(edit runs: List<Run>, fixes: ProofOnly<List<Fix>>, limit: S
   // A later round can find more, so a stay that has been removed mustn't add to their number.
   size = runs.sum(run => run.fixes.size)
   while max_size < 2 * size {
-    invariant keeps_rides(old runs, runs, fixes)
-
     var kept = List<Run>()
     for at, next in runs {
       spec before = kept

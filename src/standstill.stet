@@ -124,13 +124,13 @@ pub fn steps_of(chain: [Fix], limit: SpeedLimit) -> List<Step> {
     invariant steps.size == first < chain.size and are_linked(steps)
     invariant first == 0 or not steps[first - 1].is_drift
     invariant are_right(steps, chain, limit)
+
+    // A long stop is only searched for again once the ride has passed it.
     invariant is_next(long_stop, chain, first, limit)
 
     last = last_position(chain, first, long_stop, limit)
     drift = Step { from: first, is_drift: true, is_waiting: true }
-    spec before = steps
     steps.grow_by(last - first, drift)
-    proof adding_drift(before, steps, drift, chain, limit)
     if last + 1 == chain.size { return steps }
 
     // A still minute that includes `first` ends no later than the long stop that does.

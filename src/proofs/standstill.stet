@@ -7,16 +7,6 @@ spec fn are_right(steps: [Step], chain: [Fix], limit: SpeedLimit) -> Bool {
   every at, step in steps { is_right(step, chain, at, limit) }
 }
 
-proof fn adding_drift(before: [Step], steps: [Step], drift: Step, chain: [Fix], limit: SpeedLimit) {
-  require are_right(before, chain, limit), before.size == drift.from, before.is_prefix_of(steps)
-  require drift.is_drift, drift.is_waiting, steps.size < chain.size
-  require every at in before.size..steps.size {
-    steps[at] == drift and is_at_rest(chain, at) and is_at_rest(chain, at + 1)
-  }
-
-  claim are_right(steps, chain, limit)
-}
-
 proof fn adding_a_hop(
   before: [Step],
   steps: [Step],
@@ -38,5 +28,4 @@ proof fn adding_a_hop(
   // The proof takes far longer without these steps.
   prove if hop.is_waiting { is_at_rest(chain, before.size) }
   prove if are_in_a_still_minute(chain, before.size, before.size + 1) { hop.is_waiting }
-  prove is_right(hop, chain, before.size, limit)
 }
