@@ -173,7 +173,34 @@ test "a jump at each end isn't billed, though the phone drifts there" with scena
     """)
 }
 
-// These two fall short of rule 7, and README.md says so. See the open question in NOTES.md.
+test "a jump at the drop-off isn't billed if two spikes come in the wait before it" with scenarios {
+  spikes = places(1, (6000.0, 3000.0)) + places(1, (9000.0, 0.0))
+  waiting = places(3, (6000.0, 0.0))
+  stay = places(9, (6000.0, -3000.0))
+  expect_report(rows("spiked,jakarta", ride_east(31) + spikes + waiting + stay), """
+    Trip spiked in jakarta
+      old fare  Rp51,000 for 19,242.7 m
+      new fare  Rp16,000 for 6,000.0 m
+      time      600s moving, 40s waiting, 240s unknown
+      -Rp35,000 for location jumps
+        -10,242.7 m  lines 33-34
+        -3,000.0 m  lines 38-46
+    """)
+}
+
+test "nor if the phone reports a place halfway there" with scenarios {
+  path = ride_east(31) + places(1, (6000.0, 1500.0)) + places(9, (6000.0, 3000.0))
+  expect_report(rows("halfway,jakarta", path), """
+    Trip halfway in jakarta
+      old fare  Rp24,000 for 9,000.0 m
+      new fare  Rp16,000 for 6,000.0 m
+      time      600s moving, 0s waiting, 200s unknown
+      -Rp8,000 for location jumps
+        -3,000.0 m  lines 33-42
+    """)
+}
+
+// This falls short of rule 7, and README.md says so. See the open question in NOTES.md.
 test "a phone that jumps to one place and then another at an end is billed to the outer one"
     with scenarios {
   (inner, outer) = (places(9, (6000.0, 3000.0)), places(9, (6000.0, -3000.0)))
@@ -184,20 +211,6 @@ test "a phone that jumps to one place and then another at an end is billed to th
       time      600s moving, 160s waiting, 200s unknown
       -Rp16,000 for location jumps
         -6,000.0 m  lines 33-41
-    """)
-}
-
-test "so is one that has two spikes in a row while it waits before its last jump" with scenarios {
-  spikes = places(1, (6000.0, 3000.0)) + places(1, (9000.0, 0.0))
-  waiting = places(3, (6000.0, 0.0))
-  stay = places(9, (6000.0, -3000.0))
-  expect_report(rows("spiked,jakarta", ride_east(31) + spikes + waiting + stay), """
-    Trip spiked in jakarta
-      old fare  Rp51,000 for 19,242.7 m
-      new fare  Rp24,000 for 9,000.0 m
-      time      600s moving, 160s waiting, 120s unknown
-      -Rp27,000 for location jumps
-        -10,242.7 m  lines 33-37
     """)
 }
 
