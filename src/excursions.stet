@@ -30,10 +30,12 @@ fn Run.travels(self) -> Bool {
 }
 
 // The claims spell out README.md's limits, and don't use the constant above.
+spec fn is_too_far(from: Fix, to: Fix, limit: SpeedLimit) -> Bool {
+  distance(from, to) >= 250_000 and not is_plausible(from, to, limit)
+}
+
 spec fn jumps_at(fixes: [Fix], at: Int, limit: SpeedLimit) -> Bool {
-  0 < at < fixes.size
-    and distance(fixes[at - 1], fixes[at]) >= 250_000
-    and not is_plausible(fixes[at - 1], fixes[at], limit)
+  0 < at < fixes.size and is_too_far(fixes[at - 1], fixes[at], limit)
 }
 
 // fixes[start..end] has no jump in it, and has a jump or an end of the trip on each side.
@@ -103,6 +105,50 @@ pub spec fn drops_end_stays(fixes: [Fix], kept: [Fix], limit: SpeedLimit) -> Boo
   }
 }
 
+// Before fixes[start] there are only stays, and it's a jump from the end of each one to there.
+spec fn is_out_of_reach_before(fixes: [Fix], start: Int, limit: SpeedLimit) -> Bool {
+  opaque
+
+  start < fixes.size and every to in 0..start + 1 {
+    every from in 0..to {
+      if is_run(fixes, from, to, limit) {
+        is_around(fixes[from], fixes[from..to]) and is_too_far(fixes[to - 1], fixes[start], limit)
+      }
+    }
+  }
+}
+
+// After fixes[..end] there are only stays, and it's a jump from there to the start of each one.
+spec fn is_out_of_reach_after(fixes: [Fix], end: Int, limit: SpeedLimit) -> Bool {
+  opaque
+
+  0 < end and every to in end..fixes.size + 1 {
+    every from in end..to {
+      if is_run(fixes, from, to, limit) {
+        is_around(fixes[from], fixes[from..to]) and is_too_far(fixes[end - 1], fixes[from], limit)
+      }
+    }
+  }
+}
+
+// Nothing beyond an end of a wide ride is kept if it's all such stays, however many there are.
+pub spec fn drops_stays_out_of_reach(fixes: [Fix], kept: [Fix], limit: SpeedLimit) -> Bool {
+  opaque
+
+  every end in 0..fixes.size + 1 {
+    every start in 0..end {
+      if is_run(fixes, start, end, limit) and is_wide(fixes[start..end], fixes) {
+        (if is_out_of_reach_before(fixes, start, limit) {
+          every fix in kept { fix >= fixes[start] }
+        })
+          and if is_out_of_reach_after(fixes, end, limit) {
+            every fix in kept { fix <= fixes[end - 1] }
+          }
+      }
+    }
+  }
+}
+
 pub spec fn is_ascending(fixes: [Fix]) -> Bool {
   every j in 0..fixes.size {
     every i in 0..j { fixes[i] < fixes[j] }
@@ -115,6 +161,7 @@ pub fn remove(fixes: [Fix], limit: SpeedLimit) -> List<Fix> {
   claim every fix in result { fixes.has(fix) }
   claim is_ascending(result)
   claim drops_end_stays(fixes, result, limit)
+  claim drops_stays_out_of_reach(fixes, result, limit)
   claim every at, fix in fixes {
     if is_in_a_ride(fixes, at, limit) { result.has(fix) }
   }

@@ -90,6 +90,7 @@ pub spec fn is_fairly_believed(believed: [Fix], fixes: [Fix], limit: SpeedLimit)
 
   chain.is_chain_of(believed, fixes, limit)
     and excursions.drops_end_stays(fixes, believed, limit)
+    and excursions.drops_stays_out_of_reach(fixes, believed, limit)
     and (every other: List<Fix> {
       if is_ridden(other, fixes, limit) { other.size <= believed.size }
     })

@@ -159,6 +159,54 @@ test "a stay that the phone jumps from or to at an end of a ride only adds unkno
   expect measure(ride + stays, 90).believed == measure(ride, 90).believed
 }
 
+// Spikes and stays of up to ten minutes at as many as four places, in any order, with a fix each
+// `step` seconds away from the end of the ride. Each place is out of reach when it's first
+// reported.
+fn wandering_beyond(edit rng: Rng, end: Fix, step: Int) -> List<Fix> {
+  var fixes = List<Fix>(), offsets = List<Fix>()
+  for _ in 0..rng.between(1, 8) {
+    place = rng.below(min(offsets.size + 1, 4))
+    if place == offsets.size {
+      reach = 25 * step.abs() * (fixes.size + 1) + 500 + rng.below(6000)
+      (east, north) = [(1, 0), (0, 1), (-1, 0), (0, -1)][place]
+      offsets.push(at(0, east * reach, north * reach))
+    }
+
+    for _ in 0..if rng.chance(0.5) { 1 } else { rng.between(2, 600 / step.abs()) } {
+      fixes.push(Fix {
+        time: end.time + 1s * (step * (fixes.size + 1)),
+        latitude: end.latitude + offsets[place].latitude,
+        longitude: end.longitude + offsets[place].longitude,
+      })
+    }
+  }
+
+  fixes
+}
+
+test "nor do any number of stays and spikes there, at places that it couldn't have got to" (
+  seed: u32,
+) {
+  var rng = random.new(seed)
+  (interval, side) = (each(1, 5, 20), each(-1, 1))
+  step = side * interval
+  ride = List.filled_by(1 + 300 / interval, i => at(i * step, 10 * i * interval))
+  var end = ride[ride.size - 1], wrong = List<Fix>(), waiting = List<Fix>()
+
+  // The phone may first be away for a while, and come back to where the ride ended.
+  if rng.chance(0.5) {
+    wrong = stay_beyond(edit rng, end, step)
+    waiting = List.filled_by(rng.between(1, 30), i => at((ride.size + wrong.size + i) * step, 3000))
+    end = waiting[waiting.size - 1]
+  }
+
+  wrong += wandering_beyond(edit rng, end, step)
+
+  // Between two visits to one place, the wait may pass for a spike. It has no distance to lose.
+  believed = measure(ride + waiting + wrong, 90).believed
+  expect believed.filter(fix => not waiting.has(fix)) == ride.sorted()
+}
+
 // A ride east whose phone has spikes and stays at towers, except in its first and last 600 m.
 fn damaged_ride(edit rng: Rng, interval: Int) -> List<Fix> {
   margin = 60 / interval + 1
