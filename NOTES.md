@@ -1,11 +1,10 @@
 # Notes
 
 ## Open questions
-- **What if a trip starts or ends with several stays, and jumps between them?** The rule for a stay at
-  an end needs a ride on the other side of its jump, and here there's another stay. The records don't
-  say which one is real, so the outermost isn't dropped, and a ride to it may be billed. That
-  falls short of rule 7. Dropping them all would mend it, and cost a driver whose phone froze twice.
-  One spike during a wait at an end does no harm, but two in a row to different places count as stays.
+- **Is a last stay real if it could have been ridden to while the phone was at a tower?** It's billed,
+  since the phone is taken to have recovered from the tower, and likewise at the start. If it's a second
+  wrong place, that falls short of rule 7. The records are the same either way. Dropping it would mend
+  that, and cost a driver all the riding under the tower whenever the phone recovers at the drop-off.
 - **Where does a crawl end and a stop begin?** Any minute of a slow crawl looks like standing, so rule
   4 can't hold to the meter there if the crawl is to be billed. In a stop that's reached or left at a
   crawl, or close to another stop or a turn, the drift can move the point where two billed hops meet.
@@ -20,8 +19,8 @@
 5. As a driver, I earn what I did before on a trip with no stops and nothing wrong in its records.
 6. Every meter of difference between the old distance and the new one is traced to lines of the file.
 7. I never pay for a ride to or from a stay that my phone jumped to at the end of my ride, or from at
-   its start. Today this is met only where a ride is right across the jump. See the first open
-   question, and "Where the rule for a stay at an end stops" in README.md.
+   its start. Today this isn't met in every case. See the open
+   questions, and "Where the rule for a stay at an end stops" in README.md.
 
 ## Other rules
 - The regions, their tariffs and their limits are made up.

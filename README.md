@@ -43,7 +43,9 @@ output was lost, and 4 if the Go module has no tariff for a region.
    Its time is unknown. A jump is a hop of 250 m or more that's over the speed limit. The stay's
    records have to be within 250 m of the first of them, and those on the other side of the jump, as
    far as the next one, mustn't be. The records can't always tell this from a frozen phone, so **a
-   driver whose phone freezes at the very start or end loses that part.**
+   driver whose phone freezes at the very start or end loses that part.** If there are several stays
+   or spikes beyond the ride, those after the last one that could have been ridden to are dropped. A
+   place that was out of reach when it was first reported stays so.
 4. Of the rest, it believes the longest chain in which no hop is over the speed limit.
 5. Staying within 30 m of one spot for a minute or more is a standstill, and so is staying within
    30 m of a record for 20 seconds from it. Its time is waiting. Only the hop from its first record
@@ -67,13 +69,11 @@ output was lost, and 4 if the Go module has no tariff for a region.
 - A standstill that ends the trip has no record after it, so nothing is billed from its first one on.
 
 ### Where the rule for a stay at an end stops
-It needs a ride right across the jump, and drops only one stay. So **a rider can still pay for a ride
-to or from a place that the phone jumped to:**
+**A rider can still pay for a ride to or from a place that the phone jumped to:**
 
-- If there's another stay across the jump. After 6,000 m of riding, a phone that jumps to one place
-  for three minutes, and then to a second for three more, can be billed 9,000 m, to the second.
-- If spikes cut up the end of the trip, since the pieces count as stays. Two in a row to different
-  places, and then a wait before the last jump, are enough.
+- If it could have been ridden to while the phone was at another wrong place. After 6,000 m of riding,
+  a phone that jumps to one place for three minutes, and then to a second that's 3 km from the ride,
+  is billed 9,000 m. One record at the second place is enough.
 - If the stay spreads more than 250 m from its first record, which makes it a ride.
 - If there's no jump, because the place is under 250 m away or could be reached during a silence.
 
@@ -97,6 +97,9 @@ length of a single hop as given, since that formula is only tested. Nothing is p
 - Whatever else is wrong, an opening stay with a ride right across its jump isn't believed. Nor is a
   closing one, if that ride is *wide*: it has no jump in it, and isn't all within 250 m of any one
   record. Any ride that spans over 500 m is wide. A shorter one among other faults is only tested.
+- If there are only stays beyond an end of a wide ride, and it's a jump from that end to each of them,
+  none is believed. That's only tested if the phone returns to the ride, or to one of those places
+  once it's within reach.
 - At least as many records are believed as are in any plausible chain through the trip's wide rides.
   That spikes and towers in the middle are dropped, and that a tie goes to the shorter chain, is only
   tested.

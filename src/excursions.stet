@@ -186,14 +186,28 @@ pub fn remove(fixes: [Fix], limit: SpeedLimit) -> List<Fix> {
     trimming_drops_stays(fixes, split, trimmed, start, end, limit)
   }
 
+  remove_stays_out_of_reach(edit runs, proof_only(fixes), limit)
+  spec credible = runs
+  prove every end in 0..fixes.size + 1 {
+    every start in 0..end {
+      if is_run(fixes, start, end, limit) and is_wide(fixes[start..end], fixes) {
+        is_cut_around(fixes, credible, start, end, limit)
+      }
+    }
+  } by {
+    cutting_drops_stays(fixes, split, trimmed, credible, start, end, limit)
+  }
+
   remove_excursions(edit runs, proof_only(fixes), limit)
   spec smoothed = runs
   remove_end_stays(edit runs, proof_only(fixes), limit)
   proof joining_keeps_order(runs)
   kept = runs.flat_map(run => run.fixes)
+  prove every fix in kept { holds(credible, fix) }
   prove every fix in kept { holds(trimmed, fix) }
   prove keeps_rides(split, runs, fixes) by {
-    keeping_rides_twice(split, trimmed, smoothed, fixes)
+    keeping_rides_twice(split, trimmed, credible, fixes)
+    keeping_rides_twice(split, credible, smoothed, fixes)
     keeping_rides_twice(split, smoothed, runs, fixes)
   }
 
@@ -239,6 +253,7 @@ fn remove_excursions(edit runs: List<Run>, fixes: ProofOnly<List<Fix>>, limit: S
 fn split_at_jumps(fixes: [Fix], limit: SpeedLimit) -> List<Run> {
   proved require is_ascending(fixes)
   claim are_drawn_from(result, fixes) and are_in_order(result)
+  claim every run in result { is_a_run_of(run, fixes, limit) }
   claim every end in 0..fixes.size + 1 {
     every start in 0..end {
       if is_run(fixes, start, end, limit) { has_run(result, fixes, start, end, limit) }
@@ -428,4 +443,64 @@ fn is_spike(before: Run, run: Run, after: Run, limit: SpeedLimit) -> Bool {
     and not run.travels()
     and not is_jump(before.last(), after.first(), limit)
     and not could_fool_the_chain(before, run, after, limit)
+}
+
+// Removes what's still wrong beyond the first and last rides, where there are several stays.
+fn remove_stays_out_of_reach(edit runs: List<Run>, fixes: ProofOnly<List<Fix>>, limit: SpeedLimit) {
+  proved require are_drawn_from(runs, fixes) and are_in_order(runs)
+  claim are_in_order(runs) and every run in runs { (old runs).has(run) }
+  claim every run in old runs { is_one_place(run) or runs.has(run) }
+  claim every run in old runs { is_one_place(run) or is_cut_at(run, old runs, runs, limit) }
+  claim if (old runs).size == 1 { runs == old runs }
+
+  first = runs.find_where(run => not run.is_stay()) else return
+  var last = runs.size - 1
+  while last > first and runs[last].is_stay() {
+    invariant first <= last < runs.size
+    invariant every i in last + 1..runs.size { is_one_place(runs[i]) }
+
+    last -= 1
+  }
+
+  opening = count_credible(runs[first], runs[..first].reversed(), limit)
+  closing = count_credible(runs[last], runs[last + 1..], limit)
+  prove if are_stranded_before(runs[first], runs, limit) { opening == 0 }
+  prove if are_stranded_after(runs[last], runs, limit) { closing == 0 }
+  proof cutting_at_the_outer_rides(runs, first, last, first - opening, last + 1 + closing, limit)
+  runs = copy runs[first - opening..last + 1 + closing]
+}
+
+// The stays are all that lies beyond one end of the ride, nearest in time first. Returns how many
+// there are up to the last one that the motorcycle could have been at.
+fn count_credible(ride: Run, stays: [Run], limit: SpeedLimit) -> Size {
+  claim result <= stays.size
+  claim if every stay in stays { is_jump_either_way(ride, stay, limit) } { result == 0 }
+
+  // The phone last came back in stays[..returned], so the rest are judged from there.
+  var credible: Size = 0, returned: Size = 0, fixes_away = 0
+  var wrong_places = List<Fix>()
+  for at, stay in stays {
+    invariant returned <= credible <= at
+    invariant if every other in stays { is_jump_either_way(ride, other, limit) } { credible == 0 }
+
+    (from, to) = hop_between(stays[..returned].last() else ride, stay)
+    if not is_near(from, to) and wrong_places.any(place => is_near(place, stay.first())) {
+      // Time doesn't bring a wrong place within reach, nor any spike between two visits to it.
+      credible = returned
+    } else if is_jump(from, to, limit) {
+      wrong_places.push(stay.first())
+    } else {
+      credible = at + 1
+      if is_near(from, to) or stay.fixes.size > fixes_away { returned = credible }
+    }
+
+    fixes_away = if returned > at { 0 } else { fixes_away + stay.fixes.size }
+  }
+
+  credible
+}
+
+// From the end of the earlier run to the start of the later one.
+fn hop_between(one: Run, other: Run) -> (Fix, Fix) {
+  if one.last() < other.first() { (one.last(), other.first()) } else { (other.last(), one.first()) }
 }

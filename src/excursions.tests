@@ -95,10 +95,18 @@ test "a stay at an end can spread over 250 m, and no more" {
   expect remove(ride(0, 100) + second_ride, 90) == ride(0, 100) + second_ride
 }
 
-test "a stay is kept if there's only another stay across its jump" {
+test "two stays are dropped beyond a ride, and kept if there's no ride to judge them by" {
   stays = tower(100, 110) + tower(110, 120, north: -3000)
-  fixes = each(stays, ride(0, 100) + stays, stays + ride(120, 220))
-  expect remove(fixes, 90) == fixes
+  expect remove(ride(0, 100) + stays, 90) == ride(0, 100)
+  expect remove(stays + ride(120, 220), 90) == ride(120, 220)
+  expect remove(stays, 90) == stays
+}
+
+test "spikes near an end don't take the last of the ride, and a stay after that is dropped" {
+  spikes = tower(100, 110) + tower(110, 120, north: -3000)
+  last = List.filled_by(30, i => at(120 + i, 800))
+  stay = tower(150, 150 + each(0, 1, 300), north: 1200)
+  expect remove(ride(0, 100) + spikes + last + stay, 90) == ride(0, 100) + spikes + last
 }
 
 test "a wait at an end is kept if the jump beside it is taken back" {
