@@ -214,6 +214,20 @@ test "a phone that jumps to one place and then another at an end is billed to th
     """)
 }
 
+test "a stay at a tower isn't billed if it has two spikes in it" with scenarios {
+  tower = places(9, (3000.0, 3000.0))
+  spikes = places(1, (9000.0, 9000.0)) + places(1, (-4000.0, 0.0))
+  path = ride_east(16) + tower + spikes + tower + ride_east(11, from: 4000.0)
+  expect_report(rows("tower,jakarta", path), """
+    Trip tower in jakarta
+      old fare  Rp114,500 for 43,076.1 m
+      new fare  Rp16,000 for 6,000.0 m
+      time      500s moving, 0s waiting, 420s unknown
+      -Rp98,500 for location jumps
+        -37,076.1 m  lines 18-37
+    """)
+}
+
 test "a phone that freezes in the middle of a ride is billed for catching up" with scenarios {
   path = ride_east(10) + places(10, (2000.0, 0.0)) + places(11, (4000.0, 0.0), (0.0, 200.0))
   expect_report(rows("frozen,jakarta", path), """
