@@ -241,6 +241,39 @@ fn check_stays_beyond_damage(seed: Int, interval: Int) {
   expect measured.billed == measure(ride, 90).billed
 }
 
+// A stay at a tower from second `from` on. Bursts of spikes to other places may interrupt it, but
+// each is shorter than what comes before and after it.
+fn interrupted_stay(edit rng: Rng, from: Int, interval: Int) -> List<Fix> {
+  (east, north) = (rng.between(-2000, 8000), rng.between(1000, 6000))
+  var stay = List<Fix>()
+  for piece in 0..rng.between(1, 4) {
+    for spike in 0..if piece == 0 { 0 } else { rng.between(1, 3) } {
+      for _ in 0..rng.between(1, 2) {
+        stay.push(at(from + stay.size * interval, east, -5000 * (spike + 1)))
+      }
+    }
+
+    for _ in 0..7 + rng.below(300 / interval) {
+      stay.push(at(from + stay.size * interval, east + rng.below(100), north + rng.below(100)))
+    }
+  }
+
+  stay
+}
+
+test "just the ride is believed around a stay at a tower, whatever spikes interrupt that" (
+  seed: u32,
+) {
+  var rng = random.new(seed)
+  interval = each(1, 5, 20)
+  before = List.filled_by(1 + 300 / interval, i => at(i * interval, 10 * i * interval))
+  stay = interrupted_stay(edit rng, 300 + interval, interval)
+  back = stay[stay.size - 1].time.seconds() + interval
+  east = 3000 + rng.below(10) * (back - 300)
+  after = List.filled_by(1 + 300 / interval, i => at(back + i * interval, east + 10 * i * interval))
+  expect measure(before + stay + after, 90).believed == before + after
+}
+
 // Fixes from second 0 on, all within 30 m of the origin. The phone may keep to the rim, and may
 // linger in one place before it drifts to another.
 fn drift(edit rng: Rng, seconds: Int, interval: Int) -> List<Fix> {
