@@ -27,7 +27,7 @@
 - Waiting isn't charged for, since the tariff only prices distance.
 - A driver who rides through a silence of over 15 minutes loses that part. Otherwise one record with a
   wrong date could put any distance on the fare.
-- Every trip gets a fare. Where faults overlap, as when spikes break up a stay at a cell tower, the
+- Every trip gets a fare. Where faults overlap, as when a phone goes from one cell tower to another, the
   chain can still take a plausible detour, or miss some real travel. Much unknown time is the sign of
   such a trip.
 - A phone that freezes in the middle of a ride is billed the straight line to where it catches up. A

@@ -291,22 +291,19 @@ fn split_at_jumps(fixes: [Fix], limit: SpeedLimit) -> List<Run> {
   runs
 }
 
-// Adds `next`, in place of the last run if that was an excursion of at most `max_size` fixes.
+// Adds `next`, in place of an excursion of at most `max_size` fixes that comes right before it.
 fn add_run(edit runs: List<Run>, next: Run, max_size: Int, limit: SpeedLimit) {
   proved require are_in_order(runs) and is_ascending(next.fixes)
   proved require if runs.last() is some(run) { run.last() < next.first() }
   claim are_in_order(runs) and runs.last() is some(run) and run.last() == next.last()
   claim is_added(old runs, next, runs)
 
-  last = runs.size - 1
-  if last > 0
-      and runs[last].fixes.size <= max_size
-      and is_excursion(runs[last - 1], runs[last], next, limit) {
-    runs.truncate(last)
+  if start_of_excursion(runs, next, max_size, limit) is some(start) {
+    runs.truncate(start)
 
     // A run that starts far away may be a second tower, so it's kept apart to be judged in turn.
-    if is_near(runs[last - 1].last(), next.first()) {
-      runs[last - 1].fixes.extend(next.fixes)
+    if is_near(runs[start - 1].last(), next.first()) {
+      runs[start - 1].fixes.extend(next.fixes)
       return
     }
   }
@@ -314,13 +311,42 @@ fn add_run(edit runs: List<Run>, next: Run, max_size: Int, limit: SpeedLimit) {
   runs.push(next)
 }
 
+// An excursion is the last run, or the last few if the phone jumped to each and has now come back.
+fn start_of_excursion(runs: [Run], next: Run, max_size: Int, limit: SpeedLimit) -> Size? {
+  claim if result is some(start) {
+    0 < start < runs.size and every i in start..runs.size { is_one_place(runs[i]) }
+  }
+
+  var size = 0
+  for start in reverse 1..runs.size {
+    size += runs[start].fixes.size
+    if size > max_size { break }
+    before = runs[start - 1]
+    if start == runs.size - 1 and is_excursion(before, runs[start], next, limit) { return start }
+    if not comes_back(before, size, next) { continue }
+
+    for run in runs[start..] {
+      if run.travels() or not is_jump(before.last(), run.first(), limit) { return none }
+    }
+
+    return start
+  }
+
+  none
+}
+
+// The phone is back where it left, and has more fixes there than it had while it was away.
+fn comes_back(before: Run, fixes_away: Int, after: Run) -> Bool {
+  fixes_away < before.fixes.size + after.fixes.size and is_near(before.last(), after.first())
+}
+
 // An excursion stays in one place, so taking a real run for one costs the driver very little. Its
 // neighbors have to be more credible than it is, or a wait between two spikes would pass for one.
 fn is_excursion(before: Run, run: Run, after: Run, limit: SpeedLimit) -> Bool {
   if run.travels() { return false }
-  is_outnumbered = run.fixes.size < before.fixes.size + after.fixes.size
-  if is_near(before.last(), after.first()) and is_outnumbered { return true }
+  if comes_back(before, run.fixes.size, after) { return true }
 
+  is_outnumbered = run.fixes.size < before.fixes.size + after.fixes.size
   could_fool_the_chain(before, run, after, limit)
     and (is_outnumbered or before.travels() or after.travels())
 }
