@@ -228,6 +228,20 @@ test "a stay at a tower isn't billed if it has two spikes in it" with scenarios 
     """)
 }
 
+test "nor if the phone sends its records more often while it's there" with scenarios {
+  before = rows("eager,jakarta", ride_east(16))
+  tower = rows("eager,jakarta", places(99, (3000.0, 3000.0)), interval: 1s, from: 301s)
+  after = rows("eager,jakarta", ride_east(11, from: 4000.0), from: 400s)
+  expect_report(before + tower + after, """
+    Trip eager in jakarta
+      old fare  Rp29,500 for 11,162.3 m
+      new fare  Rp16,000 for 6,000.0 m
+      time      500s moving, 0s waiting, 100s unknown
+      -Rp13,500 for location jumps
+        -5,162.3 m  lines 18-116
+    """)
+}
+
 test "a phone that freezes in the middle of a ride is billed for catching up" with scenarios {
   path = ride_east(10) + places(10, (2000.0, 0.0)) + places(11, (4000.0, 0.0), (0.0, 200.0))
   expect_report(rows("frozen,jakarta", path), """
