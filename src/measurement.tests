@@ -261,14 +261,14 @@ fn interrupted_stay(edit rng: Rng, from: Int, interval: Int) -> List<Fix> {
   stay
 }
 
-test "just the ride is believed around a stay at a tower, whatever spikes interrupt that" (
+test "just the ride is believed around a stay at a tower, whatever its spikes and its rate" (
   seed: u32,
 ) {
   var rng = random.new(seed)
-  interval = each(1, 5, 20)
+  (interval, tower_interval) = (each(1, 5, 20), each(1, 5, 20))
   before = List.filled_by(1 + 300 / interval, i => at(i * interval, 10 * i * interval))
-  stay = interrupted_stay(edit rng, 300 + interval, interval)
-  back = stay[stay.size - 1].time.seconds() + interval
+  stay = interrupted_stay(edit rng, 300 + tower_interval, tower_interval)
+  back = stay[stay.size - 1].time.seconds() + tower_interval
   east = 3000 + rng.below(10) * (back - 300)
   after = List.filled_by(1 + 300 / interval, i => at(back + i * interval, east + 10 * i * interval))
   expect measure(before + stay + after, 90).believed == before + after
