@@ -346,9 +346,12 @@ fn is_excursion(before: Run, run: Run, after: Run, limit: SpeedLimit) -> Bool {
   if run.travels() { return false }
   if comes_back(before, run.fixes.size, after) { return true }
 
-  is_outnumbered = run.fixes.size < before.fixes.size + after.fixes.size
-  could_fool_the_chain(before, run, after, limit)
-    and (is_outnumbered or before.travels() or after.travels())
+  could_fool = could_fool_the_chain(before, run, after, limit)
+  if could_fool and run.fixes.size < before.fixes.size + after.fixes.size { return true }
+
+  // However brief a stay is, it may have more fixes than the chain would drop to ride there.
+  (could_fool or (run.fixes.size > 1 and can_reach(before.last(), after.first(), limit)))
+    and (before.travels() or after.travels())
 }
 
 // The stay is long enough to hide a ride to it or from it, and the trip makes sense without it.
