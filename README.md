@@ -39,7 +39,8 @@ output was lost, and 4 if the Go module has no tariff for a region.
 ## How a trip is measured
 1. Its records are sorted by time, and repeats are dropped.
 2. A stay at one far-off place, such as a cell tower, is dropped if the phone jumps there and back.
-   Spikes during it don't hide it, if each burst of them has fewer records than the stay around it.
+   Spikes during it don't hide it, if each burst of them goes to at most 20 places, and has fewer
+   records than the stay around it.
 3. So is a stay that the phone jumps from as a ride starts, or to as it ends, however long it lasts.
    Its time is unknown. A jump is a hop of 250 m or more that's over the speed limit. The stay's
    records have to be within 250 m of the first of them, and those on the other side of the jump, as

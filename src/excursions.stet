@@ -11,6 +11,9 @@ import ./regions { SpeedLimit }
 // left to the chain.
 const place_millimeters = 250_000
 
+// Looking further back for the start of a burst of spikes would take time by the square of a trip.
+const max_burst_places = 20
+
 fn is_near(from: Fix, to: Fix) -> Bool { distance(from, to) < place_millimeters }
 
 fn is_jump(from: Fix, to: Fix, limit: SpeedLimit) -> Bool {
@@ -318,7 +321,7 @@ fn start_of_excursion(runs: [Run], next: Run, max_size: Int, limit: SpeedLimit) 
   }
 
   var size = 0
-  for start in reverse 1..runs.size {
+  for start in reverse max(runs.size - max_burst_places, 1)..runs.size {
     size += runs[start].fixes.size
     if size > max_size { break }
     before = runs[start - 1]

@@ -36,6 +36,12 @@ test "so is a stay that a few good fixes interrupt" {
   expect kept.all(fix => fix.latitude == 0) and kept.size >= 900
 }
 
+test "so is a stay with a burst of spikes to as many as 20 places" {
+  burst = List.filled_by(20, i => at(550 + i, 0, -20_000 * (i + 1)))
+  stay = tower(400, 550) + burst + tower(570, 720)
+  expect remove(ride(0, 400) + stay + ride(720, 1300), 90) == ride(0, 400) + ride(720, 1300)
+}
+
 test "the ride between two jumps to one tower is kept" {
   fixes = tower(0, 1) + ride(1, 100) + tower(100, 101)
   expect without_excursions(fixes) == fixes
