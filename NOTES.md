@@ -5,6 +5,15 @@
   since the phone is taken to have recovered from the tower, and likewise at the start. If it's a second
   wrong place, that falls short of rule 7. The records are the same either way. Dropping it would mend
   that, and cost a driver all the riding under the tower whenever the phone recovers at the drop-off.
+- **Should a phone that repeats its last place between updates be billed from update to update?** If it
+  sends a record every 5 seconds but moves on only once a minute, each place looks like a tower, and
+  only the line from the first to the last is billed. That's 0 m for 6,000 m out and back, which is
+  billed in full without the copies. They have new times, so today they aren't "repeats" under rule 3.
+  Counting them as repeats would pay the driver, but a rider would pay for more stays at towers.
+- **Is a tower still wrong if the phone leaves it without a jump?** It may come back after a silence, or
+  next send a record with the wrong date, or wander over 250 m. By the limits for a stay that's a ride,
+  and it's billed: 12,000 m for 6,000 m in the first case. At an end, that falls short of rule 7.
+  Dropping it would cost a driver whose phone froze, caught up, and then went silent.
 - **Where does a crawl end and a stop begin?** Any minute of a slow crawl looks like standing, so rule
   4 can't hold to the meter there if the crawl is to be billed. In a stop that's reached or left at a
   crawl, or close to another stop or a turn, the drift can move the point where two billed hops meet.
@@ -19,8 +28,8 @@
 5. As a driver, I earn what I did before on a trip with no stops and nothing wrong in its records.
 6. Every meter of difference between the old distance and the new one is traced to lines of the file.
 7. I never pay for a ride to or from a stay that my phone jumped to at the end of my ride, or from at
-   its start. Today this isn't met in every case. See the open
-   questions, and "Where the rule for a stay at an end stops" in README.md.
+   its start. Today this isn't met in every case. See the open questions, and "Where the rules for
+   stays stop" in README.md.
 
 ## Other rules
 - The regions, their tariffs and their limits are made up.
@@ -44,6 +53,8 @@
   waiting, and is billed in hops of about 30 m.
 - Riding that stays within 60 m for a minute, such as a slow U-turn, can't be told from drift, and
   counts as a stop.
+- A stop is timed between believed records. Drift that's over the speed limit isn't believed, so a stop
+  of barely a minute can fall short, and have its drift billed.
 - Jitter while moving, or in a stop of under 20 seconds, is billed as it was before.
 - Causes are priced in this order: repeats, jumps, late records, jitter, long gaps. Each gets what it
   changes after those before it, which is Rp0 once the trip is down to the base fare.

@@ -39,8 +39,8 @@ output was lost, and 4 if the Go module has no tariff for a region.
 ## How a trip is measured
 1. Its records are sorted by time, and repeats are dropped.
 2. A stay at one far-off place, such as a cell tower, is dropped if the phone jumps there and back.
-   Spikes during it don't hide it, if each burst of them goes to at most 20 places, and has fewer
-   records than the stay around it.
+   Spikes during it don't hide it, if each is out of the stay's reach, and each burst of them goes to
+   at most 20 places and has fewer records than the stay around it.
 3. So is a stay that the phone jumps from as a ride starts, or to as it ends, however long it lasts.
    Its time is unknown. A jump is a hop of 250 m or more that's over the speed limit. The stay's
    records have to be within 250 m of the first of them, and those on the other side of the jump, as
@@ -70,14 +70,19 @@ output was lost, and 4 if the Go module has no tariff for a region.
   than riding through the spot itself, however long you stand.
 - A standstill that ends the trip has no record after it, so nothing is billed from its first one on.
 
-### Where the rule for a stay at an end stops
+### Where the rules for stays stop
 **A rider can still pay for a ride to or from a place that the phone jumped to:**
 
 - If it could have been ridden to while the phone was at another wrong place. After 6,000 m of riding,
   a phone that jumps to one place for three minutes, and then to a second that's 3 km from the ride,
   is billed 9,000 m. One record at the second place is enough.
-- If the stay spreads more than 250 m from its first record, which makes it a ride.
+- If the stay spreads more than 250 m from its first record, which makes it a ride. So does a record
+  from elsewhere that follows it after a silence, even one with the wrong date. That goes for a tower
+  in the middle of a trip too.
 - If there's no jump, because the place is under 250 m away or could be reached during a silence.
+
+**A driver can lose most of a ride** if the phone keeps sending its last place with new times, and each
+update is a jump. Those places are dropped like towers, and only the line from first to last is billed.
 
 ## What's proved
 These hold for every trip that gets a result, and not that a valid file gets one. They take the
@@ -141,6 +146,8 @@ Besides what's said above:
   search finds.
 - A stay at an end that's dropped changes nothing that's billed, with one spike inside the ride,
   or with many spikes and towers that aren't in its first or last 600 m.
+- Just the ride is believed around a stay at one tower, with bursts of spikes in it and at any rate of
+  records.
 - After a straight ride in and out, standing longer adds no distance at all. A slow, steady ride is
   billed as moving.
 - Records that arrive in order never cost more than they did.
