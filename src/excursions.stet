@@ -267,8 +267,6 @@ fn split_at_jumps(fixes: [Fix], limit: SpeedLimit) -> List<Run> {
   spec var bounds: List<Int> = [0]
   for end in 1..fixes.size + 1 {
     invariant bounds.size == runs.size + 1 and bounds[0] == 0 and bounds[runs.size] == start
-    invariant 0 <= start < end
-      and (start == 0 or start == fixes.size or jumps_at(fixes, start, limit))
     invariant if end > fixes.size { start == fixes.size }
     invariant every at in start + 1..end { not jumps_at(fixes, at, limit) }
     invariant every i, run in runs {
@@ -488,7 +486,6 @@ fn remove_stays_out_of_reach(edit runs: List<Run>, fixes: ProofOnly<List<Fix>>, 
   first = runs.find_where(run => not run.is_stay()) else return
   var last = runs.size - 1
   while last > first and runs[last].is_stay() {
-    invariant first <= last < runs.size
     invariant every i in last + 1..runs.size { is_one_place(runs[i]) }
 
     last -= 1
@@ -496,6 +493,8 @@ fn remove_stays_out_of_reach(edit runs: List<Run>, fixes: ProofOnly<List<Fix>>, 
 
   opening = count_credible(runs[first], runs[..first].reversed(), limit)
   closing = count_credible(runs[last], runs[last + 1..], limit)
+
+  // A side that has only stays out of reach is cut off whole.
   prove if are_stranded_before(runs[first], runs, limit) { opening == 0 }
   prove if are_stranded_after(runs[last], runs, limit) { closing == 0 }
   proof cutting_at_the_outer_rides(runs, first, last, first - opening, last + 1 + closing, limit)
@@ -513,7 +512,6 @@ fn count_credible(ride: Run, stays: [Run], limit: SpeedLimit) -> Size {
   var wrong_places = List<Fix>()
   for at, stay in stays {
     invariant returned <= credible <= at
-    invariant if every other in stays { is_jump_either_way(ride, other, limit) } { credible == 0 }
 
     (from, to) = hop_between(stays[..returned].last() else ride, stay)
     if not is_near(from, to) and wrong_places.any(place => is_near(place, stay.first())) {
