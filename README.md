@@ -151,6 +151,8 @@ Besides what's said above:
 - After a straight ride in and out, standing longer adds no distance at all. A slow, steady ride is
   billed as moving.
 - Records that arrive in order never cost more than they did.
+- A hop is as long as the Go module says, to the millimeter. For one to the far side of the Earth, the
+  two languages' floats can differ by about 0.2 m.
 - Which input is refused, the exit codes, and the Go module's sums and tariffs.
 
 Coordinates, times and regions are checked as they're read.

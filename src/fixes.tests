@@ -13,8 +13,20 @@ test "known distances" {
   expect distance(place(-6, 106), place(-6, 106)) == 0
 }
 
-test "a hop is as long as the Go module says" (from: Fix, to: Fix) {
-  expect distance(from, to) == Legacy.distance([from, to].map(Point.from_fix))
+test "a hop is as long as the Go module says" (from: Fix, to: Fix) { check_against_go(from, to) }
+
+test "so is one to the far side of the Earth, to the meter" {
+  check_against_go(place(0, 0.0223435), place(0, -179.9999998))
+}
+
+// Go's sines and Stet's can differ in the last bit, which the arcsine magnifies near half a circle.
+fn check_against_go(from: Fix, to: Fix) {
+  in_go = Legacy.distance([from, to].map(Point.from_fix))
+  if in_go < 19_000_000_000 {
+    expect distance(from, to) == in_go
+  } else {
+    expect (distance(from, to) - in_go).abs() < 1000
+  }
 }
 
 test "90 km/h is 25 meters a second" {
