@@ -300,3 +300,21 @@ test "a slow, steady ride is billed as moving" with scenarios {
       time      120s moving, 0s waiting, 0s unknown
     """)
 }
+
+// The phone sends each place this many times.
+fn held(path: [Place], times: Size) -> List<Place> { path.flat_map(place => places(times, place)) }
+
+// 3 km out and 3 km back.
+fn out_and_back() -> List<Place> {
+  places(5, (0.0, 0.0), (600.0, 0.0)) + places(6, (3000.0, 0.0), (-600.0, 0.0))
+}
+
+test "a ride is billed in full if the phone sends its last place until it learns the next"
+    with scenarios {
+  expect_report(rows("return,jakarta", held(out_and_back(), 12), interval: 5s), """
+    Trip return in jakarta
+      old fare  Rp16,000 for 6,000.0 m
+      new fare  Rp16,000 for 6,000.0 m
+      time      0s moving, 0s waiting, 655s unknown
+    """)
+}

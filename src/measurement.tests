@@ -76,13 +76,13 @@ test "five minutes at a tower are billed as the straight line that was ridden" {
   expect summary(ride) == (5000, 699, 0, 301)
 }
 
-// These two pin today's answers to open questions in NOTES.md.
-test "a phone that repeats its place until each minute's update is billed first to last" {
+test "a phone that repeats its place until each minute's update is billed from update to update" {
   out_and_back = List.filled_by(132, i => at(5 * i, 600 * (5 - (i / 12 - 5).abs())))
-  expect summary(out_and_back).0 == 0
+  expect summary(out_and_back).0 == 6000
   expect summary(out_and_back.filter(fix => fix.time.seconds() % 60 == 0)).0 == 6000
 }
 
+// README.md gives this as a limit of the rules for stays.
 test "a tower that the phone leaves during a silence is billed" {
   ride = List.filled_by(31, i => at(20 * i, 200 * i))
   tower = List.filled_by(9, i => at(620 + 20 * i, 6000, 3000))
