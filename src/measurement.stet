@@ -2,6 +2,7 @@
 part proofs/measurement
 
 import ./chain
+import ./copies
 import ./excursions
 import ./fixes { Fix, distance, is_plausible, is_within_limit, path_length }
 import ./regions { SpeedLimit }
@@ -213,6 +214,20 @@ pub proof fn repeats_change_nothing(sent: [Fix], resent: [Fix], limit: SpeedLimi
   claim if measure(sent, limit) returns measured { identical(measure(resent, limit), measured) }
 
   same_members_sorted(distinct_in_order(sent), distinct_in_order(resent), (a, b) => a < b)
+}
+
+// A trip is billed the hops that it would be with its copies left out of the file, and it's moving
+// and waiting for just as long.
+pub proof fn copies_change_nothing(sent: [Fix], originals: [Fix], limit: SpeedLimit) {
+  require not sent.is_empty(), not originals.is_empty()
+  require copies.are_originals_of(originals, distinct_in_order(sent))
+  claim if measure(sent, limit) returns measured and measure(originals, limit) returns without {
+    measured.believed == without.believed
+      and measured.billed == without.billed
+      and measured.millimeters == without.millimeters
+      and measured.timeline.moving == without.timeline.moving
+      and measured.timeline.waiting == without.timeline.waiting
+  }
 }
 
 fn distinct_in_order(sent: [Fix]) -> List<Fix> {

@@ -82,6 +82,56 @@ test "a phone that repeats its place until each minute's update is billed from u
   expect summary(out_and_back.filter(fix => fix.time.seconds() % 60 == 0)).0 == 6000
 }
 
+// What a phone sends if it learns each place at its time, and keeps sending it for up to two
+// minutes, at least once.
+fn with_copies(edit rng: Rng, updates: [Fix]) -> List<Fix> {
+  var sent = List<Fix>()
+  for i, update in updates {
+    until_next = if updates.get(i + 1) is some(next) { next.time - update.time } else { 1h }
+    seconds = min(until_next.seconds() - 1, 120)
+    interval = rng.between(1, min(seconds, 30))
+    for second in 0..=seconds by interval {
+      sent.push(Fix { ..update, time: update.time + 1s * second })
+    }
+  }
+
+  sent
+}
+
+test "a winding ride is billed in full from a phone that sends each place again" (seed: u32) {
+  var rng = random.new(seed), updates: List<Fix> = [at(0, 0)], second = 0, east = 0, north = 0
+  var ridden = 0
+  for i in 0..rng.between(4, 30) {
+    seconds = rng.between(10, 180)
+    second += seconds
+    east += rng.between(-20, 20) * seconds
+    north += rng.between(7, 14) * seconds
+    updates.push(at(second, east, north))
+    ridden += distance(updates[i], updates[i + 1])
+  }
+
+  expect measure(with_copies(edit rng, updates), 90).millimeters == ridden
+}
+
+test "copies change no hop, whatever stops, spikes and silences are among the updates" (seed: u32) {
+  var rng = random.new(seed), updates = List<Fix>(), second = 0, east = 0
+  (longest_wait, longest_hop) = (each(5, 60, 1000), each(10, 600))
+  for i in 0..rng.between(5, 40) {
+    spike = if rng.chance(0.1) { rng.between(-6000, 6000) } else { 0 }
+    updates.push(at(second, east + spike, i))
+    second += rng.between(2, longest_wait)
+    east += rng.between(-longest_hop, longest_hop)
+  }
+
+  sent = with_copies(edit rng, updates)
+  expect measure(sent, 90).billed == measure(updates, 90).billed
+
+  // The copies of the last update only add unknown time.
+  (meters, moving, waiting, unknown) = summary(updates)
+  extra = sent[sent.size - 1].time - updates[updates.size - 1].time
+  expect summary(sent) == (meters, moving, waiting, unknown + extra.seconds())
+}
+
 // README.md gives this as a limit of the rules for stays.
 test "a tower that the phone leaves during a silence is billed" {
   ride = List.filled_by(31, i => at(20 * i, 200 * i))
