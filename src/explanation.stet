@@ -39,11 +39,15 @@ pub fn explain(records: [Record], measured: Measurement) -> List<Finding> {
   }
 
   first_lines = first_lines_of(records)
+  copies = Set.of(measured.copies)
   believed = Set.of(measured.believed)
   jitter = Set.of(measured.jitter)
 
   var path = copy records, findings = List<Finding>()
-  findings.append(discard(edit path, :repeat, record => first_lines.get(record.fix) != record.line))
+  findings.append(discard(edit path, :repeat, record => {
+    first_lines.get(record.fix) != record.line or copies.has(record.fix)
+  }))
+
   spec unrepeated = path
   findings.append(discard(edit path, :jump, record => not believed.has(record.fix)))
   spec unsorted = path

@@ -20,7 +20,8 @@ const max_billed_gap = 15m
 pub data Hop { from: Fix, to: Fix }
 
 pub data Measurement {
-  believed: List<Fix>,     // in order of time, without repeats or jumps
+  copies: List<Fix> = [],  // the fixes that only sent the last place again
+  believed: List<Fix>,     // in order of time, without repeats, copies or jumps
   jitter: List<Fix> = [],  // those of `believed` that only drift at a standstill
   billed: List<Hop> = [],
   blackouts: List<Hop> = [],  // the hops that aren't billed because of a long gap
@@ -240,7 +241,20 @@ fn distinct_in_order(sent: [Fix]) -> List<Fix> {
   sorted
 }
 
+// Copies are left out before anything else is judged, but the trip's time runs to its last fix.
 fn measure_distinct(fixes: [Fix], limit: SpeedLimit) -> Measurement {
+  require not fixes.is_empty()
+  proved require excursions.is_ascending(fixes)
+
+  found = copies.find(fixes)
+  left_out = Set.of(found)
+  var measured = measure_originals(fixes.filter(fix => not left_out.has(fix)), limit)
+  measured.copies = found
+  measured.timeline.extend(fixes[fixes.size - 1].time, :unknown)
+  measured
+}
+
+fn measure_originals(fixes: [Fix], limit: SpeedLimit) -> Measurement {
   require not fixes.is_empty()
   proved require excursions.is_ascending(fixes)
   claim is_fairly_believed(result.believed, fixes, limit)

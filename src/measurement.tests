@@ -9,6 +9,12 @@ fn summary(sent: [Fix]) -> (Int, Int, Int, Int) {
   (meters, time.moving.seconds(), time.waiting.seconds(), time.unknown.seconds())
 }
 
+// A phone that lingers at made-up places may happen to send copies. Keeping them tries the rules
+// for stays and stops on every such trip, as they apply to the records that are left.
+fn measure_with(sent: [Fix], keeps_copies: Bool) -> Measurement {
+  if keeps_copies { measure_originals(sent.sorted(), 90) } else { measure(sent, 90) }
+}
+
 expect summary([at(5, 0)]) == (0, 0, 0, 0)
 
 test "a ride with a wait and a jump" {
@@ -266,9 +272,22 @@ test "nor do any number of stays and spikes there, at places that it couldn't ha
 
   wrong += wandering_beyond(edit rng, end, step)
 
+  // Leaving out copies opens a silence, which can bring a place within reach, as in the next test.
+  measured = measure_with(ride + waiting + wrong, keeps_copies: each(true, false))
+  if not measured.copies.is_empty() { return }
+
   // Between two visits to one place, the wait may pass for a spike. It has no distance to lose.
-  believed = measure(ride + waiting + wrong, 90).believed
-  expect believed.filter(fix => not waiting.has(fix)) == ride.sorted()
+  expect measured.believed.filter(fix => not waiting.has(fix)) == ride.sorted()
+}
+
+// README.md gives this as a limit of the rules for stays.
+test "but a stay that could have been ridden to while the phone sent copies is billed" {
+  ride = List.filled_by(30, i => at(10 * i, 100 * i))
+  waiting = List.filled_by(12, i => at(300 + 10 * i, 3000))
+  stay = List.filled_by(30, i => at(420 + 10 * i, 3000, 800))
+  far_off = List.filled_by(6, i => at(720 + 10 * i, 50_000 * (1 + i / 2)))
+  expect summary(ride + waiting + stay + far_off[..4]).0 == 3000
+  expect summary(ride + waiting + stay + far_off).0 == 3800
 }
 
 // A ride east whose phone has spikes and stays at towers, except in its first and last 600 m.
@@ -381,12 +400,18 @@ test "standing longer adds no distance" (seed: u32, came_from: Heading, went: He
   seconds = 60 + interval * rng.between(1, 200)
   stop = drift(edit rng, seconds, interval)
 
-  brief = measure(arrival + stop[..60 / interval + 1] + spoke(went, 60, interval, hop_meters), 90)
-  long = measure(arrival + stop + spoke(went, seconds, interval, hop_meters), 90)
+  keeps_copies = each(true, false)
+  long = measure_with(arrival + stop + spoke(went, seconds, interval, hop_meters), keeps_copies)
+
+  // A stop's minute has to be among the records that are left.
+  left = stop.filter(fix => not long.copies.has(fix))
+  minute = left.find_where(fix => fix.time.seconds() >= 60) else return
+  departure = spoke(went, left[minute].time.seconds(), interval, hop_meters)
+  brief = measure_with(arrival + left[..minute + 1] + departure, keeps_copies)
 
   // Each hop is rounded up to a millimeter, and a few more or fewer may count as part of the stop.
   expect (long.millimeters - brief.millimeters).abs() <= 20
-  expect is_waiting_throughout(long.timeline, stop)
+  expect is_waiting_throughout(long.timeline, left)
 }
 
 test "however we came to a stop and left it, its time is waiting and its drift isn't summed" (
@@ -407,14 +432,20 @@ test "however we came to a stop and left it, its time is waiting and its drift i
     sent += spoke(went, seconds, interval, rng.between(1, 3 * interval))
   }
 
+  measured = measure_with(sent, keeps_copies: each(true, false))
+  left = stop.filter(fix => not measured.copies.has(fix))
+  if left[left.size - 1].time.seconds() < 60 { return }
+
   // A hop can end in the stop and another begin there, but none joins two of its fixes.
-  measured = measure(sent, 90)
   expect not measured.billed.any(hop => stop.has(hop.from) and stop.has(hop.to))
-  expect is_waiting_throughout(measured.timeline, stop)
+  expect is_waiting_throughout(measured.timeline, left)
 }
 
+// Leaving out copies can open a silence, which is unknown.
 fn is_waiting_throughout(timeline: Timeline, stop: [Fix]) -> Bool {
   timeline.spans.all(span => {
-    span.activity == :waiting or span.end <= stop[0].time or span.start >= stop[stop.size - 1].time
+    span.activity == (if span.end - span.start > 30s { :unknown } else { :waiting })
+      or span.end <= stop[0].time
+      or span.start >= stop[stop.size - 1].time
   })
 }
