@@ -1,3 +1,4 @@
+import random
 import ./helpers { Spot, at, records_of }
 import ./legacy { Legacy, Point }
 import ./measurement
@@ -66,7 +67,7 @@ test "each line is named for what's wrong with its own record" (first: Spot, spo
   for finding in explain(records_of(sent), measured) {
     for line in finding.lines {
       (fix, earlier) = (sent[line - 2], sent[..line - 2])
-      expect earlier.has(fix) == (finding.cause == :repeat)
+      expect (earlier.has(fix) or measured.copies.has(fix)) == (finding.cause == :repeat)
       expect match finding.cause {
         :repeat => true
         :jump => not measured.believed.has(fix)
@@ -81,4 +82,29 @@ test "each line is named for what's wrong with its own record" (first: Spot, spo
 test "each stretch of late records names only its own" {
   sent = [0, 2, 1, 3, 4, 6, 5, 7].map(i => at(10 * i, 100 * i))
   expect findings_in(sent) == ["late [4] -200", "late [8] -200"]
+}
+
+test "copies in any order are only ever named as repeats, and the findings still add up" (
+  seed: u32,
+) {
+  // Each place is sent three times. Some are out of reach, and some only drift.
+  var rng = random.new(seed), sent = List<Fix>(), east = 0
+  for update in 0..rng.between(5, 12) {
+    east += [5, 600, 600, 9000][rng.below(4)]
+    for i in 0..3 { sent.push(at(60 * update + 20 * i, east)) }
+  }
+
+  in_order = measurement.measure(sent, 90)
+  for _ in 0..rng.below(8) { sent.swap(rng.below(sent.size), rng.below(sent.size)) }
+  measured = measurement.measure(sent, 90)
+  expect measured.billed == in_order.billed
+
+  findings = explain(records_of(sent), measured)
+  expect Legacy.distance(sent.map(Point.from_fix)) + findings.sum(finding => finding.millimeters)
+    == measured.millimeters
+  for finding in findings {
+    for line in finding.lines {
+      expect (sent[line - 2].time.seconds() % 60 != 0) == (finding.cause == :repeat)
+    }
+  }
 }
