@@ -33,7 +33,10 @@ pub spec fn are_on_separate_lines(records: [Record]) -> Bool {
 
 pub fn explain(records: [Record], measured: Measurement) -> List<Finding> {
   proved require is_in_order(measured.believed) and measurement.follows_the_route(measured)
-  proved require every fix in measured.believed { fixes_of(records).has(fix) }
+  proved require every fix in measured.believed {
+    fixes_of(records).has(fix) and not measured.copies.has(fix)
+  }
+
   claim if are_on_separate_lines(records) {
     path_length(fixes_of(records)) + total(result) == measured.millimeters
   }
@@ -54,7 +57,7 @@ pub fn explain(records: [Record], measured: Measurement) -> List<Finding> {
   findings.append(put_in_order(edit path))
   spec sorted = path
   prove if are_on_separate_lines(records) { fixes_of(path) == measured.believed } by {
-    only_the_believed_are_left(records, first_lines, unrepeated, unsorted, path, measured.believed)
+    only_the_believed_are_left(records, first_lines, unrepeated, unsorted, path, measured)
   }
 
   findings.append(discard(edit path, :jitter, record => jitter.has(record.fix)))

@@ -34,9 +34,10 @@ pub fn measure(sent: [Fix], limit: SpeedLimit) -> Measurement {
   require not sent.is_empty()
   claim is_fairly_billed(result.billed, sent, limit) and are_hops_right(result, limit)
   claim chain.is_in_order(result.believed) and every fix in result.believed { sent.has(fix) }
+  claim every fix in result.believed { not result.copies.has(fix) }
   claim spans_the_trip(result.timeline, sent) and is_fairly_timed(result.timeline, result.believed)
 
-  // The claims of `measure_distinct` say which of the fixes are believed.
+  // The claims of `measure_distinct` and `measure_originals` say which of the fixes are believed.
   claim identical(result, measure_distinct(distinct_in_order(sent), limit))
 
   // However the hops are chosen, nobody pays for more than could be ridden in the trip's time.
@@ -112,13 +113,13 @@ spec fn gap_after(believed: [Fix], at: Int) -> Int {
   believed[at + 1].time.micros() - believed[at].time.micros()
 }
 
-// There's a span from each believed fix to the next, and an unknown one before and after them all.
+// There's a span from each believed fix to the next, and those before and after them are unknown.
 pub spec fn is_fairly_timed(timeline: Timeline, believed: [Fix]) -> Bool {
   opaque
 
-  timeline.spans.size == believed.size + 1
+  timeline.spans.size > believed.size
     and timeline.spans[0].activity == :unknown
-    and timeline.spans[believed.size].activity == :unknown
+    and (every at in believed.size..timeline.spans.size { timeline.spans[at].activity == :unknown })
     and every at in 0..believed.size - 1 { is_fair_span(timeline.spans[at + 1], believed, at) }
 }
 
@@ -192,17 +193,19 @@ spec fn never_stops(believed: [Fix]) -> Bool {
 }
 
 // A trip with no stops and nothing wrong in its records is billed the sum of every hop, as before.
+// If it has copies, that goes for the records that are left.
 pub proof fn clean_trips_are_billed_in_full(sent: [Fix], limit: SpeedLimit) {
-  require not sent.is_empty(), chain.is_chain(sent, limit)
-  claim if measure(sent, limit) returns measured { measured.believed == sent }
+  require not sent.is_empty(),
+    chain.is_in_order(sent),
+    chain.is_chain(copies.originals(sent), limit)
+  claim if measure(sent, limit) returns measured { measured.believed == copies.originals(sent) }
   claim if measure(sent, limit) returns measured {
     if never_stops(measured.believed) { measured.millimeters == path_length(measured.believed) }
   }
 
   if measure(sent, limit) returns measured {
-    prove chain.is_in_order(sent)
     same_members_sorted(distinct_in_order(sent), sent, (a, b) => a < b)
-    prove measured.believed == sent
+    prove measured.believed == copies.originals(sent)
     nothing_is_excused(measured)
   }
 }
@@ -217,18 +220,34 @@ pub proof fn repeats_change_nothing(sent: [Fix], resent: [Fix], limit: SpeedLimi
   same_members_sorted(distinct_in_order(sent), distinct_in_order(resent), (a, b) => a < b)
 }
 
-// A trip is billed the hops that it would be with its copies left out of the file, and it's moving
-// and waiting for just as long.
+// They're billed the same hops, and are moving and waiting for just as long.
+spec fn is_billed_alike(measured: Measurement, other: Measurement) -> Bool {
+  measured.believed == other.believed
+    and measured.billed == other.billed
+    and measured.millimeters == other.millimeters
+    and measured.timeline.moving == other.timeline.moving
+    and measured.timeline.waiting == other.timeline.waiting
+}
+
+// A trip is billed as it would be with its copies left out of the file.
 pub proof fn copies_change_nothing(sent: [Fix], originals: [Fix], limit: SpeedLimit) {
   require not sent.is_empty(), not originals.is_empty()
-  require copies.are_originals_of(originals, distinct_in_order(sent))
-  claim if measure(sent, limit) returns measured and measure(originals, limit) returns without {
-    measured.believed == without.believed
-      and measured.billed == without.billed
-      and measured.millimeters == without.millimeters
-      and measured.timeline.moving == without.timeline.moving
-      and measured.timeline.waiting == without.timeline.waiting
+  require every fix: Fix {
+    originals.has(fix) == copies.originals(distinct_in_order(sent)).has(fix)
   }
+
+  claim if measure(sent, limit) returns measured and measure(originals, limit) returns without {
+    is_billed_alike(measured, without)
+  }
+
+  fixes = distinct_in_order(sent)
+  same_members_sorted(distinct_in_order(originals), copies.split(fixes).originals, (a, b) => a < b)
+  copies.originals_have_no_copies(fixes)
+  same_members_sorted(
+    copies.split(distinct_in_order(originals)).originals,
+    copies.split(fixes).originals,
+    (a, b) => a < b,
+  )
 }
 
 fn distinct_in_order(sent: [Fix]) -> List<Fix> {
@@ -245,11 +264,21 @@ fn distinct_in_order(sent: [Fix]) -> List<Fix> {
 fn measure_distinct(fixes: [Fix], limit: SpeedLimit) -> Measurement {
   require not fixes.is_empty()
   proved require excursions.is_ascending(fixes)
+  claim is_billed_alike(result, measure_originals(copies.split(fixes).originals, limit))
+  claim chain.is_in_order(result.believed)
+  claim every fix in result.believed { fixes.has(fix) and not result.copies.has(fix) }
+  claim is_fairly_billed(result.billed, fixes, limit) and are_hops_right(result, limit)
+  claim is_fairly_timed(result.timeline, result.believed)
+  claim result.timeline.start == fixes[0].time and result.timeline.end == fixes[fixes.size - 1].time
+  claim is_within_limit(
+    result.millimeters,
+    result.timeline.end.micros() - result.timeline.start.micros(),
+    limit,
+  )
 
-  found = copies.find(fixes)
-  left_out = Set.of(found)
-  var measured = measure_originals(fixes.filter(fix => not left_out.has(fix)), limit)
-  measured.copies = found
+  split = copies.split(fixes)
+  var measured = measure_originals(split.originals, limit)
+  measured.copies = split.copies
   measured.timeline.extend(fixes[fixes.size - 1].time, :unknown)
   measured
 }

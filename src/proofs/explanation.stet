@@ -56,20 +56,29 @@ proof fn only_the_believed_are_left(
   unrepeated: [Record],
   unsorted: [Record],
   sorted: [Record],
-  believed: [Fix],
+  measured: Measurement,
 ) {
   require are_on_separate_lines(records), has_a_line_for_each(first_lines, records)
-  require is_in_order(believed), every fix in believed { fixes_of(records).has(fix) }
-  require unrepeated == records.filter(record => first_lines.get(record.fix) == record.line)
-  require unsorted == unrepeated.filter(record => believed.has(record.fix))
+  require is_in_order(measured.believed)
+  require every fix in measured.believed {
+    fixes_of(records).has(fix) and not measured.copies.has(fix)
+  }
+
+  require unrepeated == records.filter(record => {
+    first_lines.get(record.fix) == record.line and not measured.copies.has(record.fix)
+  })
+
+  require unsorted == unrepeated.filter(record => measured.believed.has(record.fix))
   require is_permutation(sorted, unsorted), is_by_time(fixes_of(sorted))
-  claim fixes_of(sorted) == believed
+  claim fixes_of(sorted) == measured.believed
 
   prove are_on_separate_lines(unsorted)
   prove every record in sorted {
-    first_lines.get(record.fix) == record.line and believed.has(record.fix)
+    first_lines.get(record.fix) == record.line and measured.believed.has(record.fix)
   }
 
   prove is_in_order(fixes_of(sorted))
-  prove every fix in believed { sorted.has(Record { line: first_lines[fix], fix }) }
+  prove every fix in measured.believed { sorted.has(Record { line: first_lines[fix], fix }) }
+
+  same_members_sorted(fixes_of(sorted), measured.believed, (a, b) => a.time < b.time)
 }
