@@ -118,8 +118,6 @@ fn bounds_of_places(fixes: [Fix]) -> List<Int> {
 
   var bounds: List<Int> = [0]
   for end in 1..fixes.size + 1 {
-    invariant bounds.size > 0 and bounds[0] == 0
-    invariant every i in 0..bounds.size - 1 { is_place(fixes, bounds[i], bounds[i + 1]) }
     invariant {
       start = bounds[bounds.size - 1]
       if end > fixes.size {
@@ -159,11 +157,6 @@ fn are_held_apart(fixes: [Fix], bounds: [Int]) -> Bool {
   claim result == are_five_held(fixes, bounds)
 
   for place in 0..bounds.size - 1 {
-    invariant every j in 0..place {
-      is_held(fixes, bounds[j], bounds[j + 1])
-        and every i in 0..j { not is_same_place(fixes[bounds[i]], fixes[bounds[j]]) }
-    }
-
     start = bounds[place]
     if bounds[place + 1] - start < 2 { return false }
     if bounds[..place].any(earlier => place_of(fixes[earlier]) == place_of(fixes[start])) {

@@ -243,11 +243,6 @@ pub proof fn copies_change_nothing(sent: [Fix], originals: [Fix], limit: SpeedLi
   fixes = distinct_in_order(sent)
   same_members_sorted(distinct_in_order(originals), copies.split(fixes).originals, (a, b) => a < b)
   copies.originals_have_no_copies(fixes)
-  same_members_sorted(
-    copies.split(distinct_in_order(originals)).originals,
-    copies.split(fixes).originals,
-    (a, b) => a < b,
-  )
 }
 
 fn distinct_in_order(sent: [Fix]) -> List<Fix> {

@@ -8,27 +8,11 @@ spec fn are_bounds_of(bounds: [Int], fixes: [Fix]) -> Bool {
     and every i in 0..bounds.size - 1 { is_place(fixes, bounds[i], bounds[i + 1]) }
 }
 
-proof fn places_never_overlap(fixes: [Fix], start: Int, end: Int, from: Int, to: Int) {
-  claim if is_place(fixes, start, end) and is_place(fixes, from, to) and start < to and from < end {
-    start == from and end == to
-  }
-}
-
 proof fn copies_in_a_place(fixes: [Fix], start: Int, end: Int) {
   require is_place(fixes, start, end)
   claim every at in start..end {
     is_copy(fixes, at)
       == (start < at and is_one_of_five(fixes, start, end) and is_brief(fixes, start, end))
-  }
-
-  prove every to in 0..fixes.size + 1 {
-    every from in 0..to {
-      if is_one_of_five(fixes, from, to) and start < to and from < end {
-        start == from and end == to
-      }
-    }
-  } by {
-    places_never_overlap(fixes, start, end, from, to)
   }
 }
 
@@ -45,9 +29,6 @@ proof fn five_line_up(fixes: [Fix], bounds: [Int], place: Int, five: [Int], nth:
     bound_lines_up(fixes, bounds, place, five, nth, i)
   }
 
-  bound_lines_up(fixes, bounds, place, five, nth, 0)
-  bound_lines_up(fixes, bounds, place, five, nth, 5)
-  prove five == bounds[first..first + 6]
   prove has_five_from(fixes, bounds, first)
 }
 
@@ -57,15 +38,10 @@ proof fn bound_lines_up(fixes: [Fix], bounds: [Int], place: Int, five: [Int], nt
   decreases (i - nth).abs()
   claim 0 <= place - nth + i < bounds.size and bounds[place - nth + i] == five[i]
 
-  at = place - nth + i
   if i > nth {
     bound_lines_up(fixes, bounds, place, five, nth, i - 1)
-    prove is_place(fixes, five[i - 1], five[i])
-    places_never_overlap(fixes, bounds[at - 1], bounds[at], five[i - 1], five[i])
   } else if i < nth {
     bound_lines_up(fixes, bounds, place, five, nth, i + 1)
-    prove is_place(fixes, five[i], five[i + 1])
-    places_never_overlap(fixes, bounds[at], bounds[at + 1], five[i], five[i + 1])
   }
 }
 
@@ -93,21 +69,6 @@ proof fn five_are_neighbors(fixes: [Fix], bounds: [Int], place: Int) {
   } by {
     five_line_up(fixes, bounds, place, five, nth)
   }
-
-  prove every first in place - 4..place + 1 {
-    if has_five_from(fixes, bounds, first) {
-      is_one_of_five(fixes, bounds[place], bounds[place + 1])
-    }
-  } by {
-    place_is_one_of_five(fixes, bounds, first, place)
-  }
-}
-
-proof fn place_is_one_of_five(fixes: [Fix], bounds: [Int], first: Int, place: Int) {
-  require has_five_from(fixes, bounds, first), first <= place < first + 5
-  claim is_one_of_five(fixes, bounds[place], bounds[place + 1])
-
-  each_is_one_of_five(fixes, bounds[first..first + 6], place - first)
 }
 
 proof fn each_is_one_of_five(fixes: [Fix], five: [Int], nth: Int) {
@@ -146,11 +107,7 @@ proof fn originals_have_positions(fixes: [Fix], end: Int) {
   decreases end
   claim are_positions(positions_before(fixes, end) + [end], originals_before(fixes, end), fixes)
 
-  if end > 0 {
-    originals_have_positions(fixes, end - 1)
-    prove is_a_copy(fixes[end - 1], fixes) == is_copy(fixes, end - 1)
-    prove not is_copy(fixes, 0)
-  }
+  if end > 0 { originals_have_positions(fixes, end - 1) }
 }
 
 // A stretch of copies is at the place of the fix before it.
@@ -190,15 +147,11 @@ proof fn held_was_held(fixes: [Fix], left: [Fix], positions: [Int], start: Int, 
   claim is_same_place(left[start], fixes[positions[start]])
 
   stretch_was_one_place(fixes, left, positions, start, end)
-  prove if start > 0 { is_same_place(left[start - 1], fixes[positions[start] - 1]) }
-  prove if end < left.size { is_same_place(left[end], fixes[positions[end]]) }
 }
 
 proof fn five_were_five(fixes: [Fix], left: [Fix], positions: [Int], five: [Int], nth: Int) {
   require stay_put(positions, left, fixes), are_five_held(left, five), 0 <= nth < 5
   claim is_one_of_five(fixes, positions[five[nth]], positions[five[nth + 1]])
-
-  prove every i in 0..6 { 0 <= five[i] <= left.size }
 
   earlier: List<Int> = [
     positions[five[0]],
@@ -208,7 +161,6 @@ proof fn five_were_five(fixes: [Fix], left: [Fix], positions: [Int], five: [Int]
     positions[five[4]],
     positions[five[5]],
   ]
-  prove every i in 0..6 { earlier[i] == positions[five[i]] }
   prove every i in 0..5 {
     is_held(fixes, earlier[i], earlier[i + 1]) and is_same_place(left[five[i]], fixes[earlier[i]])
   } by {
@@ -227,7 +179,6 @@ proof fn held_was_long(fixes: [Fix], left: [Fix], positions: [Int], start: Int, 
 
   prove is_held(left, start, end)
 
-  held_was_held(fixes, left, positions, start, end)
   prove every five: List<Int> {
     every nth in 0..5 {
       if are_five_held(left, five) and five[nth] == start and five[nth + 1] == end {
@@ -238,13 +189,8 @@ proof fn held_was_long(fixes: [Fix], left: [Fix], positions: [Int], start: Int, 
     five_were_five(fixes, left, positions, five, nth)
   }
 
-  prove is_one_of_five(fixes, positions[start], positions[end])
   copies_in_a_place(fixes, positions[start], positions[end])
-  stretch_was_one_place(fixes, left, positions, start, end - 1)
-  prove not is_copy(fixes, positions[end - 1])
-  prove not is_brief(fixes, positions[start], positions[end])
   prove not is_copy(fixes, positions[end] - 1)
-  prove positions[end] - 1 == positions[end - 1]
 }
 
 // Leaving out the copies makes no new ones.
@@ -254,7 +200,6 @@ pub proof fn originals_have_no_copies(fixes: [Fix]) {
 
   (left, positions) = (originals(fixes), positions_before(fixes, fixes.size) + [fixes.size])
   originals_have_positions(fixes, fixes.size)
-  prove are_positions(positions, left, fixes)
   prove every i in 0..left.size {
     every at in positions[i]..positions[i + 1] { is_same_place(left[i], fixes[at]) }
   } by {

@@ -73,11 +73,7 @@ proof fn only_the_believed_are_left(
   claim fixes_of(sorted) == measured.believed
 
   prove are_on_separate_lines(unsorted)
-  prove every record in sorted {
-    first_lines.get(record.fix) == record.line and measured.believed.has(record.fix)
-  }
 
-  prove is_in_order(fixes_of(sorted))
   prove every fix in measured.believed { sorted.has(Record { line: first_lines[fix], fix }) }
 
   same_members_sorted(fixes_of(sorted), measured.believed, (a, b) => a.time < b.time)
