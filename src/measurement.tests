@@ -138,6 +138,24 @@ test "copies change no hop, whatever stops, spikes and silences are among the up
   expect summary(sent) == (meters, moving, waiting, unknown + extra.seconds())
 }
 
+// README.md gives these three as limits of the rule for copies.
+test "a brief tower is billed if it could have been ridden to between updates" {
+  sent = List.filled_by(33, i => at(20 * i, 600 * (i / 3), if i / 3 == 5 { 800 } else { 0 }))
+  expect summary(sent).0 == 6800
+}
+
+test "a stop's copies don't count toward its minute" {
+  drifting = List.filled_by(10, i => at(5 * i, i / 2, 40 * (i / 2 % 2)))
+  expect summary(drifting[..8] + [at(60, 3, 40)]) == (0, 0, 60, 0)
+  expect summary(drifting + [at(60, 4, 0)]) == (160, 40, 0, 20)
+}
+
+test "nor do they shorten a silence" {
+  updates = List.filled_by(10, i => at(30 * i, 600 * (i / 2)))
+  expect summary(updates + [at(240 + 900, 3000)]).0 == 3000
+  expect summary(updates + [at(240 + 901, 3000)]).0 == 2400
+}
+
 // README.md gives this as a limit of the rules for stays.
 test "a tower that the phone leaves during a silence is billed" {
   ride = List.filled_by(31, i => at(20 * i, 200 * i))

@@ -41,3 +41,17 @@ awk 'BEGIN {
 # The stop begins at 2,970 m, which is the first record within 60 m of the circle's far side.
 grep -q 'new fare  .* for 2,970\.[0-9] m' parked
 grep -q '297s moving, 82502s waiting, 3600s unknown' parked
+
+# A day of records, one each second, from a phone that learns a place 600 m on once a minute.
+awk 'BEGIN {
+  print "trip,region,time,latitude,longitude"
+  for (i = 0; i < 86400; i++) {
+    printf "held,jakarta,2027-01-04T%02d:%02d:%02dZ,0,%.7f\n", \
+      i / 3600, i / 60 % 60, i % 60, 106 + int(i / 60) * 600 / 111195.08
+  }
+}' > held.csv
+"$PROGRAM" compare held.csv > held
+
+# There are 1,439 hops between its updates.
+grep -q 'new fare  .* for 863,40[0-1]\.[0-9] m' held
+grep -q '0s moving, 0s waiting, 86399s unknown' held

@@ -43,3 +43,7 @@ expect_text err jakarta
 
 expect_exit 3 sh -c '"$PROGRAM" compare ride.csv > /dev/full'
 expect_text err 'the output is incomplete'
+
+# These trips are far more than a pipe holds, so the reader has gone before they're all written.
+{ "$PROGRAM" sample --trips 2000 || echo $? > code; } | head -n 1 > out
+expect_text code 141
