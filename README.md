@@ -34,10 +34,12 @@ legacy/tariff.go.
     a,jakarta,2027-01-04T08:00:00+07:00,-6.2000,106.8167
 
 It exits with 1 if the input is invalid, 2 for a wrong option or a file that can't be read, 3 if
-output was lost, and 4 if the Go module has no tariff for a region.
+output was lost, and 4 if the Go module has no tariff for a region. A closed pipe, as after `| head`,
+ends it with 141.
 
 ## How a trip is measured
-1. Its records are sorted by time, and repeats are dropped.
+1. Its records are sorted by time, and repeats are dropped. So are copies, which are described below.
+   The other steps see only the records that are left.
 2. A stay at one far-off place, such as a cell tower, is dropped if the phone jumps there and back.
    Spikes during it don't hide it, if each is out of the stay's reach, and each burst of them goes to
    at most 20 places and has fewer records than the stay around it.
@@ -54,6 +56,28 @@ output was lost, and 4 if the Go module has no tariff for a region.
    to the record after it is billed, and not the drift.
 6. Over 30 seconds without a believed record is unknown time. The straight line across it is billed,
    unless the gap is over 15 minutes.
+
+### Copies
+Some phones learn a new place only now and then, and keep sending the last one with new times.
+
+- A **held place** is all the records in a row that have exactly the same coordinates, if there are at
+  least two.
+- Take any five held places in a row, with no other record between them, that are all at different
+  coordinates. In each of them that lasts two minutes or less, every record but the first is a **copy**.
+- A place that's held for longer counts as one of the five, but keeps its records. So it can still be
+  dropped as a tower, or as a stay at an end.
+- The time between two updates is what it would be without the copies, so it's unknown if they're over
+  30 seconds apart. The trip's time runs to its latest record, even if that's a copy.
+- The report counts copies as repeated records, and lists them only where they changed the old distance.
+
+The records can't always tell such a phone from one that's at cell towers, so the rule has limits:
+
+- **A ride with fewer than five such places in a row can still lose distance.** If each update is a
+  jump, its places are dropped like towers.
+- **On such a phone, a tower that's held for two minutes or less can be billed,** if it could have been
+  ridden to between updates.
+- Copies don't count toward the minute of a stop, and don't shorten a silence. So drift can be billed if
+  the updates in a stop span under a minute, and the 15 minutes of step 6 run from the last update.
 
 ### The exact limits of a standstill
 - A **long stop** begins with a minute or more in which no two believed records are over 60.1 m
@@ -75,14 +99,12 @@ output was lost, and 4 if the Go module has no tariff for a region.
 
 - If it could have been ridden to while the phone was at another wrong place. After 6,000 m of riding,
   a phone that jumps to one place for three minutes, and then to a second that's 3 km from the ride,
-  is billed 9,000 m. One record at the second place is enough.
+  is billed 9,000 m. One record at the second place is enough. A first stay is treated likewise.
 - If the stay spreads more than 250 m from its first record, which makes it a ride. So does a record
   from elsewhere that follows it after a silence, even one with the wrong date. That goes for a tower
   in the middle of a trip too.
-- If there's no jump, because the place is under 250 m away or could be reached during a silence.
-
-**A driver can lose most of a ride** if the phone keeps sending its last place with new times, and each
-update is a jump. Those places are dropped like towers, and only the line from first to last is billed.
+- If there's no jump, because the place is under 250 m away or could be reached during a silence. That
+  includes a silence where copies were left out.
 
 ## What's proved
 These hold for every trip that gets a result, and not that a valid file gets one. They take the
@@ -95,10 +117,16 @@ length of a single hop as given, since that formula is only tested. Nothing is p
 - Each hop from a believed record that isn't in a stop to the next one is billed, unless it takes over
   15 minutes. Only a record in a stop is skipped as jitter, and a hop is left unbilled just if it ends
   in such a gap. That a crawl is billed close to its length is only tested.
-- A trip with no stops, no such gaps, and its records in order and within the speed limit is billed
-  the sum of every hop. That the Go module gets the same sum is only tested.
+- A trip whose records are in order is billed the sum of every hop between those that aren't copies, if
+  they have no stops and no such gaps, and are within the speed limit. That the Go module gets the same
+  sum is only tested.
 
-**The records that are believed**
+**Copies**
+- Just the records that the rule above calls copies are left out as such, and none of them is believed.
+- A trip is billed the same hops and distance as with its copies left out of the file, and is moving
+  and waiting for just as long. That they're reported as repeated records is only tested.
+
+**The records that are believed,** of those that aren't copies
 - If a trip's only faults are a stay at its start, at its end or at both, within the limits in step 3,
   the whole ride is believed and nothing of the stays is.
 - Whatever else is wrong, an opening stay with a ride right across its jump isn't believed. Nor is a
@@ -144,12 +172,13 @@ Besides what's said above:
 - Made-up rides come out close to their true length, and the right fault is blamed.
 - The chain is the best that a search of every subset finds, and standstills are those that a plain
   search finds.
+- Made-up winding rides from a phone that sends copies are billed in full.
 - A stay at an end that's dropped changes nothing that's billed, with one spike inside the ride,
   or with many spikes and towers that aren't in its first or last 600 m.
 - Just the ride is believed around a stay at one tower, with bursts of spikes in it and at any rate of
   records.
-- After a straight ride in and out, standing longer adds no distance at all. A slow, steady ride is
-  billed as moving.
+- After a straight ride in and out, standing longer adds no distance at all, once the records that
+  aren't copies span a minute of the stop. A slow, steady ride is billed as moving.
 - Records that arrive in order never cost more than they did.
 - A hop is as long as the Go module says, to the millimeter. For one to the far side of the Earth, the
   two languages' floats can differ by about 0.2 m.

@@ -54,7 +54,7 @@ spec fn is_brief(fixes: [Fix], start: Int, end: Int) -> Bool {
 
 // The fix at this position is in one of five such places that lasts two minutes or less, and isn't
 // its first. The fixes have to be in order, without repeats.
-pub spec fn is_copy(fixes: [Fix], at: Int) -> Bool {
+spec fn is_copy(fixes: [Fix], at: Int) -> Bool {
   opaque
 
   any start in 0..at {

@@ -200,7 +200,7 @@ test "nor if the phone reports a place halfway there" with scenarios {
     """)
 }
 
-// This falls short of rule 7, and README.md says so. See the open question in NOTES.md.
+// README.md gives this as a limit of the rules for stays.
 test "a phone that jumps to one place and then another at an end is billed to the outer one"
     with scenarios {
   (inner, outer) = (places(9, (6000.0, 3000.0)), places(9, (6000.0, -3000.0)))
