@@ -1,11 +1,7 @@
 # Notes
 
 ## Open questions
-- **Should a stop's copies count toward its minute?** They don't, since a trip's fare has to be the one
-  that it gets without them. So rule 4 holds only of the records that are left. A phone that drifts to
-  five places in the first 40 seconds of a stop, and then holds the last, has that drift billed: 160 m
-  in one test. And where a stop is at a turn, standing long enough for a fifth place to be held can
-  change how much of the corner is cut, which added up to about 110 m in 6,000 made-up stops.
+None.
 
 ## Rules that must always hold
 1. I'm never billed for a hop that's faster than my region's speed limit.
@@ -22,6 +18,11 @@
    rules for stays stop".
 8. My phone's copies never change my new fare. It's the fare that my trip gets with them left out of
    the file.
+9. My refund is never negative. It never takes what I paid below my new fare, or below my high fare if
+   my trip is in review.
+10. My new fare is always from my low fare to my high one.
+11. Another trip's rows, good or bad, never change my decision or my amounts.
+12. My repeats, my copies and the order of my records never change my low and high fares.
 
 ## Other rules
 - The regions, their tariffs and their limits are made up.
@@ -33,13 +34,16 @@
   such a trip.
 - A phone that freezes in the middle of a ride is billed the straight line to where it catches up. A
   stay that could have been ridden to during a silence is billed too.
-- One invalid row, or a trip with rows in two regions, stops the run before anything is printed.
+- One invalid row, or a trip with rows in two regions, stops `compare` before anything is printed.
+  `--region` doesn't excuse a bad or a second region, there or in `settle`.
 - Coordinates are rounded to seven places, and times are cut to microseconds. Other columns are
   ignored, so records that agree on those are repeats.
 - The old calculation gets a trip's records in the file's order. A late record can have made it too
   short, so a new fare can be the higher one.
 - Of two places reported for one instant, at most one is believed, and the other is called a jump.
-  They're taken in order of latitude and then longitude, so one can break a row of held places.
+  They're taken in order of latitude and then longitude, so one can break a row of held places. That
+  order also says which record is a trip's first or last, and whether one comes between two others, in
+  a blind stretch.
 - Of two chains with as many records, the shorter is billed.
 - The time before the first believed record and after the last is unknown.
 - A crawl that's too fast for a long stop, but under 5.4 km/h, is a row of short stops. It's mostly
@@ -52,3 +56,9 @@
 - Causes are priced in this order: repeats and copies, jumps, late records, jitter, long gaps. Each gets
   what it changes after those before it, which is Rp0 once the trip is down to the base fare.
 - Records that changed no distance aren't listed.
+- A blind stretch has no longest time. So a record with the wrong date can give a trip a huge high fare,
+  and hold its whole refund for review.
+- `settle` writes a trip's id as it was read, for the payment system to match. It doesn't escape control
+  characters, as `compare` does, or an id that a spreadsheet would take for a formula.
+- An invalid trip has its place in the order by its first row, good or bad. If output is lost, `settle`
+  exits with 3 even if some trips are invalid.

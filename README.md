@@ -77,7 +77,9 @@ The records can't always tell such a phone from one that's at cell towers, so th
 - **On such a phone, a tower that's held for two minutes or less can be billed,** if it could have been
   ridden to between updates.
 - Copies don't count toward the minute of a stop, and don't shorten a silence. So drift can be billed if
-  the updates in a stop span under a minute, and the 15 minutes of step 6 run from the last update.
+  the updates in a stop span under a minute, which was 160 m in one test, and the 15 minutes of step 6
+  run from the last update. Where a stop is at a turn, standing long enough for a fifth place to be held
+  can change how much of the corner is cut. That added up to about 110 m in 6,000 made-up stops.
 
 ### The exact limits of a standstill
 - A **long stop** begins with a minute or more in which no two believed records are over 60.1 m
