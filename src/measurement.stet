@@ -20,9 +20,10 @@ const max_billed_gap = 15m
 pub data Hop { from: Fix, to: Fix }
 
 pub data Measurement {
-  copies: List<Fix> = [],  // the fixes that only sent the last place again
-  believed: List<Fix>,     // in order of time, without repeats, copies or jumps
-  jitter: List<Fix> = [],  // those of `believed` that only drift at a standstill
+  originals: List<Fix> = [],  // in order, without repeats or copies
+  copies: List<Fix> = [],     // the fixes that only sent the last place again
+  believed: List<Fix>,        // in order of time, without repeats, copies or jumps
+  jitter: List<Fix> = [],     // those of `believed` that only drift at a standstill
   billed: List<Hop> = [],
   blackouts: List<Hop> = [],  // the hops that aren't billed because of a long gap
   millimeters: Int = 0,
@@ -273,6 +274,7 @@ fn measure_distinct(fixes: [Fix], limit: SpeedLimit) -> Measurement {
 
   split = copies.split(fixes)
   var measured = measure_originals(split.originals, limit)
+  measured.originals = split.originals
   measured.copies = split.copies
   measured.timeline.extend(fixes[fixes.size - 1].time, :unknown)
   measured

@@ -1,0 +1,91 @@
+import ./helpers { Spot, at }
+
+// Each stretch's first and last second, and its billed meters.
+fn summary(sent: [Fix]) -> List<(Int, Int, Int)> {
+  stretches(measurement.measure(sent, 90)).map(stretch => {
+    (stretch.from.time.seconds(), stretch.to.time.seconds(), (stretch.billed + 500) / 1000)
+  })
+}
+
+// 900 m east in 90 seconds.
+fn ride(second: Int, east: Int) -> List<Fix> {
+  List.filled_by(4, i => at(second + 30 * i, east + 300 * i))
+}
+
+expect summary([at(0, 0)]) == []
+expect summary(ride(0, 0)) == []
+
+test "over 30 seconds before the first believed fix, or after the last, is blind" {
+  expect summary([at(-30, 0, 9000)] + ride(0, 0) + [at(120, 0, -9000)]) == []
+  expect summary([at(-31, 0, 9000)] + ride(0, 0) + [at(121, 0, -9000)])
+    == [(-31, 0, 0), (90, 121, 0)]
+}
+
+test "a silence is blind if it lasts over two minutes, and ends 250 m or more away" {
+  expect summary(ride(0, 0) + ride(210, 2900)) == []
+  expect summary(ride(0, 0) + ride(211, 2900)) == [(90, 211, 2000)]
+  expect summary(ride(0, 0) + ride(400, 1149)) == []
+  expect summary(ride(0, 0) + ride(400, 1151)) == [(90, 400, 251)]
+}
+
+test "with a jump in it, a hop is blind if it lasts over 30 seconds" {
+  jump = at(100, 900, 9000)
+  expect summary(ride(0, 0) + [jump] + ride(120, 1500)) == []
+  expect summary(ride(0, 0) + [jump] + ride(121, 1500)) == [(90, 121, 600)]
+  expect summary(ride(0, 0) + [jump] + ride(121, 1149)) == []
+}
+
+test "a jump at the same instant as a believed fix is ordered by its coordinates" {
+  (north, south) = (9000, -9000)
+  expect summary(ride(0, 0) + [at(90, 900, north)] + ride(150, 1500)) == [(90, 150, 600)]
+  expect summary(ride(0, 0) + [at(90, 900, south)] + ride(150, 1500)) == []
+}
+
+test "the hop across a stretch may begin earlier in a stop" {
+  drift = [at(120, 880), at(150, 875)]
+  expect summary(ride(0, 0) + drift + ride(330, 3900)) == [(150, 330, 3000)]
+}
+
+test "nothing is billed across a gap of over 15 minutes" {
+  expect summary(ride(0, 0) + ride(990, 4900)) == [(90, 990, 4000)]
+  expect summary(ride(0, 0) + ride(991, 4900)) == [(90, 991, 0)]
+}
+
+test "a repeat or a copy isn't a record between two others, or the last one" {
+  updates = List.filled_by(5, i => at(60 * i, 600 * i))
+  copies = List.filled_by(5, i => at(60 * i + 50, 600 * i))
+  expect summary(updates + copies + updates) == []
+}
+
+// The ticket's words, by a plain search.
+fn plain_stretches(sent: [Fix]) -> List<Stretch> {
+  measured = measurement.measure(sent, 90)
+  records = Set.of(sent).keys().sorted().filter(fix => not measured.copies.has(fix))
+  var found = List<Stretch>()
+  for i, from in records {
+    for j, to in records {
+      (is_from_believed, is_to_believed) = (measured.believed.has(from), measured.believed.has(to))
+      lasts = to.time - from.time
+      is_opening = i == 0 and measured.believed.first() == to
+      is_closing = measured.believed.last() == from and j == records.size - 1
+      is_hop = is_from_believed
+        and is_to_believed
+        and not measured.believed.any(fix => from < fix and fix < to)
+        and distance(from, to) >= 250_000
+        and (j - i > 1 or lasts > 120s)
+      if lasts > 30s and (is_opening or is_closing or is_hop) {
+        across =
+          measured.billed.filter(hop => hop.from.time <= from.time and to.time <= hop.to.time)
+        found.push(Stretch { from, to, billed: across.sum(hop => distance(hop.from, hop.to)) })
+      }
+    }
+  }
+
+  found
+}
+
+test "the stretches are those that a plain search finds" (first: Spot, spots: List<Spot>) {
+  (seconds_apart, meters_apart) = each((15, 125), (40, 25), (60, 900), (200, 900))
+  sent = ([first] + spots).map(spot => spot.fix(seconds_apart, meters_apart))
+  expect stretches(measurement.measure(sent, 90)) == plain_stretches(sent)
+}
