@@ -1,4 +1,5 @@
-// Finds the stretches of a trip in which its records don't show where the motorcycle went.
+// Finds the stretches of a trip in which its records don't show where the motorcycle went, and how
+// much shorter or longer they could make it.
 import ./fixes { Fix, distance }
 import ./measurement { Hop, Measurement }
 
@@ -54,4 +55,30 @@ fn billed_across(from: Fix, to: Fix, billed: [Hop]) -> Int {
     some(hop) if hop.from.time <= from.time => distance(hop.from, hop.to)
     else => 0
   }
+}
+
+// The speed at which a stretch is guessed to have been ridden, in kilometers an hour.
+pub type Pace = Int where 1 <= it <= 80
+
+// In millimeters.
+pub data Distances { low: Int, high: Int }
+
+// One stretch's excess doesn't make up for another's shortfall, since either may be the wrong one.
+pub fn distances(millimeters: Int, found: [Stretch], pace: Pace) -> Distances {
+  var low = millimeters, high = millimeters
+  for stretch in found {
+    usual = usual_distance(stretch, pace)
+    if stretch.billed > usual {
+      low -= stretch.billed - usual
+    } else {
+      high += usual - stretch.billed
+    }
+  }
+
+  Distances { low, high }
+}
+
+// A record with the wrong date can make a stretch last for thousands of years.
+fn usual_distance(stretch: Stretch, pace: Pace) -> Int {
+  Int(i128((stretch.to.time - stretch.from.time).micros()) * pace / 3600)
 }

@@ -89,3 +89,30 @@ test "the stretches are those that a plain search finds" (first: Spot, spots: Li
   sent = ([first] + spots).map(spot => spot.fix(seconds_apart, meters_apart))
   expect stretches(measurement.measure(sent, 90)) == plain_stretches(sent)
 }
+
+fn lasting(seconds: Int, billed: Int = 0) -> Stretch {
+  Stretch { from: at(0, 0), to: at(seconds, 0), billed }
+}
+
+test "the usual distance is the time at the pace, rounded down to a millimeter" {
+  expect usual_distance(lasting(3600), 25) == 25_000_000
+  expect usual_distance(lasting(32), 25) == 222_222
+  expect usual_distance(lasting(35), 1) == 9722
+  expect usual_distance(lasting(31), 80) == 688_888
+  expect usual_distance(lasting(10_000 * 365 * 86_400), 80) == 7_008_000_000_000_000
+}
+
+test "each excess lowers the low distance, and each shortfall raises the high one" {
+  // At 36 km/h, 100 seconds are 1,000 m.
+  (over, usual, under) = (lasting(100, 1_500_000), lasting(100, 1_000_000), lasting(100, 300_000))
+  expect distances(9_000_000, [usual], 36) == Distances { low: 9_000_000, high: 9_000_000 }
+  expect distances(9_000_000, [over, under, usual, over, lasting(100)], 36)
+    == Distances { low: 8_000_000, high: 10_700_000 }
+}
+
+test "the low distance is never negative" (first: Spot, spots: List<Spot>, pace: Pace) {
+  (seconds_apart, meters_apart) = each((15, 125), (40, 25), (60, 900), (200, 900))
+  sent = ([first] + spots).map(spot => spot.fix(seconds_apart, meters_apart))
+  measured = measurement.measure(sent, 90)
+  expect distances(measured.millimeters, stretches(measured), pace).low >= 0
+}
