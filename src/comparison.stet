@@ -1,6 +1,6 @@
 // Prices a trip's old and new distances under the same tariff.
 import ./explanation { Cause, Finding }
-import ./fixes { path_length }
+import ./fixes { Fix, path_length }
 import ./legacy { Legacy, Point }
 import ./measurement
 import ./regions { Region }
@@ -99,7 +99,7 @@ pub fn compare(trip: Trip) -> Comparison {
 
   sent = trip.fixes()
   measured = measurement.measure(sent, trip.region.speed_limit)
-  old_bill = bill(trip.region, Legacy.distance(sent.map(Point.from_fix)))
+  old_bill = bill_every_hop(trip.region, sent)
   Comparison {
     id: trip.id,
     region: trip.region,
@@ -136,6 +136,11 @@ fn price_findings(region: Region, old_bill: Bill, all_findings: [Finding]) -> Li
   changes
 }
 
-fn bill(region: Region, millimeters: Int) -> Bill {
+// The old calculation, for fixes in the file's order.
+pub fn bill_every_hop(region: Region, sent: [Fix]) -> Bill {
+  bill(region, Legacy.distance(sent.map(Point.from_fix)))
+}
+
+pub fn bill(region: Region, millimeters: Int) -> Bill {
   Bill { millimeters, rupiah: Legacy.fare(region.name, millimeters) }
 }

@@ -81,7 +81,7 @@ pub fn explain(records: [Record], measured: Measurement) -> List<Finding> {
 }
 
 // Returns the line on which each fix first appears.
-fn first_lines_of(records: [Record]) -> Map<Fix, Size> {
+pub fn first_lines_of(records: [Record]) -> Map<Fix, Size> {
   claim has_a_line_for_each(result, records)
 
   var first_lines = Map<Fix, Size>()

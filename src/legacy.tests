@@ -18,3 +18,9 @@ test "the tariff is the region's own" {
   expect Legacy.fare("bandung", 10_000_000) == 20_000
   expect Legacy.fare("atlantis", 0) fails glue.LibraryError { .. }
 }
+
+test "a longer ride never costs less" (region: Region, millimeters: u32, further: u32) {
+  // The larger scale reaches the distances that a record with the wrong date can make up.
+  shorter = Int(millimeters) * each(1, 4_000_000)
+  expect Legacy.fare(region.name, shorter) <= Legacy.fare(region.name, shorter + further)
+}

@@ -1,0 +1,84 @@
+// These tests call the real Go code.
+import random
+import ./fixes { Fix }
+import ./helpers { Spot, at, records_of }
+
+fn decision_at(paid: Int, low: Int, new: Int, high: Int, tolerance: Int = 2000) -> (Decision, Int) {
+  decide(
+    Bills { paid: costing(paid), low: costing(low), new: costing(new), high: costing(high) },
+    tolerance,
+  )
+}
+
+fn costing(rupiah: Int) -> Bill { Bill { millimeters: 0, rupiah } }
+
+test "what's owed at the new fare is refunded, and nobody is charged more" {
+  expect decision_at(16_500, 16_000, 16_000, 16_000) == (:refund, 500)
+  expect decision_at(16_000, 16_000, 16_000, 16_000) == (:keep, 0)
+  expect decision_at(10_500, 16_000, 16_000, 16_000) == (:keep, 0)
+}
+
+test "a trip is in review if what's owed could be over the tolerance more or less" {
+  expect decision_at(30_000, 14_000, 16_000, 18_000) == (:refund, 14_000)
+  expect decision_at(30_000, 13_999, 16_000, 18_000) == (:review, 12_000)
+  expect decision_at(30_000, 14_000, 16_000, 18_001) == (:review, 11_999)
+  expect decision_at(30_000, 16_000, 16_000, 16_000, tolerance: 0) == (:refund, 14_000)
+  expect decision_at(30_000, 16_000, 16_000, 16_500, tolerance: 0) == (:review, 13_500)
+}
+
+test "a doubt about the fare only counts as far as it changes what's owed" {
+  expect decision_at(18_000, 16_000, 16_000, 90_000) == (:refund, 2000)
+  expect decision_at(18_500, 16_000, 16_000, 90_000) == (:review, 0)
+  expect decision_at(12_500, 10_500, 16_000, 16_000) == (:keep, 0)
+  expect decision_at(13_000, 10_500, 16_000, 16_000) == (:review, 0)
+}
+
+const usual_terms = Terms { pace: 25, tolerance: 2000 }
+
+fn trip_of(region: Region, sent: [Fix]) -> Trip {
+  Trip { id: "a", region, records: records_of(sent) }
+}
+
+test "a record with the wrong date holds the whole refund for review" {
+  stray = at(each(-86_400, -60_000_000_000, 250_000_000_000), 9000)
+  settled = settle(trip_of(:jakarta, [stray, at(0, 0), at(30, 300), at(60, 600)]), usual_terms)
+  expect settled.bills.paid.rupiah == 25_500 and settled.bills.new.rupiah == 10_500
+  expect settled.decision == :review and settled.refund == 0
+}
+
+test "a trip has compare's fares, and its refund leaves the driver at least the new one" (
+  region: Region,
+  first: Spot,
+  spots: List<Spot>,
+  terms: Terms,
+) {
+  (seconds_apart, meters_apart) = each((60, 900), (200, 900))
+  trip = trip_of(region, ([first] + spots).map(spot => spot.fix(seconds_apart, meters_apart)))
+  (settled, compared) = (settle(trip, terms), comparison.compare(trip))
+  expect (settled.bills.paid, settled.bills.new) == (compared.old_bill, compared.new_bill)
+
+  floor = if settled.decision == :review { settled.bills.high } else { settled.bills.new }
+  expect 0 <= settled.refund <= max(compared.old_bill.rupiah - floor.rupiah, 0)
+  expect settled.to_review.is_empty() == (settled.decision != :review)
+}
+
+test "repeats, copies and the order of records never change the low and high fares" (
+  first: Spot,
+  spots: List<Spot>,
+  seed: u8,
+) {
+  // The five updates at the end are each sent again, so that they have copies.
+  updates = List.filled_by(5, i => at(3000 + 100 * i, 20_000 + 600 * i))
+  plain = ([first] + spots).map(spot => spot.fix(200, 900)) + updates
+  var rng = random.new(seed), resent = copy plain
+  for update in updates {
+    resent.push(Fix { ..update, time: update.time + 1s * rng.between(1, 99) })
+  }
+
+  for _ in 0..5 { resent.push(resent[rng.below(resent.size)]) }
+  rng.shuffle(edit resent)
+
+  once = settle(trip_of(:jakarta, plain), usual_terms).bills
+  again = settle(trip_of(:jakarta, resent), usual_terms).bills
+  expect (once.low, once.high) == (again.low, again.high)
+}
