@@ -1,21 +1,32 @@
 import cli
 import io
 import system
+import ./blind { Pace }
 import ./comparison
+import ./payments
 import ./regions { Region }
 import ./report
 import ./sample
+import ./settlement { Terms, Tolerance }
 import ./trips { Trip }
 
 // Compares the old and the new fares of motorcycle taxi trips.
 type Command =
   | compare(Compare)  // price each trip in a CSV file, or in standard input
+  | settle(Settle)    // print each trip's refund as CSV, and say which to review
   | sample(Sample)    // print made-up trips as CSV
 
 data Compare {
   file: cli.FileOrDash?,
   region: Region?,  // use this region's speed limit and tariff for every trip
   summary: Bool,    // print only the totals for each region
+}
+
+data Settle {
+  file: cli.FileOrDash?,
+  region: Region?,              // use this region's speed limit and tariff for every trip
+  pace: Pace = 25,              // guess that a blind stretch was ridden at N km/h
+  tolerance: Tolerance = 2000,  // review a trip if what's owed could be off by over N rupiah
 }
 
 data Sample {
@@ -25,6 +36,7 @@ data Sample {
 
 Command is cli.Cli
 Compare is cli.Cli { file as "FILE", region as "--region" }
+Settle is cli.Cli { file as "FILE", region as "--region" }
 Sample is cli.Cli
 
 table Failure   | exit_code: u8 {
@@ -55,6 +67,16 @@ fn compare(options: Compare) {
   }
 
   print(report.sections(comparisons, options.summary))
+}
+
+fn settle(options: Settle) {
+  terms = Terms { pace: options.pace, tolerance: options.tolerance }
+  all_trips = read_trips(options.file)
+  settlements = settlement.settle_all(all_trips, options.region, terms) catch e {
+    fail Stop { failure: :no_tariff, message: e.message }
+  }
+
+  print(payments.lines(settlements))
 }
 
 spec fn joined(sections: [Text]) -> [u8] { sections.flat_map(section => section.bytes) }
@@ -96,6 +118,7 @@ fn main() -> u8 {
   {
     match command {
       :compare(options) => compare(options)
+      :settle(options) => settle(options)
       :sample(options) => print_sample(options)
     }
   } catch stop {

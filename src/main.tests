@@ -447,3 +447,164 @@ test "copies are listed as repeats, and only where they changed the old distance
         -1,200.0 m  lines 11-13
     """)
 }
+
+const header = "trip,region,time,latitude,longitude\n"
+const settled_header = "trip,region,decision,old_fare,new_fare,low_fare,high_fare,refund,note\n"
+
+// Checks all that `settle` prints.
+fn expect_settled(options: Str, trips_rows: [Text], expected: Str) {
+  with_tool(() => {
+    expect run_command("settle {options}", input: header + trips_rows.join(""))
+      == CommandResult { stdout: settled_header + expected + "\n" }
+  })
+}
+
+// A record every 30 seconds, which is 300 m further east.
+fn riding(trip: Str, count: Size, from: Duration = 0s, east: F64 = 0.0) -> Text {
+  rows(trip, places(count, (east, 0.0), (300.0, 0.0)), interval: 30s, from: from)
+}
+
+// A record every 30 seconds, at one place.
+fn staying(trip: Str, count: Size, from: Duration, place: Place) -> Text {
+  rows(trip, places(count, place), interval: 30s, from: from)
+}
+
+fn spike_trip(trip: Str) -> Text {
+  riding(trip, 10) + staying(trip, 1, 285s, (2850.0, 4000.0)) + riding(trip, 11, 300s, 3000.0)
+}
+
+fn tower_trip(trip: Str) -> Text {
+  riding(trip, 11) + staying(trip, 5, 330s, (3000.0, 5000.0)) + riding(trip, 11, 480s, 4200.0)
+}
+
+fn silence_trip(trip: Str) -> Text {
+  riding(trip, 11) + staying(trip, 3, 480s, (3000.0, 3000.0)) + riding(trip, 11, 720s, 3000.0)
+}
+
+test "each trip is kept, refunded or put in review" with scenarios {
+  (first, two) = ("first-stay,jakarta", "two-stays,surabaya")
+  day: List<Text> = [
+    riding("clean,jakarta", 21),
+    spike_trip("spike,jakarta"),
+    tower_trip("tower,bandung"),
+    staying(first, 6, 0s, (0.0, 4000.0)) + riding(first, 21, 180s),
+    silence_trip("silence,jakarta"),
+    riding(two, 21) + staying(two, 6, 630s, (6000.0, -5000.0)),
+    staying(two, 3, 810s, (6000.0, 3000.0)),
+  ]
+  expect_settled("", day, """
+    clean,jakarta,keep,16000,16000,16000,16000,0,
+    spike,jakarta,refund,36500,16000,16000,16000,20500,
+    tower,bandung,refund,32500,14500,14500,14500,18000,
+    first-stay,jakarta,review,26500,16000,16000,19500,7000,lines 72 to 78
+    silence,jakarta,review,32000,32000,22500,32000,0,lines 109 to 110; lines 112 to 113
+    two-stays,surabaya,review,42000,21000,17500,21000,21000,lines 144 to 151
+    """)
+}
+
+fn ending_at_a_tower(trip: Str, lasts: Duration) -> Text {
+  tower = (6000.0, 4000.0)
+  riding(trip, 21) + staying(trip, 1, 615s, tower) + staying(trip, 1, 600s + lasts, tower)
+}
+
+// 4,500 m of riding, and then a gap of this long and this far, and then 1,500 m more.
+fn with_gap(trip: Str, lasts: Duration, meters: F64, has_spike: Bool = false) -> Text {
+  spike = staying(trip, if has_spike { 1 } else { 0 }, 465s, (4500.0, 4000.0))
+  riding(trip, 16) + spike + riding(trip, 6, 450s + lasts, 4500.0 + meters)
+}
+
+test "a stretch is blind just past each of its limits" with scenarios {
+  day: List<Text> = [
+    ending_at_a_tower("end-30s,jakarta", 30s),
+    ending_at_a_tower("end-31s,jakarta", 31s),
+    with_gap("gap-120s,jakarta", 120s, 2000.0),
+    with_gap("gap-121s,jakarta", 121s, 2000.0),
+    with_gap("spike-30s,jakarta", 30s, 700.0, has_spike: true),
+    with_gap("spike-31s,jakarta", 31s, 700.0, has_spike: true),
+    with_gap("apart-249m,jakarta", 300s, 249.0),
+    with_gap("apart-251m,jakarta", 300s, 251.0),
+  ]
+  expect_settled("--tolerance 0", day, """
+    end-30s,jakarta,refund,26500,16000,16000,16000,10500,
+    end-31s,jakarta,review,26500,16000,16000,16500,10000,lines 45 to 47
+    gap-120s,jakarta,keep,21500,21500,21500,21500,0,
+    gap-121s,jakarta,review,21500,21500,18500,21500,0,lines 85 to 86
+    spike-30s,jakarta,refund,37500,18000,18000,18000,19500,
+    spike-31s,jakarta,review,37500,18000,16500,18000,19500,lines 130 to 132
+    apart-249m,jakarta,keep,16500,16500,16500,16500,0,
+    apart-251m,jakarta,keep,16500,16500,16500,21500,0,
+    """)
+}
+
+test "a trip is in review if what's owed could be off by over Rp2,000" with scenarios {
+  (within, over, both) = ("just-within,jakarta", "just-over,jakarta", "both-ways,jakarta")
+  day: List<Text> = [
+    staying(within, 4, 0s, (0.0, 4000.0)) + riding(within, 21, 110s),
+    staying(over, 5, 0s, (0.0, 4000.0)) + riding(over, 21, 140s),
+    with_gap("nothing-owed,jakarta", 600s, 600.0),
+    riding(both, 11) + riding(both, 6, 480s, 6000.0) + staying(both, 9, 660s, (7500.0, 4000.0)),
+    with_gap("long-gap,jakarta", 960s, 4000.0),
+  ]
+  expect_settled("", day, """
+    just-within,jakarta,refund,26500,16000,16000,18000,10500,
+    just-over,jakarta,review,26500,16000,16000,18500,8000,lines 27 to 32
+    nothing-owed,jakarta,keep,17500,17500,17500,27000,0,
+    both-ways,jakarta,review,30500,20000,15500,25000,5500,lines 85 to 86; lines 91 to 100
+    long-gap,jakarta,review,26500,16000,16000,33500,0,lines 116 to 117
+    """)
+}
+
+test "copies, late records, stops and repeats are settled as they're measured" with scenarios {
+  (copies, dearer) = ("copies,jakarta", "dearer,jakarta")
+  (stop, resent) = ("from-a-stop,jakarta", "resent,jakarta")
+  day: List<Text> = [
+    rows(copies, held(places(10, (0.0, 0.0), (600.0, 0.0)), 2), interval: 30s),
+    rows(copies, places(3, (6000.0, 0.0)), interval: 60s, from: 600s),
+    rows(dearer, [(0.0, 0.0), (500.0, 0.0)], interval: 240s),
+    rows(dearer, [(2500.0, 0.0), (3000.0, 0.0)], interval: 240s, from: 120s),
+    riding(stop, 16) + riding(stop, 1, 480s, 4480.0) + riding(stop, 1, 510s, 4475.0),
+    riding(stop, 6, 690s, 7500.0),
+    riding(resent, 21, 180s) + staying(resent, 6, 0s, (0.0, 4000.0)),
+    riding(resent, 1, 180s) + staying(resent, 1, 0s, (0.0, 4000.0)),
+  ]
+  expect_settled("", day, """
+    copies,jakarta,keep,16000,16000,16000,16000,0,
+    dearer,jakarta,keep,10500,18500,18500,18500,0,
+    from-a-stop,jakarta,review,24000,24000,19500,24000,0,lines 46 to 47
+    resent,jakarta,review,56500,16000,16000,19500,37000,lines 74 to 53
+    """)
+}
+
+test "trips can be settled at another pace, and in one region" with scenarios {
+  day: List<Text> = [tower_trip("tower,bandung"), silence_trip("silence,jakarta")]
+  expect_settled("--pace 60 --region makassar", day, """
+    tower,makassar,review,37500,17000,17000,21000,16500,lines 12 to 18
+    silence,makassar,keep,28000,28000,28000,28000,0,
+    """)
+}
+
+test "settle takes a file, and only a pace and a tolerance that are in range" with scenarios {
+  settled = settled_header + "a,jakarta,refund,30000,10500,10500,10500,19500,\n"
+  with_tool(() => {
+    for options in ["", "--pace 1", "--pace 80", "--tolerance 9223372036854775807"] {
+      expect run_command("settle {options} ride.csv") == CommandResult { stdout: settled }
+    }
+
+    for options in ["--pace 0", "--pace 81", "--pace 2.5", "--tolerance -1", "--tolerance 0.5"] {
+      result = run_command("settle {options} ride.csv")
+      expect result.exit_code == 2 and result.stdout == ""
+      expect result.stderr.contains(options.cut(' ').0)
+    }
+
+    expect run_command("settle x").exit_code == 2
+    expect run_command("settle", input: header) == CommandResult { stdout: settled_header }
+  })
+}
+
+test "a region with no tariff stops settle before anything is printed" with scenarios {
+  with_tool(() => {
+    Legacy.fare.answer_next(glue.LibraryError { message: "no tariff" })
+    expect run_command("settle ride.csv")
+      == CommandResult { exit_code: 4, stderr: "ridefare: no tariff\n" }
+  })
+}

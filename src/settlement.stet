@@ -29,6 +29,16 @@ pub data Settlement {
   to_review: List<Lines>,  // every blind stretch, if the trip is in review
 }
 
+// With a region, every trip is treated as if it had been ridden there.
+pub fn settle_all(take all_trips: List<Trip>, region: Region?, terms: Terms) -> List<Settlement> {
+  var settlements = List<Settlement>()
+  for trip in take all_trips {
+    settlements.push(settle(Trip { ..trip, region: region else trip.region }, terms))
+  }
+
+  settlements
+}
+
 pub fn settle(trip: Trip, terms: Terms) -> Settlement {
   sent = trip.fixes()
   measured = measurement.measure(sent, trip.region.speed_limit)
