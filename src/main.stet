@@ -8,7 +8,7 @@ import ./regions { Region }
 import ./report
 import ./sample
 import ./settlement { Terms, Tolerance }
-import ./trips { Trip }
+import ./trips { Entry, Trip }
 
 // Compares the old and the new fares of motorcycle taxi trips.
 type Command =
@@ -44,6 +44,7 @@ table Failure   | exit_code: u8 {
   unreadable    | 2
   output_lost   | 3
   no_tariff     | 4
+  some_invalid  | 5
 }
 
 data Stop { failure: Failure, message: Text }
@@ -71,12 +72,19 @@ fn compare(options: Compare) {
 
 fn settle(options: Settle) {
   terms = Terms { pace: options.pace, tolerance: options.tolerance }
-  all_trips = read_trips(options.file)
-  settlements = settlement.settle_all(all_trips, options.region, terms) catch e {
+  entries = read_entries(options.file)
+  outcomes = settlement.settle_all(entries, options.region, terms) catch e {
     fail Stop { failure: :no_tariff, message: e.message }
   }
 
-  print(payments.lines(settlements))
+  print(payments.lines(outcomes))
+  invalid = outcomes.count(outcome => outcome is :invalid(_, _))
+  if invalid > 0 {
+    fail Stop {
+      failure: :some_invalid,
+      message: "{invalid.with_noun("trip is", "trips are")} invalid",
+    }
+  }
 }
 
 spec fn joined(sections: [Text]) -> [u8] { sections.flat_map(section => section.bytes) }
@@ -92,12 +100,21 @@ fn read_trips(file: cli.FileOrDash?) -> List<Trip> {
     last trips.read(_) returned all_trips and identical(all_trips, result)
   }
 
+  text = read_text(file)
+  trips.read(text) catch e { fail Stop { failure: :invalid_trips, message: "{e}" } }
+}
+
+fn read_entries(file: cli.FileOrDash?) -> List<Entry> {
+  text = read_text(file)
+  trips.read_entries(text) catch e { fail Stop { failure: :invalid_trips, message: "{e}" } }
+}
+
+fn read_text(file: cli.FileOrDash?) -> Text {
   input = io.reader_or_stdin(file?.path()).read_all() catch e {
     fail Stop { failure: :unreadable, message: "{e}" }
   }
 
-  text = input.utf8() else fail Stop { failure: :invalid_trips, message: "the input isn't UTF-8" }
-  trips.read(text) catch e { fail Stop { failure: :invalid_trips, message: "{e}" } }
+  input.into_text() else fail Stop { failure: :invalid_trips, message: "the input isn't UTF-8" }
 }
 
 fn print_sample(options: Sample) {

@@ -608,3 +608,46 @@ test "a region with no tariff stops settle before anything is printed" with scen
       == CommandResult { exit_code: 4, stderr: "ridefare: no tariff\n" }
   })
 }
+
+test "a bad row spoils only its own trip, and every trip is printed" with scenarios {
+  good = spike_trip("good,jakarta").lines().map(line => "{line}\n")
+  input = header
+    + "no-fix,jakarta,2027-01-04T08:00:00+07:00,-6.2,106.8\n"
+    + good[..2].join("")
+    + """
+      no-fix,jakarta,2027-01-04T08:00:30+07:00,,
+      nowhere,solo,2027-01-04T08:00:00+07:00,-6.2,106.8
+      "a,""b\"\"\",bandung,2027-01-04T08:00:00+07:00,-6.9,107.6
+      moved,jakarta,2027-01-04T08:00:00+07:00,-6.2,106.8
+      moved,bandung,2027-01-04T08:00:30+07:00,-6.2,106.8
+      no-fix,jakarta,yesterday,-6.2,106.8
+      nowhere,jakarta,2027-01-04T08:00:30+07:00,-6.2,106.8
+
+      """
+    + good[2..].join("")
+  expected = settled_header + """
+    no-fix,,invalid,,,,,0,line 5: the latitude has to be a number from -90 to 90
+    good,jakarta,refund,36500,16000,16000,16000,20500,
+    nowhere,,invalid,,,,,0,line 6: there's no such region
+    "a,""b\"\"\",bandung,keep,8000,8000,8000,8000,0,
+    moved,,invalid,,,,,0,line 9: an earlier row puts this trip in another region
+
+    """
+  with_tool(() => {
+    stderr = "ridefare: 3 trips are invalid\n"
+    expect run_command("settle", input: input)
+      == CommandResult { exit_code: 5, stdout: expected, stderr }
+    expect run_command("settle --region jakarta", input: input).stderr == stderr
+  })
+}
+
+test "nothing is settled if a bad row could be any trip's" with scenarios {
+  start = header + riding("good,jakarta", 2) + "no-fix,jakarta,2027-01-04T08:00:00+07:00,,\n"
+  with_tool(() => {
+    expect run_command("settle", input: start + riding(",jakarta", 1))
+      == CommandResult { exit_code: 1, stderr: "ridefare: line 5: the trip has no id\n" }
+
+    result = run_command("settle", input: start + "good,jakarta\n")
+    expect result.exit_code == 1 and result.stdout == "" and result.stderr.contains("line 5")
+  })
+}

@@ -1,13 +1,13 @@
 // Writes settlements out as CSV, for the payment system.
-import ./settlement { Lines, Settlement }
+import ./settlement { Lines, Outcome, Settlement }
 
 const columns: List<Text> = [
   "trip", "region", "decision", "old_fare", "new_fare", "low_fare", "high_fare", "refund", "note",
 ]
 
 // The header, and then a line for each trip.
-pub fn lines(settlements: [Settlement]) -> List<Text> {
-  [line(columns)] + settlements.map(settled => line(cells(settled)))
+pub fn lines(outcomes: [Outcome]) -> List<Text> {
+  [line(columns)] + outcomes.map(outcome => line(cells(outcome)))
 }
 
 fn line(row: [Text]) -> Text { row.map(cell => escaped(cell)).join(",") + "\n" }
@@ -18,7 +18,14 @@ fn escaped(cell: Str) -> Text {
   "\"" + cell.replace("\"", "\"\"") + "\""
 }
 
-fn cells(settled: Settlement) -> List<Text> {
+fn cells(outcome: Outcome) -> List<Text> {
+  match outcome {
+    :settled(settled) => settled_cells(settled)
+    :invalid(id, first_bad) => [id, "", "invalid", "", "", "", "", "0", "{first_bad}"]
+  }
+}
+
+fn settled_cells(settled: Settlement) -> List<Text> {
   bills = settled.bills
   [
     settled.id,

@@ -4,7 +4,7 @@ import ./comparison { Bill }
 import ./explanation
 import ./measurement
 import ./regions { Region }
-import ./trips { Trip }
+import ./trips { Entry, InvalidLine, Trip }
 
 // In rupiah.
 pub type Tolerance = Int where 0 <= it
@@ -29,14 +29,19 @@ pub data Settlement {
   to_review: List<Lines>,  // every blind stretch, if the trip is in review
 }
 
+pub type Outcome = settled(Settlement) | invalid(id: Text, first_bad: InvalidLine)
+
 // With a region, every trip is treated as if it had been ridden there.
-pub fn settle_all(take all_trips: List<Trip>, region: Region?, terms: Terms) -> List<Settlement> {
-  var settlements = List<Settlement>()
-  for trip in take all_trips {
-    settlements.push(settle(Trip { ..trip, region: region else trip.region }, terms))
+pub fn settle_all(take entries: List<Entry>, region: Region?, terms: Terms) -> List<Outcome> {
+  var outcomes = List<Outcome>()
+  for entry in take entries {
+    outcomes.push(match take entry {
+      :valid(trip) => :settled(settle(Trip { ..trip, region: region else trip.region }, terms))
+      :invalid(id, first_bad) => :invalid(id, first_bad)
+    })
   }
 
-  settlements
+  outcomes
 }
 
 pub fn settle(trip: Trip, terms: Terms) -> Settlement {

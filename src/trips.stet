@@ -76,9 +76,7 @@ pub fn read(text: Str) -> List<Trip> {
   }
 
   var reader = csv.named_reader(text, ','), trips = Map<Text, Trip>()
-  if not columns.all(column => reader.names.has(column)) {
-    fail InvalidLine { line: reader.line, problem: :bad_header }
-  }
+  check_header(reader)
 
   // The proof follows `rows_of` row by row.
   spec var count = 0
@@ -129,6 +127,58 @@ fn add_row(
     trip.records.push(record)
   } else {
     trips[id] = Trip { id, region, records: [record] }
+  }
+}
+
+// A trip, or the first of its rows that's bad.
+pub type Entry = valid(Trip) | invalid(id: Text, first_bad: InvalidLine)
+
+// What a row says by itself.
+type Reading = good(Region, Record) | bad(InvalidLine)
+
+// Unlike in `read`, a bad row spoils only its own trip. One that could be any trip's still fails.
+pub fn read_entries(text: Str) -> List<Entry> {
+  var reader = csv.named_reader(text, ','), entries = Map<Text, Entry>()
+  check_header(reader)
+  while reader.next() {
+    id = cell(reader, "trip")
+    if id.is_empty() { fail InvalidLine { line: reader.line, problem: :blank_trip } }
+    add_reading(edit entries, id, reading_of(reader))
+  }
+
+  entries.values()
+}
+
+fn reading_of(row: csv.Reader) -> Reading {
+  Reading.good(read_region(row), read_record(row)) catch problem {
+    Reading.bad(InvalidLine { line: row.line, problem })
+  }
+}
+
+fn add_reading(edit entries: Map<Text, Entry>, id: Str, reading: Reading) {
+  if edit entries.get(id) is some(entry) {
+    entry.add(reading)
+  } else {
+    entries[id] = match reading {
+      :good(region, record) => :valid(Trip { id, region, records: [record] })
+      :bad(invalid) => :invalid(id, invalid)
+    }
+  }
+}
+
+fn Entry.add(edit self, reading: Reading) {
+  :valid(trip) = edit self else return
+  match reading {
+    :good(region, record) if region == trip.region => trip.records.push(record)
+    :good(_, record) =>
+      self = :invalid(trip.id, InvalidLine { line: record.line, problem: :second_region })
+    :bad(invalid) => self = :invalid(trip.id, invalid)
+  }
+}
+
+fn check_header(reader: csv.Reader) {
+  if not columns.all(column => reader.names.has(column)) {
+    fail InvalidLine { line: reader.line, problem: :bad_header }
   }
 }
 

@@ -84,3 +84,51 @@ test "the rows that the claims speak of are the file's" {
   expect rows_of(text).map(each_row => "{each_row.id} {each_row.region} {each_row.record.line}")
     == ["a jakarta 2", "b bandung 3", "a jakarta 5"]
 }
+
+test "a bad row spoils its own trip, for the reason that `read` gives" {
+  (good, bad) = each(
+    ("jakarta", "atlantis"),
+    ("jakarta", "bandung"),
+    ("+07:00", ""),
+    ("-6.2", "90.1"),
+    ("106.8", "east"),
+    ("jakarta,2027", "bandung,never"),
+  )
+  problem = problem_with(good, bad) else panic("the row is bad")
+  other = row.replace("a,j", "b,j")
+  entries = read_entries(header + row + row.replace(good, bad) + other + row + "a,,,,\n")
+  expect entries
+    == [:invalid("a", InvalidLine { line: 3, problem }), :valid(read(header + "\n\n" + other)[0])]
+}
+
+test "a row that could be any trip's fails, even after a bad one" {
+  start = header + "a,,,,\n"
+  expect read_entries(start + row.replace("a,j", " ,j")) fails InvalidLine {
+    line: 3,
+    problem: :blank_trip,
+  }
+
+  expect read_entries(start + each("a,jakarta\n", "a,,,,,\n", "a,\",,,\n")) fails csv.ParseError {
+    line: 3,
+    ..,
+  }
+
+  expect read_entries(row) fails InvalidLine { line: 1, problem: :bad_header }
+}
+
+test "damaged input has only valid entries just if `read` takes it" (position: u16, new_byte: u8?) {
+  var input = concat([header, row, row.replace("a,j", "b,j"), row])
+  index = Int(position) % input.size
+  if new_byte is some(byte) { input[index] = byte } else { input.truncate(index) }
+  text = input.utf8_lossy()
+  entries = read_entries(text) catch _ {
+    expect read(text) fails _
+    return
+  }
+
+  if entries.any(entry => entry is :invalid(_, _)) {
+    expect read(text) fails InvalidLine { .. }
+  } else {
+    expect entries == read(text).map(trip => Entry.valid(trip))
+  }
+}
