@@ -82,3 +82,35 @@ test "repeats, copies and the order of records never change the low and high far
   again = settle(trip_of(:jakarta, resent), usual_terms).bills
   expect (once.low, once.high) == (again.low, again.high)
 }
+
+type Id = a | b | c
+type Flaw = bad_region | other_region | bad_time | bad_place
+
+fn row_of(id: Id, spot: Spot, flaw: Flaw?) -> Text {
+  fix = spot.fix(200, 900)
+  match flaw {
+    none => "{id},jakarta,{fix.time},{fix.latitude},{fix.longitude}\n"
+    some(:bad_region) => "{id},solo,{fix.time},{fix.latitude},{fix.longitude}\n"
+    some(:other_region) => "{id},bandung,{fix.time},{fix.latitude},{fix.longitude}\n"
+    some(:bad_time) => "{id},jakarta,noon,{fix.latitude},{fix.longitude}\n"
+    some(:bad_place) => "{id},jakarta,{fix.time},,\n"
+  }
+}
+
+fn outcomes_of(rows: [Text]) -> List<Outcome> {
+  text = "trip,region,time,latitude,longitude\n" + rows.join("")
+  settle_all(trips.read_entries(text), none, usual_terms)
+}
+
+test "each trip is settled as it is alone, in the order of first rows" (
+  rows: List<(Id, Spot, Flaw?)>,
+) {
+  // Trip a has no flaws, so that it's often long. Blank lines keep each row on its own line.
+  written = rows.map(((id, spot, flaw)) => row_of(id, spot, if id == :a { none } else { flaw }))
+  var alone = List<Outcome>()
+  for id in Set.of(rows.map(row => row.0)) {
+    alone.append(outcomes_of(written.map(row => if row.starts_with(id.name) { row } else { "\n" })))
+  }
+
+  expect outcomes_of(written) == alone
+}

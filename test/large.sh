@@ -11,6 +11,13 @@ grep -E '^  (new fare|time) ' twice > twice.new
 test "$(wc -l < once.new)" -eq 4000
 cmp once.new twice.new
 
+# Nor may it change a low or a high fare. Each trip is settled at the fares that `compare` gave it.
+"$PROGRAM" settle trips.csv > once.csv
+{ cat trips.csv; tail -n +2 trips.csv | sort -r; } | "$PROGRAM" settle | cut -d, -f1,5-7 > twice.csv
+cut -d, -f1,5-7 once.csv | cmp - twice.csv
+awk '/^  (old|new) fare/ { gsub(/Rp|,/, "", $3); print $3 }' once > compared
+awk -F, 'NR > 1 { print $4; print $5 }' once.csv | cmp - compared
+
 # A day of records, one each second, of which every tenth is at latitude 0 and longitude 0.
 awk 'BEGIN {
   print "trip,region,time,latitude,longitude"
@@ -55,3 +62,19 @@ awk 'BEGIN {
 # There are 1,439 hops between its updates.
 grep -q 'new fare  .* for 863,40[0-1]\.[0-9] m' held
 grep -q '0s moving, 0s waiting, 86399s unknown' held
+
+# A day of records, one every 20 seconds and 200 m, of which every fourth is at latitude 0 and
+# longitude 0. The 1,080 hops across those are blind.
+awk 'BEGIN {
+  print "trip,region,time,latitude,longitude"
+  for (i = 0; i <= 4320; i++) {
+    place = i % 4 == 2 ? "0,0" : sprintf("0,%.7f", 106 + i * 200 / 111195.08)
+    printf "blind,jakarta,2027-01-%02dT%02d:%02d:%02dZ,%s\n", \
+      4 + i / 4320, i / 180 % 24, i / 3 % 60, i % 3 * 20, place
+  }
+}' > blind.csv
+"$PROGRAM" settle blind.csv > blind
+
+# It's billed 864 km. Half of that is blind, and would be 300 km in its 12 hours at 25 km/h.
+grep -q '^blind,jakarta,review,[0-9]*,2290000,1940000,2290000,[0-9]*,lines 3 to 5; ' blind
+test "$(grep -o 'lines [0-9]* to [0-9]*' blind | wc -l)" -eq 1080

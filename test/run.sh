@@ -44,6 +44,21 @@ expect_text err jakarta
 expect_exit 3 sh -c '"$PROGRAM" compare ride.csv > /dev/full'
 expect_text err 'the output is incomplete'
 
+expect_exit 0 "$PROGRAM" settle ride.csv
+expect_text out 'a,jakarta,refund,29500,10500,10500,10500,19000,'
+
+expect_exit 1 "$PROGRAM" settle binary
+expect_text err "isn't UTF-8"
+
+{ cat ride.csv; echo 'b,jakarta,,,'; } > spoiled.csv
+expect_exit 5 "$PROGRAM" settle spoiled.csv
+expect_text out 'b,,invalid,,,,,0,line 5: the time has to look like'
+expect_text err '1 trip is invalid'
+
+# Exit code 5 says that every trip was printed, so lost output comes first.
+expect_exit 3 sh -c '"$PROGRAM" settle spoiled.csv > /dev/full'
+expect_text err 'the output is incomplete'
+
 # These trips are far more than a pipe holds, so the reader has gone before they're all written.
 { "$PROGRAM" sample --trips 2000 || echo $? > code; } | head -n 1 > out
 expect_text code 141
