@@ -1,7 +1,11 @@
 # Notes
 
 ## Open questions
-None.
+- **Should a trip be reviewed if nearly all its time is unknown, though it has no blind stretch?** It
+  isn't, as a stretch between believed records has to cover 250 m. A phone that sends a record every 20
+  seconds, of which every other is at one cell tower, can be believed at the tower and not on the road.
+  In one test, such a ride of 6 km gets the base fare of Rp10,500 and not Rp16,000, and is refunded
+  at once.
 
 ## Rules that must always hold
 1. I'm never billed for a hop that's faster than my region's speed limit.

@@ -651,3 +651,10 @@ test "nothing is settled if a bad row could be any trip's" with scenarios {
     expect result.exit_code == 1 and result.stdout == "" and result.stderr.contains("line 5")
   })
 }
+
+// NOTES.md has an open question about this.
+test "a trip that's believed at one wrong place all along has no blind stretch" with scenarios {
+  path = List.filled_by(31, i => if i % 2 == 0 { (200.0 * F64(i), 0.0) } else { (3000.0, 4000.0) })
+  day: List<Text> = [rows("flicker,jakarta", path)]
+  expect_settled("", day, "flicker,jakarta,refund,346000,10500,10500,10500,335500,")
+}
