@@ -1,7 +1,10 @@
 // Finds the stretches of a trip in which its records don't show where the motorcycle went, and how
 // much shorter or longer they could make it.
+import ./chain
+import ./excursions { is_ascending }
 import ./fixes { Fix, distance }
 import ./measurement { Hop, Measurement }
+import ./regions { SpeedLimit }
 
 const max_seen_time = 30s
 
@@ -14,18 +17,124 @@ const max_silence = 2m
 // `billed` is the length of the billed hop across it, in millimeters, or 0 if there's none.
 pub data Stretch { from: Fix, to: Fix, billed: Int }
 
-// Returns them in order of time.
+// The claims spell out README.md's limits, and don't use the constants above.
+
+spec fn microseconds(from: Fix, to: Fix) -> Int { to.time.micros() - from.time.micros() }
+
+spec fn is_blind_hop(from: Fix, to: Fix, originals: [Fix]) -> Bool {
+  microseconds(from, to) > 30_000_000
+    and distance(from, to) >= 250_000
+    and (microseconds(from, to) > 120_000_000 or any fix in originals { from < fix and fix < to })
+}
+
+spec fn is_blind(from: Fix, to: Fix, originals: [Fix], believed: [Fix]) -> Bool {
+  is_opening = originals.first() == from and believed.first() == to
+  is_closing = believed.last() == from and originals.last() == to
+  ((is_opening or is_closing) and microseconds(from, to) > 30_000_000)
+    or any at in 1..believed.size {
+      believed[at - 1] == from and believed[at] == to and is_blind_hop(from, to, originals)
+    }
+}
+
+spec fn is_across(hop: Hop, from: Fix, to: Fix) -> Bool {
+  hop.from.time <= from.time and to.time <= hop.to.time
+}
+
+spec fn is_billed_across(millimeters: Int, from: Fix, to: Fix, billed: [Hop]) -> Bool {
+  (every hop in billed {
+    if is_across(hop, from, to) { millimeters == distance(hop.from, hop.to) }
+  }) and (millimeters == 0 or any hop in billed { is_across(hop, from, to) })
+}
+
+spec fn are_in_order(hops: [Hop]) -> Bool {
+  (every hop in hops { hop.from.time < hop.to.time }) and every j in 0..hops.size {
+    every i in 0..j { hops[i].to.time <= hops[j].from.time }
+  }
+}
+
+spec fn has_stretch(found: [Stretch], from: Fix, to: Fix) -> Bool {
+  any stretch in found { stretch.from == from and stretch.to == to }
+}
+
+// These are all the blind stretches, each once and in order of time.
+spec fn are_stretches_of(
+  found: [Stretch],
+  originals: [Fix],
+  believed: [Fix],
+  billed: [Hop],
+) -> Bool {
+  (every stretch in found {
+    is_blind(stretch.from, stretch.to, originals, believed)
+      and is_billed_across(stretch.billed, stretch.from, stretch.to, billed)
+  })
+    and (every i in 1..found.size { found[i - 1].to.time <= found[i].from.time })
+    and every from: Fix {
+      every to: Fix {
+        if is_blind(from, to, originals, believed) { has_stretch(found, from, to) }
+      }
+    }
+}
+
+// What `measure` promises, as far as it matters here.
+pub spec fn is_sound(measured: Measurement) -> Bool {
+  measurement.believes_originals(measured)
+    and chain.is_in_order(measured.believed)
+    and (every hop in measured.billed {
+      hop.from.time < hop.to.time
+        and measured.believed.has(hop.from)
+        and measured.believed.has(hop.to)
+    })
+    and every i in 1..measured.billed.size {
+      measured.billed[i - 1].to.time <= measured.billed[i].from.time
+    }
+}
+
 pub fn stretches(measured: Measurement) -> List<Stretch> {
-  (originals, believed) = (measured.originals, measured.believed)
+  proved require is_sound(measured)
+  claim are_stretches_of(result, measured.originals, measured.believed, measured.billed)
+
+  proof hops_are_in_order(measured.billed)
+  find(measured.originals, measured.believed, measured.billed)
+}
+
+proof fn hops_are_in_order(hops: [Hop]) {
+  require every hop in hops { hop.from.time < hop.to.time }
+  require every i in 1..hops.size { hops[i - 1].to.time <= hops[i].from.time }
+  claim are_in_order(hops)
+}
+
+// This sees nothing of the repeats and the copies, so they can't change what it finds.
+fn find(originals: [Fix], believed: [Fix], billed: [Hop]) -> List<Stretch> {
+  proved require is_ascending(originals) and chain.is_in_order(believed) and are_in_order(billed)
+  proved require every hop in billed { believed.has(hop.from) and believed.has(hop.to) }
+  claim are_stretches_of(result, originals, believed, billed)
+
   var found = List<Stretch>()
   if is_long(originals[0], believed[0]) {
     found.push(Stretch { from: originals[0], to: believed[0], billed: 0 })
   }
 
   for at in 1..believed.size {
+    invariant every stretch in found {
+      is_blind(stretch.from, stretch.to, originals, believed)
+        and is_billed_across(stretch.billed, stretch.from, stretch.to, billed)
+        and stretch.to.time <= believed[at - 1].time
+    }
+
+    invariant every i in 1..found.size { found[i - 1].to.time <= found[i].from.time }
+    invariant if microseconds(originals[0], believed[0]) > 30_000_000 {
+      has_stretch(found, originals[0], believed[0])
+    }
+
+    invariant every i in 1..at {
+      if is_blind_hop(believed[i - 1], believed[i], originals) {
+        has_stretch(found, believed[i - 1], believed[i])
+      }
+    }
+
     (from, to) = (believed[at - 1], believed[at])
     if hides_a_ride(from, to, originals) {
-      found.push(Stretch { from, to, billed: billed_across(from, to, measured.billed) })
+      found.push(Stretch { from, to, billed: billed_across(from, to, billed) })
     }
   }
 
@@ -40,17 +149,26 @@ pub fn stretches(measured: Measurement) -> List<Stretch> {
 fn is_long(from: Fix, to: Fix) -> Bool { to.time - from.time > max_seen_time }
 
 fn hides_a_ride(from: Fix, to: Fix, originals: [Fix]) -> Bool {
+  proved require is_ascending(originals)
+  claim result == is_blind_hop(from, to, originals)
+
   is_long(from, to)
     and distance(from, to) >= min_hop_millimeters
     and (to.time - from.time > max_silence or has_fix_between(from, to, originals))
 }
 
 fn has_fix_between(from: Fix, to: Fix, originals: [Fix]) -> Bool {
+  proved require is_ascending(originals)
+  claim result == any fix in originals { from < fix and fix < to }
+
   originals.get(originals.partition_point(fix => fix <= from)) is some(next) and next < to
 }
 
 // The hop begins before `from` if that's drift in a stop.
 fn billed_across(from: Fix, to: Fix, billed: [Hop]) -> Int {
+  proved require are_in_order(billed) and from.time < to.time
+  claim is_billed_across(result, from, to, billed)
+
   match billed.get(billed.partition_point(hop => hop.to.time < to.time)) {
     some(hop) if hop.from.time <= from.time => distance(hop.from, hop.to)
     else => 0
@@ -63,8 +181,18 @@ pub type Pace = Int where 1 <= it <= 80
 // In millimeters.
 pub data Distances { low: Int, high: Int }
 
+// How much more it's billed than its time at the pace. A kilometer is 1,000,000 mm, and an hour is
+// 3,600,000,000 microseconds.
+spec fn excess(stretch: Stretch, pace: Int) -> Int {
+  stretch.billed - microseconds(stretch.from, stretch.to) * pace * 1_000_000 / 3_600_000_000
+}
+
 // One stretch's excess doesn't make up for another's shortfall, since either may be the wrong one.
 pub fn distances(millimeters: Int, found: [Stretch], pace: Pace) -> Distances {
+  claim result.low == millimeters - found.sum(stretch => max(excess(stretch, pace), 0))
+  claim result.high == millimeters + found.sum(stretch => max(-excess(stretch, pace), 0))
+  claim result.low <= millimeters <= result.high
+
   var low = millimeters, high = millimeters
   for stretch in found {
     usual = usual_distance(stretch, pace)
@@ -81,4 +209,44 @@ pub fn distances(millimeters: Int, found: [Stretch], pace: Pace) -> Distances {
 // A record with the wrong date can make a stretch last for thousands of years.
 fn usual_distance(stretch: Stretch, pace: Pace) -> Int {
   Int(i128((stretch.to.time - stretch.from.time).micros()) * pace / 3600)
+}
+
+// The low and high distances of a measured trip.
+pub spec fn distances_of(measured: Measurement, pace: Pace) -> Distances? {
+  if is_sound(measured)
+      and stretches(measured) returns _
+      and distances(measured.millimeters, stretches(measured), pace) returns _ {
+    distances(measured.millimeters, stretches(measured), pace)
+  } else {
+    none
+  }
+}
+
+// Only which fixes were sent matters, and not how often or in what order.
+pub proof fn repeats_change_no_distance(sent: [Fix], resent: [Fix], limit: SpeedLimit, pace: Pace) {
+  require not sent.is_empty(), not resent.is_empty()
+  require every fix in sent { resent.has(fix) }
+  require every fix in resent { sent.has(fix) }
+  claim if measurement.measure(sent, limit) returns measured {
+    distances_of(measurement.measure(resent, limit), pace) == distances_of(measured, pace)
+  }
+
+  measurement.repeats_change_nothing(sent, resent, limit)
+}
+
+// A trip has the low and high distances that it would with its copies left out of the file.
+pub proof fn copies_change_no_distance(
+  sent: [Fix],
+  originals: [Fix],
+  limit: SpeedLimit,
+  pace: Pace,
+) {
+  require not sent.is_empty(), not originals.is_empty()
+  require measurement.are_originals_of(originals, sent)
+  claim if measurement.measure(sent, limit) returns measured
+      and measurement.measure(originals, limit) returns without {
+    distances_of(measured, pace) == distances_of(without, pace)
+  }
+
+  measurement.copies_change_nothing(sent, originals, limit)
 }

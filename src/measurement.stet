@@ -36,6 +36,7 @@ pub fn measure(sent: [Fix], limit: SpeedLimit) -> Measurement {
   claim is_fairly_billed(result.billed, sent, limit) and are_hops_right(result, limit)
   claim chain.is_in_order(result.believed) and every fix in result.believed { sent.has(fix) }
   claim every fix in result.believed { not result.copies.has(fix) }
+  claim result.originals == copies.originals(distinct_in_order(sent)) and believes_originals(result)
   claim spans_the_trip(result.timeline, sent) and is_fairly_timed(result.timeline, result.believed)
 
   // The claims of `measure_distinct` and `measure_originals` say which of the fixes are believed.
@@ -49,6 +50,12 @@ pub fn measure(sent: [Fix], limit: SpeedLimit) -> Measurement {
   )
 
   measure_distinct(distinct_in_order(sent), limit)
+}
+
+pub spec fn believes_originals(measured: Measurement) -> Bool {
+  excursions.is_ascending(measured.originals)
+    and measured.believed.size > 0
+    and every fix in measured.believed { measured.originals.has(fix) }
 }
 
 pub spec fn are_hops_right(measured: Measurement, limit: SpeedLimit) -> Bool {
@@ -230,15 +237,19 @@ spec fn is_billed_alike(measured: Measurement, other: Measurement) -> Bool {
     and measured.timeline.waiting == other.timeline.waiting
 }
 
+// These are the fixes that were sent and aren't copies, in any order and number.
+pub spec fn are_originals_of(originals: [Fix], sent: [Fix]) -> Bool {
+  every fix: Fix {
+    originals.has(fix) == copies.originals(distinct_in_order(sent)).has(fix)
+  }
+}
+
 // A trip is billed as it would be with its copies left out of the file.
 pub proof fn copies_change_nothing(sent: [Fix], originals: [Fix], limit: SpeedLimit) {
   require not sent.is_empty(), not originals.is_empty()
-  require every fix: Fix {
-    originals.has(fix) == copies.originals(distinct_in_order(sent)).has(fix)
-  }
-
+  require are_originals_of(originals, sent)
   claim if measure(sent, limit) returns measured and measure(originals, limit) returns without {
-    is_billed_alike(measured, without)
+    is_billed_alike(measured, without) and measured.originals == without.originals
   }
 
   fixes = distinct_in_order(sent)
@@ -261,6 +272,7 @@ fn measure_distinct(fixes: [Fix], limit: SpeedLimit) -> Measurement {
   require not fixes.is_empty()
   proved require excursions.is_ascending(fixes)
   claim is_billed_alike(result, measure_originals(copies.split(fixes).originals, limit))
+  claim result.originals == copies.split(fixes).originals and believes_originals(result)
   claim chain.is_in_order(result.believed)
   claim every fix in result.believed { fixes.has(fix) and not result.copies.has(fix) }
   claim is_fairly_billed(result.billed, fixes, limit) and are_hops_right(result, limit)

@@ -31,8 +31,67 @@ pub data Settlement {
 
 pub type Outcome = settled(Settlement) | invalid(id: Text, first_bad: InvalidLine)
 
+spec fn overpaid(bills: Bills, fare: Int) -> Int { max(bills.paid.rupiah - fare, 0) }
+
+spec fn is_decided(decision: Decision, refund: Int, bills: Bills, tolerance: Int) -> Bool {
+  at_new = overpaid(bills, bills.new.rupiah)
+  (at_low, at_high) = (overpaid(bills, bills.low.rupiah), overpaid(bills, bills.high.rupiah))
+  if (at_low - at_new).abs() > tolerance or (at_high - at_new).abs() > tolerance {
+    decision == :review and refund == at_high
+  } else {
+    refund == at_new and decision == if refund > 0 { Decision.refund } else { Decision.keep }
+  }
+}
+
+// Whatever the rule is, the rider is charged no more, and nothing would have to be asked back.
+pub spec fn is_safe_to_pay(settled: Settlement) -> Bool {
+  left = settled.bills.paid.rupiah - settled.refund
+  settled.refund == 0
+    or (settled.refund > 0
+      and left >= settled.bills.new.rupiah
+      and if settled.decision == :review { left >= settled.bills.high.rupiah })
+}
+
+// The three distances are those of all the trip's fixes, under its region's limit.
+spec fn are_measured(bills: Bills, trip: Trip, pace: Pace) -> Bool {
+  (sent, limit) = (trip.fixes(), trip.region.speed_limit)
+  measurement.measure(sent, limit) returns _
+    and bills.new.millimeters == measurement.measure(sent, limit).millimeters
+    and blind.distances_of(measurement.measure(sent, limit), pace) is some(distances)
+    and (bills.low.millimeters, bills.high.millimeters) == (distances.low, distances.high)
+}
+
+// This speaks of no other trip.
+spec fn is_settlement_of(settled: Settlement, trip: Trip, terms: Terms) -> Bool {
+  bills = settled.bills
+  settled.id == trip.id
+    and settled.region == trip.region
+    and comparison.is_summed(bills.paid, trip)
+    and are_measured(bills, trip, terms.pace)
+    and comparison.is_priced(bills.paid, trip.region)
+    and comparison.is_priced(bills.low, trip.region)
+    and comparison.is_priced(bills.new, trip.region)
+    and comparison.is_priced(bills.high, trip.region)
+    and is_decided(settled.decision, settled.refund, bills, terms.tolerance)
+}
+
+spec fn is_outcome_of(outcome: Outcome, entry: Entry, region: Region?, terms: Terms) -> Bool {
+  match entry {
+    :valid(trip) => outcome is :settled(settled)
+      and is_settlement_of(settled, Trip { ..trip, region: region else trip.region }, terms)
+      and is_safe_to_pay(settled)
+    :invalid(id, first_bad) =>
+      outcome is :invalid(same_id, same_line) and same_id == id and same_line == first_bad
+  }
+}
+
 // With a region, every trip is treated as if it had been ridden there.
 pub fn settle_all(take entries: List<Entry>, region: Region?, terms: Terms) -> List<Outcome> {
+  claim if succeeds { result.size == entries.size }
+  claim if succeeds {
+    every i, entry in entries { is_outcome_of(result[i], entry, region, terms) }
+  }
+
   var outcomes = List<Outcome>()
   for entry in take entries {
     outcomes.push(match take entry {
@@ -45,6 +104,14 @@ pub fn settle_all(take entries: List<Entry>, region: Region?, terms: Terms) -> L
 }
 
 pub fn settle(trip: Trip, terms: Terms) -> Settlement {
+  claim if succeeds {
+    is_settlement_of(result, trip, terms) and is_safe_to_pay(result)
+  }
+
+  claim if succeeds {
+    result.bills.low.millimeters <= result.bills.new.millimeters <= result.bills.high.millimeters
+  }
+
   sent = trip.fixes()
   measured = measurement.measure(sent, trip.region.speed_limit)
   stretches = blind.stretches(measured)
@@ -63,6 +130,8 @@ pub fn settle(trip: Trip, terms: Terms) -> Settlement {
 
 // Returns the decision, and the rupiah to refund now.
 fn decide(bills: Bills, tolerance: Tolerance) -> (Decision, Int) {
+  claim is_decided(result.0, result.1, bills, tolerance)
+
   (most, owed, least) =
     (bills.owed_at(bills.low), bills.owed_at(bills.new), bills.owed_at(bills.high))
   if most - owed > tolerance or owed - least > tolerance { return (:review, least) }
