@@ -71,6 +71,20 @@ fn compare(options: Compare) {
 }
 
 fn settle(options: Settle) {
+  // What's printed is the outcome of each trip that was read, and nothing else.
+  claim if succeeds or fails Stop { failure: :some_invalid, .. } {
+    any read_entries(file) returned entries {
+      any settlement.settle_all(given, region, terms) returned outcomes {
+        identical(file, options.file)
+          and identical(given, entries)
+          and region == options.region
+          and (terms.pace, terms.tolerance) == (options.pace, options.tolerance)
+          and io.printed() == joined(payments.lines(outcomes))
+          and succeeds == outcomes.all(outcome => outcome is :settled(_))
+      }
+    }
+  }
+
   terms = Terms { pace: options.pace, tolerance: options.tolerance }
   entries = read_entries(options.file)
   outcomes = settlement.settle_all(entries, options.region, terms) catch e {
@@ -105,6 +119,10 @@ fn read_trips(file: cli.FileOrDash?) -> List<Trip> {
 }
 
 fn read_entries(file: cli.FileOrDash?) -> List<Entry> {
+  claim if succeeds {
+    last trips.read_entries(_) returned entries and identical(entries, result)
+  }
+
   text = read_text(file)
   trips.read_entries(text) catch e { fail Stop { failure: :invalid_trips, message: "{e}" } }
 }

@@ -5,8 +5,29 @@ const columns: List<Text> = [
   "trip", "region", "decision", "old_fare", "new_fare", "low_fare", "high_fare", "refund", "note",
 ]
 
+// The cells that the claim below expects. Nothing is claimed of the note.
+spec fn shows(row: [Text], outcome: Outcome) -> Bool {
+  row.size == 9 and match outcome {
+    :settled(settled) => row[0] == settled.id
+      and row[1] == settled.region.name
+      and row[2] == settled.decision.name
+      and row[3].bytes == signed_decimal(settled.bills.paid.rupiah)
+      and row[4].bytes == signed_decimal(settled.bills.new.rupiah)
+      and row[5].bytes == signed_decimal(settled.bills.low.rupiah)
+      and row[6].bytes == signed_decimal(settled.bills.high.rupiah)
+      and row[7].bytes == signed_decimal(settled.refund)
+    :invalid(id, _) => row[0] == id
+      and row[2] == "invalid"
+      and row[7] == "0"
+      and every i in [1, 3, 4, 5, 6] { row[i] == "" }
+  }
+}
+
 // The header, and then a line for each trip.
 pub fn lines(outcomes: [Outcome]) -> List<Text> {
+  claim result.size == outcomes.size + 1
+  claim every i, outcome in outcomes { result[i + 1] == line(cells(outcome)) }
+
   [line(columns)] + outcomes.map(outcome => line(cells(outcome)))
 }
 
@@ -19,6 +40,8 @@ fn escaped(cell: Str) -> Text {
 }
 
 fn cells(outcome: Outcome) -> List<Text> {
+  claim shows(result, outcome)
+
   match outcome {
     :settled(settled) => settled_cells(settled)
     :invalid(id, first_bad) => [id, "", "invalid", "", "", "", "", "0", "{first_bad}"]

@@ -134,19 +134,109 @@ fn add_row(
 pub type Entry = valid(Trip) | invalid(id: Text, first_bad: InvalidLine)
 
 // What a row says by itself.
-type Reading = good(Region, Record) | bad(InvalidLine)
+pub type Reading = good(Region, Record) | bad(InvalidLine)
+
+pub data AnyRow { id: Text, reading: Reading }
+
+// The file's rows, good and bad. Only claims and tests call this, as it keeps an id for each row.
+pub fn all_rows_of(text: Str) -> List<AnyRow> {
+  var reader = csv.named_reader(text, ','), rows = List<AnyRow>()
+  check_header(reader)
+  while reader.next() {
+    rows.push(AnyRow { id: cell(reader, "trip"), reading: reading_of(reader) })
+  }
+
+  rows
+}
+
+spec fn id_of(entry: Entry) -> Text {
+  match entry {
+    :valid(trip) => trip.id
+    :invalid(id, _) => id
+  }
+}
+
+// What's wrong with one of a trip's rows, if anything is.
+spec fn fault_at(own: [Reading], at: Int) -> InvalidLine? {
+  require 0 <= at < own.size
+
+  match own[at] {
+    :bad(invalid) => invalid
+    :good(region, record) if own[0] is :good(first, _) and first != region => InvalidLine {
+      line: record.line,
+      problem: :second_region,
+    }
+    :good(_, _) => none
+  }
+}
+
+// A valid trip has just these rows, which are all good and in its region. An invalid one has the
+// first fault in them.
+spec fn is_entry_for(entry: Entry, own: [Reading]) -> Bool {
+  match entry {
+    :valid(trip) => own.size == trip.records.size
+      and every i in 0..own.size { own[i] == :good(trip.region, trip.records[i]) }
+    :invalid(_, first_bad) => any at in 0..own.size {
+      fault_at(own, at) == first_bad and every i in 0..at { fault_at(own, i) is none }
+    }
+  }
+}
+
+spec fn readings_for(id: Str, rows: [AnyRow]) -> [Reading] {
+  rows.filter(row => row.id == id).map(row => row.reading)
+}
+
+spec fn are_entries_for(entries: Map<Text, Entry>, rows: [AnyRow]) -> Bool {
+  (every id, entry in entries {
+    id_of(entry) == id and is_entry_for(entry, readings_for(id, rows))
+  }) and every row in rows { entries.has(row.id) }
+}
+
+// There's one entry for each id, which is made from the rows with that id and no others.
+pub spec fn is_each_row_in_one_entry(entries: [Entry], rows: [AnyRow]) -> Bool {
+  (every entry in entries { is_entry_for(entry, readings_for(id_of(entry), rows)) })
+    and (every row in rows {
+      any entry in entries { id_of(entry) == row.id }
+    })
+    and every j in 0..entries.size {
+      every i in 0..j { id_of(entries[i]) != id_of(entries[j]) }
+    }
+}
 
 // Unlike in `read`, a bad row spoils only its own trip. One that could be any trip's still fails.
 pub fn read_entries(text: Str) -> List<Entry> {
-  var reader = csv.named_reader(text, ','), entries = Map<Text, Entry>()
-  check_header(reader)
-  while reader.next() {
-    id = cell(reader, "trip")
-    if id.is_empty() { fail InvalidLine { line: reader.line, problem: :blank_trip } }
-    add_reading(edit entries, id, reading_of(reader))
+  claim if succeeds {
+    if all_rows_of(text) returns rows { is_each_row_in_one_entry(result, rows) }
   }
 
+  var reader = csv.named_reader(text, ','), entries = Map<Text, Entry>()
+  check_header(reader)
+
+  // The proof follows `all_rows_of` row by row.
+  spec var count = 0
+  spec var done = List<AnyRow>()
+  while reader.next() {
+    invariant if all_rows_of(text) returns _ {
+      identical(reader, all_rows_of.given(text).after(count).reader)
+        and identical(done, all_rows_of.given(text).after(count).rows)
+    }
+
+    invariant are_entries_for(entries, done)
+
+    id = cell(reader, "trip")
+    if id.is_empty() { fail InvalidLine { line: reader.line, problem: :blank_trip } }
+    add_reading(edit entries, id, reading_of(reader), proof_only(done))
+    spec count += 1
+    spec done += [AnyRow { id, reading: reading_of(reader) }]
+  }
+
+  proof entries_hold_each_row(entries, done)
   entries.values()
+}
+
+proof fn entries_hold_each_row(entries: Map<Text, Entry>, rows: [AnyRow]) {
+  require are_entries_for(entries, rows)
+  claim is_each_row_in_one_entry(entries.values(), rows)
 }
 
 fn reading_of(row: csv.Reader) -> Reading {
@@ -155,18 +245,43 @@ fn reading_of(row: csv.Reader) -> Reading {
   }
 }
 
-fn add_reading(edit entries: Map<Text, Entry>, id: Str, reading: Reading) {
+fn add_reading(
+  edit entries: Map<Text, Entry>,
+  id: Str,
+  reading: Reading,
+  done: ProofOnly<List<AnyRow>>,
+) {
+  proved require are_entries_for(entries, done)
+  claim are_entries_for(entries, done + [AnyRow { id, reading }])
+
+  prove every other: Text {
+    readings_for(other, done + [AnyRow { id, reading }])
+      == if other == id { readings_for(id, done) + [reading] } else { readings_for(other, done) }
+  }
+
   if edit entries.get(id) is some(entry) {
-    entry.add(reading)
+    entry.add(reading, proof_only(readings_for(id, done)))
   } else {
     entries[id] = match reading {
       :good(region, record) => :valid(Trip { id, region, records: [record] })
       :bad(invalid) => :invalid(id, invalid)
     }
+
+    prove readings_for(id, done).size == 0
+    prove if reading is :bad(invalid) { fault_at([reading], 0) == invalid }
   }
 }
 
-fn Entry.add(edit self, reading: Reading) {
+fn Entry.add(edit self, reading: Reading, own: ProofOnly<List<Reading>>) {
+  proved require is_entry_for(self, own)
+  claim is_entry_for(self, own + [reading]) and id_of(self) == id_of(old self)
+
+  prove every i in 0..own.size { fault_at(own + [reading], i) == fault_at(own, i) }
+  prove if self is :valid(trip) {
+    (fault_at(own + [reading], own.size) is none)
+      == (reading is :good(region, _) and region == trip.region)
+  }
+
   :valid(trip) = edit self else return
   match reading {
     :good(region, record) if region == trip.region => trip.records.push(record)

@@ -126,6 +126,9 @@ test "damaged input has only valid entries just if `read` takes it" (position: u
     return
   }
 
+  // The claim on `read_entries` is about these rows, so it would say nothing if they were refused.
+  expect Set.of(all_rows_of(text).map(each_row => each_row.id)).size == entries.size
+
   if entries.any(entry => entry is :invalid(_, _)) {
     expect read(text) fails InvalidLine { .. }
   } else {
