@@ -93,14 +93,7 @@ pub fn stretches(measured: Measurement) -> List<Stretch> {
   proved require is_sound(measured)
   claim are_stretches_of(result, measured.originals, measured.believed, measured.billed)
 
-  proof hops_are_in_order(measured.billed)
   find(measured.originals, measured.believed, measured.billed)
-}
-
-proof fn hops_are_in_order(hops: [Hop]) {
-  require every hop in hops { hop.from.time < hop.to.time }
-  require every i in 1..hops.size { hops[i - 1].to.time <= hops[i].from.time }
-  claim are_in_order(hops)
 }
 
 // This sees nothing of the repeats and the copies, so they can't change what it finds.

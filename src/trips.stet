@@ -268,19 +268,12 @@ fn add_reading(
     }
 
     prove readings_for(id, done).size == 0
-    prove if reading is :bad(invalid) { fault_at([reading], 0) == invalid }
   }
 }
 
 fn Entry.add(edit self, reading: Reading, own: ProofOnly<List<Reading>>) {
   proved require is_entry_for(self, own)
   claim is_entry_for(self, own + [reading]) and id_of(self) == id_of(old self)
-
-  prove every i in 0..own.size { fault_at(own + [reading], i) == fault_at(own, i) }
-  prove if self is :valid(trip) {
-    (fault_at(own + [reading], own.size) is none)
-      == (reading is :good(region, _) and region == trip.region)
-  }
 
   :valid(trip) = edit self else return
   match reading {
