@@ -1,10 +1,11 @@
 # ridefare
 
 Works out the billable distance of motorcycle taxi trips, without location jumps or standstill
-jitter, and compares each fare with the one from the older calculation.
+jitter, and compares each fare with the one from the older calculation. It also settles a day's
+trips, by saying what to refund now and what a person should look at.
 
 That older calculation is the Go module in legacy/, which sums every hop and applies the region's
-tariff. The command calls it for the old distance and for both fares, so only the distance is new.
+tariff. The command calls it for the old distance and for every fare, so only the distance is new.
 
 ## Running it
 Building needs Go 1.23 or later and a C compiler. Keep the whole of out/ together.
@@ -13,6 +14,7 @@ Building needs Go 1.23 or later and a C compiler. Keep the whole of out/ togethe
     out/ridefare sample --trips 40 > trips.csv
     out/ridefare compare trips.csv
     out/ridefare compare --summary --region bandung trips.csv
+    out/ridefare settle trips.csv > refunds.csv
 
 `sample` makes up trips, each named for the fault in its records. `compare` prints each trip, and
 then the totals for each region. `--summary` prints only the totals, and `--region` uses one region's
@@ -35,7 +37,41 @@ legacy/tariff.go.
 
 It exits with 1 if the input is invalid, 2 for a wrong option or a file that can't be read, 3 if
 output was lost, and 4 if the Go module has no tariff for a region. A closed pipe, as after `| head`,
-ends it with 141.
+ends it with 141. `settle` exits with 5 if it printed every trip, but some are invalid.
+
+## Settling trips
+Riders have paid the old fare. `settle` takes its input and `--region` as `compare` does, and prints
+CSV for the payment system. Each trip has one row, in the same order, and amounts are in rupiah.
+
+    trip,region,decision,old_fare,new_fare,low_fare,high_fare,refund,note
+    clean,jakarta,keep,16000,16000,16000,16000,0,
+    spike,jakarta,refund,36500,16000,16000,16000,20500,
+    first-stay,jakarta,review,26500,16000,16000,19500,7000,lines 72 to 78
+    nowhere,,invalid,,,,,0,line 99: there's no such region
+
+Take a trip's records in time order, without repeats or copies. A **blind stretch** lasts over 30
+seconds, and runs either:
+
+- from the first record to the first believed one, or from the last believed one to the last, or
+- from one believed record to the next, 250 m or more away, if another record comes between them or it
+  lasts over two minutes.
+
+Its *usual distance* is its time at 25 km/h, rounded down to a millimeter. `--pace N` sets another speed,
+from 1 to 80. It's billed the hop across it, even one that begins earlier in a stop, or else nothing.
+The **low fare** is for the new distance less the excess of each stretch that's billed more than usual.
+The **high fare** is for the new distance plus the shortfall of each that's billed less. What's *owed* at
+a fare is the old fare minus that one, or 0 if that's negative.
+
+- `review`: what's owed at the low or the high fare is over Rp2,000 from what's owed at the new one.
+  `--tolerance N` sets another amount. The refund is what's owed at the high fare. The note lists every
+  blind stretch in time order, by the lines where its earlier and its later record first appear.
+- `refund` or `keep`: otherwise, the refund is what's owed at the new fare. It's `keep` if that's 0.
+- `invalid`: one of the trip's rows has a bad region, time or coordinate, or a second region. The note
+  gives the first such row. Any other bad input, such as a row with no trip id or too few cells, could
+  belong to any trip. So it stops the run with 1, and nothing is printed.
+
+**The pace is a guess, so a wrong fare can escape review.** So can one with no blind stretch, as when
+the records that are believed are all at one wrong place. **Jitter while moving isn't looked for.**
 
 ## How a trip is measured
 1. Its records are sorted by time, and repeats are dropped. So are copies, which are described below.
@@ -168,6 +204,23 @@ length of a single hop as given, since that formula is only tested. Nothing is p
   new distance, if no two records share a line. The causes' rupiah add up to the tariff's change for
   those meters. Which lines and which cause are named is only tested.
 
+**Settling**
+- No refund is negative. None takes what the rider paid below the new fare, or below the high fare on
+  a trip in review. The decision and the refund are those that the rules above give for the four fares.
+- Just the blind stretches are found, in time order and each with the hop that's billed across it. The
+  low and high distances follow from them as above, and the new distance is from one to the other.
+- Each fare is what the Go module answered for the trip's region, or the one in `--region`, and the old
+  and new distances are those of `compare`. That the new fare is from the low fare to the high one rests
+  on the Go tariff, so it's checked for every trip. A tariff that broke it would stop the run with a
+  panic, before anything is printed.
+- Repeats, copies and the order of records never change a trip's low and high distances. So they don't
+  change those fares, as long as the Go tariff gives one answer for a region and a distance.
+- Each trip is made from the rows with its id and no others, and is settled by itself. It's invalid just
+  if one of them is bad or in a second region, and the first such row is the one that's kept for its
+  note. Telling a bad cell from a good one is only tested.
+- Each trip is printed once, with its own decision and amounts in their places. The order of the trips,
+  the header, the notes, and how cells are quoted and joined are only tested.
+
 ## What's only tested
 Besides what's said above:
 
@@ -184,12 +237,13 @@ Besides what's said above:
 - Records that arrive in order never cost more than they did.
 - A hop is as long as the Go module says, to the millimeter. For one to the far side of the Earth, the
   two languages' floats can differ by about 0.2 m.
+- The low distance is never negative, and a longer ride never costs less.
 - Which input is refused, the exit codes, and the Go module's sums and tariffs.
 
 Coordinates, times and regions are checked as they're read.
 
 ## Speed
 The whole input is held in memory. 20,000 made-up trips, which are 4.4 million records, take about
-5 seconds and 700 MB. A trip in which almost no two records fit together takes time by the square of
-its length, such as 13 seconds for 20,000 records. A crawl takes longer the more records it has each
-minute: a whole day of one at ten records a second takes about 5 seconds.
+5 seconds and 700 MB to compare or to settle. A trip in which almost no two records fit together takes
+time by the square of its length, such as 13 seconds for 20,000 records. A crawl takes longer the more
+records it has each minute: a whole day of one at ten records a second takes about 5 seconds.
