@@ -1,11 +1,10 @@
 # Notes
 
 ## Open questions
-- **Should a trip be reviewed if nearly all its time is unknown, though it has no blind stretch?** It
-  isn't, as a stretch between believed records has to cover 250 m. A phone that sends a record every 20
-  seconds, of which every other is at one cell tower, can be believed at the tower and not on the road.
-  In one test, such a ride of 6 km gets the base fare of Rp10,500 and not Rp16,000, and is refunded
-  at once.
+- **May `--winding` outrank rules 1 and 4?** Its ticket names neither, so they're kept, and a few hops
+  gain less than the percentage. In Jakarta, 3,000 m in a blind 150 seconds would be billed 4,200 m at
+  40 percent, which is 101 km/h. It's billed 3,750 m, which is the limit of 90. The lines on `--winding`
+  below give each such case.
 
 ## Rules that must always hold
 1. I'm never billed for a hop that's faster than my region's speed limit.
@@ -15,8 +14,10 @@
    phone stays within 30 m of the spot, standing longer adds no distance. The minute is counted once
    copies are left out. In a crawl, drift can move the point where two hops meet, within the bound that
    README.md gives.
-5. As a driver, I earn what I did before on a trip with no stops and nothing wrong in its records.
+5. As a driver, I earn what I did before on a trip with no stops and nothing wrong in its records. A
+   silence that's a blind stretch counts as something wrong, so with `--winding` I can earn more.
 6. Every meter of difference between the old distance and the new one is traced to lines of the file.
+   That includes every meter that `--winding` adds.
 7. Once copies are left out, I never pay for a ride to or from a stay at either end of my ride that
    README.md says is dropped. Those are the stays in its step 3, apart from the cases under "Where the
    rules for stays stop".
@@ -27,6 +28,8 @@
 10. My new fare is always from my low fare to my high one.
 11. Another trip's rows, good or bad, never change my decision or my amounts.
 12. My repeats, my copies and the order of my records never change my low and high fares.
+13. A higher `--winding` percentage never lowers my new fare.
+14. Without `--winding`, or with 0, nothing is added to my trip, and no winding is reported.
 
 ## Other rules
 - The regions, their tariffs and their limits are made up.
@@ -57,9 +60,18 @@
 - A stop is timed between believed records. Drift that's over the speed limit isn't believed, so a stop
   of barely a minute can fall short, and have its drift billed.
 - Jitter while moving, or in a stop of under 20 seconds, is billed as it was before.
-- Causes are priced in this order: repeats and copies, jumps, late records, jitter, long gaps. Each gets
-  what it changes after those before it, which is Rp0 once the trip is down to the base fare.
+- Causes are priced in this order: repeats and copies, jumps, late records, jitter, long gaps, winding
+  roads. Each gets what it changes after those before it, which is Rp0 while the trip is at the base fare.
 - Records that changed no distance aren't listed.
+- `--winding N` bills each billed hop across a blind stretch N percent longer, rounded down to a
+  millimeter. That's the whole hop, even if it begins earlier in a stop. `settle` counts what's added as
+  part of the stretch's billed distance.
+- `--winding` adds no more to a hop than brings it to the speed limit (rule 1).
+- Standing past a stop's first minute never raises what `--winding` adds (rule 4). That time doesn't
+  count toward the hop's time at the limit. And nothing is added if the phone was then under 250 m from
+  the hop's end, since only later drift made the stretch blind.
+- Unknown time alone doesn't send a trip to review, since a sound phone that reports once a minute has
+  nothing but unknown time.
 - A blind stretch has no longest time. So a record with the wrong date can give a trip a huge high fare,
   and hold its whole refund for review.
 - `settle` writes a trip's id as it was read, for the payment system to match. It doesn't escape control

@@ -652,7 +652,7 @@ test "nothing is settled if a bad row could be any trip's" with scenarios {
   })
 }
 
-// NOTES.md has an open question about this.
+// Unknown time alone doesn't send a trip to review.
 test "a trip that's believed at one wrong place all along has no blind stretch" with scenarios {
   path = List.filled_by(31, i => if i % 2 == 0 { (200.0 * F64(i), 0.0) } else { (3000.0, 4000.0) })
   day: List<Text> = [rows("flicker,jakarta", path)]
