@@ -157,14 +157,19 @@ fn has_fix_between(from: Fix, to: Fix, originals: [Fix]) -> Bool {
   originals.get(originals.partition_point(fix => fix <= from)) is some(next) and next < to
 }
 
-// The hop begins before `from` if that's drift in a stop.
 fn billed_across(from: Fix, to: Fix, billed: [Hop]) -> Int {
   proved require are_in_order(billed) and from.time < to.time
   claim is_billed_across(result, from, to, billed)
 
+  hop = hop_across(from, to, billed) else return 0
+  distance(hop.from, hop.to)
+}
+
+// The hop begins before `from` if that's drift in a stop.
+pub fn hop_across(from: Fix, to: Fix, billed: [Hop]) -> Hop? {
   match billed.get(billed.partition_point(hop => hop.to.time < to.time)) {
-    some(hop) if hop.from.time <= from.time => distance(hop.from, hop.to)
-    else => 0
+    some(hop) if hop.from.time <= from.time => hop
+    else => none
   }
 }
 
@@ -199,9 +204,13 @@ pub fn distances(millimeters: Int, found: [Stretch], pace: Pace) -> Distances {
   Distances { low, high }
 }
 
-// A record with the wrong date can make a stretch last for thousands of years.
 fn usual_distance(stretch: Stretch, pace: Pace) -> Int {
-  Int(i128((stretch.to.time - stretch.from.time).micros()) * pace / 3600)
+  ridden_in(stretch.to.time - stretch.from.time, pace)
+}
+
+// In millimeters, rounded down. A record with the wrong date can make the time thousands of years.
+pub fn ridden_in(time: Duration, kilometers_an_hour: Int) -> Int {
+  Int(i128(time.micros()) * kilometers_an_hour / 3600)
 }
 
 // The low and high distances of a measured trip.

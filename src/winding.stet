@@ -1,0 +1,54 @@
+// Allows for the bends in a road that the phone didn't see, by billing more than the straight line.
+import ./blind { Stretch }
+import ./fixes { distance }
+import ./measurement { Hop, Measurement }
+import ./regions { SpeedLimit }
+
+// How much longer than the straight line a road is guessed to be.
+pub type Percent = Int where 0 <= it <= 100
+
+// What's added to a billed hop.
+pub data Gain { hop: Hop, millimeters: Int }
+
+// What's billed for a trip, once winding roads are allowed for.
+pub data Allowance {
+  gains: List<Gain>,         // for each hop that gained distance, in order of time
+  millimeters: Int,          // the new distance, with the gains
+  stretches: List<Stretch>,  // every blind stretch, each billed with its hop's gain
+}
+
+pub fn allow(measured: Measurement, limit: SpeedLimit, percent: Percent) -> Allowance {
+  proved require blind.is_sound(measured)
+
+  straight = blind.stretches(measured)
+  var gains = List<Gain>(), millimeters = measured.millimeters
+  for hop in measured.billed {
+    added = added_to(hop, straight, limit, percent)
+    if added > 0 { gains.push(Gain { hop, millimeters: added }) }
+    millimeters += added
+  }
+
+  stretches = straight.map(stretch => {
+    hop = blind.hop_across(stretch.from, stretch.to, measured.billed) else return stretch
+    Stretch { ..stretch, billed: stretch.billed + added_to(hop, straight, limit, percent) }
+  })
+
+  Allowance { gains, millimeters, stretches }
+}
+
+fn added_to(hop: Hop, stretches: [Stretch], limit: SpeedLimit, percent: Percent) -> Int {
+  _ = stretch_in(hop, stretches) else return 0
+  line = distance(hop.from, hop.to)
+
+  // No hop is billed as faster than the speed limit, whatever the percentage.
+  at_the_limit = blind.ridden_in(hop.to.time - hop.from.time, limit)
+  min(line * percent / 100, max(at_the_limit - line, 0))
+}
+
+// The blind stretch that this hop is across.
+fn stretch_in(hop: Hop, stretches: [Stretch]) -> Stretch? {
+  match stretches.get(stretches.partition_point(stretch => stretch.from.time < hop.from.time)) {
+    some(stretch) if stretch.to.time <= hop.to.time => stretch
+    else => none
+  }
+}
