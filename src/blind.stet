@@ -9,7 +9,7 @@ import ./regions { SpeedLimit }
 const max_seen_time = 30s
 
 // Two believed fixes that are closer than this don't hide a ride.
-const min_hop_millimeters = 250_000
+pub const min_hop_millimeters = 250_000
 
 // Some phones only learn a place this often, so with no other fix between, it's no sign of a fault.
 const max_silence = 2m

@@ -299,3 +299,12 @@ fn last_within(chain: [Fix], center: Size, millimeters: Int) -> Size {
 
   last
 }
+
+// When the first minute ends of a stop that chain[at] is in. The stop is taken to have begun as
+// soon as the phone was within drift of that fix, so the fixes after it make no difference.
+pub fn end_of_first_minute(chain: [Fix], at: Size) -> Moment {
+  require at < chain.size
+
+  far = chain[..at].find_last_where(fix => distance(fix, chain[at]) > spread_millimeters) else -1
+  chain[far + 1].time + 1m
+}

@@ -1,8 +1,9 @@
 // Allows for the bends in a road that the phone didn't see, by billing more than the straight line.
 import ./blind { Stretch }
-import ./fixes { distance }
+import ./fixes { Fix, distance }
 import ./measurement { Hop, Measurement }
 import ./regions { SpeedLimit }
+import ./standstill
 
 // How much longer than the straight line a road is guessed to be.
 pub type Percent = Int where 0 <= it <= 100
@@ -23,26 +24,56 @@ pub fn allow(measured: Measurement, limit: SpeedLimit, percent: Percent) -> Allo
   straight = blind.stretches(measured)
   var gains = List<Gain>(), millimeters = measured.millimeters
   for hop in measured.billed {
-    added = added_to(hop, straight, limit, percent)
+    added = added_to(hop, straight, measured.believed, limit, percent)
     if added > 0 { gains.push(Gain { hop, millimeters: added }) }
     millimeters += added
   }
 
   stretches = straight.map(stretch => {
     hop = blind.hop_across(stretch.from, stretch.to, measured.billed) else return stretch
-    Stretch { ..stretch, billed: stretch.billed + added_to(hop, straight, limit, percent) }
+    Stretch {
+      ..stretch,
+      billed: stretch.billed + added_to(hop, straight, measured.believed, limit, percent),
+    }
   })
 
   Allowance { gains, millimeters, stretches }
 }
 
-fn added_to(hop: Hop, stretches: [Stretch], limit: SpeedLimit, percent: Percent) -> Int {
-  _ = stretch_in(hop, stretches) else return 0
-  line = distance(hop.from, hop.to)
+fn added_to(
+  hop: Hop,
+  stretches: [Stretch],
+  believed: [Fix],
+  limit: SpeedLimit,
+  percent: Percent,
+) -> Int {
+  stretch = stretch_in(hop, stretches) else return 0
+  stood = standing_before(stretch, hop, believed)
+
+  // If the stop had ended at that fix, the stretch wouldn't be blind.
+  if stood.fixes.any(fix => distance(fix, hop.to) < blind.min_hop_millimeters) { return 0 }
 
   // No hop is billed as faster than the speed limit, whatever the percentage.
-  at_the_limit = blind.ridden_in(hop.to.time - hop.from.time, limit)
+  line = distance(hop.from, hop.to)
+  at_the_limit = blind.ridden_in(hop.to.time - hop.from.time - stood.time, limit)
   min(line * percent / 100, max(at_the_limit - line, 0))
+}
+
+// A stop from the end of its first minute on, which mustn't raise what's added to the hop out of
+// it.
+data Standing {
+  fixes: [Fix],
+  time: Duration,  // how much of it is in the hop
+}
+
+// It's empty unless the stretch begins at the end of such a stop.
+fn standing_before(stretch: Stretch, hop: Hop, believed: [Fix]) -> Standing {
+  before = believed[..believed.partition_point(fix => fix.time <= stretch.from.time)]
+  start = standstill.end_of_first_minute(before, before.partition_point(fix => fix < hop.from))
+  Standing {
+    fixes: before[before.partition_point(fix => fix.time < start)..],
+    time: max(stretch.from.time - max(start, hop.from.time), 0s),
+  }
 }
 
 // The blind stretch that this hop is across.

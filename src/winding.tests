@@ -47,15 +47,30 @@ test "a hop gains no more than brings it to the speed limit" {
 }
 
 fn trip_of(first: Spot, spots: [Spot]) -> List<Fix> {
-  (seconds_apart, meters_apart) = each((15, 125), (40, 25), (60, 300), (60, 900), (200, 900))
-  ([first] + spots).map(spot => spot.fix(seconds_apart, meters_apart))
+  (seconds_apart, meters_apart) = each((15, 125), (10, 4), (40, 25), (60, 300), (200, 900))
+  sent = ([first] + spots).map(spot => spot.fix(seconds_apart, meters_apart))
+
+  // Where the spots are close together, this is a blind hop out of a stop.
+  sent + [at(12 * seconds_apart + 130, each(270, 2500))]
 }
 
 // The rule in NOTES.md, by a plain search.
 fn plain_gain(hop: Hop, measured: Measurement, limit: SpeedLimit, percent: Percent) -> Int {
-  if not blind.stretches(measured).any(stretch => is_hop_across(hop, stretch)) { return 0 }
+  found = blind.stretches(measured)
+  stretch = found.first_where(stretch => is_hop_across(hop, stretch)) else return 0
+  var arrived = hop.from
+  for fix in reverse measured.believed.filter(fix => fix < hop.from) {
+    if distance(fix, hop.from) > 60_100 { break }
+    arrived = fix
+  }
+
+  late = measured.believed.filter(fix => arrived.time + 60s <= fix.time <= stretch.from.time)
+  if late.any(fix => distance(fix, hop.to) < 250_000) { return 0 }
+
   line = distance(hop.from, hop.to)
-  seconds = (hop.to.time - hop.from.time).seconds()
+  seconds = List
+    .filled_by((hop.to.time - hop.from.time).seconds(), i => hop.from.time + 1s * i)
+    .count(time => time < arrived.time + 60s or time >= stretch.from.time)
   min(line * (100 + percent) / 100, seconds * Int(limit) * 1_000_000 / 3600) - line
 }
 
@@ -82,4 +97,52 @@ test "the gains are those that a plain search finds, and each is billed once" (
   millimeters = measured.millimeters + gains.sum(gain => gain.millimeters)
   expect allow(measured, limit, percent) == Allowance { gains, millimeters, stretches }
   expect stretches.sum(stretch => stretch.billed) <= millimeters
+}
+
+// 900 m of riding, a stop with a fix every 10 seconds, and then a blind hop to `east`.
+fn from_a_stop(drift: [Int], blind_seconds: Int, east: Int) -> List<Fix> {
+  stop = List.filled_by(drift.size, i => at(100 + 10 * i, 900 + drift[i]))
+  ride(0, 0) + stop + ride(90 + 10 * drift.size + blind_seconds, east)
+}
+
+test "only a stop's first minute counts toward a hop's time at the limit" {
+  expect gains_in(from_a_stop([0, 0, 0], 150, 3900), 100) == [(90, 270, 1500)]
+  expect gains_in(from_a_stop(List.filled(6, 0), 150, 3900), 100) == [(90, 300, 2250)]
+  expect gains_in(from_a_stop(List.filled(60, 0), 150, 3900), 100) == [(90, 840, 2250)]
+  expect gains_in(from_a_stop(List.filled(60, 0), 150, 3900), 75) == [(90, 840, 2250)]
+}
+
+test "a hop gains nothing if only drift after a stop's first minute made it blind" {
+  // The stop's first minute ends 240 m from the hop's end, and the drift after it is 260 m away.
+  expect gains_in(from_a_stop([0, 0, 0, 0, 0, 10], 150, 1150), 100) == []
+  expect gains_in(from_a_stop([0, 0, 0, 0, 0, 10, -10], 150, 1150), 100) == []
+  expect gains_in(from_a_stop([0, 0, 0, 0, 10, -10, -10], 150, 1150), 100) == [(90, 310, 250)]
+}
+
+type Drift = Int where -30 <= it <= 30
+
+fn gained(sent: [Fix], percent: Percent) -> Int {
+  allow(measurement.measure(sent, 90), 90, percent).gains.sum(gain => gain.millimeters)
+}
+
+test "standing longer never adds to a hop's gain" (
+  minute: [Drift; 6],
+  longer: List<Drift>,
+  percent: Percent,
+) {
+  // These are near the least that's blind, well within the speed limit, and near it.
+  east = each(1140, 1160, 1900, 3900)
+  brief = List.filled_by(6, i => Int(minute[i]))
+  long = brief + longer.map(meters => Int(meters))
+  expect gained(from_a_stop(long, 150, east), percent)
+    <= gained(from_a_stop(brief, 150, east), percent)
+}
+
+test "nor does it if a crawl into the stop leaves the hop to begin in its drift" {
+  // The crawl's own stop ends when the phone first drifts to 25 m, as the next one's minute ends.
+  crawl = List.filled_by(9, i => at(10 * i, -70 + 4 * i))
+  stop = [-25, -24, -23, -24, -25, -24, 25] + List.filled(each(0..10), 24)
+  standing = List.filled_by(stop.size, i => at(90 + 10 * i, stop[i]))
+  left = 80 + 10 * stop.size
+  expect gains_in(crawl + standing + ride(left + 150, 3025), 100) == [(150, left + 150, 750)]
 }
