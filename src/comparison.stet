@@ -6,6 +6,7 @@ import ./measurement
 import ./regions { Region }
 import ./timeline { Timeline }
 import ./trips { Trip }
+import ./winding { Percent }
 
 pub data Bill { millimeters: Int, rupiah: Int }
 
@@ -40,19 +41,20 @@ pub spec fn is_summed(bill: Bill, trip: Trip) -> Bool {
 }
 
 // The new bill and the timeline are those of all the trip's fixes, under its region's limit.
-pub spec fn is_measured(compared: Comparison, trip: Trip) -> Bool {
+pub spec fn is_measured(compared: Comparison, trip: Trip, percent: Percent) -> Bool {
   (sent, limit) = (trip.fixes(), trip.region.speed_limit)
   measurement.measure(sent, limit) returns _
-    and compared.new_bill.millimeters == measurement.measure(sent, limit).millimeters
+    and winding.distance_of(measurement.measure(sent, limit), limit, percent)
+      == compared.new_bill.millimeters
     and identical(compared.timeline, measurement.measure(sent, limit).timeline)
 }
 
-pub spec fn is_comparison_of(compared: Comparison, trip: Trip) -> Bool {
+pub spec fn is_comparison_of(compared: Comparison, trip: Trip, percent: Percent) -> Bool {
   compared.id == trip.id
     and compared.region == trip.region
     and is_summed(compared.old_bill, trip)
     and is_priced(compared.old_bill, trip.region)
-    and is_measured(compared, trip)
+    and is_measured(compared, trip, percent)
     and is_priced(compared.new_bill, trip.region)
 }
 
@@ -70,24 +72,28 @@ spec fn are_priced(changes: [Change], old_bill: Bill, region: Region) -> Bool {
 }
 
 // With a region, every trip is treated as if it had been ridden there.
-pub fn compare_all(take all_trips: List<Trip>, region: Region?) -> List<Comparison> {
+pub fn compare_all(
+  take all_trips: List<Trip>,
+  region: Region?,
+  percent: Percent,
+) -> List<Comparison> {
   claim if succeeds { result.size == all_trips.size }
   claim if succeeds {
     every i, trip in all_trips {
-      is_comparison_of(result[i], Trip { ..trip, region: region else trip.region })
+      is_comparison_of(result[i], Trip { ..trip, region: region else trip.region }, percent)
     }
   }
 
   var comparisons = List<Comparison>()
   for trip in take all_trips {
-    comparisons.push(compare(Trip { ..trip, region: region else trip.region }))
+    comparisons.push(compare(Trip { ..trip, region: region else trip.region }, percent))
   }
 
   comparisons
 }
 
-pub fn compare(trip: Trip) -> Comparison {
-  claim if succeeds { is_comparison_of(result, trip) }
+pub fn compare(trip: Trip, percent: Percent = 0) -> Comparison {
+  claim if succeeds { is_comparison_of(result, trip, percent) }
 
   // The findings lead from the sum of every hop to the new distance.
   claim if succeeds and explanation.are_on_separate_lines(trip.records) {
@@ -99,14 +105,16 @@ pub fn compare(trip: Trip) -> Comparison {
 
   sent = trip.fixes()
   measured = measurement.measure(sent, trip.region.speed_limit)
+  allowance = winding.allow(measured, trip.region.speed_limit, percent)
+  findings = explanation.explain(trip.records, measured, allowance.gains)
   old_bill = bill_every_hop(trip.region, sent)
   Comparison {
     id: trip.id,
     region: trip.region,
     old_bill,
-    new_bill: bill(trip.region, measured.millimeters),
+    new_bill: bill(trip.region, allowance.millimeters),
     timeline: measured.timeline,
-    changes: price_findings(trip.region, old_bill, explanation.explain(trip.records, measured)),
+    changes: price_findings(trip.region, old_bill, findings),
   }
 }
 

@@ -17,6 +17,7 @@ test "the region sets both the speed limit and the tariff" {
 test "a trip with nothing wrong in it costs what it did before" (
   region: Region,
   turns: List<Spot>,
+  percent: Percent,
 ) {
   // Each hop takes 20 seconds, and is from 200 m to 341 m long.
   var sent: List<Fix> = [at(0, 0)], east = 0
@@ -25,7 +26,7 @@ test "a trip with nothing wrong in it costs what it did before" (
     sent.push(at(20 * (i + 1), east, 10 * turn.north))
   }
 
-  compared = compare(trip_of(region, sent))
+  compared = compare(trip_of(region, sent), percent)
   expect compared.new_bill == compared.old_bill
 }
 
@@ -49,10 +50,14 @@ test "records that arrive in order never cost more than they did" (first: Spot, 
   expect compared.new_bill.rupiah <= compared.old_bill.rupiah
 }
 
-test "the causes add up to the difference in the fare" (first: Spot, spots: List<Spot>) {
+test "the causes add up to the difference in the fare" (
+  first: Spot,
+  spots: List<Spot>,
+  percent: Percent,
+) {
   (seconds_apart, meters_apart) = each((10, 5), (60, 900), (200, 900))
   sent = ([first] + spots).map(spot => spot.fix(seconds_apart, meters_apart))
-  compared = compare(trip_of(:jakarta, sent))
+  compared = compare(trip_of(:jakarta, sent), percent)
   expect compared.old_bill.rupiah + compared.changes.sum(change => change.rupiah)
     == compared.new_bill.rupiah
 }
@@ -75,4 +80,20 @@ test "each fare is the region's tariff for its distance" (
   for priced in [compared.old_bill, compared.new_bill] {
     expect priced.rupiah == Legacy.fare(region.name, priced.millimeters)
   }
+}
+
+test "a higher percentage never lowers the new fare, and changes nothing but the winding" (
+  region: Region,
+  first: Spot,
+  spots: List<Spot>,
+  one: Percent,
+  other: Percent,
+) {
+  (seconds_apart, meters_apart) = each((60, 900), (200, 900))
+  trip = trip_of(region, ([first] + spots).map(spot => spot.fix(seconds_apart, meters_apart)))
+  (straight, lower, higher) =
+    (compare(trip), compare(trip, min(one, other)), compare(trip, max(one, other)))
+  expect straight.new_bill.rupiah <= lower.new_bill.rupiah <= higher.new_bill.rupiah
+  expect (higher.old_bill, higher.timeline) == (straight.old_bill, straight.timeline)
+  expect higher.changes.filter(change => change.cause != :winding) == straight.changes
 }

@@ -8,6 +8,7 @@ import ./chain { is_by_time, is_in_order }
 import ./fixes { Fix, distance, path_length }
 import ./measurement { Measurement }
 import ./trips { Record }
+import ./winding { Gain }
 
 // In the order in which they're corrected.
 pub table Cause | description: Str {
@@ -16,6 +17,7 @@ pub table Cause | description: Str {
   late          | "records that came late"
   jitter        | "standstill jitter"
   blackout      | "long gaps"
+  winding       | "winding roads"
 }
 
 // `millimeters` is how much these lines change the new distance by, so it's usually negative.
@@ -31,14 +33,14 @@ pub spec fn are_on_separate_lines(records: [Record]) -> Bool {
   }
 }
 
-pub fn explain(records: [Record], measured: Measurement) -> List<Finding> {
+pub fn explain(records: [Record], measured: Measurement, gains: [Gain]) -> List<Finding> {
   proved require is_in_order(measured.believed) and measurement.follows_the_route(measured)
   proved require every fix in measured.believed {
     fixes_of(records).has(fix) and not measured.copies.has(fix)
   }
 
   claim if are_on_separate_lines(records) {
-    path_length(fixes_of(records)) + total(result) == measured.millimeters
+    path_length(fixes_of(records)) + total(result) == measured.millimeters + winding.total(gains)
   }
 
   first_lines = first_lines_of(records)
@@ -74,6 +76,11 @@ pub fn explain(records: [Record], measured: Measurement) -> List<Finding> {
 
     lines: List<Size> = [first_lines[hop.from], first_lines[hop.to]]
     findings.push(Finding { cause: :blackout, lines, millimeters: -distance(hop.from, hop.to) })
+  }
+
+  for gain in gains {
+    lines: List<Size> = [first_lines[gain.hop.from], first_lines[gain.hop.to]]
+    findings.push(Finding { cause: :winding, lines, millimeters: gain.millimeters })
   }
 
   prove total(findings.filter(finding => finding.millimeters != 0)) == total(findings)

@@ -2,9 +2,11 @@ import random
 import ./helpers { Spot, at, records_of }
 import ./legacy { Legacy, Point }
 import ./measurement
+import ./winding { Percent }
 
-fn findings_in(sent: [Fix]) -> List<Text> {
-  explain(records_of(sent), measurement.measure(sent, 90)).map(finding => {
+fn findings_in(sent: [Fix], percent: Percent = 0) -> List<Text> {
+  measured = measurement.measure(sent, 90)
+  explain(records_of(sent), measured, winding.allow(measured, 90, percent).gains).map(finding => {
     meters = (finding.millimeters + 500).floor_div(1000)
     "{finding.cause} {finding.lines} {meters}"
   })
@@ -47,24 +49,37 @@ test "both ends of a long gap are named" {
   expect findings_in([at(0, 0), at(10, 100), at(5000, 900)]) == ["blackout [3, 4] -800"]
 }
 
+test "both ends of each hop that gained are named, last and in order of time" {
+  sent = [at(600, 3000), at(0, 0), at(300, 2000), at(0, 0), at(5000, 3500)]
+  expect findings_in(sent, 10).last_items(3)
+    == ["blackout [2, 6] -500", "winding [3, 4] 200", "winding [4, 2] 100"]
+}
+
 test "the findings add up to the difference from the Go module's distance" (
   first: Spot,
   spots: List<Spot>,
+  percent: Percent,
 ) {
   (seconds_apart, meters_apart) = each((1, 10), (10, 5), (10, 300), (200, 5), (200, 900))
   sent = ([first] + spots).map(spot => spot.fix(seconds_apart, meters_apart))
   measured = measurement.measure(sent, 90)
-  findings = explain(records_of(sent), measured)
+  allowance = winding.allow(measured, 90, percent)
+  findings = explain(records_of(sent), measured, allowance.gains)
   expect Legacy.distance(sent.map(Point.from_fix)) + findings.sum(finding => finding.millimeters)
-    == measured.millimeters
+    == allowance.millimeters
   expect findings.all(finding => not finding.lines.is_empty())
 }
 
-test "each line is named for what's wrong with its own record" (first: Spot, spots: List<Spot>) {
+test "each line is named for what's wrong with its own record" (
+  first: Spot,
+  spots: List<Spot>,
+  percent: Percent,
+) {
   (seconds_apart, meters_apart) = each((10, 5), (10, 300), (200, 5), (200, 900))
   sent = ([first] + spots).map(spot => spot.fix(seconds_apart, meters_apart))
   measured = measurement.measure(sent, 90)
-  for finding in explain(records_of(sent), measured) {
+  gains = winding.allow(measured, 90, percent).gains
+  for finding in explain(records_of(sent), measured, gains) {
     for line in finding.lines {
       (fix, earlier) = (sent[line - 2], sent[..line - 2])
       expect (earlier.has(fix) or measured.copies.has(fix)) == (finding.cause == :repeat)
@@ -74,6 +89,7 @@ test "each line is named for what's wrong with its own record" (first: Spot, spo
         :late => earlier.any(other => other.time > fix.time and measured.believed.has(other))
         :jitter => measured.jitter.has(fix)
         :blackout => measured.blackouts.any(hop => fix == hop.from or fix == hop.to)
+        :winding => gains.any(gain => fix == gain.hop.from or fix == gain.hop.to)
       }
     }
   }
@@ -99,7 +115,7 @@ test "copies in any order are only ever named as repeats, and the findings still
   measured = measurement.measure(sent, 90)
   expect measured.billed == in_order.billed
 
-  findings = explain(records_of(sent), measured)
+  findings = explain(records_of(sent), measured, [])
   expect Legacy.distance(sent.map(Point.from_fix)) + findings.sum(finding => finding.millimeters)
     == measured.millimeters
   for finding in findings {

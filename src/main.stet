@@ -9,6 +9,7 @@ import ./report
 import ./sample
 import ./settlement { Terms, Tolerance }
 import ./trips { Entry, Trip }
+import ./winding { Percent }
 
 // Compares the old and the new fares of motorcycle taxi trips.
 type Command =
@@ -18,8 +19,9 @@ type Command =
 
 data Compare {
   file: cli.FileOrDash?,
-  region: Region?,  // use this region's speed limit and tariff for every trip
-  summary: Bool,    // print only the totals for each region
+  region: Region?,       // use this region's speed limit and tariff for every trip
+  summary: Bool,         // print only the totals for each region
+  winding: Percent = 0,  // bill each hop across a blind stretch N percent longer
 }
 
 data Settle {
@@ -53,17 +55,18 @@ fn compare(options: Compare) {
   // What's printed is the report on the trips that were read, and nothing else.
   claim if succeeds {
     any read_trips(file) returned all_trips {
-      any comparison.compare_all(given, region) returned comparisons {
+      any comparison.compare_all(given, region, percent) returned comparisons {
         identical(file, options.file)
           and identical(given, all_trips)
           and region == options.region
+          and percent == options.winding
           and io.printed() == joined(report.sections(comparisons, options.summary))
       }
     }
   }
 
   all_trips = read_trips(options.file)
-  comparisons = comparison.compare_all(all_trips, options.region) catch e {
+  comparisons = comparison.compare_all(all_trips, options.region, options.winding) catch e {
     fail Stop { failure: :no_tariff, message: e.message }
   }
 

@@ -7,6 +7,7 @@ import ./legacy { Legacy }
 import ./measurement
 import ./regions { Region }
 import ./trips { Row, Trip }
+import ./winding { Percent }
 
 // Each row has one among the others for the same trip, region, time and place, on whatever line.
 spec fn are_among(rows: [Row], others: [Row]) -> Bool {
@@ -31,6 +32,7 @@ pub fn compare_both(
   text: Str,
   resent: Str,
   region: Region?,
+  percent: Percent,
 ) -> (List<Comparison>, List<Comparison>) {
   proved require trips.rows_of(text) returns rows
     and trips.rows_of(resent) returns resent_rows
@@ -49,8 +51,8 @@ pub fn compare_both(
   // Only the proof uses these rows. Reading them here shows it that they can be read.
   (_rows, _resent_rows) = (trips.rows_of(text), trips.rows_of(resent))
   (all_trips, resent_trips) = (trips.read(text), trips.read(resent))
-  comparisons = comparison.compare_all(copy all_trips, region)
-  resent_comparisons = comparison.compare_all(copy resent_trips, region)
+  comparisons = comparison.compare_all(copy all_trips, region, percent)
+  resent_comparisons = comparison.compare_all(copy resent_trips, region, percent)
   prove every i, once in comparisons {
     every j, again in resent_comparisons {
       if once.id == again.id { are_measured_alike(once, again) }
@@ -62,6 +64,7 @@ pub fn compare_both(
       Trip { ..all_trips[i], region: region else all_trips[i].region },
       again,
       Trip { ..resent_trips[j], region: region else resent_trips[j].region },
+      percent,
     )
   }
 
@@ -86,9 +89,15 @@ proof fn same_rows_same_fixes(trip: Trip, rows: [Row], other: Trip, other_rows: 
   claim has_same_fixes(trip, other)
 }
 
-proof fn same_fixes_same_measure(once: Comparison, trip: Trip, again: Comparison, other: Trip) {
+proof fn same_fixes_same_measure(
+  once: Comparison,
+  trip: Trip,
+  again: Comparison,
+  other: Trip,
+  percent: Percent,
+) {
   require has_same_fixes(trip, other), once.region == again.region
-  require comparison.is_measured(once, trip), comparison.is_measured(again, other)
+  require comparison.is_measured(once, trip, percent), comparison.is_measured(again, other, percent)
   claim are_measured_alike(once, again)
 
   measurement.repeats_change_nothing(trip.fixes(), other.fixes(), trip.region.speed_limit)

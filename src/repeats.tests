@@ -21,6 +21,7 @@ fn respelled_row(id: Str, fix: Fix, places: Size) -> Text {
 test "rows that are repeated, shuffled and spelled another way give the same new fares" (
   spots: List<(Bool, Spot)>,
   region: Region?,
+  percent: Percent,
   seed: u8,
 ) {
   var rng = random.new(seed), text = copy header, resent = List<Text>()
@@ -31,7 +32,7 @@ test "rows that are repeated, shuffled and spelled another way give the same new
   }
 
   rng.shuffle(edit resent)
-  (once, again) = compare_both(text, header + resent.join(""), region)
+  (once, again) = compare_both(text, header + resent.join(""), region, percent)
   expect new_fares(once) == new_fares(again)
 }
 

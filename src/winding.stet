@@ -18,8 +18,20 @@ pub data Allowance {
   stretches: List<Stretch>,  // every blind stretch, each billed with its hop's gain
 }
 
+pub spec fn total(gains: [Gain]) -> Int { gains.sum(gain => gain.millimeters) }
+
+// The new distance of a measured trip.
+pub spec fn distance_of(measured: Measurement, limit: SpeedLimit, percent: Percent) -> Int? {
+  if blind.is_sound(measured) and allow(measured, limit, percent) returns _ {
+    allow(measured, limit, percent).millimeters
+  } else {
+    none
+  }
+}
+
 pub fn allow(measured: Measurement, limit: SpeedLimit, percent: Percent) -> Allowance {
   proved require blind.is_sound(measured)
+  claim result.millimeters == measured.millimeters + total(result.gains)
 
   straight = blind.stretches(measured)
   var gains = List<Gain>(), millimeters = measured.millimeters
