@@ -4,7 +4,6 @@ import ./chain
 import ./excursions { is_ascending }
 import ./fixes { Fix, distance }
 import ./measurement { Hop, Measurement }
-import ./regions { SpeedLimit }
 
 const max_seen_time = 30s
 
@@ -211,44 +210,4 @@ fn usual_distance(stretch: Stretch, pace: Pace) -> Int {
 // In millimeters, rounded down. A record with the wrong date can make the time thousands of years.
 pub fn ridden_in(time: Duration, kilometers_an_hour: Int) -> Int {
   Int(i128(time.micros()) * kilometers_an_hour / 3600)
-}
-
-// The low and high distances of a measured trip.
-pub spec fn distances_of(measured: Measurement, pace: Pace) -> Distances? {
-  if is_sound(measured)
-      and stretches(measured) returns _
-      and distances(measured.millimeters, stretches(measured), pace) returns _ {
-    distances(measured.millimeters, stretches(measured), pace)
-  } else {
-    none
-  }
-}
-
-// Only which fixes were sent matters, and not how often or in what order.
-pub proof fn repeats_change_no_distance(sent: [Fix], resent: [Fix], limit: SpeedLimit, pace: Pace) {
-  require not sent.is_empty(), not resent.is_empty()
-  require every fix in sent { resent.has(fix) }
-  require every fix in resent { sent.has(fix) }
-  claim if measurement.measure(sent, limit) returns measured {
-    distances_of(measurement.measure(resent, limit), pace) == distances_of(measured, pace)
-  }
-
-  measurement.repeats_change_nothing(sent, resent, limit)
-}
-
-// A trip has the low and high distances that it would with its copies left out of the file.
-pub proof fn copies_change_no_distance(
-  sent: [Fix],
-  originals: [Fix],
-  limit: SpeedLimit,
-  pace: Pace,
-) {
-  require not sent.is_empty(), not originals.is_empty()
-  require measurement.are_originals_of(originals, sent)
-  claim if measurement.measure(sent, limit) returns measured
-      and measurement.measure(originals, limit) returns without {
-    distances_of(measured, pace) == distances_of(without, pace)
-  }
-
-  measurement.copies_change_nothing(sent, originals, limit)
 }

@@ -29,6 +29,7 @@ data Settle {
   region: Region?,              // use this region's speed limit and tariff for every trip
   pace: Pace = 25,              // guess that a blind stretch was ridden at N km/h
   tolerance: Tolerance = 2000,  // review a trip if what's owed could be off by over N rupiah
+  winding: Percent = 0,         // bill each hop across a blind stretch N percent longer
 }
 
 data Sample {
@@ -82,13 +83,14 @@ fn settle(options: Settle) {
           and identical(given, entries)
           and region == options.region
           and (terms.pace, terms.tolerance) == (options.pace, options.tolerance)
+          and terms.winding == options.winding
           and io.printed() == joined(payments.lines(outcomes))
           and succeeds == outcomes.all(outcome => outcome is :settled(_))
       }
     }
   }
 
-  terms = Terms { pace: options.pace, tolerance: options.tolerance }
+  terms = Terms { pace: options.pace, tolerance: options.tolerance, winding: options.winding }
   entries = read_entries(options.file)
   outcomes = settlement.settle_all(entries, options.region, terms) catch e {
     fail Stop { failure: :no_tariff, message: e.message }

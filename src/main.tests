@@ -840,12 +840,32 @@ test "winding roads stop at the speed limit of the region that's used" with scen
   })
 }
 
+test "a stretch is settled with what winding roads add to it" with scenarios {
+  expect_settled("--winding 40", blind_day(), """
+    clean,jakarta,keep,13000,13000,13000,13000,0,
+    tunnel,jakarta,keep,16500,18500,17000,18500,0,
+    tower,jakarta,refund,59000,15000,13500,15000,44000,
+    quick,jakarta,review,60000,20000,15500,20000,40000,lines 62 to 66
+    slow,jakarta,refund,59500,18500,18500,20000,41000,
+    last-stay,jakarta,refund,36000,12000,12000,13500,24000,
+    """)
+  expect_settled(each("--winding 0", ""), blind_day(), """
+    clean,jakarta,keep,13000,13000,13000,13000,0,
+    tunnel,jakarta,keep,16500,16500,16500,17000,0,
+    tower,jakarta,refund,59000,14000,13500,14000,45000,
+    quick,jakarta,refund,60000,17500,15500,17500,42500,
+    slow,jakarta,review,59500,16500,16500,20000,39500,lines 81 to 85
+    last-stay,jakarta,refund,36000,12000,12000,13500,24000,
+    """)
+}
+
 test "the percentage is a whole number from 0 to 100, and is 0 by default" with scenarios {
   input = header + blind_day().join("")
+  command = each("compare", "settle")
   with_tool(() => {
-    expect run_command("compare --winding 0", input: input) == run_command("compare", input: input)
+    expect run_command("{command} --winding 0", input: input) == run_command(command, input: input)
     for percent in ["101", "-1", "2.5", "20%", "many", ""] {
-      result = run_command("compare --winding {percent}", input: input)
+      result = run_command("{command} --winding {percent}", input: input)
       expect result.exit_code == 2 and result.stdout == "" and result.stderr.contains("--winding")
     }
   })

@@ -5,11 +5,12 @@ import ./explanation
 import ./measurement
 import ./regions { Region }
 import ./trips { Entry, InvalidLine, Trip }
+import ./winding { Percent }
 
 // In rupiah.
 pub type Tolerance = Int where 0 <= it
 
-pub data Terms { pace: Pace, tolerance: Tolerance }
+pub data Terms { pace: Pace, tolerance: Tolerance, winding: Percent = 0 }
 
 // Nothing can be proved of the Go tariff, so this checks that it charged no less for going further.
 pub data Bills { paid: Bill, low: Bill, new: Bill, high: Bill }
@@ -53,11 +54,13 @@ pub spec fn is_safe_to_pay(settled: Settlement) -> Bool {
 }
 
 // The three distances are those of all the trip's fixes, under its region's limit.
-spec fn are_measured(bills: Bills, trip: Trip, pace: Pace) -> Bool {
+spec fn are_measured(bills: Bills, trip: Trip, terms: Terms) -> Bool {
   (sent, limit) = (trip.fixes(), trip.region.speed_limit)
   measurement.measure(sent, limit) returns _
-    and bills.new.millimeters == measurement.measure(sent, limit).millimeters
-    and blind.distances_of(measurement.measure(sent, limit), pace) is some(distances)
+    and winding.distance_of(measurement.measure(sent, limit), limit, terms.winding)
+      == bills.new.millimeters
+    and winding.distances_of(measurement.measure(sent, limit), limit, terms.winding, terms.pace)
+      is some(distances)
     and (bills.low.millimeters, bills.high.millimeters) == (distances.low, distances.high)
 }
 
@@ -67,7 +70,7 @@ spec fn is_settlement_of(settled: Settlement, trip: Trip, terms: Terms) -> Bool 
   settled.id == trip.id
     and settled.region == trip.region
     and comparison.is_summed(bills.paid, trip)
-    and are_measured(bills, trip, terms.pace)
+    and are_measured(bills, trip, terms)
     and comparison.is_priced(bills.paid, trip.region)
     and comparison.is_priced(bills.low, trip.region)
     and comparison.is_priced(bills.new, trip.region)
@@ -114,17 +117,17 @@ pub fn settle(trip: Trip, terms: Terms) -> Settlement {
 
   sent = trip.fixes()
   measured = measurement.measure(sent, trip.region.speed_limit)
-  stretches = blind.stretches(measured)
-  distances = blind.distances(measured.millimeters, stretches, terms.pace)
+  allowance = winding.allow(measured, trip.region.speed_limit, terms.winding)
+  distances = blind.distances(allowance.millimeters, allowance.stretches, terms.pace)
   bills = Bills {
     paid: comparison.bill_every_hop(trip.region, sent),
     low: comparison.bill(trip.region, distances.low),
-    new: comparison.bill(trip.region, measured.millimeters),
+    new: comparison.bill(trip.region, allowance.millimeters),
     high: comparison.bill(trip.region, distances.high),
   }
 
   (decision, refund) = decide(bills, terms.tolerance)
-  to_review = if decision == :review { lines_of(stretches, trip) } else { List<Lines>() }
+  to_review = if decision == :review { lines_of(allowance.stretches, trip) } else { List<Lines>() }
   Settlement { id: trip.id, region: trip.region, bills, decision, refund, to_review }
 }
 

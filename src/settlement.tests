@@ -54,7 +54,7 @@ test "a trip has compare's fares, and its refund leaves the driver at least the 
 ) {
   (seconds_apart, meters_apart) = each((60, 900), (200, 900))
   trip = trip_of(region, ([first] + spots).map(spot => spot.fix(seconds_apart, meters_apart)))
-  (settled, compared) = (settle(trip, terms), comparison.compare(trip))
+  (settled, compared) = (settle(trip, terms), comparison.compare(trip, terms.winding))
   expect (settled.bills.paid, settled.bills.new) == (compared.old_bill, compared.new_bill)
 
   floor = if settled.decision == :review { settled.bills.high } else { settled.bills.new }
@@ -65,6 +65,7 @@ test "a trip has compare's fares, and its refund leaves the driver at least the 
 test "repeats, copies and the order of records never change the low and high fares" (
   first: Spot,
   spots: List<Spot>,
+  terms: Terms,
   seed: u8,
 ) {
   // The five updates at the end are each sent again, so that they have copies.
@@ -78,9 +79,9 @@ test "repeats, copies and the order of records never change the low and high far
   for _ in 0..5 { resent.push(resent[rng.below(resent.size)]) }
   rng.shuffle(edit resent)
 
-  once = settle(trip_of(:jakarta, plain), usual_terms).bills
-  again = settle(trip_of(:jakarta, resent), usual_terms).bills
-  expect (once.low, once.high) == (again.low, again.high)
+  once = settle(trip_of(:jakarta, plain), terms).bills
+  again = settle(trip_of(:jakarta, resent), terms).bills
+  expect (once.low, once.new, once.high) == (again.low, again.new, again.high)
 }
 
 type Id = a | b | c
