@@ -18,7 +18,7 @@ pub data Stretch { from: Fix, to: Fix, billed: Int }
 
 // The claims spell out README.md's limits, and don't use the constants above.
 
-spec fn microseconds(from: Fix, to: Fix) -> Int { to.time.micros() - from.time.micros() }
+pub spec fn microseconds(from: Fix, to: Fix) -> Int { to.time.micros() - from.time.micros() }
 
 spec fn is_blind_hop(from: Fix, to: Fix, originals: [Fix]) -> Bool {
   microseconds(from, to) > 30_000_000
@@ -35,7 +35,7 @@ spec fn is_blind(from: Fix, to: Fix, originals: [Fix], believed: [Fix]) -> Bool 
     }
 }
 
-spec fn is_across(hop: Hop, from: Fix, to: Fix) -> Bool {
+pub spec fn is_across(hop: Hop, from: Fix, to: Fix) -> Bool {
   hop.from.time <= from.time and to.time <= hop.to.time
 }
 
@@ -45,7 +45,7 @@ spec fn is_billed_across(millimeters: Int, from: Fix, to: Fix, billed: [Hop]) ->
   }) and (millimeters == 0 or any hop in billed { is_across(hop, from, to) })
 }
 
-spec fn are_in_order(hops: [Hop]) -> Bool {
+pub spec fn are_in_order(hops: [Hop]) -> Bool {
   (every hop in hops { hop.from.time < hop.to.time }) and every j in 0..hops.size {
     every i in 0..j { hops[i].to.time <= hops[j].from.time }
   }
@@ -166,6 +166,12 @@ fn billed_across(from: Fix, to: Fix, billed: [Hop]) -> Int {
 
 // The hop begins before `from` if that's drift in a stop.
 pub fn hop_across(from: Fix, to: Fix, billed: [Hop]) -> Hop? {
+  proved require are_in_order(billed) and from.time < to.time
+  claim if result is some(hop) { billed.has(hop) and is_across(hop, from, to) }
+  claim every hop in billed {
+    if is_across(hop, from, to) { result == hop }
+  }
+
   match billed.get(billed.partition_point(hop => hop.to.time < to.time)) {
     some(hop) if hop.from.time <= from.time => hop
     else => none

@@ -13,7 +13,9 @@ const min_duration = 20s
 // their coordinates are rounded. Staying this close for a minute is slower than walking.
 const spread_millimeters = 2 * radius_millimeters + 100
 
-fn spans_a_minute(from: Fix, to: Fix) -> Bool { to.time - from.time >= 1m }
+pub const min_long_stop = 1m
+
+fn spans_a_minute(from: Fix, to: Fix) -> Bool { to.time - from.time >= min_long_stop }
 
 // The claims spell out README.md's limits, and don't use the constants above.
 
@@ -300,11 +302,14 @@ fn last_within(chain: [Fix], center: Size, millimeters: Int) -> Size {
   last
 }
 
-// When the first minute ends of a stop that chain[at] is in. The stop is taken to have begun as
-// soon as the phone was within drift of that fix, so the fixes after it make no difference.
-pub fn end_of_first_minute(chain: [Fix], at: Size) -> Moment {
+// When a stop that chain[at] is in could have begun, which is as soon as the phone stayed within
+// drift of that fix. The fixes after it make no difference.
+pub fn arrival(chain: [Fix], at: Size) -> Moment {
   require at < chain.size
+  claim any first in 0..at + 1 {
+    result == chain[first].time and every i in first..at { distance(chain[i], chain[at]) <= 60_100 }
+  }
 
   far = chain[..at].find_last_where(fix => distance(fix, chain[at]) > spread_millimeters) else -1
-  chain[far + 1].time + 1m
+  chain[far + 1].time
 }

@@ -1,9 +1,12 @@
 // Allows for the bends in a road that the phone didn't see, by billing more than the straight line.
-import ./blind { Distances, Pace, Stretch }
-import ./fixes { Fix, distance }
+part proofs/winding
+
+import ./blind { Distances, Pace, Stretch, is_across, microseconds }
+import ./chain
+import ./fixes { Fix, distance, is_within_limit }
 import ./measurement { Hop, Measurement }
 import ./regions { SpeedLimit }
-import ./standstill
+import ./standstill { min_long_stop }
 
 // How much longer than the straight line a road is guessed to be.
 pub type Percent = Int where 0 <= it <= 100
@@ -20,33 +23,152 @@ pub data Allowance {
 
 pub spec fn total(gains: [Gain]) -> Int { gains.sum(gain => gain.millimeters) }
 
-// The new distance of a measured trip.
-pub spec fn distance_of(measured: Measurement, limit: SpeedLimit, percent: Percent) -> Int? {
-  if blind.is_sound(measured) and allow(measured, limit, percent) returns _ {
-    allow(measured, limit, percent).millimeters
-  } else {
-    none
+// The claims spell out README.md's limits, and don't use the code's constants.
+
+spec fn length(hop: Hop) -> Int { distance(hop.from, hop.to) }
+
+// What could be ridden at the speed limit in the hop's time, beyond its straight line.
+spec fn spare(hop: Hop, limit: SpeedLimit) -> Int {
+  max(microseconds(hop.from, hop.to) * limit * 1_000_000 / 3_600_000_000 - length(hop), 0)
+}
+
+// A minute or more before the stretch, the phone had come to within 60.1 m of where the hop begins.
+spec fn has_stood_a_minute(hop: Hop, stretch: Stretch, believed: [Fix]) -> Bool {
+  any arrived in believed {
+    arrived.time <= hop.from.time
+      and microseconds(arrived, stretch.from) >= 60_000_000
+      and every fix in believed {
+        if arrived.time <= fix.time < hop.from.time { distance(fix, hop.from) <= 60_100 }
+      }
   }
+}
+
+// Only a hop across a blind stretch gains, and it gains all of this unless it's out of a long stop.
+spec fn is_share(added: Int, full: Int, hop: Hop, found: [Stretch], believed: [Fix]) -> Bool {
+  0 <= added <= full
+    and (added == 0 or any stretch in found { is_across(hop, stretch.from, stretch.to) })
+    and (added == full
+      or every stretch in found { not is_across(hop, stretch.from, stretch.to) }
+      or any stretch in found {
+        is_across(hop, stretch.from, stretch.to) and has_stood_a_minute(hop, stretch, believed)
+      })
+}
+
+// Each hop that gains anything is listed once, in order of time, and no other is.
+spec fn are_gains_of(
+  gains: [Gain],
+  found: [Stretch],
+  believed: [Fix],
+  billed: [Hop],
+  limit: SpeedLimit,
+  percent: Int,
+) -> Bool {
+  (every hop in billed {
+    added = gain_of(hop, found, believed, limit, percent)
+    is_share(added, min(length(hop) * percent / 100, spare(hop, limit)), hop, found, believed)
+      and (added == 0 or any gain in gains { gain.hop == hop })
+  })
+    and (every gain in gains {
+      billed.has(gain.hop)
+        and gain.millimeters > 0
+        and gain.millimeters == gain_of(gain.hop, found, believed, limit, percent)
+    })
+    and (every i in 1..gains.size { gains[i - 1].hop.to.time <= gains[i].hop.from.time })
+    and total(gains) == billed.sum(hop => gain_of(hop, found, believed, limit, percent))
+}
+
+spec fn is_allowance(
+  allowance: Allowance,
+  found: [Stretch],
+  believed: [Fix],
+  billed: [Hop],
+  limit: SpeedLimit,
+  percent: Int,
+) -> Bool {
+  are_gains_of(allowance.gains, found, believed, billed, limit, percent)
+    and allowance.stretches.size == found.size
+    and every i, stretch in found {
+      is_wound(allowance.stretches[i], stretch, found, believed, billed, limit, percent)
+    }
+}
+
+// It's the same stretch, and is also billed the gain of the hop across it, if there is one.
+spec fn is_wound(
+  wound: Stretch,
+  stretch: Stretch,
+  found: [Stretch],
+  believed: [Fix],
+  billed: [Hop],
+  limit: SpeedLimit,
+  percent: Int,
+) -> Bool {
+  (wound.from, wound.to) == (stretch.from, stretch.to)
+    and (wound == stretch or any hop in billed { is_across(hop, stretch.from, stretch.to) })
+    and every hop in billed {
+      if is_across(hop, stretch.from, stretch.to) {
+        wound.billed == stretch.billed + gain_of(hop, found, believed, limit, percent)
+      }
+    }
 }
 
 pub fn allow(measured: Measurement, limit: SpeedLimit, percent: Percent) -> Allowance {
   proved require blind.is_sound(measured)
   claim result.millimeters == measured.millimeters + total(result.gains)
+  claim is_allowance(
+    result,
+    blind.stretches(measured),
+    measured.believed,
+    measured.billed,
+    limit,
+    percent,
+  )
 
-  straight = blind.stretches(measured)
-  var gains = List<Gain>(), millimeters = measured.millimeters
-  for hop in measured.billed {
-    added = added_to(hop, straight, measured.believed, limit, percent)
+  // Whatever the percentage, no hop is billed as faster than the speed limit.
+  claim every gain in result.gains {
+    is_within_limit(
+      length(gain.hop) + gain.millimeters,
+      microseconds(gain.hop.from, gain.hop.to),
+      limit,
+    )
+  }
+
+  claim if percent == 0 {
+    result.gains.is_empty()
+      and result.millimeters == measured.millimeters
+      and result.stretches == blind.stretches(measured)
+  }
+
+  found = blind.stretches(measured)
+  wind(measured.millimeters, found, measured.believed, measured.billed, limit, percent)
+}
+
+// This sees nothing of the repeats and the copies, so they can't change what it adds.
+fn wind(
+  straight: Int,
+  found: [Stretch],
+  believed: [Fix],
+  billed: [Hop],
+  limit: SpeedLimit,
+  percent: Percent,
+) -> Allowance {
+  proved require blind.are_in_order(billed) and are_in_order(found) and chain.is_in_order(believed)
+  proved require every hop in billed { believed.has(hop.from) }
+  claim result.millimeters == straight + total(result.gains)
+  claim is_allowance(result, found, believed, billed, limit, percent)
+
+  var gains = List<Gain>(), millimeters = straight
+  for at, hop in billed {
+    invariant millimeters == straight + total(gains)
+    invariant are_gains_of(gains, found, believed, billed[..at], limit, percent)
+
+    added = added_to(hop, found, believed, limit, percent)
     if added > 0 { gains.push(Gain { hop, millimeters: added }) }
     millimeters += added
   }
 
-  stretches = straight.map(stretch => {
-    hop = blind.hop_across(stretch.from, stretch.to, measured.billed) else return stretch
-    Stretch {
-      ..stretch,
-      billed: stretch.billed + added_to(hop, straight, measured.believed, limit, percent),
-    }
+  stretches = found.map(stretch => {
+    hop = blind.hop_across(stretch.from, stretch.to, billed) else return stretch
+    Stretch { ..stretch, billed: stretch.billed + added_to(hop, found, believed, limit, percent) }
   })
 
   Allowance { gains, millimeters, stretches }
@@ -54,21 +176,33 @@ pub fn allow(measured: Measurement, limit: SpeedLimit, percent: Percent) -> Allo
 
 fn added_to(
   hop: Hop,
-  stretches: [Stretch],
+  found: [Stretch],
   believed: [Fix],
   limit: SpeedLimit,
   percent: Percent,
 ) -> Int {
-  stretch = stretch_in(hop, stretches) else return 0
+  proved require can_have_room(hop, found, believed)
+  claim result == gain_of(hop, found, believed, limit, percent)
+  claim is_share(result, min(length(hop) * percent / 100, spare(hop, limit)), hop, found, believed)
+
+  room = room_in(hop, found, believed, limit)
+  if room == 0 { 0 } else { min(distance(hop.from, hop.to) * percent / 100, room) }
+}
+
+// The most that a hop can gain, whatever the percentage.
+fn room_in(hop: Hop, found: [Stretch], believed: [Fix], limit: SpeedLimit) -> Int {
+  proved require can_have_room(hop, found, believed)
+  claim is_share(result, spare(hop, limit), hop, found, believed)
+
+  stretch = stretch_in(hop, found) else return 0
   stood = standing_before(stretch, hop, believed)
 
   // If the stop had ended at that fix, the stretch wouldn't be blind.
   if stood.fixes.any(fix => distance(fix, hop.to) < blind.min_hop_millimeters) { return 0 }
 
-  // No hop is billed as faster than the speed limit, whatever the percentage.
-  line = distance(hop.from, hop.to)
+  // No hop is billed as faster than the speed limit.
   at_the_limit = blind.ridden_in(hop.to.time - hop.from.time - stood.time, limit)
-  min(line * percent / 100, max(at_the_limit - line, 0))
+  max(at_the_limit - distance(hop.from, hop.to), 0)
 }
 
 // A stop from the end of its first minute on, which mustn't raise what's added to the hop out of
@@ -80,19 +214,44 @@ data Standing {
 
 // It's empty unless the stretch begins at the end of such a stop.
 fn standing_before(stretch: Stretch, hop: Hop, believed: [Fix]) -> Standing {
+  proved require chain.is_in_order(believed) and believed.has(hop.from)
+  proved require hop.from.time <= stretch.from.time
+  claim result.time >= 0s
+  claim (result.fixes.is_empty() and result.time == 0s)
+    or has_stood_a_minute(hop, stretch, believed)
+
   before = believed[..believed.partition_point(fix => fix.time <= stretch.from.time)]
-  start = standstill.end_of_first_minute(before, before.partition_point(fix => fix < hop.from))
+  arrived = standstill.arrival(before, before.partition_point(fix => fix < hop.from))
+  past_a_minute = max(stretch.from.time - arrived - min_long_stop, 0s)
   Standing {
-    fixes: before[before.partition_point(fix => fix.time < start)..],
-    time: max(stretch.from.time - max(start, hop.from.time), 0s),
+    fixes: before[before.partition_point(fix => fix.time - arrived < min_long_stop)..],
+    time: min(past_a_minute, stretch.from.time - hop.from.time),
   }
 }
 
 // The blind stretch that this hop is across.
-fn stretch_in(hop: Hop, stretches: [Stretch]) -> Stretch? {
-  match stretches.get(stretches.partition_point(stretch => stretch.from.time < hop.from.time)) {
+fn stretch_in(hop: Hop, found: [Stretch]) -> Stretch? {
+  proved require are_in_order(found)
+  claim if result is some(stretch) {
+    found.has(stretch) and is_across(hop, stretch.from, stretch.to)
+  }
+
+  claim if result is none {
+    every stretch in found { not is_across(hop, stretch.from, stretch.to) }
+  }
+
+  match found.get(found.partition_point(stretch => stretch.from.time < hop.from.time)) {
     some(stretch) if stretch.to.time <= hop.to.time => stretch
     else => none
+  }
+}
+
+// The new distance of a measured trip.
+pub spec fn distance_of(measured: Measurement, limit: SpeedLimit, percent: Percent) -> Int? {
+  if blind.is_sound(measured) and allow(measured, limit, percent) returns _ {
+    allow(measured, limit, percent).millimeters
+  } else {
+    none
   }
 }
 
@@ -149,4 +308,44 @@ pub proof fn copies_change_no_distance(
   }
 
   measurement.copies_change_nothing(sent, originals, limit)
+}
+
+// A higher percentage never lowers the new distance.
+pub proof fn more_is_never_shorter(
+  measured: Measurement,
+  limit: SpeedLimit,
+  lower: Percent,
+  higher: Percent,
+) {
+  require lower <= higher
+  claim if distance_of(measured, limit, lower) is some(shorter)
+      and distance_of(measured, limit, higher) is some(longer) {
+    measured.millimeters <= shorter <= longer
+  }
+}
+
+// Whatever is added, nobody pays for more than could be ridden in the trip's time.
+pub proof fn trips_keep_to_the_limit(sent: [Fix], limit: SpeedLimit, percent: Percent) {
+  require not sent.is_empty()
+  claim if measurement.measure(sent, limit) returns measured {
+    if distance_of(measured, limit, percent) is some(millimeters) {
+      is_within_limit(
+        millimeters,
+        measured.timeline.end.micros() - measured.timeline.start.micros(),
+        limit,
+      )
+    }
+  }
+
+  if measurement.measure(sent, limit) returns measured {
+    if distance_of(measured, limit, percent) is not none and not measured.billed.is_empty() {
+      hops_keep_to_the_limit(
+        blind.stretches(measured),
+        measured.believed,
+        measured.billed,
+        limit,
+        percent,
+      )
+    }
+  }
 }

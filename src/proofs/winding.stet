@@ -1,0 +1,54 @@
+// The terms and lemmas that the proofs in winding.stet use.
+part of winding
+
+spec fn are_in_order(found: [Stretch]) -> Bool {
+  (every stretch in found { stretch.from.time < stretch.to.time })
+    and every i in 1..found.size { found[i - 1].to.time <= found[i].from.time }
+}
+
+// What the code adds to a hop. `are_gains_of` says how much that has to be.
+spec fn gain_of(
+  hop: Hop,
+  found: [Stretch],
+  believed: [Fix],
+  limit: SpeedLimit,
+  percent: Int,
+) -> Int {
+  if can_have_room(hop, found, believed) and room_in(hop, found, believed, limit) returns _ {
+    min(length(hop) * percent / 100, room_in(hop, found, believed, limit))
+  } else {
+    0
+  }
+}
+
+spec fn can_have_room(hop: Hop, found: [Stretch], believed: [Fix]) -> Bool {
+  are_in_order(found) and chain.is_in_order(believed) and believed.has(hop.from)
+}
+
+proof fn hops_keep_to_the_limit(
+  found: [Stretch],
+  believed: [Fix],
+  billed: [Hop],
+  limit: SpeedLimit,
+  percent: Percent,
+) {
+  require not billed.is_empty(), blind.are_in_order(billed)
+  require every hop in billed {
+    is_within_limit(
+      length(hop) + gain_of(hop, found, believed, limit, percent),
+      microseconds(hop.from, hop.to),
+      limit,
+    )
+  }
+
+  claim is_within_limit(
+    measurement.total_length(billed)
+      + billed.sum(hop => gain_of(hop, found, believed, limit, percent)),
+    microseconds(billed[0].from, billed[billed.size - 1].to),
+    limit,
+  )
+
+  if billed.size > 1 {
+    hops_keep_to_the_limit(found, believed, billed[..billed.size - 1], limit, percent)
+  }
+}
