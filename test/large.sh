@@ -78,3 +78,23 @@ awk 'BEGIN {
 # It's billed 864 km. Half of that is blind, and would be 300 km in its 12 hours at 25 km/h.
 grep -q '^blind,jakarta,review,[0-9]*,2290000,1940000,2290000,[0-9]*,lines 3 to 5; ' blind
 test "$(grep -o 'lines [0-9]* to [0-9]*' blind | wc -l)" -eq 1080
+
+# Each of those hops is 400 m, so a quarter more is 108 km, and its 12 blind hours are billed 540 km.
+"$PROGRAM" compare --winding 25 blind.csv > wound
+grep -q 'new fare  Rp2,576,000 for 972,00[0-1]\.[0-9] m' wound
+test "$(grep -c '^    +100\.0 m  lines ' wound)" -eq 1080
+"$PROGRAM" settle --winding 25 blind.csv | grep -q '^blind,jakarta,review,[0-9]*,2576000,1940000,2576000,'
+
+# A day of records, one each second, which stand for an hour and then are blind for 3,000 m and 150 s.
+awk 'BEGIN {
+  print "trip,region,time,latitude,longitude"
+  for (i = 0; i < 86400; i++) {
+    if (i % 3750 > 3600) continue
+    printf "stops,jakarta,2027-01-04T%02d:%02d:%02dZ,%.7f,%.7f\n", \
+      i / 3600, i / 60 % 60, i % 60, i % 2 / 111195.08, 106 + int(i / 3750) * 3000 / 111195.08
+  }
+}' > stops.csv
+
+# With a minute of its stop, each of the 23 hops has time for 5,250 m at the speed limit.
+"$PROGRAM" compare --winding 100 stops.csv > stops
+test "$(grep -c '^    +2,250\.0 m  lines ' stops)" -eq 23
