@@ -156,25 +156,14 @@ fn has_fix_between(from: Fix, to: Fix, originals: [Fix]) -> Bool {
   originals.get(originals.partition_point(fix => fix <= from)) is some(next) and next < to
 }
 
+// The hop begins before `from` if that's drift in a stop.
 fn billed_across(from: Fix, to: Fix, billed: [Hop]) -> Int {
   proved require are_in_order(billed) and from.time < to.time
   claim is_billed_across(result, from, to, billed)
 
-  hop = hop_across(from, to, billed) else return 0
-  distance(hop.from, hop.to)
-}
-
-// The hop begins before `from` if that's drift in a stop.
-pub fn hop_across(from: Fix, to: Fix, billed: [Hop]) -> Hop? {
-  proved require are_in_order(billed) and from.time < to.time
-  claim if result is some(hop) { billed.has(hop) and is_across(hop, from, to) }
-  claim every hop in billed {
-    if is_across(hop, from, to) { result == hop }
-  }
-
   match billed.get(billed.partition_point(hop => hop.to.time < to.time)) {
-    some(hop) if hop.from.time <= from.time => hop
-    else => none
+    some(hop) if hop.from.time <= from.time => distance(hop.from, hop.to)
+    else => 0
   }
 }
 

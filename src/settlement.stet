@@ -118,7 +118,8 @@ pub fn settle(trip: Trip, terms: Terms) -> Settlement {
   sent = trip.fixes()
   measured = measurement.measure(sent, trip.region.speed_limit)
   allowance = winding.allow(measured, trip.region.speed_limit, terms.winding)
-  distances = blind.distances(allowance.millimeters, allowance.stretches, terms.pace)
+  stretches = winding.with_gains(blind.stretches(measured), allowance.gains)
+  distances = blind.distances(allowance.millimeters, stretches, terms.pace)
   bills = Bills {
     paid: comparison.bill_every_hop(trip.region, sent),
     low: comparison.bill(trip.region, distances.low),
@@ -127,7 +128,7 @@ pub fn settle(trip: Trip, terms: Terms) -> Settlement {
   }
 
   (decision, refund) = decide(bills, terms.tolerance)
-  to_review = if decision == :review { lines_of(allowance.stretches, trip) } else { List<Lines>() }
+  to_review = if decision == :review { lines_of(stretches, trip) } else { List<Lines>() }
   Settlement { id: trip.id, region: trip.region, bills, decision, refund, to_review }
 }
 

@@ -16,9 +16,8 @@ pub data Gain { hop: Hop, millimeters: Int }
 
 // What's billed for a trip, once winding roads are allowed for.
 pub data Allowance {
-  gains: List<Gain>,         // for each hop that gained distance, in order of time
-  millimeters: Int,          // the new distance, with the gains
-  stretches: List<Stretch>,  // every blind stretch, each billed with its hop's gain
+  gains: List<Gain>,  // for each hop that gained distance, in order of time
+  millimeters: Int,   // the new distance, with the gains
 }
 
 pub spec fn total(gains: [Gain]) -> Int { gains.sum(gain => gain.millimeters) }
@@ -54,7 +53,13 @@ spec fn is_share(added: Int, full: Int, hop: Hop, found: [Stretch], believed: [F
       })
 }
 
-// Each hop that gains anything is listed once, in order of time, and no other is.
+spec fn are_in_sequence(gains: [Gain]) -> Bool {
+  (every gain in gains { gain.hop.from.time < gain.hop.to.time }) and every j in 0..gains.size {
+    every i in 0..j { gains[i].hop.to.time <= gains[j].hop.from.time }
+  }
+}
+
+// Each hop that gains anything is listed, and no other is.
 spec fn are_gains_of(
   gains: [Gain],
   found: [Stretch],
@@ -73,55 +78,24 @@ spec fn are_gains_of(
         and gain.millimeters > 0
         and gain.millimeters == gain_of(gain.hop, found, believed, limit, percent)
     })
-    and (every i in 1..gains.size { gains[i - 1].hop.to.time <= gains[i].hop.from.time })
     and total(gains) == billed.sum(hop => gain_of(hop, found, believed, limit, percent))
-}
-
-spec fn is_allowance(
-  allowance: Allowance,
-  found: [Stretch],
-  believed: [Fix],
-  billed: [Hop],
-  limit: SpeedLimit,
-  percent: Int,
-) -> Bool {
-  are_gains_of(allowance.gains, found, believed, billed, limit, percent)
-    and allowance.stretches.size == found.size
-    and every i, stretch in found {
-      is_wound(allowance.stretches[i], stretch, found, believed, billed, limit, percent)
-    }
-}
-
-// It's the same stretch, and is also billed the gain of the hop across it, if there is one.
-spec fn is_wound(
-  wound: Stretch,
-  stretch: Stretch,
-  found: [Stretch],
-  believed: [Fix],
-  billed: [Hop],
-  limit: SpeedLimit,
-  percent: Int,
-) -> Bool {
-  (wound.from, wound.to) == (stretch.from, stretch.to)
-    and (wound == stretch or any hop in billed { is_across(hop, stretch.from, stretch.to) })
-    and every hop in billed {
-      if is_across(hop, stretch.from, stretch.to) {
-        wound.billed == stretch.billed + gain_of(hop, found, believed, limit, percent)
-      }
-    }
 }
 
 pub fn allow(measured: Measurement, limit: SpeedLimit, percent: Percent) -> Allowance {
   proved require blind.is_sound(measured)
   claim result.millimeters == measured.millimeters + total(result.gains)
-  claim is_allowance(
-    result,
+  claim are_gains_of(
+    result.gains,
     blind.stretches(measured),
     measured.believed,
     measured.billed,
     limit,
     percent,
   )
+  claim are_in_sequence(result.gains)
+  claim if percent == 0 {
+    result.gains.is_empty() and result.millimeters == measured.millimeters
+  }
 
   // Whatever the percentage, no hop is billed as faster than the speed limit.
   claim every gain in result.gains {
@@ -132,46 +106,37 @@ pub fn allow(measured: Measurement, limit: SpeedLimit, percent: Percent) -> Allo
     )
   }
 
-  claim if percent == 0 {
-    result.gains.is_empty()
-      and result.millimeters == measured.millimeters
-      and result.stretches == blind.stretches(measured)
+  // This only saves finding the stretches.
+  if percent == 0 {
+    return Allowance { gains: [], millimeters: measured.millimeters }
   }
 
-  found = blind.stretches(measured)
-  wind(measured.millimeters, found, measured.believed, measured.billed, limit, percent)
+  gains = gains_of(blind.stretches(measured), measured.believed, measured.billed, limit, percent)
+  Allowance { gains, millimeters: measured.millimeters + gains.sum(gain => gain.millimeters) }
 }
 
 // This sees nothing of the repeats and the copies, so they can't change what it adds.
-fn wind(
-  straight: Int,
+fn gains_of(
   found: [Stretch],
   believed: [Fix],
   billed: [Hop],
   limit: SpeedLimit,
   percent: Percent,
-) -> Allowance {
+) -> List<Gain> {
   proved require blind.are_in_order(billed) and are_in_order(found) and chain.is_in_order(believed)
   proved require every hop in billed { believed.has(hop.from) }
-  claim result.millimeters == straight + total(result.gains)
-  claim is_allowance(result, found, believed, billed, limit, percent)
+  claim are_gains_of(result, found, believed, billed, limit, percent) and are_in_sequence(result)
 
-  var gains = List<Gain>(), millimeters = straight
+  var gains = List<Gain>()
   for at, hop in billed {
-    invariant millimeters == straight + total(gains)
     invariant are_gains_of(gains, found, believed, billed[..at], limit, percent)
+    invariant are_in_sequence(gains)
 
     added = added_to(hop, found, believed, limit, percent)
     if added > 0 { gains.push(Gain { hop, millimeters: added }) }
-    millimeters += added
   }
 
-  stretches = found.map(stretch => {
-    hop = blind.hop_across(stretch.from, stretch.to, billed) else return stretch
-    Stretch { ..stretch, billed: stretch.billed + added_to(hop, found, believed, limit, percent) }
-  })
-
-  Allowance { gains, millimeters, stretches }
+  gains
 }
 
 fn added_to(
@@ -205,8 +170,7 @@ fn room_in(hop: Hop, found: [Stretch], believed: [Fix], limit: SpeedLimit) -> In
   max(at_the_limit - distance(hop.from, hop.to), 0)
 }
 
-// A stop from the end of its first minute on, which mustn't raise what's added to the hop out of
-// it.
+// A stop from the end of its first minute on. It mustn't raise the gain of the hop out of it.
 data Standing {
   fixes: [Fix],
   time: Duration,  // how much of it is in the hop
@@ -246,6 +210,38 @@ fn stretch_in(hop: Hop, found: [Stretch]) -> Stretch? {
   }
 }
 
+// It's the same stretch, and is also billed the gain of the hop across it, if there is one.
+spec fn is_wound(wound: Stretch, stretch: Stretch, gains: [Gain]) -> Bool {
+  (wound.from, wound.to) == (stretch.from, stretch.to)
+    and (wound == stretch or any gain in gains { is_across(gain.hop, stretch.from, stretch.to) })
+    and every gain in gains {
+      if is_across(gain.hop, stretch.from, stretch.to) {
+        wound.billed == stretch.billed + gain.millimeters
+      }
+    }
+}
+
+pub fn with_gains(found: [Stretch], gains: [Gain]) -> List<Stretch> {
+  proved require are_in_order(found) and are_in_sequence(gains)
+  claim result.size == found.size
+  claim every i, stretch in found { is_wound(result[i], stretch, gains) }
+
+  found.map(stretch => with_gain(stretch, gains))
+}
+
+fn with_gain(stretch: Stretch, gains: [Gain]) -> Stretch {
+  proved require stretch.from.time < stretch.to.time and are_in_sequence(gains)
+  claim is_wound(result, stretch, gains)
+
+  match gains.get(gains.partition_point(gain => gain.hop.to.time < stretch.to.time)) {
+    some(gain) if gain.hop.from.time <= stretch.from.time => Stretch {
+      ..stretch,
+      billed: stretch.billed + gain.millimeters,
+    }
+    else => stretch
+  }
+}
+
 // The new distance of a measured trip.
 pub spec fn distance_of(measured: Measurement, limit: SpeedLimit, percent: Percent) -> Int? {
   if blind.is_sound(measured) and allow(measured, limit, percent) returns _ {
@@ -264,8 +260,18 @@ pub spec fn distances_of(
 ) -> Distances? {
   if distance_of(measured, limit, percent) is none { return none }
   allowance = allow(measured, limit, percent)
-  if blind.distances(allowance.millimeters, allowance.stretches, pace) returns _ {
-    blind.distances(allowance.millimeters, allowance.stretches, pace)
+  if blind.stretches(measured) returns _
+      and with_gains(blind.stretches(measured), allowance.gains) returns _
+      and blind.distances(
+        allowance.millimeters,
+        with_gains(blind.stretches(measured), allowance.gains),
+        pace,
+      ) returns _ {
+    blind.distances(
+      allowance.millimeters,
+      with_gains(blind.stretches(measured), allowance.gains),
+      pace,
+    )
   } else {
     none
   }

@@ -95,7 +95,8 @@ test "the gains are those that a plain search finds, and each is billed once" (
   })
 
   millimeters = measured.millimeters + gains.sum(gain => gain.millimeters)
-  expect allow(measured, limit, percent) == Allowance { gains, millimeters, stretches }
+  expect allow(measured, limit, percent) == Allowance { gains, millimeters }
+  expect with_gains(blind.stretches(measured), gains) == stretches
   expect stretches.sum(stretch => stretch.billed) <= millimeters
 }
 
