@@ -14,6 +14,7 @@ Building needs Go 1.23 or later and a C compiler. Keep the whole of out/ togethe
     out/ridefare sample --trips 40 > trips.csv
     out/ridefare compare trips.csv
     out/ridefare compare --summary --region bandung trips.csv
+    out/ridefare compare --winding 25 trips.csv
     out/ridefare settle trips.csv > refunds.csv
 
 `sample` makes up trips, each named for the fault in its records. `compare` prints each trip, and
@@ -58,6 +59,7 @@ seconds, and runs either:
 
 Its *usual distance* is its time at 25 km/h, rounded down to a millimeter. `--pace N` sets another speed,
 from 1 to 80. It's billed the hop across it, even one that begins earlier in a stop, or else nothing.
+That includes what `--winding` adds to the hop.
 The **low fare** is for the new distance less the excess of each stretch that's billed more than usual.
 The **high fare** is for the new distance plus the shortfall of each that's billed less. What's *owed* at
 a fare is the old fare minus that one, or 0 if that's negative.
@@ -71,7 +73,31 @@ a fare is the old fare minus that one, or 0 if that's negative.
   belong to any trip. So it stops the run with 1, and nothing is printed.
 
 **The pace is a guess, so a wrong fare can escape review.** So can one with no blind stretch, as when
-the records that are believed are all at one wrong place. **Jitter while moving isn't looked for.**
+the records that are believed are all at one wrong place. **Unknown time alone doesn't send a trip to
+review,** since a sound phone that reports once a minute has nothing but unknown time. **Jitter while
+moving isn't looked for.**
+
+## Winding roads
+A blind stretch is billed as a straight line, but roads wind. With `--winding N`, `compare` and `settle`
+bill each billed hop across one N percent longer, rounded down to a millimeter. That's the whole hop,
+even one that begins earlier in a stop. N is a whole number from 0 to 100, and is 0 by default. A stretch
+at an end, or a gap of over 15 minutes, has no billed hop and gets nothing.
+
+**The percentage is a guess.** On made-up city rides, the line across five blind minutes was about a
+fifth shorter than the road, which 25 would make up for. A rider on a straight road pays it too, and a
+driver can earn more than the old fare. `compare` lists what's added after the other causes:
+
+      +Rp1,500 for winding roads
+        +600.0 m  lines 27-28
+
+A hop gains less than the percentage in two cases:
+
+- **It gains no more than brings it to the region's speed limit.**
+- **Standing past a stop's first minute doesn't raise what the hop out of it gains.** That time doesn't
+  count toward the hop's time at the limit. And it gains nothing if a record from that time is under
+  250 m from its end, since only later drift made the stretch blind. The minute runs from when the phone
+  came to stay within 60.1 m of the hop's first record. Standing while the phone is silent, or only
+  sends copies, can't be seen, and is part of the stretch.
 
 ## How a trip is measured
 1. Its records are sorted by time, and repeats are dropped. So are copies, which are described below.
@@ -92,6 +118,7 @@ the records that are believed are all at one wrong place. **Jitter while moving 
    to the record after it is billed, and not the drift.
 6. Over 30 seconds without a believed record is unknown time. The straight line across it is billed,
    unless the gap is over 15 minutes.
+7. `--winding` adds to the hops across blind stretches, as above.
 
 ### Copies
 Some phones learn a new place only now and then, and keep sending the last one with new times.
@@ -129,7 +156,8 @@ The records can't always tell such a phone from one that's at cell towers, so th
 - A crawl of up to 60 m a minute is a row of long stops. It's all waiting, and is billed in straight
   hops of about 60 m, of which the first can be about 120 m. If you crawl into a stop, or make it
   close to another, one hop may end in its drift and the next begin there. That's at most 60 m more
-  than riding through the spot itself, however long you stand.
+  than riding through the spot itself, however long you stand. That's before `--winding`, which adds to
+  the second hop from wherever it begins.
 - A standstill that ends the trip has no record after it, so nothing is billed from its first one on.
 
 ### Where the rules for stays stop
@@ -149,15 +177,23 @@ These hold for every trip that gets a result, and not that a valid file gets one
 length of a single hop as given, since that formula is only tested. Nothing is proved of the Go code.
 
 **The hops**
-- No billed hop exceeds the region's speed limit. Billed hops join the trip's own believed records
-  and never overlap in time, and the new distance is their sum. So it's never more than could be
-  ridden at the limit in the trip's time.
+- No billed hop exceeds the region's speed limit, even with what `--winding` adds. Billed hops join the
+  trip's own believed records and never overlap in time, and the new distance is their sum, with what's
+  added. So it's never more than could be ridden at the limit in the trip's time.
 - Each hop from a believed record that isn't in a stop to the next one is billed, unless it takes over
   15 minutes. Only a record in a stop is skipped as jitter, and a hop is left unbilled just if it ends
   in such a gap. That a crawl is billed close to its length is only tested.
 - A trip whose records are in order is billed the sum of every hop between those that aren't copies, if
-  they have no stops and no such gaps, and are within the speed limit. That the Go module gets the same
-  sum is only tested.
+  they have no stops and no such gaps, and are within the speed limit. `--winding` only adds to that if
+  there's a blind stretch. That the Go module gets the same sum is only tested.
+
+**Winding roads**
+- Only a billed hop across a blind stretch gains, and only once. It gains the percentage, rounded down,
+  or what brings it to the speed limit if that's less. A hop out of a stop of a minute or more gains no
+  more than that. Just what it gains, and that standing longer doesn't raise it, is only tested.
+- At 0 percent, nothing is added to the new distance or to any stretch.
+- A higher percentage never lowers the new distance. That it never lowers the fare rests on the Go
+  tariff, and is only tested.
 
 **Copies**
 - Just the records that the rule above calls copies are left out as such, and none of them is believed.
@@ -207,8 +243,9 @@ length of a single hop as given, since that formula is only tested. Nothing is p
 **Settling**
 - No refund is negative. None takes what the rider paid below the new fare, or below the high fare on
   a trip in review. The decision and the refund are those that the rules above give for the four fares.
-- Just the blind stretches are found, in time order and each with the hop that's billed across it. The
-  low and high distances follow from them as above, and the new distance is from one to the other.
+- Just the blind stretches are found, in time order and each with the hop that's billed across it and
+  what that gained. The low and high distances follow from them as above, and the new distance is from
+  one to the other.
 - Each fare is what the Go module answered for the trip's region, or the one in `--region`, and the old
   and new distances are those of `compare`. That the new fare is from the low fare to the high one rests
   on the Go tariff, so it's checked for every trip. A tariff that broke it would stop the run with a
@@ -234,7 +271,7 @@ Besides what's said above:
   records.
 - After a straight ride in and out, standing longer adds no distance at all, once the records that
   aren't copies span a minute of the stop. A slow, steady ride is billed as moving.
-- Records that arrive in order never cost more than they did.
+- Records that arrive in order never cost more than they did, without `--winding`.
 - A hop is as long as the Go module says, to the millimeter. For one to the far side of the Earth, the
   two languages' floats can differ by about 0.2 m.
 - The low distance is never negative, and a longer ride never costs less.
