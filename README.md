@@ -175,6 +175,8 @@ The records can't always tell such a phone from one that's at cell towers, so th
 ## What's proved
 These hold for every trip that gets a result, and not that a valid file gets one. They take the
 length of a single hop as given, since that formula is only tested. Nothing is proved of the Go code.
+So what's proved of a distance holds for its fare only if the Go tariff gives one fare for a region and
+a distance, and never charges less for a longer ride. That's only tested.
 
 **The hops**
 - No billed hop exceeds the region's speed limit, even with what `--winding` adds. Billed hops join the
@@ -189,11 +191,12 @@ length of a single hop as given, since that formula is only tested. Nothing is p
 
 **Winding roads**
 - Only a billed hop across a blind stretch gains, and only once. It gains the percentage, rounded down,
-  or what brings it to the speed limit if that's less. A hop out of a stop of a minute or more gains no
-  more than that. Just what it gains, and that standing longer doesn't raise it, is only tested.
+  or what brings it to the speed limit if that's less.
+- A hop out of a stop of a minute or more may gain less than that, but never more. How much less is
+  only tested. That standing longer doesn't raise its gain isn't proved, and REVIEWS.md has a case where
+  it does.
 - At 0 percent, nothing is added to the new distance or to any stretch.
-- A higher percentage never lowers the new distance. That it never lowers the fare rests on the Go
-  tariff, and is only tested.
+- A higher percentage never lowers the new distance.
 
 **Copies**
 - Just the records that the rule above calls copies are left out as such, and none of them is believed.
@@ -210,8 +213,9 @@ length of a single hop as given, since that formula is only tested. Nothing is p
   none is believed. That's only tested if the phone returns to the ride, or to one of those places
   once it's within reach.
 - At least as many records are believed as are in any plausible chain through the trip's wide rides.
-  That spikes and towers in the middle are dropped, and that a tie goes to the shorter chain, is only
-  tested.
+  That a tie goes to the shorter chain is only tested.
+- That spikes and towers in the middle of a trip are dropped isn't proved. It's tested, but REVIEWS.md
+  has a case where a tower is billed.
 
 **Standstills and time**
 - Every moment from a trip's earliest record to its latest is counted exactly once, as moving,
@@ -229,29 +233,30 @@ length of a single hop as given, since that formula is only tested. Nothing is p
 - Each row goes into its own trip and no other. Reading the file, and a row's cells, is only tested.
 - Each fare is what the Go module answered for the trip's region, or the one in `--region`, and for
   the distance beside it. The old distance is its answer for the trip's records in the file's order.
-- Repeating or reordering rows never changes a trip's new distance or its times. Nor does it change
-  the new fare, as long as the Go tariff gives one answer for a region and a distance.
+- Repeating or reordering rows never changes a trip's new distance or its times.
 - A row is the same record in any time zone, and with any zeros after its coordinates. Rounding a
   coordinate that has other digits after the seventh place is only tested.
-- The report has every trip in order, with those fares, distances and times, and distances are rounded
-  to the nearest 0.1 m. The totals count and add up those same fares, by region and for all. How a
-  time is written, the table's headings and layout, and the lines about causes are only tested.
+- The report has every trip once, with those fares, distances and times, and distances are rounded to
+  the nearest 0.1 m. The totals count and add up those same fares, by region and for all. The order of
+  the trips, how a time is written, the table's layout, and the lines about causes are only tested.
 - The meters that are traced to causes add up to the difference between the sum of every hop and the
-  new distance, if no two records share a line. The causes' rupiah add up to the tariff's change for
-  those meters. Which lines and which cause are named is only tested.
+  new distance. The causes' rupiah add up to the tariff's change for those meters. That each record has
+  a line number of its own, which this relies on, and which lines and cause are named, are only tested.
 
 **Settling**
-- No refund is negative. None takes what the rider paid below the new fare, or below the high fare on
-  a trip in review. The decision and the refund are those that the rules above give for the four fares.
+- No refund is negative. None takes the old fare below the new fare, or below the high fare on a trip
+  in review. The decision and the refund are those that the rules above give for the four fares.
+  **The old fare is worked out from the file, so a refund can be more than the rider really paid** if
+  the rows aren't those that were billed, as when they're exported twice or the last one is cut short.
 - Just the blind stretches are found, in time order and each with the hop that's billed across it and
   what that gained. The low and high distances follow from them as above, and the new distance is from
   one to the other.
 - Each fare is what the Go module answered for the trip's region, or the one in `--region`, and the old
-  and new distances are those of `compare`. That the new fare is from the low fare to the high one rests
-  on the Go tariff, so it's checked for every trip. A tariff that broke it would stop the run with a
-  panic, before anything is printed.
-- Repeats, copies and the order of records never change a trip's low and high distances. So they don't
-  change those fares, as long as the Go tariff gives one answer for a region and a distance.
+  and new distances are those of `compare`. That the new fare is from the low fare to the high one is
+  checked for every trip. A tariff that broke it would stop the run with a panic, before anything is
+  printed.
+- Repeats, copies and the order of records never change a trip's low and high distances. They can change
+  its old fare, and so its refund and its decision.
 - Each trip is made from the rows with its id and no others, and is settled by itself. It's invalid just
   if one of them is bad or in a second region, and the first such row is the one that's kept for its
   note. Telling a bad cell from a good one is only tested.
