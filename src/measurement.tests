@@ -375,6 +375,76 @@ test "just the ride is believed around a stay at a tower, whatever its spikes an
   expect measure(before + stay + after, 90).believed == before + after
 }
 
+// With a scatter of 170 m, a fix is within 250 m of the tower, but can be a jump from the one
+// before.
+fn at_tower(edit rng: Rng, second: Int, tower: (Int, Int), scatter: Int) -> Fix {
+  at(second, tower.0 + rng.between(-scatter, scatter), tower.1 + rng.between(-scatter, scatter))
+}
+
+test "just a ride that has a third of the records is believed, however the phone flickers to a tower" (
+  seed: u32,
+) {
+  var rng = random.new(seed)
+  (interval, scatter) = (each(1, 5, 20), each(0, 40, 170))
+  tower = (rng.between(-3000, 3000), -rng.between(1500, 6000))
+  (to_leave, to_return) = (rng.float(), rng.float())
+  var sent = List<Fix>(), ride = List<Fix>(), is_away = rng.chance(0.5), east = 0, north = 0
+  for i in 0..rng.between(4, 200) {
+    step = rng.between(0, 20) * interval
+    if rng.chance(0.5) { east += step } else { north += step }
+    if rng.chance(if is_away { to_return } else { to_leave }) { is_away = not is_away }
+    if is_away {
+      is_first = sent.size == ride.size
+      sent.push(at_tower(edit rng, i * interval, tower, if is_first { 0 } else { scatter }))
+    } else {
+      ride.push(at(i * interval, east, north))
+      sent.push(ride[ride.size - 1])
+    }
+  }
+
+  if 3 * ride.size < sent.size or ride.all(fix => distance(ride[0], fix) <= 250_000) { return }
+  expect measure(sent, 90).believed == ride
+}
+
+test "so it is for every way that twelve records can flicker" {
+  for pattern in 0..1 << 12 {
+    sent = List.filled_by(12, i => if (pattern >> i) & 1 == 1 {
+      at(20 * i, 1000, -900)
+    } else {
+      at(20 * i, 200 * i)
+    })
+
+    ride = sent.filter(fix => fix.latitude == 0)
+    if ride.size >= 4 { expect measure(sent, 90).believed == ride }
+  }
+}
+
+test "one visit to a tower is never ridden to, if there are 30 seconds of records on each side" (
+  seed: u32,
+) {
+  var rng = random.new(seed)
+  (interval, scatter) = (each(1, 5, 15), each(0, 40, 170))
+  tower = (rng.between(-3000, 3000), -rng.between(1500, 6000))
+
+  // The motorcycle may stand on either side of the visit, and all through it.
+  speeds = List.filled_by(3, _ => rng.below(2) * rng.between(1, 20))
+  before = List.filled_by(
+    1 + 30 / interval + rng.below(20),
+    i => at(i * interval, i * interval * speeds[0]),
+  )
+  (left, back) = (before.size - 1, before.size + rng.between(1, 300))
+  visit = List.filled_by(
+    back - before.size,
+    i => at_tower(edit rng, (before.size + i) * interval, tower, min(i, 1) * scatter),
+  )
+  east = (left * speeds[0] + (back - left) * speeds[1]) * interval
+  after = List.filled_by(
+    1 + 30 / interval + rng.below(20),
+    i => at((back + i) * interval, east, i * interval * speeds[2]),
+  )
+  expect measure(before + visit + after, 90).believed == before + after
+}
+
 // Fixes from second 0 on, all within 30 m of the origin. The phone may keep to the rim, and may
 // linger in one place before it drifts to another.
 fn drift(edit rng: Rng, seconds: Int, interval: Int) -> List<Fix> {
