@@ -1,6 +1,9 @@
 # Notes
 
 ## Open questions
+- **Should a spike during a stay at a tower be believed?** The rule for one tower can't tell it from a
+  good record between two visits. So if there's time to ride there and back, and the trip has no other
+  jump, it's billed as the rule says. Without that rule, step 2 of README.md would drop it.
 - **May `--winding` outrank rules 1 and 4?** Its ticket names neither, so they're kept, and a few hops
   gain less than the percentage. In Jakarta, 3,000 m in a blind 150 seconds would be billed 4,200 m at
   40 percent, which is 101 km/h. It's billed 3,750 m, which is the limit of 90. The lines on `--winding`
@@ -30,6 +33,8 @@
 12. My repeats, my copies and the order of my records never change my low and high fares.
 13. A higher `--winding` percentage never lowers my new fare.
 14. Without `--winding`, or with 0, nothing is added to my trip, and no winding is reported.
+15. If my trip's only fault is one tower, within README.md's rule, my ride is believed, and I never pay
+    for a ride to the tower.
 
 ## Other rules
 - The regions, their tariffs and their limits are made up.

@@ -102,9 +102,10 @@ A hop gains less than the percentage in two cases:
 ## How a trip is measured
 1. Its records are sorted by time, and repeats are dropped. So are copies, which are described below.
    The other steps see only the records that are left.
-2. A stay at one far-off place, such as a cell tower, is dropped if the phone jumps there and back.
-   Spikes during it don't hide it, if each is out of the stay's reach, and each burst of them goes to
-   at most 20 places and has fewer records than the stay around it.
+2. If the rule for one tower applies, which is described below, the tower is dropped and that's all for
+   this step and the next. Otherwise a stay at one far-off place is dropped if the phone jumps there and
+   back. Spikes during it don't hide it, if each is out of the stay's reach, and each burst of them goes
+   to at most 20 places and has fewer records than the stay around it.
 3. So is a stay that the phone jumps from as a ride starts, or to as it ends, however long it lasts.
    Its time is unknown. A jump is a hop of 250 m or more that's over the speed limit. The stay's
    records have to be within 250 m of the first of them, and those on the other side of the jump, as
@@ -143,6 +144,26 @@ The records can't always tell such a phone from one that's at cell towers, so th
   the updates in a stop span under a minute, which was 160 m in one test, and the 15 minutes of step 6
   run from the last update. Where a stop is at a turn, standing long enough for a fifth place to be held
   can change how much of the corner is cut. That added up to about 110 m in 6,000 made-up stops.
+
+### One tower
+Take a trip whose every jump is to or from one place. The records there are a stay when taken together,
+so all are within 250 m of the first, and every hop between them and the others is a jump. If the others
+have no jump among them, just they are believed when either:
+
+- they aren't a stay, and are at least a third of the records, or
+- the phone went there only once, and they span at least 30 seconds on each side of that visit.
+
+Records between two jumps count as the tower's if they're all within 250 m of its first. The records
+can't always tell which is the tower, so the rule has limits:
+
+- **Outside the rule, a tower can still be billed, or be believed in place of the ride.** That's so if the
+  phone flickers and under a third of its records are right, or those are a stay. It's so if one long
+  visit has under 30 seconds beside it, or the trip has any other jump, even a single spike.
+- **A real wait can be taken for the tower.** A parked phone is billed a ride if a third of its records are
+  spikes that are over 250 m apart, with no jump among them. A few spikes are billed nothing. If the phone
+  is at wrong places for 30 seconds or more before and after a wait, the line between those is billed.
+- **A spike during a long stay at a tower is billed,** if there's time to ride there and back. It looks
+  like a good record between two visits.
 
 ### The exact limits of a standstill
 - A **long stop** begins with a minute or more in which no two believed records are over 60.1 m

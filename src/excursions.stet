@@ -14,6 +14,9 @@ const place_millimeters = 250_000
 // Looking further back for the start of a burst of spikes would take time by the square of a trip.
 const max_burst_places = 20
 
+// One visit to a tower needs this much time of other fixes on each side of it.
+const min_time_beside_visit = 30s
+
 fn is_near(from: Fix, to: Fix) -> Bool { distance(from, to) < place_millimeters }
 
 fn is_jump(from: Fix, to: Fix, limit: SpeedLimit) -> Bool {
@@ -175,10 +178,16 @@ pub fn remove(fixes: [Fix], limit: SpeedLimit) -> List<Fix> {
     }
   }
 
-  // An excursion can hide a stay at an end, so those are looked for afterward. But the ones that
-  // already show go first, or a real wait between one and a spike could pass for an excursion.
   var runs = split_at_jumps(fixes, limit)
   spec split = runs
+
+  // The phone first went to a lone tower either before the trip's first jump or by it.
+  if (without_tower(runs, 0, limit) else without_tower(runs, 1, limit)) is some(others) {
+    return others.flat_map(run => run.fixes)
+  }
+
+  // An excursion can hide a stay at an end, so those are looked for afterward. But the ones that
+  // already show go first, or a real wait between one and a spike could pass for an excursion.
   remove_end_stays(edit runs, proof_only(fixes), limit)
   spec trimmed = runs
   prove every end in 0..fixes.size + 1 {
@@ -225,6 +234,34 @@ pub fn remove(fixes: [Fix], limit: SpeedLimit) -> List<Fix> {
   }
 
   kept
+}
+
+// Returns the other runs, if every jump is to or from a tower that's first seen in runs[first], and
+// they're more credible than it is. Judged one at a time, its visits can outweigh a ride's pieces.
+fn without_tower(runs: [Run], first: Size, limit: SpeedLimit) -> List<Run>? {
+  if runs.size < 2 or not runs[first].is_stay() { return none }
+
+  var others = List<Run>()
+  for at, run in runs {
+    if at >= first and run.stays_at(runs[first].first()) { continue }
+    if others.last() is some(before) and is_jump(before.last(), run.first(), limit) { return none }
+    others.push(run)
+  }
+
+  if outweigh_tower(others, runs) or surround_one_visit(others, runs) { others } else { none }
+}
+
+// Taken together, they aren't a stay, and they have at least a third of the fixes.
+fn outweigh_tower(others: [Run], runs: [Run]) -> Bool {
+  others.any(run => not run.stays_at(others[0].first()))
+    and 3 * others.sum(run => run.fixes.size) >= runs.sum(run => run.fixes.size)
+}
+
+fn surround_one_visit(others: [Run], runs: [Run]) -> Bool {
+  others is [before, after]
+    and runs.first() == before
+    and runs.last() == after
+    and others.all(run => run.last().time - run.first().time >= min_time_beside_visit)
 }
 
 fn remove_excursions(edit runs: List<Run>, fixes: ProofOnly<List<Fix>>, limit: SpeedLimit) {
@@ -391,7 +428,13 @@ fn remove_end_stays(edit runs: List<Run>, fixes: ProofOnly<List<Fix>>, limit: Sp
 fn Run.is_stay(self) -> Bool {
   claim result == is_one_place(self)
 
-  @fixes.all(fix => distance(@first(), fix) <= place_millimeters)
+  @stays_at(@first())
+}
+
+fn Run.stays_at(self, place: Fix) -> Bool {
+  claim result == is_around(place, @fixes)
+
+  @fixes.all(fix => distance(place, fix) <= place_millimeters)
 }
 
 // Returns the runs between the jumps that remain. A spike that's left to the chain is taken back

@@ -654,9 +654,10 @@ test "nothing is settled if a bad row could be any trip's" with scenarios {
 
 // Unknown time alone doesn't send a trip to review.
 test "a trip that's believed at one wrong place all along has no blind stretch" with scenarios {
-  path = List.filled_by(31, i => if i % 2 == 0 { (200.0 * F64(i), 0.0) } else { (3000.0, 4000.0) })
+  // Under a third of its records are right.
+  path = List.filled_by(13, i => if i % 4 == 0 { (200.0 * F64(i), 0.0) } else { (1200.0, 4000.0) })
   day: List<Text> = [rows("flicker,jakarta", path)]
-  expect_settled("", day, "flicker,jakarta,refund,346000,10500,10500,10500,335500,")
+  expect_settled("", day, "flicker,jakarta,refund,65000,10500,10500,10500,54500,")
 }
 
 // Checks all that `compare` prints.

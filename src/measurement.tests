@@ -372,7 +372,21 @@ test "just the ride is believed around a stay at a tower, whatever its spikes an
   back = stay[stay.size - 1].time.seconds() + tower_interval
   east = 3000 + rng.below(10) * (back - 300)
   after = List.filled_by(1 + 300 / interval, i => at(back + i * interval, east + 10 * i * interval))
-  expect measure(before + stay + after, 90).believed == before + after
+
+  // Spikes that could all have been ridden to can't be told from good records between two visits.
+  others = before + stay.filter(fix => fix.latitude < 0) + after
+  is_one_tower =
+    3 * others.size >= before.size + stay.size + after.size and chain.longest(others, 90) == others
+  expect measure(before + stay + after, 90).believed
+    == if is_one_tower { others } else { before + after }
+}
+
+// README.md gives this as a limit of the rule for one tower.
+test "but a spike in the stay is billed if there's time to ride there and back" {
+  ride = List.filled_by(61, i => at(20 * i, 100 * i))
+  stay = List.filled_by(21, i => at(400 + 20 * i, 3000, if i == 10 { -2000 } else { 3000 }))
+  expect measure(ride[..20] + stay + ride[41..], 90).believed
+    == ride[..20] + [stay[10]] + ride[41..]
 }
 
 // With a scatter of 170 m, a fix is within 250 m of the tower, but can be a jump from the one
