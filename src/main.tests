@@ -247,10 +247,8 @@ test "a phone that freezes in the middle of a ride is billed for catching up" wi
   expect_report(rows("frozen,jakarta", path), """
     Trip frozen in jakarta
       old fare  Rp16,000 for 6,000.0 m
-      new fare  Rp14,500 for 5,354.1 m
-      time      320s moving, 180s waiting, 100s unknown
-      -Rp1,500 for location jumps
-        -645.9 m  lines 22-25
+      new fare  Rp16,000 for 6,000.0 m
+      time      400s moving, 100s waiting, 100s unknown
     """)
 }
 
@@ -1087,6 +1085,43 @@ test "one tower between the pickup and the drop-off isn't billed" with scenarios
     region   trips  cheaper  dearer  old fares  new fares     change
     jakarta      3        3       0   Rp69,000   Rp40,500  -Rp28,500
     all          3        3       0   Rp69,000   Rp40,500  -Rp28,500
+
+    """)
+}
+
+// The 8 km ride, from a phone that freezes at record 60 and catches up at this one.
+fn frozen_until(trip: Str, caught_up: Int, turns_back: Bool = false) -> Text {
+  path = List.filled_by(181, i => {
+    if i < caught_up { return on_the_road(min(i, 60)) }
+    on_the_road(if turns_back { 2 * caught_up - i } else { i })
+  })
+
+  rows_at(trip, path)
+}
+
+test "the ride after a freeze is believed, though a longer chain would cut it" with scenarios {
+  day: List<Text> = [
+    frozen_until("frozen", 156),
+    frozen_until("frozen-then-back", 96, turns_back: true),
+  ]
+  expect_compared("", day, """
+    Trip frozen in jakarta
+      old fare  Rp21,500 for 8,006.1 m
+      new fare  Rp21,500 for 8,006.1 m
+      time      415s moving, 310s waiting, 175s unknown
+      Rp0 for standstill jitter
+        -0.0 m  lines 62-123
+
+    Trip frozen-then-back in jakarta
+      old fare  Rp21,500 for 8,006.2 m
+      new fare  Rp21,500 for 8,006.2 m
+      time      715s moving, 120s waiting, 65s unknown
+      Rp0 for standstill jitter
+        -0.0 m  lines 243-266
+
+    region   trips  cheaper  dearer  old fares  new fares  change
+    jakarta      2        0       0   Rp43,000   Rp43,000     Rp0
+    all          2        0       0   Rp43,000   Rp43,000     Rp0
 
     """)
 }
