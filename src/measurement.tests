@@ -459,6 +459,71 @@ test "one visit to a tower is never ridden to, if there are 30 seconds of record
   expect measure(before + visit + after, 90).believed == before + after
 }
 
+// The fixes of a motorcycle that never stops, and may turn any way. Its first 30 seconds are
+// straight, so that they aren't a stay.
+fn ride_on(edit rng: Rng, from: (Int, Int, Int), interval: Int, seconds: Int) -> List<Fix> {
+  (start, east_of_start, north_of_start) = from
+  var ride = List<Fix>(), east = east_of_start, north = north_of_start
+  var heading = Heading.all[rng.below(4)]
+  for second in 0..seconds + interval by interval {
+    ride.push(at(start + second, east, north))
+    if second >= 30 and rng.chance(0.2) { heading = Heading.all[rng.below(4)] }
+    step = rng.between(10, 20) * interval
+    east += step * heading.eastward
+    north += step * heading.northward
+  }
+
+  ride
+}
+
+// This many more fixes at the place of this one.
+fn frozen_at(fix: Fix, interval: Int, count: Size) -> List<Fix> {
+  List.filled_by(count, i => Fix { ..fix, time: fix.time + 1s * (interval * (i + 1)) })
+}
+
+// A ride that begins one interval after the freeze, as far off as could be ridden during it or
+// less.
+fn catching_up(edit rng: Rng, frozen: [Fix], interval: Int) -> List<Fix> {
+  last = frozen[frozen.size - 1]
+  meters = rng.between(25 * interval + 260, 24 * interval * frozen.size)
+  from = (last.time.seconds() + interval, meters, 0)
+  ride_on(edit rng, from, interval, rng.between(30, 300)).map(fix => Fix {
+    ..fix,
+    latitude: last.latitude + fix.latitude,
+    longitude: last.longitude + fix.longitude,
+  })
+}
+
+test "a freeze costs no good record, and is believed for as long as leaves time to catch up" (
+  seed: u32,
+) {
+  var rng = random.new(seed)
+  interval = each(1, 5, 20)
+  var sent = ride_on(edit rng, (0, 0, 0), interval, rng.between(30, 300))
+  var expected = copy sent
+  for _ in 0..each(1, 3) {
+    frozen = frozen_at(sent[sent.size - 1], interval, rng.between(40, 900) / interval + 1)
+    ride = catching_up(edit rng, frozen, interval)
+    sent += frozen + ride
+    expected += frozen.filter(fix => fixes.can_reach(fix, ride[0], 90)) + ride
+  }
+
+  expect measure(sent, 90).believed == expected
+}
+
+test "nor can an earlier freeze cut that ride, if the phone was hardly right between them" (
+  seed: u32,
+) {
+  var rng = random.new(seed)
+  before = ride_on(edit rng, (0, 0, 0), 5, 60)
+  first = frozen_at(before[before.size - 1], 5, rng.between(8, 180))
+  between = catching_up(edit rng, first, 5)[..2]
+  second = frozen_at(between[1], 5, rng.between(8, 180))
+  ride = catching_up(edit rng, second, 5)
+  believed = measure(before + first + between + second + ride, 90).believed
+  expect ride.all(fix => believed.has(fix))
+}
+
 // Fixes from second 0 on, all within 30 m of the origin. The phone may keep to the rim, and may
 // linger in one place before it drifts to another.
 fn drift(edit rng: Rng, seconds: Int, interval: Int) -> List<Fix> {
