@@ -4,6 +4,9 @@
 - **Should a spike during a stay at a tower be believed?** The rule for one tower can't tell it from a
   good record between two visits. So if there's time to ride there and back, and the trip has no other
   jump, it's billed as the rule says. Without that rule, step 2 of README.md would drop it.
+- **Should the ride after a freeze also outrank what comes after it?** Nothing earlier can cut it. But if
+  it ends in another jump, the longest chain decides there, as before. Otherwise two wrong records after
+  a red light could be billed in place of minutes of the real ride.
 - **May `--winding` outrank rules 1 and 4?** Its ticket names neither, so they're kept, and a few hops
   gain less than the percentage. In Jakarta, 3,000 m in a blind 150 seconds would be billed 4,200 m at
   40 percent, which is 101 km/h. It's billed 3,750 m, which is the limit of 90. The lines on `--winding`
@@ -35,6 +38,8 @@
 14. Without `--winding`, or with 0, nothing is added to my trip, and no winding is reported.
 15. If my trip's only fault is one tower, within README.md's rule, my ride is believed, and I never pay
     for a ride to the tower.
+16. If my trip's only fault is one freeze, within README.md's rule, my ride is believed. A freeze that's
+    part of a stay at the start is dropped with it (rule 7).
 
 ## Other rules
 - The regions, their tariffs and their limits are made up.
@@ -44,8 +49,9 @@
 - Every trip gets a fare. Where faults overlap, as when a phone goes from one cell tower to another, the
   chain can still take a plausible detour, or miss some real travel. Much unknown time is the sign of
   such a trip.
-- A phone that freezes in the middle of a ride is billed the straight line to where it catches up. A
-  stay that could have been ridden to during a silence is billed too.
+- A freeze is billed as the straight line to where the phone catches up. The part of it that's believed
+  is waiting, if it's long enough for a stop.
+- A stay that could have been ridden to during a silence is billed.
 - One invalid row, or a trip with rows in two regions, stops `compare` before anything is printed.
   `--region` doesn't excuse a bad or a second region, there or in `settle`.
 - Coordinates are rounded to seven places, and times are cut to microseconds. Other columns are

@@ -113,7 +113,8 @@ A hop gains less than the percentage in two cases:
    driver whose phone freezes at the very start or end loses that part.** If there are several stays
    or spikes beyond the ride, those after the last one that could have been ridden to are dropped. A
    place that was out of reach when it was first reported stays so.
-4. Of the rest, it believes the longest chain in which no hop is over the speed limit.
+4. Of the rest, it drops those that leave no time to catch up after a freeze, which is described below.
+   Then it believes the longest chain in which no hop is over the speed limit.
 5. Staying within 30 m of one spot for a minute or more is a standstill, and so is staying within
    30 m of a record for 20 seconds from it. Its time is waiting. Only the hop from its first record
    to the record after it is billed, and not the drift.
@@ -164,6 +165,19 @@ can't always tell which is the tower, so the rule has limits:
   is at wrong places for 30 seconds or more before and after a wait, the line between those is billed.
 - **A spike during a long stay at a tower is billed,** if there's time to ride there and back. It looks
   like a good record between two visits.
+
+### Freezes
+A **freeze** is a held place that the phone reaches without a jump, and leaves by one. Suppose that what
+follows, as far as the next jump, isn't a stay, and could have been ridden to from the freeze's first
+record. Then the freeze is believed up to its last record that leaves time to catch up, and its later
+ones are location jumps. So is any other record since the last such catch-up that leaves no time for it.
+The ride is then believed, even if a longer chain through the freeze would cut it.
+
+- **A freeze at the very start or end still costs the driver that part,** as step 3 says. That includes one
+  in the ride's first or last 250 m.
+- A phone that drifts while it's stuck has no held place, so the chain can still cut the ride after it.
+- A stay that step 2 or 3 drops is dropped whole, even if it ends in a held place. And if the phone jumps
+  again after the ride, the longest chain decides between the two sides of that jump.
 
 ### The exact limits of a standstill
 - A **long stop** begins with a minute or more in which no two believed records are over 60.1 m

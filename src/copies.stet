@@ -113,7 +113,7 @@ fn find(fixes: [Fix]) -> List<Fix> {
 fn place_of(fix: Fix) -> (Latitude, Longitude) { (fix.latitude, fix.longitude) }
 
 // Returns each position at which the phone reports a new place, and then the end of the fixes.
-fn bounds_of_places(fixes: [Fix]) -> List<Int> {
+pub fn bounds_of_places(fixes: [Fix]) -> List<Int> {
   claim are_bounds_of(result, fixes)
 
   var bounds: List<Int> = [0]

@@ -9,7 +9,7 @@ import ./regions { SpeedLimit }
 
 // Fixes this close are at the same place. A shorter hop that's too fast is only noise, which is
 // left to the chain.
-const place_millimeters = 250_000
+pub const place_millimeters = 250_000
 
 // Looking further back for the start of a burst of spikes would take time by the square of a trip.
 const max_burst_places = 20
@@ -19,7 +19,7 @@ const min_time_beside_visit = 30s
 
 fn is_near(from: Fix, to: Fix) -> Bool { distance(from, to) < place_millimeters }
 
-fn is_jump(from: Fix, to: Fix, limit: SpeedLimit) -> Bool {
+pub fn is_jump(from: Fix, to: Fix, limit: SpeedLimit) -> Bool {
   not is_near(from, to) and not can_reach(from, to, limit)
 }
 

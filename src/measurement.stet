@@ -5,6 +5,7 @@ import ./chain
 import ./copies
 import ./excursions
 import ./fixes { Fix, distance, is_plausible, is_within_limit, path_length }
+import ./freezes
 import ./regions { SpeedLimit }
 import ./standstill {
   Step, are_in_a_still_minute, has_plausible_shortcuts, is_at_rest, is_still_minute,
@@ -378,7 +379,7 @@ fn believe(fixes: [Fix], limit: SpeedLimit) -> List<Fix> {
   claim is_fairly_believed(result, fixes, limit)
   claim chain.is_chain_of(result, fixes, limit) and chain.is_in_order(result)
 
-  kept = excursions.remove(fixes, limit)
+  kept = freezes.remove_late(excursions.remove(fixes, limit), fixes, limit)
   prove chain.is_by_time(kept)
   prove every other: List<Fix> {
     if is_ridden(other, fixes, limit) { chain.is_chain_of(other, kept, limit) }
