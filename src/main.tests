@@ -1125,3 +1125,45 @@ test "the ride after a freeze is believed, though a longer chain would cut it" w
 
     """)
 }
+
+// A ride north at 8 m/s, with a record every 20 seconds. Record 5 is a spike to this longitude.
+fn spiked_north(trip: Str, from: Int, to: Int, spike: F64, meters_behind: F64 = 0.0) -> Text {
+  path = List.filled_by(to - from, i => {
+    meters = 160.0 * F64(from + i) - meters_behind
+    (-6.2 + meters / 111_195.0802, if from + i == 5 { spike } else { 106.8 })
+  })
+
+  rows_at(trip, path, interval: 20s, from: 20s * from)
+}
+
+test "a refund of over Rp100,000 is held, even on a trip that's in review" with scenarios {
+  (blind, paid) = ("held-and-blind", "paid-in-review")
+  day: List<Text> = [
+    spiked_north("just-paid", 0, 41, 106.9715143),
+    spiked_north("just-held", 0, 41, 106.9724189),
+    spiked_north(blind, 0, 16, 107.0057086) + spiked_north(blind, 35, 41, 0.0),
+    spiked_north(paid, -30, 16, 106.9809223)
+      + spiked_north(paid, 35, 41, 0.0, meters_behind: 2900.0),
+    rows_at("cut-short", List.filled_by(181, on_the_road)).trim_suffix("6.8000000\n"),
+  ]
+  expect_settled("", day, """
+    just-paid,jakarta,refund,117000,17000,17000,17000,100000,
+    just-held,jakarta,review,117500,17000,17000,17000,0,large refund; lines 47 to 49
+    held-and-blind,jakarta,review,137000,17000,16000,17000,0,large refund; lines 88 to 90; lines 99 to 100
+    paid-in-review,jakarta,review,127500,22000,22000,28500,99000,lines 140 to 142; lines 151 to 152
+    cut-short,jakarta,review,28328500,21000,21000,21000,0,large refund
+    """)
+}
+
+test "a freeze and a tower are reviewed, and a flicker's large refund is held" with scenarios {
+  day: List<Text> = [
+    frozen_until("frozen", 156),
+    tower_between("short-ends", 7),
+    flickering("flicker", 181, 12, [1, 3, 10, 11]),
+  ]
+  expect_settled("", day, """
+    frozen,jakarta,review,21500,21500,13000,21500,0,lines 123 to 158
+    short-ends,jakarta,review,23000,15000,11500,15000,8000,lines 189 to 310
+    flicker,jakarta,review,752000,21500,21500,21500,0,large refund
+    """)
+}
