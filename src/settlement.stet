@@ -44,11 +44,12 @@ spec fn is_decided(decision: Decision, refund: Int, bills: Bills, tolerance: Int
   }
 }
 
-// Whatever the rule is, the rider is charged no more, and nothing would have to be asked back.
+// Whatever the rule is, the rider is charged no more, nothing would have to be asked back, and no
+// file, however damaged, pays out over Rp100,000 on a trip.
 pub spec fn is_safe_to_pay(settled: Settlement) -> Bool {
   left = settled.bills.paid.rupiah - settled.refund
   settled.refund == 0
-    or (settled.refund > 0
+    or (0 < settled.refund <= 100_000
       and left >= settled.bills.new.rupiah
       and if settled.decision == :review { left >= settled.bills.high.rupiah })
 }
