@@ -40,6 +40,7 @@
     for a ride to the tower.
 16. If my trip's only fault is one freeze, within README.md's rule, my ride is believed. A freeze that's
     part of a stay at the start is dropped with it (rule 7).
+17. `settle` never refunds over Rp100,000 on one trip.
 
 ## Other rules
 - The regions, their tariffs and their limits are made up.

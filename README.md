@@ -68,6 +68,10 @@ a fare is the old fare minus that one, or 0 if that's negative.
   `--tolerance N` sets another amount. The refund is what's owed at the high fare. The note lists every
   blind stretch in time order, by the lines where its earlier and its later record first appear.
 - `refund` or `keep`: otherwise, the refund is what's owed at the new fare. It's `keep` if that's 0.
+- **A refund that would be over Rp100,000 is held,** even on a trip that's already in review. The decision
+  is `review`, the refund is 0 and the fares are unchanged. The note is `large refund`, and then every
+  blind stretch, all joined by `; `. **A smaller wrong refund can still go out,** since the old fare is
+  worked out from the file, which may be damaged.
 - `invalid`: one of the trip's rows has a bad region, time or coordinate, or a second region. The note
   gives the first such row. Any other bad input, such as a row with no trip id or too few cells, could
   belong to any trip. So it stops the run with 1, and nothing is printed.

@@ -1,5 +1,5 @@
 // Writes settlements out as CSV, for the payment system.
-import ./settlement { Lines, Outcome, Settlement }
+import ./settlement { Outcome, Settlement }
 
 const columns: List<Text> = [
   "trip", "region", "decision", "old_fare", "new_fare", "low_fare", "high_fare", "refund", "note",
@@ -59,10 +59,12 @@ fn settled_cells(settled: Settlement) -> List<Text> {
     "{bills.low.rupiah}",
     "{bills.high.rupiah}",
     "{settled.refund}",
-    note(settled.to_review),
+    note(settled),
   ]
 }
 
-fn note(stretches: [Lines]) -> Text {
-  stretches.map(stretch => "lines {stretch.earlier} to {stretch.later}").join("; ")
+fn note(settled: Settlement) -> Text {
+  var reasons = settled.to_review.map(stretch => "lines {stretch.earlier} to {stretch.later}")
+  if settled.is_held { reasons.insert(0, "large refund") }
+  reasons.join("; ")
 }

@@ -7,6 +7,10 @@ import ./regions { Region }
 import ./trips { Entry, InvalidLine, Trip }
 import ./winding { Percent }
 
+// In rupiah. What was paid is worked out from the file, so a damaged one can make a refund any
+// size.
+const max_refund = 100_000
+
 // In rupiah.
 pub type Tolerance = Int where 0 <= it
 
@@ -27,6 +31,7 @@ pub data Settlement {
   bills: Bills,
   decision: Decision,
   refund: Int,
+  is_held: Bool,           // the refund would have been too large to pay without review
   to_review: List<Lines>,  // every blind stretch, if the trip is in review
 }
 
@@ -34,14 +39,24 @@ pub type Outcome = settled(Settlement) | invalid(id: Text, first_bad: InvalidLin
 
 spec fn overpaid(bills: Bills, fare: Int) -> Int { max(bills.paid.rupiah - fare, 0) }
 
-spec fn is_decided(decision: Decision, refund: Int, bills: Bills, tolerance: Int) -> Bool {
+spec fn is_decided(
+  decision: Decision,
+  refund: Int,
+  is_held: Bool,
+  bills: Bills,
+  tolerance: Int,
+) -> Bool {
   at_new = overpaid(bills, bills.new.rupiah)
   (at_low, at_high) = (overpaid(bills, bills.low.rupiah), overpaid(bills, bills.high.rupiah))
-  if (at_low - at_new).abs() > tolerance or (at_high - at_new).abs() > tolerance {
-    decision == :review and refund == at_high
-  } else {
-    refund == at_new and decision == if refund > 0 { Decision.refund } else { Decision.keep }
-  }
+  is_in_doubt = (at_low - at_new).abs() > tolerance or (at_high - at_new).abs() > tolerance
+  due = if is_in_doubt { at_high } else { at_new }
+  is_held == (due > 100_000)
+    and refund == (if is_held { 0 } else { due })
+    and if is_in_doubt or is_held {
+      decision == :review
+    } else {
+      decision == if refund > 0 { Decision.refund } else { Decision.keep }
+    }
 }
 
 // Whatever the rule is, the rider is charged no more, nothing would have to be asked back, and no
@@ -76,7 +91,7 @@ spec fn is_settlement_of(settled: Settlement, trip: Trip, terms: Terms) -> Bool 
     and comparison.is_priced(bills.low, trip.region)
     and comparison.is_priced(bills.new, trip.region)
     and comparison.is_priced(bills.high, trip.region)
-    and is_decided(settled.decision, settled.refund, bills, terms.tolerance)
+    and is_decided(settled.decision, settled.refund, settled.is_held, bills, terms.tolerance)
 }
 
 spec fn is_outcome_of(outcome: Outcome, entry: Entry, region: Region?, terms: Terms) -> Bool {
@@ -128,19 +143,21 @@ pub fn settle(trip: Trip, terms: Terms) -> Settlement {
     high: comparison.bill(trip.region, distances.high),
   }
 
-  (decision, refund) = decide(bills, terms.tolerance)
+  (decision, refund, is_held) = decide(bills, terms.tolerance)
   to_review = if decision == :review { lines_of(stretches, trip) } else { List<Lines>() }
-  Settlement { id: trip.id, region: trip.region, bills, decision, refund, to_review }
+  Settlement { id: trip.id, region: trip.region, bills, decision, refund, is_held, to_review }
 }
 
-// Returns the decision, and the rupiah to refund now.
-fn decide(bills: Bills, tolerance: Tolerance) -> (Decision, Int) {
-  claim is_decided(result.0, result.1, bills, tolerance)
+// Returns the decision, the rupiah to refund now, and whether a larger refund is held.
+fn decide(bills: Bills, tolerance: Tolerance) -> (Decision, Int, Bool) {
+  claim is_decided(result.0, result.1, result.2, bills, tolerance)
 
   (most, owed, least) =
     (bills.owed_at(bills.low), bills.owed_at(bills.new), bills.owed_at(bills.high))
-  if most - owed > tolerance or owed - least > tolerance { return (:review, least) }
-  (if owed > 0 { :refund } else { :keep }, owed)
+  is_in_doubt = most - owed > tolerance or owed - least > tolerance
+  refund = if is_in_doubt { least } else { owed }
+  if refund > max_refund { return (:review, 0, true) }
+  (if is_in_doubt { :review } else if refund > 0 { :refund } else { :keep }, refund, false)
 }
 
 fn Bills.owed_at(self, bill: Bill) -> Int { max(@paid.rupiah - bill.rupiah, 0) }

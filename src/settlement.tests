@@ -4,10 +4,11 @@ import ./fixes { Fix }
 import ./helpers { Spot, at, records_of }
 
 fn decision_at(paid: Int, low: Int, new: Int, high: Int, tolerance: Int = 2000) -> (Decision, Int) {
-  decide(
+  (decision, refund, _) = decide(
     Bills { paid: costing(paid), low: costing(low), new: costing(new), high: costing(high) },
     tolerance,
   )
+  (decision, refund)
 }
 
 fn costing(rupiah: Int) -> Bill { Bill { millimeters: 0, rupiah } }
@@ -31,6 +32,13 @@ test "a doubt about the fare only counts as far as it changes what's owed" {
   expect decision_at(18_500, 16_000, 16_000, 90_000) == (:review, 0)
   expect decision_at(12_500, 10_500, 16_000, 16_000) == (:keep, 0)
   expect decision_at(13_000, 10_500, 16_000, 16_000) == (:review, 0)
+}
+
+test "it's the refund that would be paid that mustn't be over Rp100,000, whatever the tolerance" {
+  expect decision_at(116_000, 16_000, 16_000, 16_000) == (:refund, 100_000)
+  expect decision_at(116_001, 16_000, 16_000, 16_000, tolerance: each(0, 1_000_000)) == (:review, 0)
+  expect decision_at(120_000, 16_000, 16_000, 20_000) == (:review, 100_000)
+  expect decision_at(120_001, 16_000, 16_000, 20_000) == (:review, 0)
 }
 
 const usual_terms = Terms { pace: 25, tolerance: 2000 }
@@ -59,7 +67,7 @@ test "a trip has compare's fares, and its refund leaves the driver at least the 
 
   floor = if settled.decision == :review { settled.bills.high } else { settled.bills.new }
   expect 0 <= settled.refund <= max(compared.old_bill.rupiah - floor.rupiah, 0)
-  expect settled.to_review.is_empty() == (settled.decision != :review)
+  expect (settled.to_review.is_empty() and not settled.is_held) == (settled.decision != :review)
 }
 
 test "repeats, copies and the order of records never change the low and high fares" (

@@ -76,7 +76,7 @@ awk 'BEGIN {
 "$PROGRAM" settle blind.csv > blind
 
 # It's billed 864 km. Half of that is blind, and would be 300 km in its 12 hours at 25 km/h.
-grep -q '^blind,jakarta,review,[0-9]*,2290000,1940000,2290000,[0-9]*,lines 3 to 5; ' blind
+grep -q '^blind,jakarta,review,[0-9]*,2290000,1940000,2290000,0,large refund; lines 3 to 5; ' blind
 test "$(grep -o 'lines [0-9]* to [0-9]*' blind | wc -l)" -eq 1080
 
 # Each of those hops is 400 m, so a quarter more is 108 km, and its 12 blind hours are billed 540 km.
