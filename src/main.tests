@@ -1167,3 +1167,35 @@ test "a freeze and a tower are reviewed, and a flicker's large refund is held" w
     flicker,jakarta,review,752000,21500,21500,21500,0,large refund
     """)
 }
+
+// Two long hops north, and then 90 seconds of standing.
+fn stopped(trip: Str) -> Text {
+  rows_at(trip, [(-6.23, 106.8), (-6.215, 106.8)], interval: 100s)
+    + rows_at(trip, List.filled(10, (-6.2, 106.8)), interval: 10s, from: 200s)
+}
+
+test "one more second of standing, with drift that isn't believed, adds no winding" with scenarios {
+  day: List<Text> = [
+    stopped("stands") + rows_at("stands", [(-6.185, 106.8)], from: 390s),
+    stopped("stands-longer"),
+    rows_at("stands-longer", [(-6.20025, 106.8), (-6.185, 106.8)], interval: 100s, from: 291s),
+  ]
+  expect_compared("--winding 25", day, """
+    Trip stands in jakarta
+      old fare  Rp13,500 for 5,003.8 m
+      new fare  Rp13,500 for 5,003.8 m
+      time      0s moving, 90s waiting, 300s unknown
+
+    Trip stands-longer in jakarta
+      old fare  Rp13,500 for 5,059.4 m
+      new fare  Rp13,500 for 5,003.8 m
+      time      0s moving, 90s waiting, 301s unknown
+      Rp0 for location jumps
+        -55.6 m  line 27
+
+    region   trips  cheaper  dearer  old fares  new fares  change
+    jakarta      2        0       0   Rp27,000   Rp27,000     Rp0
+    all          2        0       0   Rp27,000   Rp27,000     Rp0
+
+    """)
+}
