@@ -122,6 +122,9 @@ test "a hop gains nothing if only drift after a stop's first minute made it blin
 
 type Drift = Int where -30 <= it <= 30
 
+// In seconds. Drift can be over the speed limit in one or two.
+type Pause = Int where 1 <= it <= 3
+
 fn gained(sent: [Fix], percent: Percent) -> Int {
   allow(measurement.measure(sent, 90), 90, percent).gains.sum(gain => gain.millimeters)
 }
@@ -137,6 +140,31 @@ test "standing longer never adds to a hop's gain" (
   long = brief + longer.map(meters => Int(meters))
   expect gained(from_a_stop(long, 150, east), percent)
     <= gained(from_a_stop(brief, 150, east), percent)
+}
+
+// The trip so far, then a silence that may have a spike in it, and a ride from `east`.
+fn leaving(stop: [Fix], silence: Int, east: Int, has_spike: Bool = false) -> List<Fix> {
+  left = stop[stop.size - 1].time.seconds()
+  spike = List.filled(if has_spike { 1 } else { 0 }, at(left + 15, 0, 90_000))
+  stop + spike + ride(left + silence, east)
+}
+
+test "nor does any one more record of it, whether or not its drift is believed" (
+  minute: [Drift; 6],
+  longer: [(Pause, Drift); 8],
+  percent: Percent,
+  has_spike: Bool,
+) {
+  // These are on each side of the limits for a blind stretch, with hops that are barely blind, and
+  // that the speed limit holds back.
+  silence = each(30, 31, 100, 120, 121, 150)
+  east = 900 + each(240, 270, 20 * silence, 25 * silence - 31)
+  var stop = ride(0, 0) + List.filled_by(6, i => at(100 + 10 * i, 900 + minute[i]))
+  for (pause, drift) in longer {
+    brief = leaving(stop, silence, east, has_spike)
+    stop.push(at(stop[stop.size - 1].time.seconds() + pause, 900 + drift))
+    expect gained(leaving(stop, silence, east, has_spike), percent) <= gained(brief, percent)
+  }
 }
 
 test "nor does it if a crawl into the stop leaves the hop to begin in its drift" {
