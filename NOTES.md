@@ -7,10 +7,8 @@
 - **Should the ride after a freeze also outrank what comes after it?** Nothing earlier can cut it. But if
   it ends in another jump, the longest chain decides there, as before. Otherwise two wrong records after
   a red light could be billed in place of minutes of the real ride.
-- **May `--winding` outrank rules 1 and 4?** Its ticket names neither, so they're kept, and a few hops
-  gain less than the percentage. In Jakarta, 3,000 m in a blind 150 seconds would be billed 4,200 m at
-  40 percent, which is 101 km/h. It's billed 3,750 m, which is the limit of 90. The lines on `--winding`
-  below give each such case.
+- **Is a freeze standing, for `--winding`?** Its late records are taken not to be, since the motorcycle
+  must have left by then. So the hop across a freeze gains, as it would across a silence.
 
 ## Rules that must always hold
 1. I'm never billed for a hop that's faster than my region's speed limit.
@@ -41,6 +39,8 @@
 16. If my trip's only fault is one freeze, within README.md's rule, my ride is believed. A freeze that's
     part of a stay at the start is dropped with it (rule 7).
 17. `settle` never refunds over Rp100,000 on one trip.
+18. Standing past a stop's first minute never raises what `--winding` adds. README.md says what counts as
+    standing, and rule 4's exception for a crawl applies. `--winding` outranks neither rule 1 nor rule 4.
 
 ## Other rules
 - The regions, their tariffs and their limits are made up.
@@ -79,9 +79,7 @@
   millimeter. That's the whole hop, even if it begins earlier in a stop. `settle` counts what's added as
   part of the stretch's billed distance.
 - `--winding` adds no more to a hop than brings it to the speed limit (rule 1).
-- Standing past a stop's first minute never raises what `--winding` adds (rule 4). That time doesn't
-  count toward the hop's time at the limit. And nothing is added if the phone was then under 250 m from
-  the hop's end, since only later drift made the stretch blind.
+- Drift that isn't believed still makes a stretch blind for `settle`, though it adds no winding.
 - Unknown time alone doesn't send a trip to review, since a sound phone that reports once a minute has
   nothing but unknown time.
 - A blind stretch has no longest time. So a record with the wrong date can give a trip a huge high fare,

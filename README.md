@@ -98,10 +98,19 @@ A hop gains less than the percentage in two cases:
 
 - **It gains no more than brings it to the region's speed limit.**
 - **Standing past a stop's first minute doesn't raise what the hop out of it gains.** That time doesn't
-  count toward the hop's time at the limit. And it gains nothing if a record from that time is under
-  250 m from its end, since only later drift made the stretch blind. The minute runs from when the phone
-  came to stay within 60.1 m of the hop's first record. Standing while the phone is silent, or only
-  sends copies, can't be seen, and is part of the stretch.
+  count toward the hop's time at the limit, and drift that's too fast to be believed is standing too. The
+  hop gains nothing if it isn't blind from the stop's last record. Nor does it if a record from that time
+  is under 250 m from its end, or if it would have been a jump had the stop ended at an earlier one.
+
+The minute runs from when the phone came to stay within 60.1 m of the hop's first record, and has to end
+at a believed record. Drift is within 60.1 m of that record, or of the last believed one. So:
+
+- Standing while the phone is silent, or only sends copies, can't be seen, and is part of the stretch.
+- Nor are a freeze's late records standing. If the stop's last record leaves no time to ride on from
+  anywhere in it, the hop gains as if the phone had been silent after its last believed one. So drift
+  can still change the gain where it decides whether the hop out of the stop is a jump.
+- After a crawl, drift can move where the hop begins, as described under standstills. Its gain follows
+  its length.
 
 ## How a trip is measured
 1. Its records are sorted by time, and repeats are dropped. So are copies, which are described below.

@@ -140,7 +140,7 @@ fn find(originals: [Fix], believed: [Fix], billed: [Hop]) -> List<Stretch> {
 
 fn is_long(from: Fix, to: Fix) -> Bool { to.time - from.time > max_seen_time }
 
-fn hides_a_ride(from: Fix, to: Fix, originals: [Fix]) -> Bool {
+pub fn hides_a_ride(from: Fix, to: Fix, originals: [Fix]) -> Bool {
   proved require is_ascending(originals)
   claim result == is_blind_hop(from, to, originals)
 

@@ -302,6 +302,9 @@ fn last_within(chain: [Fix], center: Size, millimeters: Int) -> Size {
   last
 }
 
+// The two could be drift around one spot.
+pub fn is_drift(from: Fix, to: Fix) -> Bool { distance(from, to) <= spread_millimeters }
+
 // When a stop that chain[at] is in could have begun, which is as soon as the phone stayed within
 // drift of that fix. The fixes after it make no difference.
 pub fn arrival(chain: [Fix], at: Size) -> Moment {

@@ -3,10 +3,11 @@ part proofs/winding
 
 import ./blind { Distances, Pace, Stretch, is_across, microseconds }
 import ./chain
-import ./fixes { Fix, distance, is_within_limit }
+import ./excursions { is_ascending }
+import ./fixes { Fix, can_reach, distance, is_within_limit }
 import ./measurement { Hop, Measurement }
 import ./regions { SpeedLimit }
-import ./standstill { min_long_stop }
+import ./standstill { is_drift, min_long_stop }
 
 // How much longer than the straight line a road is guessed to be.
 pub type Percent = Int where 0 <= it <= 100
@@ -63,22 +64,23 @@ spec fn are_in_sequence(gains: [Gain]) -> Bool {
 spec fn are_gains_of(
   gains: [Gain],
   found: [Stretch],
+  originals: [Fix],
   believed: [Fix],
   billed: [Hop],
   limit: SpeedLimit,
   percent: Int,
 ) -> Bool {
   (every hop in billed {
-    added = gain_of(hop, found, believed, limit, percent)
+    added = gain_of(hop, found, originals, believed, limit, percent)
     is_share(added, min(length(hop) * percent / 100, spare(hop, limit)), hop, found, believed)
       and (added == 0 or any gain in gains { gain.hop == hop })
   })
     and (every gain in gains {
       billed.has(gain.hop)
         and gain.millimeters > 0
-        and gain.millimeters == gain_of(gain.hop, found, believed, limit, percent)
+        and gain.millimeters == gain_of(gain.hop, found, originals, believed, limit, percent)
     })
-    and total(gains) == billed.sum(hop => gain_of(hop, found, believed, limit, percent))
+    and total(gains) == billed.sum(hop => gain_of(hop, found, originals, believed, limit, percent))
 }
 
 pub fn allow(measured: Measurement, limit: SpeedLimit, percent: Percent) -> Allowance {
@@ -87,6 +89,7 @@ pub fn allow(measured: Measurement, limit: SpeedLimit, percent: Percent) -> Allo
   claim are_gains_of(
     result.gains,
     blind.stretches(measured),
+    measured.originals,
     measured.believed,
     measured.billed,
     limit,
@@ -111,28 +114,37 @@ pub fn allow(measured: Measurement, limit: SpeedLimit, percent: Percent) -> Allo
     return Allowance { gains: [], millimeters: measured.millimeters }
   }
 
-  gains = gains_of(blind.stretches(measured), measured.believed, measured.billed, limit, percent)
+  gains = gains_of(
+    blind.stretches(measured),
+    measured.originals,
+    measured.believed,
+    measured.billed,
+    limit,
+    percent,
+  )
   Allowance { gains, millimeters: measured.millimeters + gains.sum(gain => gain.millimeters) }
 }
 
 // This sees nothing of the repeats and the copies, so they can't change what it adds.
 fn gains_of(
   found: [Stretch],
+  originals: [Fix],
   believed: [Fix],
   billed: [Hop],
   limit: SpeedLimit,
   percent: Percent,
 ) -> List<Gain> {
   proved require blind.are_in_order(billed) and are_in_order(found) and chain.is_in_order(believed)
-  proved require every hop in billed { believed.has(hop.from) }
-  claim are_gains_of(result, found, believed, billed, limit, percent) and are_in_sequence(result)
+  proved require is_ascending(originals) and every hop in billed { believed.has(hop.from) }
+  claim are_gains_of(result, found, originals, believed, billed, limit, percent)
+    and are_in_sequence(result)
 
   var gains = List<Gain>()
   for at, hop in billed {
-    invariant are_gains_of(gains, found, believed, billed[..at], limit, percent)
+    invariant are_gains_of(gains, found, originals, believed, billed[..at], limit, percent)
     invariant are_in_sequence(gains)
 
-    added = added_to(hop, found, believed, limit, percent)
+    added = added_to(hop, found, originals, believed, limit, percent)
     if added > 0 { gains.push(Gain { hop, millimeters: added }) }
   }
 
@@ -142,54 +154,96 @@ fn gains_of(
 fn added_to(
   hop: Hop,
   found: [Stretch],
+  originals: [Fix],
   believed: [Fix],
   limit: SpeedLimit,
   percent: Percent,
 ) -> Int {
-  proved require can_have_room(hop, found, believed)
-  claim result == gain_of(hop, found, believed, limit, percent)
+  proved require can_have_room(hop, found, originals, believed)
+  claim result == gain_of(hop, found, originals, believed, limit, percent)
   claim is_share(result, min(length(hop) * percent / 100, spare(hop, limit)), hop, found, believed)
 
-  room = room_in(hop, found, believed, limit)
+  room = room_in(hop, found, originals, believed, limit)
   if room == 0 { 0 } else { min(distance(hop.from, hop.to) * percent / 100, room) }
 }
 
 // The most that a hop can gain, whatever the percentage.
-fn room_in(hop: Hop, found: [Stretch], believed: [Fix], limit: SpeedLimit) -> Int {
-  proved require can_have_room(hop, found, believed)
+fn room_in(
+  hop: Hop,
+  found: [Stretch],
+  originals: [Fix],
+  believed: [Fix],
+  limit: SpeedLimit,
+) -> Int {
+  proved require can_have_room(hop, found, originals, believed)
   claim is_share(result, spare(hop, limit), hop, found, believed)
 
   stretch = stretch_in(hop, found) else return 0
-  stood = standing_before(stretch, hop, believed)
-
-  // If the stop had ended at that fix, the stretch wouldn't be blind.
-  if stood.fixes.any(fix => distance(fix, hop.to) < blind.min_hop_millimeters) { return 0 }
+  var time = hop.to.time - hop.from.time
+  if standing_before(stretch, hop, originals, believed) is some(stood) {
+    if could_have_gained_nothing(stood, stretch.to, originals, limit) { return 0 }
+    left = if stood.is_frozen(stretch.to, limit) { stretch.from } else { stood.last }
+    time -= left.time - max(stood.since, hop.from.time)
+  }
 
   // No hop is billed as faster than the speed limit.
-  at_the_limit = blind.ridden_in(hop.to.time - hop.from.time - stood.time, limit)
-  max(at_the_limit - distance(hop.from, hop.to), 0)
+  max(blind.ridden_in(time, limit) - distance(hop.from, hop.to), 0)
 }
 
 // A stop from the end of its first minute on. It mustn't raise the gain of the hop out of it.
 data Standing {
-  fixes: [Fix],
-  time: Duration,  // how much of it is in the hop
+  since: Moment,
+  fixes: List<Fix>,  // with the drift that was too fast to be believed
+  last: Fix,
 }
 
-// It's empty unless the stretch begins at the end of such a stop.
-fn standing_before(stretch: Stretch, hop: Hop, believed: [Fix]) -> Standing {
+// The ride from this fix to `next` is within the limit, if it begins only as the standing ends.
+fn Standing.can_leave_from(self, fix: Fix, next: Fix, limit: SpeedLimit) -> Bool {
+  can_reach(Fix { ..fix, time: @last.time }, next, limit)
+}
+
+// The motorcycle must have left while the phone still showed it here, so that wasn't standing.
+fn Standing.is_frozen(self, next: Fix, limit: SpeedLimit) -> Bool {
+  not @fixes.any(fix => @can_leave_from(fix, next, limit))
+}
+
+// If the stop had ended at one of its fixes, the hop out of it wouldn't be blind, or would be a
+// jump.
+fn could_have_gained_nothing(
+  stood: Standing,
+  next: Fix,
+  originals: [Fix],
+  limit: SpeedLimit,
+) -> Bool {
+  proved require is_ascending(originals)
+
+  if stood.fixes.any(fix => distance(fix, next) < blind.min_hop_millimeters) { return true }
+  if stood.is_frozen(next, limit) { return false }
+  not blind.hides_a_ride(stood.last, next, originals)
+    or stood.fixes.any(fix => fix < stood.last and not stood.can_leave_from(fix, next, limit))
+}
+
+// It's none unless the stretch begins in such a stop.
+fn standing_before(stretch: Stretch, hop: Hop, originals: [Fix], believed: [Fix]) -> Standing? {
   proved require chain.is_in_order(believed) and believed.has(hop.from)
   proved require hop.from.time <= stretch.from.time
-  claim result.time >= 0s
-  claim (result.fixes.is_empty() and result.time == 0s)
-    or has_stood_a_minute(hop, stretch, believed)
+  claim if result is some(stood) {
+    stood.since <= stretch.from.time <= stood.last.time
+      and has_stood_a_minute(hop, stretch, believed)
+  }
 
   before = believed[..believed.partition_point(fix => fix.time <= stretch.from.time)]
-  arrived = standstill.arrival(before, before.partition_point(fix => fix < hop.from))
-  past_a_minute = max(stretch.from.time - arrived - min_long_stop, 0s)
+  since = standstill.arrival(before, before.partition_point(fix => fix < hop.from)) + min_long_stop
+  seen = before[before.partition_point(fix => fix.time < since)..]
+  settled = try seen.first()
+  sent = originals[..originals.partition_point(fix => fix < stretch.to)]
+  drift = sent[sent.partition_point(fix => fix.time < since)..].filter(
+    fix => is_drift(settled, fix) or is_drift(stretch.from, fix)
+  )
   Standing {
-    fixes: before[before.partition_point(fix => fix.time - arrived < min_long_stop)..],
-    time: min(past_a_minute, stretch.from.time - hop.from.time),
+    since,
+    fixes: seen + drift,
+    last: drift.last_where(fix => fix > stretch.from) else stretch.from,
   }
 }
 
@@ -347,6 +401,7 @@ pub proof fn trips_keep_to_the_limit(sent: [Fix], limit: SpeedLimit, percent: Pe
     if distance_of(measured, limit, percent) is not none and not measured.billed.is_empty() {
       hops_keep_to_the_limit(
         blind.stretches(measured),
+        measured.originals,
         measured.believed,
         measured.billed,
         limit,

@@ -64,13 +64,30 @@ fn plain_gain(hop: Hop, measured: Measurement, limit: SpeedLimit, percent: Perce
     arrived = fix
   }
 
-  late = measured.believed.filter(fix => arrived.time + 60s <= fix.time <= stretch.from.time)
-  if late.any(fix => distance(fix, hop.to) < 250_000) { return 0 }
+  var left = stretch.from
+  seen = measured.believed.filter(fix => arrived.time + 60s <= fix.time <= stretch.from.time)
+  if seen is [settled, ..] {
+    late = measured.originals.filter(fix => {
+      is_near = min(distance(settled, fix), distance(stretch.from, fix)) <= 60_100
+      arrived.time + 60s <= fix.time and fix < hop.to and (is_near or seen.has(fix))
+    })
+
+    if late.any(fix => distance(fix, hop.to) < 250_000) { return 0 }
+    last = late[late.size - 1]
+    silence = (hop.to.time - last.time).seconds()
+    too_far = late.filter(fix => distance(fix, hop.to) * 3600 > silence * Int(limit) * 1_000_000)
+    if too_far != late {
+      left = last
+      is_faulty = measured.originals.any(fix => last < fix and fix < hop.to)
+      if silence <= (if is_faulty { 30 } else { 120 }) { return 0 }
+      if too_far.any(fix => fix != last) { return 0 }
+    }
+  }
 
   line = distance(hop.from, hop.to)
   seconds = List
     .filled_by((hop.to.time - hop.from.time).seconds(), i => hop.from.time + 1s * i)
-    .count(time => time < arrived.time + 60s or time >= stretch.from.time)
+    .count(time => time < arrived.time + 60s or time >= left.time)
   min(line * (100 + percent) / 100, seconds * Int(limit) * 1_000_000 / 3600) - line
 }
 
@@ -174,4 +191,27 @@ test "nor does it if a crawl into the stop leaves the hop to begin in its drift"
   standing = List.filled_by(stop.size, i => at(90 + 10 * i, stop[i]))
   left = 80 + 10 * stop.size
   expect gains_in(crawl + standing + ride(left + 150, 3025), 100) == [(150, left + 150, 750)]
+}
+
+// 900 m of riding, and then a stop whose first minute ends at second 150.
+fn minute_at_a_stop() -> List<Fix> { ride(0, 0) + List.filled_by(6, i => at(100 + 10 * i, 900)) }
+
+test "drift that isn't believed counts as standing, and any other record still makes a hop blind" {
+  (drifted, strayed) = (at(151, 840), at(151, 839))
+  expect gains_in(leaving(minute_at_a_stop() + [drifted], 120, 1900), 100) == []
+  expect gains_in(leaving(minute_at_a_stop() + [strayed], 120, 1900), 100) == [(90, 271, 1000)]
+  expect gains_in(leaving(minute_at_a_stop() + [drifted], 150, 3900), 100) == [(90, 301, 2250)]
+}
+
+test "a hop gains nothing if an earlier end to the stop would have made it a jump" {
+  // At 90 km/h, these 150 seconds are 3,750 m.
+  expect gains_in(leaving(minute_at_a_stop() + [at(160, 895), at(170, 900)], 150, 4640), 100)
+    == [(90, 320, 1510)]
+  expect gains_in(leaving(minute_at_a_stop() + [at(160, 885), at(170, 900)], 150, 4640), 100) == []
+}
+
+test "a freeze's late records aren't standing, so the hop across them gains" {
+  frozen = ride(0, 0) + List.filled_by(47, i => at(100 + 10 * i, 900))
+  expect gains_in(leaving(frozen, 10, 4890), 25) == [(90, 570, 998)]
+  expect gains_in(leaving(frozen, 10, 4890), 100) == [(90, 570, 1510)]
 }

@@ -10,23 +10,29 @@ spec fn are_in_order(found: [Stretch]) -> Bool {
 spec fn gain_of(
   hop: Hop,
   found: [Stretch],
+  originals: [Fix],
   believed: [Fix],
   limit: SpeedLimit,
   percent: Int,
 ) -> Int {
-  if can_have_room(hop, found, believed) and room_in(hop, found, believed, limit) returns _ {
-    min(length(hop) * percent / 100, room_in(hop, found, believed, limit))
+  if can_have_room(hop, found, originals, believed)
+      and room_in(hop, found, originals, believed, limit) returns _ {
+    min(length(hop) * percent / 100, room_in(hop, found, originals, believed, limit))
   } else {
     0
   }
 }
 
-spec fn can_have_room(hop: Hop, found: [Stretch], believed: [Fix]) -> Bool {
-  are_in_order(found) and chain.is_in_order(believed) and believed.has(hop.from)
+spec fn can_have_room(hop: Hop, found: [Stretch], originals: [Fix], believed: [Fix]) -> Bool {
+  are_in_order(found)
+    and is_ascending(originals)
+    and chain.is_in_order(believed)
+    and believed.has(hop.from)
 }
 
 proof fn hops_keep_to_the_limit(
   found: [Stretch],
+  originals: [Fix],
   believed: [Fix],
   billed: [Hop],
   limit: SpeedLimit,
@@ -35,7 +41,7 @@ proof fn hops_keep_to_the_limit(
   require not billed.is_empty(), blind.are_in_order(billed)
   require every hop in billed {
     is_within_limit(
-      length(hop) + gain_of(hop, found, believed, limit, percent),
+      length(hop) + gain_of(hop, found, originals, believed, limit, percent),
       microseconds(hop.from, hop.to),
       limit,
     )
@@ -43,12 +49,12 @@ proof fn hops_keep_to_the_limit(
 
   claim is_within_limit(
     measurement.total_length(billed)
-      + billed.sum(hop => gain_of(hop, found, believed, limit, percent)),
+      + billed.sum(hop => gain_of(hop, found, originals, believed, limit, percent)),
     microseconds(billed[0].from, billed[billed.size - 1].to),
     limit,
   )
 
   if billed.size > 1 {
-    hops_keep_to_the_limit(found, believed, billed[..billed.size - 1], limit, percent)
+    hops_keep_to_the_limit(found, originals, believed, billed[..billed.size - 1], limit, percent)
   }
 }
