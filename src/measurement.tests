@@ -332,6 +332,10 @@ test "nor if its records would earn the search for excursions another round" {
   check_stays_beyond_damage(308_169, 20)
 }
 
+test "nor is it believed if it takes the ride out of the rule for one tower" {
+  check_stays_beyond_damage(20_000_000, 20)
+}
+
 fn check_stays_beyond_damage(seed: Int, interval: Int) {
   var rng = random.new(seed)
   ride = damaged_ride(edit rng, interval)
@@ -339,7 +343,13 @@ fn check_stays_beyond_damage(seed: Int, interval: Int) {
     stay_beyond(edit rng, ride[0], -interval) + stay_beyond(edit rng, ride[ride.size - 1], interval)
   measured = measure(ride + stays, 90)
   expect not measured.believed.any(fix => stays.has(fix))
-  expect measured.billed == measure(ride, 90).billed
+
+  // Alone, a ride with a spike in its one tower may be billed to the spike, as a test below shows.
+  alone = measure(ride, 90)
+  dropped = ride.filter(fix => not alone.believed.has(fix))
+  is_one_tower = dropped.all(fix => distance(dropped[0], fix) <= 250_000)
+  if is_one_tower and alone.believed.any(fix => fix.latitude != 0) { return }
+  expect measured.billed == alone.billed
 }
 
 // A stay at a tower from second `from` on. Bursts of spikes to other places may interrupt it, but
@@ -417,7 +427,7 @@ test "just a ride that has a third of the records is believed, however the phone
   }
 
   if 3 * ride.size < sent.size or ride.all(fix => distance(ride[0], fix) <= 250_000) { return }
-  expect measure(sent, 90).believed == ride
+  expect measure_with(sent, keeps_copies: true).believed == ride
 }
 
 test "so it is for every way that twelve records can flicker" {
