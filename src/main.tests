@@ -1110,14 +1110,14 @@ test "the ride after a freeze is believed, though a longer chain would cut it" w
       new fare  Rp21,500 for 8,006.1 m
       time      415s moving, 310s waiting, 175s unknown
       Rp0 for standstill jitter
-        -0.0 m  lines 62-123
+        0.0 m  lines 62-123
 
     Trip frozen-then-back in jakarta
       old fare  Rp21,500 for 8,006.2 m
       new fare  Rp21,500 for 8,006.2 m
       time      715s moving, 120s waiting, 65s unknown
       Rp0 for standstill jitter
-        -0.0 m  lines 243-266
+        0.0 m  lines 243-266
 
     region   trips  cheaper  dearer  old fares  new fares  change
     jakarta      2        0       0   Rp43,000   Rp43,000     Rp0
@@ -1196,6 +1196,22 @@ test "one more second of standing, with drift that isn't believed, adds no windi
     region   trips  cheaper  dearer  old fares  new fares  change
     jakarta      2        0       0   Rp27,000   Rp27,000     Rp0
     all          2        0       0   Rp27,000   Rp27,000     Rp0
+
+    """)
+}
+
+test "a change that rounds to nothing is listed without a sign" with scenarios {
+  expect_compared("", [frozen_until("caught-up", 147)], """
+    Trip caught-up in jakarta
+      old fare  Rp21,500 for 8,006.1 m
+      new fare  Rp21,500 for 8,006.1 m
+      time      460s moving, 285s waiting, 155s unknown
+      Rp0 for standstill jitter
+        0.0 m  lines 62-118
+
+    region   trips  cheaper  dearer  old fares  new fares  change
+    jakarta      1        0       0   Rp21,500   Rp21,500     Rp0
+    all          1        0       0   Rp21,500   Rp21,500     Rp0
 
     """)
 }
