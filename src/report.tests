@@ -13,3 +13,13 @@ test meters {
   50      => "0.1 m"
   999_950 => "1,000.0 m"
 }
+
+test "a change has a sign just if it's printed as more than nothing" (large: i32) {
+  for amount in [Int(large)] + List.filled_by(301, i => i - 150) {
+    for shown in [signed(amount, meters), signed(amount, rupiah)] {
+      is_something = shown.bytes.any(byte => byte is '1'..='9')
+      expect shown.starts_with("-") == (is_something and amount < 0)
+      expect shown.starts_with("+") == (is_something and amount > 0)
+    }
+  }
+}
