@@ -74,7 +74,8 @@
 - Jitter while moving, or in a stop of under 20 seconds, is billed as it was before.
 - Causes are priced in this order: repeats and copies, jumps, late records, jitter, long gaps, winding
   roads. Each gets what it changes after those before it, which is Rp0 while the trip is at the base fare.
-- Records that changed no distance aren't listed.
+- Records that changed no distance aren't listed. A change that rounds to nothing is, as `0.0 m` with no
+  sign.
 - `--winding N` bills each billed hop across a blind stretch N percent longer, rounded down to a
   millimeter. That's the whole hop, even if it begins earlier in a stop. `settle` counts what's added as
   part of the stretch's billed distance.

@@ -171,7 +171,9 @@ fn meters(millimeters: Int) -> Text {
   "{(tenths / 10).with_commas()}.{tenths % 10} m"
 }
 
+// An amount that's rounded to nothing has no sign.
 fn signed(amount: Int, format: fn(Int) -> Text) -> Text {
-  sign = if amount < 0 { "-" } else if amount > 0 { "+" } else { "" }
-  sign + format(amount.abs())
+  size = format(amount.abs())
+  sign = if size == format(0) { "" } else if amount < 0 { "-" } else { "+" }
+  sign + size
 }
