@@ -19,14 +19,14 @@ spec fn is_same_place(one: Fix, other: Fix) -> Bool {
 }
 
 // fixes[start..end] is all the fixes in a row that are at one place.
-spec fn is_place(fixes: [Fix], start: Int, end: Int) -> Bool {
+pub spec fn is_place(fixes: [Fix], start: Int, end: Int) -> Bool {
   0 <= start < end <= fixes.size
     and (every at in start..end { is_same_place(fixes[start], fixes[at]) })
     and (start == 0 or not is_same_place(fixes[start - 1], fixes[start]))
     and (end == fixes.size or not is_same_place(fixes[end - 1], fixes[end]))
 }
 
-spec fn is_held(fixes: [Fix], start: Int, end: Int) -> Bool {
+pub spec fn is_held(fixes: [Fix], start: Int, end: Int) -> Bool {
   is_place(fixes, start, end) and end - start >= 2
 }
 

@@ -40,7 +40,7 @@ spec fn is_too_far(from: Fix, to: Fix, limit: SpeedLimit) -> Bool {
   distance(from, to) >= 250_000 and not is_plausible(from, to, limit)
 }
 
-spec fn jumps_at(fixes: [Fix], at: Int, limit: SpeedLimit) -> Bool {
+pub spec fn jumps_at(fixes: [Fix], at: Int, limit: SpeedLimit) -> Bool {
   0 < at < fixes.size and is_too_far(fixes[at - 1], fixes[at], limit)
 }
 
@@ -57,7 +57,7 @@ spec fn is_around(place: Fix, fixes: [Fix]) -> Bool {
 }
 
 // No fix of the trip has all of these within 250 m of it, as is so if two are over 500 m apart.
-spec fn is_wide(ride: [Fix], fixes: [Fix]) -> Bool {
+pub spec fn is_wide(ride: [Fix], fixes: [Fix]) -> Bool {
   opaque
 
   every place in fixes { not is_around(place, ride) }
@@ -183,6 +183,7 @@ pub fn remove(fixes: [Fix], limit: SpeedLimit) -> List<Fix> {
 
   // The phone first went to a lone tower either before the trip's first jump or by it.
   if (without_tower(runs, 0, limit) else without_tower(runs, 1, limit)) is some(others) {
+    proof others_are_the_rides(fixes, split, others, limit)
     return others.flat_map(run => run.fixes)
   }
 
@@ -239,10 +240,15 @@ pub fn remove(fixes: [Fix], limit: SpeedLimit) -> List<Fix> {
 // Returns the other runs, if every jump is to or from a tower that's first seen in runs[first], and
 // they're more credible than it is. Judged one at a time, its visits can outweigh a ride's pieces.
 fn without_tower(runs: [Run], first: Size, limit: SpeedLimit) -> List<Run>? {
+  proved require first <= 1 and are_in_order(runs)
+  claim if result is some(others) { are_beside_a_tower(others, runs, limit) }
+
   if runs.size < 2 or not runs[first].is_stay() { return none }
 
   var others = List<Run>()
   for at, run in runs {
+    invariant are_others(others, runs[..at], first, runs[first].first(), limit)
+
     if at >= first and run.stays_at(runs[first].first()) { continue }
     if others.last() is some(before) and is_jump(before.last(), run.first(), limit) { return none }
     others.push(run)

@@ -85,24 +85,44 @@ pub spec fn spans_the_trip(timeline: Timeline, fixes: [Fix]) -> Bool {
     and any fix in fixes { fix.time == timeline.end }
 }
 
-// These are a plausible chain, and each is from a wide stretch of riding.
+// These are a plausible chain, and each is from a wide stretch of riding, and in time to catch up
+// after any freeze.
 spec fn is_ridden(other: [Fix], fixes: [Fix], limit: SpeedLimit) -> Bool {
   chain.is_chain(other, limit) and every fix in other {
-    any at in 0..fixes.size {
+    not freezes.is_late(fix, fixes, limit) and any at in 0..fixes.size {
       fixes[at] == fix and excursions.is_in_a_ride(fixes, at, limit)
     }
   }
 }
 
+// If the only fault is a freeze between two wide rides, all that's in time to catch up is believed.
+spec fn survives_a_freeze(believed: [Fix], fixes: [Fix], limit: SpeedLimit) -> Bool {
+  opaque
+
+  every at in 0..fixes.size {
+    in_time = freezes.in_time_for(fixes[at], fixes, limit)
+    if is_frozen_between_rides(fixes, at, limit) and chain.is_chain(in_time, limit) {
+      believed == in_time
+    }
+  }
+}
+
+spec fn is_frozen_between_rides(fixes: [Fix], at: Int, limit: SpeedLimit) -> Bool {
+  freezes.has_one_freeze(fixes, at, limit)
+    and excursions.is_wide(fixes[0..at], fixes)
+    and excursions.is_wide(fixes[at..fixes.size], fixes)
+}
+
 // No stay at an end is believed, and a plausible ride between such stays, or with none, is.
 // Whatever else is wrong, as many fixes are believed as are in any chain through the stretches of
-// riding.
+// riding that's in time to catch up after each freeze.
 pub spec fn is_fairly_believed(believed: [Fix], fixes: [Fix], limit: SpeedLimit) -> Bool {
   opaque
 
   chain.is_chain_of(believed, fixes, limit)
     and excursions.drops_end_stays(fixes, believed, limit)
     and excursions.drops_stays_out_of_reach(fixes, believed, limit)
+    and survives_a_freeze(believed, fixes, limit)
     and (every other: List<Fix> {
       if is_ridden(other, fixes, limit) { other.size <= believed.size }
     })
@@ -379,13 +399,33 @@ fn believe(fixes: [Fix], limit: SpeedLimit) -> List<Fix> {
   claim is_fairly_believed(result, fixes, limit)
   claim chain.is_chain_of(result, fixes, limit) and chain.is_in_order(result)
 
-  kept = freezes.remove_late(excursions.remove(fixes, limit), fixes, limit)
+  credible = excursions.remove(fixes, limit)
+  kept = freezes.remove_late(credible, fixes, limit)
+  prove every at in 0..fixes.size {
+    if is_frozen_between_rides(fixes, at, limit) { credible == fixes }
+  } by {
+    both_rides_are_kept(credible, fixes, at, limit)
+  }
+
+  prove every end in 0..fixes.size + 1 {
+    every start in 0..end {
+      if excursions.is_ride_between_stays(fixes, start, end, limit) { kept == fixes[start..end] }
+    }
+  } by {
+    freezes.one_ride_is_in_time(fixes, start, end, limit)
+  }
+
   prove chain.is_by_time(kept)
   prove every other: List<Fix> {
     if is_ridden(other, fixes, limit) { chain.is_chain_of(other, kept, limit) }
+  } by {
+    rides_in_time_are_kept(other, kept, credible, fixes, limit)
   }
 
-  chain.longest(kept, limit)
+  believed = chain.longest(kept, limit)
+  proof excursions.fewer_keep_no_stay(fixes, credible, believed, limit)
+  prove survives_a_freeze(believed, fixes, limit)
+  believed
 }
 
 fn count_time(believed: [Fix], steps: [Step], start: Moment, end: Moment) -> Timeline {

@@ -233,9 +233,12 @@ fn standing_before(stretch: Stretch, hop: Hop, originals: [Fix], believed: [Fix]
   }
 
   before = believed[..believed.partition_point(fix => fix.time <= stretch.from.time)]
-  since = standstill.arrival(before, before.partition_point(fix => fix < hop.from)) + min_long_stop
-  seen = before[before.partition_point(fix => fix.time < since)..]
+  arrived = standstill.arrival(before, before.partition_point(fix => fix < hop.from))
+  seen = before[before.partition_point(fix => fix.time - arrived < min_long_stop)..]
   settled = try seen.first()
+  prove has_stood_a_minute(hop, stretch, believed)
+
+  since = arrived + min_long_stop
   sent = originals[..originals.partition_point(fix => fix < stretch.to)]
   drift = sent[sent.partition_point(fix => fix.time < since)..].filter(
     fix => is_drift(settled, fix) or is_drift(stretch.from, fix)

@@ -165,6 +165,113 @@ spec fn is_added(before: [Run], next: Run, after: [Run]) -> Bool {
   is_part_of(next, after) and every run in before { is_one_place(run) or is_part_of(run, after) }
 }
 
+// These are the runs that aren't at the tower, which is first seen in runs[first].
+spec fn are_others(others: [Run], runs: [Run], first: Int, tower: Fix, limit: SpeedLimit) -> Bool {
+  are_in_order(others)
+    and (every i in 1..others.size { not is_jump_between(others[i - 1], others[i], limit) })
+    and (every other in others {
+      any i, run in runs {
+        run == other and (i < first or not is_around(tower, run.fixes))
+      }
+    })
+    and every i, run in runs {
+      (i >= first and is_around(tower, run.fixes)) or others.has(run)
+    }
+}
+
+spec fn are_beside_a_tower(others: [Run], runs: [Run], limit: SpeedLimit) -> Bool {
+  opaque
+
+  runs.size >= 2
+    and (others.size >= 2 or (others.size == 1 and not is_one_place(others[0])))
+    and any first in 0..2 {
+      is_one_place(runs[first]) and are_others(others, runs, first, runs[first].first(), limit)
+    }
+}
+
+proof fn others_are_trimmed(others: [Run], runs: [Run], limit: SpeedLimit) {
+  require are_in_order(runs), are_beside_a_tower(others, runs, limit)
+  claim is_trimmed(runs, others, limit)
+
+  last = runs.size - 1
+  prove every run in others { runs.has(run) }
+  prove if has_opening(runs, limit) { not others.has(runs[0]) }
+  prove if has_closing(runs, limit) and others.find(runs[last - 1]) is some(at) {
+    at == others.size - 1 and not others.has(runs[last])
+  }
+
+  prove if is_wide_among(runs[last - 1], runs) { others.has(runs[last - 1]) }
+}
+
+proof fn others_are_cut(others: [Run], at: Int, limit: SpeedLimit) {
+  require are_in_order(others), 0 <= at < others.size
+  require every i in 1..others.size { not is_jump_between(others[i - 1], others[i], limit) }
+  claim is_cut_at(others[at], others, others, limit)
+
+  prove if at > 0 { not are_stranded_before(others[at], others, limit) }
+  prove if at < others.size - 1 { not are_stranded_after(others[at], others, limit) }
+}
+
+// Dropping a lone tower keeps all that `remove` promises of stays and rides.
+proof fn others_are_the_rides(fixes: [Fix], runs: [Run], others: [Run], limit: SpeedLimit) {
+  require is_ascending(fixes), are_drawn_from(runs, fixes), are_in_order(runs)
+  require every run in runs { is_a_run_of(run, fixes, limit) }
+  require every end in 0..fixes.size + 1 {
+    every start in 0..end {
+      if is_run(fixes, start, end, limit) { has_run(runs, fixes, start, end, limit) }
+    }
+  }
+
+  require are_beside_a_tower(others, runs, limit)
+
+  spec kept = others.flat_map(run => run.fixes)
+  claim is_ascending(kept) and every fix in kept { fixes.has(fix) }
+  claim drops_end_stays(fixes, kept, limit)
+  claim drops_stays_out_of_reach(fixes, kept, limit)
+  claim every at, fix in fixes {
+    if is_in_a_ride(fixes, at, limit) { kept.has(fix) }
+  }
+
+  claim every end in 0..fixes.size + 1 {
+    every start in 0..end {
+      if is_ride_between_stays(fixes, start, end, limit) { kept == fixes[start..end] }
+    }
+  }
+
+  joining_keeps_order(others)
+  others_are_trimmed(others, runs, limit)
+  prove every fix in kept { holds(others, fix) }
+  prove every run in others { runs.has(run) }
+  prove every run in runs {
+    if is_wide(run.fixes, fixes) { others.has(run) }
+  }
+
+  prove keeps_rides(runs, others, fixes)
+  prove every at, run in others { is_cut_at(run, others, others, limit) } by {
+    others_are_cut(others, at, limit)
+  }
+
+  prove every end in 0..fixes.size + 1 {
+    every start in 0..end {
+      if is_run(fixes, start, end, limit) { is_trimmed_around(fixes, others, start, end, limit) }
+    }
+  } by {
+    trimming_drops_stays(fixes, runs, others, start, end, limit)
+  }
+
+  prove every end in 0..fixes.size + 1 {
+    every start in 0..end {
+      if is_run(fixes, start, end, limit) and is_wide(fixes[start..end], fixes) {
+        is_cut_around(fixes, others, start, end, limit)
+          and every at in start..end { kept.has(fixes[at]) }
+      }
+    }
+  } by {
+    cutting_drops_stays(fixes, runs, others, others, start, end, limit)
+    kept_ride_is_in_the_result(fixes, runs, others, start, end, limit)
+  }
+}
+
 proof fn keeping_rides_twice(runs: [Run], kept: [Run], kept_again: [Run], fixes: [Fix]) {
   require keeps_rides(runs, kept, fixes), keeps_rides(kept, kept_again, fixes)
   claim keeps_rides(runs, kept_again, fixes)
@@ -310,4 +417,11 @@ proof fn cutting_drops_stays(
     prove if is_out_of_reach_before(fixes, start, limit) { are_stranded_before(ride, split, limit) }
     prove if is_out_of_reach_after(fixes, end, limit) { are_stranded_after(ride, split, limit) }
   }
+}
+
+pub proof fn fewer_keep_no_stay(fixes: [Fix], kept: [Fix], fewer: [Fix], limit: SpeedLimit) {
+  require drops_end_stays(fixes, kept, limit), drops_stays_out_of_reach(fixes, kept, limit)
+  require every fix in fewer { kept.has(fix) }
+  claim drops_end_stays(fixes, fewer, limit)
+  claim drops_stays_out_of_reach(fixes, fewer, limit)
 }

@@ -34,6 +34,37 @@ proof fn a_chain_is_one_ride(believed: [Fix], fixes: [Fix], limit: SpeedLimit) {
   }
 }
 
+proof fn both_rides_are_kept(kept: [Fix], fixes: [Fix], at: Int, limit: SpeedLimit) {
+  require excursions.is_ascending(kept), excursions.is_ascending(fixes)
+  require is_frozen_between_rides(fixes, at, limit), every fix in kept { fixes.has(fix) }
+  require every i, fix in fixes {
+    if excursions.is_in_a_ride(fixes, i, limit) { kept.has(fix) }
+  }
+
+  claim kept == fixes
+
+  prove every i in 0..at { excursions.is_in_a_ride(fixes, i, limit) }
+  prove every i in at..fixes.size { excursions.is_in_a_ride(fixes, i, limit) }
+
+  same_members_sorted(kept, fixes, (a, b) => a < b)
+}
+
+proof fn rides_in_time_are_kept(
+  other: [Fix],
+  kept: [Fix],
+  credible: [Fix],
+  fixes: [Fix],
+  limit: SpeedLimit,
+) {
+  require is_ridden(other, fixes, limit)
+  require every at, fix in fixes {
+    if excursions.is_in_a_ride(fixes, at, limit) { credible.has(fix) }
+  }
+
+  require every fix in credible { kept.has(fix) or freezes.is_late(fix, fixes, limit) }
+  claim chain.is_chain_of(other, kept, limit)
+}
+
 proof fn one_more_hop(hops: [Hop], hop: Hop) {
   claim total_length(hops + [hop]) == total_length(hops) + distance(hop.from, hop.to)
 }

@@ -1,0 +1,25 @@
+// The lemmas that the proofs in freezes.stet use.
+part of freezes
+
+proof fn one_catch_up(fixes: [Fix], catch_ups: [Fix], limit: SpeedLimit) {
+  require catch_ups.size == 1
+  claim fixes.filter(fix => is_in_time(fix, catch_ups, limit))
+    == in_time_for(catch_ups[0], fixes, limit)
+
+  if fixes.size > 0 { one_catch_up(fixes[..fixes.size - 1], catch_ups, limit) }
+}
+
+proof fn filter_keeps_order(fixes: [Fix], is_kept: fn(Fix) -> Bool) {
+  require is_ascending(fixes)
+  claim is_ascending(fixes.filter(is_kept))
+
+  if fixes.size > 0 { filter_keeps_order(fixes[..fixes.size - 1], is_kept) }
+}
+
+// A ride whose only faults are stays at its ends has no freeze to catch up from.
+pub proof fn one_ride_is_in_time(fixes: [Fix], start: Int, end: Int, limit: SpeedLimit) {
+  require is_ascending(fixes), excursions.is_ride_between_stays(fixes, start, end, limit)
+  claim every fix in fixes[start..end] { not is_late(fix, fixes, limit) }
+
+  prove every at in start + 1..fixes.size { not catches_up_at(fixes, at, limit) }
+}
