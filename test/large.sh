@@ -98,3 +98,30 @@ awk 'BEGIN {
 # With a minute of its stop, each of the 23 hops has time for 5,250 m at the speed limit.
 "$PROGRAM" compare --winding 100 stops.csv > stops
 test "$(grep -c '^    +2,250\.0 m  lines ' stops)" -eq 23
+
+# A day of records, one each second and 5 m apart, of which two in three are at one tower.
+awk 'BEGIN {
+  print "trip,region,time,latitude,longitude"
+  for (i = 0; i <= 86397; i++) {
+    place = i % 3 ? "1,106" : sprintf("0,%.7f", 106 + i * 5 / 111195.08)
+    printf "flicker,jakarta,2027-01-04T%02d:%02d:%02dZ,%s\n", i / 3600, i / 60 % 60, i % 60, place
+  }
+}' > flicker.csv
+"$PROGRAM" compare flicker.csv > flicker
+
+# The ride is 431,985 m, and each hop is rounded up by less than a millimeter.
+grep -Eq 'new fare  .* for (431,9[89]|432,0[01])[0-9]\.[0-9] m' flicker
+grep -q '86397s moving, 0s waiting, 0s unknown' flicker
+
+# The same ride from a phone that's right for a minute, and then frozen for nine.
+awk 'BEGIN {
+  print "trip,region,time,latitude,longitude"
+  for (i = 0; i < 85860; i++) {
+    seen = i % 600 < 60 ? i : i - i % 600 + 60
+    printf "frozen,jakarta,2027-01-04T%02d:%02d:%02dZ,0,%.7f\n", \
+      i / 3600, i / 60 % 60, i % 60, 106 + seen * 5 / 111195.08
+  }
+}' > frozen.csv
+
+# Its last record is 429,295 m from its first.
+"$PROGRAM" compare frozen.csv | grep -Eq 'new fare  .* for 429,(29[5-9]|30[0-4])\.[0-9] m'
