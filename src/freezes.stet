@@ -100,7 +100,6 @@ fn find_catch_ups(kept: [Fix], fixes: [Fix], limit: SpeedLimit) -> List<Fix> {
   bounds = copies.bounds_of_places(fixes)
   var found = List<Fix>()
   for place in 0..bounds.size - 1 {
-    invariant is_ascending(found)
     invariant every fix in found {
       any at in 0..min(bounds[place] + 1, fixes.size) {
         fixes[at] == fix and catches_up_at(fixes, at, limit)

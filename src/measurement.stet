@@ -411,11 +411,8 @@ fn believe(fixes: [Fix], limit: SpeedLimit) -> List<Fix> {
     every start in 0..end {
       if excursions.is_ride_between_stays(fixes, start, end, limit) { kept == fixes[start..end] }
     }
-  } by {
-    freezes.one_ride_is_in_time(fixes, start, end, limit)
   }
 
-  prove chain.is_by_time(kept)
   prove every other: List<Fix> {
     if is_ridden(other, fixes, limit) { chain.is_chain_of(other, kept, limit) }
   } by {

@@ -236,8 +236,6 @@ fn standing_before(stretch: Stretch, hop: Hop, originals: [Fix], believed: [Fix]
   arrived = standstill.arrival(before, before.partition_point(fix => fix < hop.from))
   seen = before[before.partition_point(fix => fix.time - arrived < min_long_stop)..]
   settled = try seen.first()
-  prove has_stood_a_minute(hop, stretch, believed)
-
   since = arrived + min_long_stop
   sent = originals[..originals.partition_point(fix => fix < stretch.to)]
   drift = sent[sent.partition_point(fix => fix.time < since)..].filter(

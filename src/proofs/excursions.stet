@@ -207,9 +207,6 @@ proof fn others_are_cut(others: [Run], at: Int, limit: SpeedLimit) {
   require are_in_order(others), 0 <= at < others.size
   require every i in 1..others.size { not is_jump_between(others[i - 1], others[i], limit) }
   claim is_cut_at(others[at], others, others, limit)
-
-  prove if at > 0 { not are_stranded_before(others[at], others, limit) }
-  prove if at < others.size - 1 { not are_stranded_after(others[at], others, limit) }
 }
 
 // Dropping a lone tower keeps all that `remove` promises of stays and rides.
@@ -241,7 +238,6 @@ proof fn others_are_the_rides(fixes: [Fix], runs: [Run], others: [Run], limit: S
   joining_keeps_order(others)
   others_are_trimmed(others, runs, limit)
   prove every fix in kept { holds(others, fix) }
-  prove every run in others { runs.has(run) }
   prove every run in runs {
     if is_wide(run.fixes, fixes) { others.has(run) }
   }

@@ -15,11 +15,3 @@ proof fn filter_keeps_order(fixes: [Fix], is_kept: fn(Fix) -> Bool) {
 
   if fixes.size > 0 { filter_keeps_order(fixes[..fixes.size - 1], is_kept) }
 }
-
-// A ride whose only faults are stays at its ends has no freeze to catch up from.
-pub proof fn one_ride_is_in_time(fixes: [Fix], start: Int, end: Int, limit: SpeedLimit) {
-  require is_ascending(fixes), excursions.is_ride_between_stays(fixes, start, end, limit)
-  claim every fix in fixes[start..end] { not is_late(fix, fixes, limit) }
-
-  prove every at in start + 1..fixes.size { not catches_up_at(fixes, at, limit) }
-}

@@ -43,9 +43,6 @@ proof fn both_rides_are_kept(kept: [Fix], fixes: [Fix], at: Int, limit: SpeedLim
 
   claim kept == fixes
 
-  prove every i in 0..at { excursions.is_in_a_ride(fixes, i, limit) }
-  prove every i in at..fixes.size { excursions.is_in_a_ride(fixes, i, limit) }
-
   same_members_sorted(kept, fixes, (a, b) => a < b)
 }
 
