@@ -188,6 +188,7 @@ The ride is then believed, even if a longer chain through the freeze would cut i
 
 - **A freeze at the very start or end still costs the driver that part,** as step 3 says. That includes one
   in the ride's first or last 250 m.
+- The line to where it catches up isn't billed if that takes over 15 minutes at the speed limit (step 6).
 - A phone that drifts while it's stuck has no held place, so the chain can still cut the ride after it.
 - A stay that step 2 or 3 drops is dropped whole, even if it ends in a held place. And if the phone jumps
   again after the ride, the longest chain decides between the two sides of that jump.
@@ -241,8 +242,7 @@ a distance, and never charges less for a longer ride. That's only tested.
 - Only a billed hop across a blind stretch gains, and only once. It gains the percentage, rounded down,
   or what brings it to the speed limit if that's less.
 - A hop out of a stop of a minute or more may gain less than that, but never more. How much less is
-  only tested. That standing longer doesn't raise its gain isn't proved, and REVIEWS.md has a case where
-  it does.
+  only tested, and so is that standing longer doesn't raise its gain.
 - At 0 percent, nothing is added to the new distance or to any stretch.
 - A higher percentage never lowers the new distance.
 
@@ -260,10 +260,13 @@ a distance, and never charges less for a longer ride. That's only tested.
 - If there are only stays beyond an end of a wide ride, and it's a jump from that end to each of them,
   none is believed. That's only tested if the phone returns to the ride, or to one of those places
   once it's within reach.
-- At least as many records are believed as are in any plausible chain through the trip's wide rides.
-  That a tie goes to the shorter chain is only tested.
-- That spikes and towers in the middle of a trip are dropped isn't proved. It's tested, but REVIEWS.md
-  has a case where a tower is billed.
+- If a trip's only jump is out of a freeze, within the rule above and between two wide rides, just the
+  ride after it and the records that leave time to catch up are believed, provided that no hop between
+  those is over the speed limit. Shorter rides, and a freeze among other faults, are only tested.
+- At least as many records are believed as are in any plausible chain through the trip's wide rides, of
+  records that leave time to catch up after each later freeze. That a tie goes to the shorter chain is
+  only tested.
+- The rule for one tower is only tested, and so is dropping other spikes and towers in the middle of a trip.
 
 **Standstills and time**
 - Every moment from a trip's earliest record to its latest is counted exactly once, as moving,
@@ -292,8 +295,9 @@ a distance, and never charges less for a longer ride. That's only tested.
   a line number of its own, which this relies on, and which lines and cause are named, are only tested.
 
 **Settling**
-- No refund is negative. None takes the old fare below the new fare, or below the high fare on a trip
-  in review. The decision and the refund are those that the rules above give for the four fares.
+- No refund is negative or over Rp100,000. None takes the old fare below the new fare, or below the high
+  fare on a trip in review. The decision and the refund are those that the rules above give for the four
+  fares.
   **The old fare is worked out from the file, so a refund can be more than the rider really paid** if
   the rows aren't those that were billed, as when they're exported twice or the last one is cut short.
 - Just the blind stretches are found, in time order and each with the hop that's billed across it and
@@ -319,9 +323,10 @@ Besides what's said above:
   search finds.
 - Made-up winding rides from a phone that sends copies are billed in full.
 - A stay at an end that's dropped changes nothing that's billed, with one spike inside the ride,
-  or with many spikes and towers that aren't in its first or last 600 m.
+  or with many spikes and towers that aren't in its first or last 600 m. It can take a trip out of the
+  rule for one tower, though.
 - Just the ride is believed around a stay at one tower, with bursts of spikes in it and at any rate of
-  records.
+  records, unless the rule for one tower believes the spikes.
 - After a straight ride in and out, standing longer adds no distance at all, once the records that
   aren't copies span a minute of the stop. A slow, steady ride is billed as moving.
 - Records that arrive in order never cost more than they did, without `--winding`.

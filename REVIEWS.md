@@ -1,4 +1,5 @@
 # Reviews
+The four bugs below have since been fixed, and a refund now has a ceiling. README.md says what holds today.
 
 ## 2027-01-07, of 652768c
 
