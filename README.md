@@ -106,9 +106,10 @@ The minute runs from when the phone came to stay within 60.1 m of the hop's firs
 at a believed record. Drift is within 60.1 m of that record, or of the last believed one. So:
 
 - Standing while the phone is silent, or only sends copies, can't be seen, and is part of the stretch.
-- Nor are a freeze's late records standing. If the stop's last record leaves no time to ride on from
-  anywhere in it, the hop gains as if the phone had been silent after its last believed one. So drift
-  can still change the gain where it decides whether the hop out of the stop is a jump.
+- **A freeze's late records aren't standing,** since the motorcycle must have left by then. If the stop's
+  last record leaves no time to ride on from anywhere in it, the hop gains as if the phone had been silent
+  after its last believed one. So drift can still change the gain where it decides whether the hop out of
+  the stop is a jump.
 - After a crawl, drift can move where the hop begins, as described under standstills. Its gain follows
   its length.
 
@@ -127,12 +128,14 @@ at a believed record. Drift is within 60.1 m of that record, or of the last beli
    or spikes beyond the ride, those after the last one that could have been ridden to are dropped. A
    place that was out of reach when it was first reported stays so.
 4. Of the rest, it drops those that leave no time to catch up after a freeze, which is described below.
-   Then it believes the longest chain in which no hop is over the speed limit.
+   Then it believes the longest chain in which no hop is over the speed limit. Of two chains with as
+   many records, it takes the shorter.
 5. Staying within 30 m of one spot for a minute or more is a standstill, and so is staying within
    30 m of a record for 20 seconds from it. Its time is waiting. Only the hop from its first record
    to the record after it is billed, and not the drift.
 6. Over 30 seconds without a believed record is unknown time. The straight line across it is billed,
-   unless the gap is over 15 minutes.
+   unless the gap is over 15 minutes. Otherwise one record with a wrong date could put any distance on
+   the fare. The time before the first believed record and after the last is unknown too.
 7. `--winding` adds to the hops across blind stretches, as above.
 
 ### Copies
@@ -190,8 +193,9 @@ The ride is then believed, even if a longer chain through the freeze would cut i
   in the ride's first or last 250 m.
 - The line to where it catches up isn't billed if that takes over 15 minutes at the speed limit (step 6).
 - A phone that drifts while it's stuck has no held place, so the chain can still cut the ride after it.
-- A stay that step 2 or 3 drops is dropped whole, even if it ends in a held place. And if the phone jumps
-  again after the ride, the longest chain decides between the two sides of that jump.
+- A stay that step 2 or 3 drops is dropped whole, even if it ends in a held place.
+- **If the ride after a freeze ends in another jump, the longest chain decides there,** so it can cut that
+  ride. Otherwise two wrong records after a red light could be billed in place of minutes of real riding.
 
 ### The exact limits of a standstill
 - A **long stop** begins with a minute or more in which no two believed records are over 60.1 m
