@@ -40,6 +40,16 @@ It exits with 1 if the input is invalid, 2 for a wrong option or a file that can
 output was lost, and 4 if the Go module has no tariff for a region. A closed pipe, as after `| head`,
 ends it with 141. `settle` exits with 5 if it printed every trip, but some are invalid.
 
+## Limits to know about
+- **A clock that's set back can double the new fare in `compare`.** The records are taken in order of time,
+  so a hop from the drop-off to the pickup can be billed. `settle` never charges more, but `compare` adds
+  that fare to its totals.
+- **A record that's dated a day ahead gets the good ones blamed as late.** `compare` says that the records
+  after it came late, and takes what they added off again as a long gap.
+- **`settle --region` changes what the rider is taken to have paid,** since the old fare is priced in that
+  region too. The row looks like any other to the payment system.
+- **Spaces around a trip's id are dropped, even in quotes.** So `a` and `"a "` are one trip.
+
 ## Settling trips
 Riders have paid the old fare. `settle` takes its input and `--region` as `compare` does, and prints
 CSV for the payment system. Each trip has one row, in the same order, and amounts are in rupiah.
