@@ -1,4 +1,4 @@
-import ./helpers { Spot, at }
+import ./helpers { Spot, at, short_ride }
 
 // Each stretch's first and last second, and its billed meters.
 fn summary(sent: [Fix]) -> List<(Int, Int, Int)> {
@@ -7,48 +7,44 @@ fn summary(sent: [Fix]) -> List<(Int, Int, Int)> {
   })
 }
 
-// 900 m east in 90 seconds.
-fn ride(second: Int, east: Int) -> List<Fix> {
-  List.filled_by(4, i => at(second + 30 * i, east + 300 * i))
-}
-
 expect summary([at(0, 0)]) == []
-expect summary(ride(0, 0)) == []
+expect summary(short_ride(0, 0)) == []
 
 test "over 30 seconds before the first believed fix, or after the last, is blind" {
-  expect summary([at(-30, 0, 9000)] + ride(0, 0) + [at(120, 0, -9000)]) == []
-  expect summary([at(-31, 0, 9000)] + ride(0, 0) + [at(121, 0, -9000)])
+  expect summary([at(-30, 0, 9000)] + short_ride(0, 0) + [at(120, 0, -9000)]) == []
+  expect summary([at(-31, 0, 9000)] + short_ride(0, 0) + [at(121, 0, -9000)])
     == [(-31, 0, 0), (90, 121, 0)]
 }
 
 test "a silence is blind if it lasts over two minutes, and ends 250 m or more away" {
-  expect summary(ride(0, 0) + ride(210, 2900)) == []
-  expect summary(ride(0, 0) + ride(211, 2900)) == [(90, 211, 2000)]
-  expect summary(ride(0, 0) + ride(400, 1149)) == []
-  expect summary(ride(0, 0) + ride(400, 1151)) == [(90, 400, 251)]
+  expect summary(short_ride(0, 0) + short_ride(210, 2900)) == []
+  expect summary(short_ride(0, 0) + short_ride(211, 2900)) == [(90, 211, 2000)]
+  expect summary(short_ride(0, 0) + short_ride(400, 1149)) == []
+  expect summary(short_ride(0, 0) + short_ride(400, 1151)) == [(90, 400, 251)]
 }
 
 test "with a jump in it, a hop is blind if it lasts over 30 seconds" {
   jump = at(100, 900, 9000)
-  expect summary(ride(0, 0) + [jump] + ride(120, 1500)) == []
-  expect summary(ride(0, 0) + [jump] + ride(121, 1500)) == [(90, 121, 600)]
-  expect summary(ride(0, 0) + [jump] + ride(121, 1149)) == []
+  expect summary(short_ride(0, 0) + [jump] + short_ride(120, 1500)) == []
+  expect summary(short_ride(0, 0) + [jump] + short_ride(121, 1500)) == [(90, 121, 600)]
+  expect summary(short_ride(0, 0) + [jump] + short_ride(121, 1149)) == []
 }
 
 test "a jump at the same instant as a believed fix is ordered by its coordinates" {
   (north, south) = (9000, -9000)
-  expect summary(ride(0, 0) + [at(90, 900, north)] + ride(150, 1500)) == [(90, 150, 600)]
-  expect summary(ride(0, 0) + [at(90, 900, south)] + ride(150, 1500)) == []
+  expect summary(short_ride(0, 0) + [at(90, 900, north)] + short_ride(150, 1500))
+    == [(90, 150, 600)]
+  expect summary(short_ride(0, 0) + [at(90, 900, south)] + short_ride(150, 1500)) == []
 }
 
 test "the hop across a stretch may begin earlier in a stop" {
   drift = [at(120, 880), at(150, 875)]
-  expect summary(ride(0, 0) + drift + ride(330, 3900)) == [(150, 330, 3000)]
+  expect summary(short_ride(0, 0) + drift + short_ride(330, 3900)) == [(150, 330, 3000)]
 }
 
 test "nothing is billed across a gap of over 15 minutes" {
-  expect summary(ride(0, 0) + ride(990, 4900)) == [(90, 990, 4000)]
-  expect summary(ride(0, 0) + ride(991, 4900)) == [(90, 991, 0)]
+  expect summary(short_ride(0, 0) + short_ride(990, 4900)) == [(90, 990, 4000)]
+  expect summary(short_ride(0, 0) + short_ride(991, 4900)) == [(90, 991, 0)]
 }
 
 test "a repeat or a copy isn't a record between two others, or the last one" {
@@ -57,7 +53,7 @@ test "a repeat or a copy isn't a record between two others, or the last one" {
   expect summary(updates + copies + updates) == []
 }
 
-// The ticket's words, by a plain search.
+// README.md's rule for blind stretches, by a plain search.
 fn plain_stretches(sent: [Fix]) -> List<Stretch> {
   measured = measurement.measure(sent, 90)
   records = Set.of(sent).keys().sorted().filter(fix => not measured.copies.has(fix))

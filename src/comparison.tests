@@ -1,10 +1,6 @@
 // These tests call the real Go code.
 import ./fixes { Fix }
-import ./helpers { Spot, at, records_of }
-
-fn trip_of(region: Region, sent: [Fix]) -> Trip {
-  Trip { id: "a", region, records: records_of(sent) }
-}
+import ./helpers { Spot, at, trip_of }
 
 test "the region sets both the speed limit and the tariff" {
   // This is 5 km at 100 km/h, which is plausible in Makassar but not in Bandung.

@@ -1,6 +1,9 @@
-// Builds fixes for tests, on a flat map whose origin is on the equator.
+// What several modules' tests share. Fixes are on a flat map whose origin is on the equator.
 import ./fixes { Degrees, Fix }
-import ./trips { Record }
+import ./regions { Region }
+import ./trips { Record, Trip }
+
+pub const csv_header = "trip,region,time,latitude,longitude\n"
 
 fn degrees(meters: Int) -> Degrees { Degrees.units(meters * 10_000_000_000 / 111_195_081) }
 
@@ -12,9 +15,18 @@ pub fn at(second: Int, east: Int, north: Int = 0) -> Fix {
 // A fix each second, at these numbers of meters east.
 pub fn track(meters: [Int]) -> List<Fix> { List.filled_by(meters.size, i => at(i, meters[i])) }
 
+// 900 m east in 90 seconds.
+pub fn short_ride(second: Int, east: Int) -> List<Fix> {
+  List.filled_by(4, i => at(second + 30 * i, east + 300 * i))
+}
+
 // The first record is on line 2, as in a file with a header.
 pub fn records_of(sent: [Fix]) -> List<Record> {
   List.filled_by(sent.size, i => Record { line: i + 2, fix: sent[i] })
+}
+
+pub fn trip_of(region: Region, sent: [Fix]) -> Trip {
+  Trip { id: "a", region, records: records_of(sent) }
 }
 
 // Generated times and places are from a small range, so that they often tie or are within reach.

@@ -1,6 +1,7 @@
 // These tests run the real main, and the real Go code, on a simulated machine.
 import glue
 import server/scenarios { CommandResult, run_command }
+import ./helpers { csv_header }
 import ./legacy { Legacy }
 
 // A ride north, with a jump of 5.5 km to the east on line 4.
@@ -131,7 +132,7 @@ fn rows(
 // Checks all that's printed about one trip, up to the totals.
 fn expect_report(trip_rows: Str, expected: Str) {
   with_tool(() => {
-    result = run_command("compare", input: "trip,region,time,latitude,longitude\n" + trip_rows)
+    result = run_command("compare", input: csv_header + trip_rows)
     expect result.exit_code == 0
     expect result.stdout.cut_text("\n\n").0 == expected
   })
@@ -446,13 +447,12 @@ test "copies are listed as repeats, and only where they changed the old distance
     """)
 }
 
-const header = "trip,region,time,latitude,longitude\n"
 const settled_header = "trip,region,decision,old_fare,new_fare,low_fare,high_fare,refund,note\n"
 
 // Checks all that `settle` prints.
 fn expect_settled(options: Str, trips_rows: [Text], expected: Str) {
   with_tool(() => {
-    expect run_command("settle {options}", input: header + trips_rows.join(""))
+    expect run_command("settle {options}", input: csv_header + trips_rows.join(""))
       == CommandResult { stdout: settled_header + expected + "\n" }
   })
 }
@@ -595,7 +595,7 @@ test "settle takes a file, and only a pace and a tolerance that are in range" wi
     }
 
     expect run_command("settle x").exit_code == 2
-    expect run_command("settle", input: header) == CommandResult { stdout: settled_header }
+    expect run_command("settle", input: csv_header) == CommandResult { stdout: settled_header }
   })
 }
 
@@ -609,7 +609,7 @@ test "a region with no tariff stops settle before anything is printed" with scen
 
 test "a bad row spoils only its own trip, and every trip is printed" with scenarios {
   good = spike_trip("good,jakarta").lines().map(line => "{line}\n")
-  input = header
+  input = csv_header
     + "no-fix,jakarta,2027-01-04T08:00:00+07:00,-6.2,106.8\n"
     + good[..2].join("")
     + """
@@ -640,7 +640,7 @@ test "a bad row spoils only its own trip, and every trip is printed" with scenar
 }
 
 test "nothing is settled if a bad row could be any trip's" with scenarios {
-  start = header + riding("good,jakarta", 2) + "no-fix,jakarta,2027-01-04T08:00:00+07:00,,\n"
+  start = csv_header + riding("good,jakarta", 2) + "no-fix,jakarta,2027-01-04T08:00:00+07:00,,\n"
   with_tool(() => {
     expect run_command("settle", input: start + riding(",jakarta", 1))
       == CommandResult { exit_code: 1, stderr: "ridefare: line 5: the trip has no id\n" }
@@ -661,7 +661,7 @@ test "a trip that's believed at one wrong place all along has no blind stretch" 
 // Checks all that `compare` prints.
 fn expect_compared(options: Str, trips_rows: [Text], expected: Str) {
   with_tool(() => {
-    expect run_command("compare {options}", input: header + trips_rows.join(""))
+    expect run_command("compare {options}", input: csv_header + trips_rows.join(""))
       == CommandResult { stdout: expected }
   })
 }
@@ -831,7 +831,7 @@ test "the summary includes what winding roads add" with scenarios {
 }
 
 test "winding roads stop at the speed limit of the region that's used" with scenarios {
-  input = header + with_gap("fast,jakarta", 150s, 3000.0)
+  input = csv_header + with_gap("fast,jakarta", 150s, 3000.0)
   (region, added) = each(("jakarta", "750.0"), ("bandung", "333.3"), ("makassar", "1,200.0"))
   with_tool(() => {
     expect run_command("compare --winding 40 --region {region}", input: input).stdout
@@ -859,7 +859,7 @@ test "a stretch is settled with what winding roads add to it" with scenarios {
 }
 
 test "the percentage is a whole number from 0 to 100, and is 0 by default" with scenarios {
-  input = header + blind_day().join("")
+  input = csv_header + blind_day().join("")
   command = each("compare", "settle")
   with_tool(() => {
     expect run_command("{command} --winding 0", input: input) == run_command(command, input: input)

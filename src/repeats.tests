@@ -2,9 +2,7 @@
 import random
 import time
 import ./fixes { Fix }
-import ./helpers { Spot }
-
-const header = "trip,region,time,latitude,longitude\n"
+import ./helpers { Spot, csv_header }
 
 fn row(id: Str, fix: Fix) -> Text {
   "{id},jakarta,{time.format(fix.time)},{fix.latitude},{fix.longitude}\n"
@@ -24,7 +22,7 @@ test "rows that are repeated, shuffled and spelled another way give the same new
   percent: Percent,
   seed: u8,
 ) {
-  var rng = random.new(seed), text = copy header, resent = List<Text>()
+  var rng = random.new(seed), text = copy csv_header, resent = List<Text>()
   for (is_first_trip, spot) in spots {
     (id, fix) = (if is_first_trip { "a" } else { "b" }, spot.fix(100, 900))
     text.add(row(id, fix))
@@ -32,7 +30,7 @@ test "rows that are repeated, shuffled and spelled another way give the same new
   }
 
   rng.shuffle(edit resent)
-  (once, again) = compare_both(text, header + resent.join(""), region, percent)
+  (once, again) = compare_both(text, csv_header + resent.join(""), region, percent)
   expect new_fares(once) == new_fares(again)
 }
 

@@ -1,7 +1,6 @@
 import ./comparison { Change }
 import ./explanation { Cause }
-import ./helpers { records_of }
-import ./trips { Trip }
+import ./helpers { trip_of }
 
 test "the rows can be read back, and depend on the seed" {
   read = trips.read(header() + rows(1, 0) + rows(1, 1))
@@ -36,7 +35,7 @@ test "so it is for a ride that turns back beside a wait" {
 fn check_ride(seed: Int, region: Region, fault: Fault) {
   var rng = random.new(seed)
   made_up = ride(edit rng, region, fault)
-  compared = comparison.compare(Trip { id: "a", region, records: records_of(made_up.sent) })
+  compared = comparison.compare(trip_of(region, made_up.sent))
 
   // A straight line stands in for the hops that were lost, and each of those is at most 55 m.
   lost_hops = match fault {

@@ -1,7 +1,7 @@
 // These tests call the real Go code.
 import random
 import ./fixes { Fix }
-import ./helpers { Spot, at, records_of }
+import ./helpers { Spot, at, csv_header, trip_of }
 
 fn decision_at(paid: Int, low: Int, new: Int, high: Int, tolerance: Int = 2000) -> (Decision, Int) {
   (decision, refund, _) = decide(
@@ -42,10 +42,6 @@ test "it's the refund that would be paid that mustn't be over Rp100,000, whateve
 }
 
 const usual_terms = Terms { pace: 25, tolerance: 2000 }
-
-fn trip_of(region: Region, sent: [Fix]) -> Trip {
-  Trip { id: "a", region, records: records_of(sent) }
-}
 
 test "a record with the wrong date holds the whole refund for review" {
   stray = at(each(-86_400, -60_000_000_000, 250_000_000_000), 9000)
@@ -107,7 +103,7 @@ fn row_of(id: Id, spot: Spot, flaw: Flaw?) -> Text {
 }
 
 fn outcomes_of(rows: [Text]) -> List<Outcome> {
-  text = "trip,region,time,latitude,longitude\n" + rows.join("")
+  text = csv_header + rows.join("")
   settle_all(trips.read_entries(text), none, usual_terms)
 }
 

@@ -1,17 +1,17 @@
 import tasks
+import ./helpers { csv_header }
 
-const header = "trip,region,time,latitude,longitude\n"
 const row = "a,jakarta,2027-01-04T08:30:00+07:00,-6.2,106.8\n"
 
 test "rows are gathered by trip, and keep their lines" {
-  trips = read(header + row + row.replace("a,jakarta", "b,bandung") + "\n" + row)
+  trips = read(csv_header + row + row.replace("a,jakarta", "b,bandung") + "\n" + row)
   expect trips.map(trip => "{trip.id} {trip.region} {trip.records.map(record => record.line)}")
     == ["a jakarta [2, 5]", "b bandung [3]"]
 }
 
 test "a row that takes several lines is known by its first" {
   two_lines = row.replace("a,jakarta", "\"a\nb\",jakarta")
-  expect read(header + two_lines + two_lines)[0].records.map(record => record.line) == [2, 4]
+  expect read(csv_header + two_lines + two_lines)[0].records.map(record => record.line) == [2, 4]
 }
 
 test "columns are found by name, and long coordinates are rounded" {
@@ -23,13 +23,13 @@ test "columns are found by name, and long coordinates are rounded" {
     == Fix { time: Moment.from_ms(1500), latitude: -6.2, longitude: 106.8000001 }
 }
 
-expect read(header).is_empty()
+expect read(csv_header).is_empty()
 expect read("") fails InvalidLine { problem: :bad_header, .. }
 expect read(row) fails InvalidLine { line: 1, problem: :bad_header }
-expect read(header + "a,jakarta\n") fails csv.ParseError { line: 2, .. }
+expect read(csv_header + "a,jakarta\n") fails csv.ParseError { line: 2, .. }
 
 fn problem_with(good: Str, bad: Str) -> Problem? {
-  _ = read(header + row + row.replace(good, bad)) catch InvalidLine(invalid) {
+  _ = read(csv_header + row + row.replace(good, bad)) catch InvalidLine(invalid) {
     return if invalid.line == 3 { invalid.problem } else { none }
   }
 
@@ -46,7 +46,7 @@ test "a bad cell is reported with its line" {
 }
 
 test "damaged input is read or refused, and never panics" (position: u16, new_byte: u8?) {
-  var input = concat([header, row, row])
+  var input = concat([csv_header, row, row])
   index = Int(position) % input.size
   if new_byte is some(byte) { input[index] = byte } else { input.truncate(index) }
   _ = tasks.isolated(
@@ -80,7 +80,7 @@ test read_degrees {
 }
 
 test "the rows that the claims speak of are the file's" {
-  text = header + row + row.replace("a,jakarta", "b,bandung") + "\n" + row
+  text = csv_header + row + row.replace("a,jakarta", "b,bandung") + "\n" + row
   expect rows_of(text).map(each_row => "{each_row.id} {each_row.region} {each_row.record.line}")
     == ["a jakarta 2", "b bandung 3", "a jakarta 5"]
 }
@@ -96,13 +96,15 @@ test "a bad row spoils its own trip, for the reason that `read` gives" {
   )
   problem = problem_with(good, bad) else panic("the row is bad")
   other = row.replace("a,j", "b,j")
-  entries = read_entries(header + row + row.replace(good, bad) + other + row + "a,,,,\n")
-  expect entries
-    == [:invalid("a", InvalidLine { line: 3, problem }), :valid(read(header + "\n\n" + other)[0])]
+  entries = read_entries(csv_header + row + row.replace(good, bad) + other + row + "a,,,,\n")
+  expect entries == [
+    :invalid("a", InvalidLine { line: 3, problem }),
+    :valid(read(csv_header + "\n\n" + other)[0]),
+  ]
 }
 
 test "a row that could be any trip's fails, even after a bad one" {
-  start = header + "a,,,,\n"
+  start = csv_header + "a,,,,\n"
   expect read_entries(start + row.replace("a,j", " ,j")) fails InvalidLine {
     line: 3,
     problem: :blank_trip,
@@ -117,7 +119,7 @@ test "a row that could be any trip's fails, even after a bad one" {
 }
 
 test "damaged input has only valid entries just if `read` takes it" (position: u16, new_byte: u8?) {
-  var input = concat([header, row, row.replace("a,j", "b,j"), row])
+  var input = concat([csv_header, row, row.replace("a,j", "b,j"), row])
   index = Int(position) % input.size
   if new_byte is some(byte) { input[index] = byte } else { input.truncate(index) }
   text = input.utf8_lossy()

@@ -1,5 +1,5 @@
 import ./fixes { Fix }
-import ./helpers { Spot, at }
+import ./helpers { Spot, at, short_ride }
 
 // Each hop that gained distance, by its first and last second, and the meters that it gained.
 fn gains_in(sent: [Fix], percent: Percent) -> List<(Int, Int, Int)> {
@@ -8,15 +8,10 @@ fn gains_in(sent: [Fix], percent: Percent) -> List<(Int, Int, Int)> {
   })
 }
 
-// 900 m east in 90 seconds.
-fn ride(second: Int, east: Int) -> List<Fix> {
-  List.filled_by(4, i => at(second + 30 * i, east + 300 * i))
-}
-
 expect gains_in([at(0, 0)], 100) == []
 
 test "each hop across a blind stretch gains the percentage, and no other does" {
-  sent = ride(0, 0) + ride(390, 2900) + ride(600, 4800) + ride(811, 6700)
+  sent = short_ride(0, 0) + short_ride(390, 2900) + short_ride(600, 4800) + short_ride(811, 6700)
   expect gains_in(sent, 30) == [(90, 390, 600), (690, 811, 300)]
   expect gains_in(sent, 0) == []
 }
@@ -30,23 +25,23 @@ test "each hop's gain is rounded down to a millimeter" {
 
 test "the whole hop gains, even if it begins earlier in a stop" {
   drift = [at(120, 880), at(150, 875)]
-  expect gains_in(ride(0, 0) + drift + ride(450, 3900), 100) == [(90, 450, 3000)]
+  expect gains_in(short_ride(0, 0) + drift + short_ride(450, 3900), 100) == [(90, 450, 3000)]
 }
 
 test "a stretch at an end, or a gap of over 15 minutes, gains nothing" {
-  expect gains_in([at(-60, 0, 9000)] + ride(0, 0) + [at(150, 0, -9000)], 100) == []
-  expect gains_in(ride(0, 0) + ride(990, 4900), 100) == [(90, 990, 4000)]
-  expect gains_in(ride(0, 0) + ride(991, 4900), 100) == []
+  expect gains_in([at(-60, 0, 9000)] + short_ride(0, 0) + [at(150, 0, -9000)], 100) == []
+  expect gains_in(short_ride(0, 0) + short_ride(990, 4900), 100) == [(90, 990, 4000)]
+  expect gains_in(short_ride(0, 0) + short_ride(991, 4900), 100) == []
 }
 
 test "a hop gains no more than brings it to the speed limit" {
   // At 90 km/h, these 150 seconds are 3,750 m.
-  sent = ride(0, 0) + ride(240, 3900)
+  sent = short_ride(0, 0) + short_ride(240, 3900)
   expect gains_in(sent, 24) == [(90, 240, 720)]
   expect gains_in(sent, each(25, 26, 100)) == [(90, 240, 750)]
 }
 
-fn trip_of(first: Spot, spots: [Spot]) -> List<Fix> {
+fn with_a_last_hop(first: Spot, spots: [Spot]) -> List<Fix> {
   (seconds_apart, meters_apart) = each((15, 125), (10, 4), (40, 25), (60, 300), (200, 900))
   sent = ([first] + spots).map(spot => spot.fix(seconds_apart, meters_apart))
 
@@ -54,7 +49,7 @@ fn trip_of(first: Spot, spots: [Spot]) -> List<Fix> {
   sent + [at(12 * seconds_apart + 130, each(270, 2500))]
 }
 
-// The rule in NOTES.md, by a plain search.
+// README.md's rules for winding roads, by a plain search.
 fn plain_gain(hop: Hop, measured: Measurement, limit: SpeedLimit, percent: Percent) -> Int {
   found = blind.stretches(measured)
   stretch = found.first_where(stretch => is_hop_across(hop, stretch)) else return 0
@@ -102,7 +97,7 @@ test "the gains are those that a plain search finds, and each is billed once" (
   percent: Percent,
 ) {
   limit = region.speed_limit
-  measured = measurement.measure(trip_of(first, spots), limit)
+  measured = measurement.measure(with_a_last_hop(first, spots), limit)
   gains = measured.billed
     .map(hop => Gain { hop, millimeters: plain_gain(hop, measured, limit, percent) })
     .filter(gain => gain.millimeters != 0)
@@ -120,7 +115,7 @@ test "the gains are those that a plain search finds, and each is billed once" (
 // 900 m of riding, a stop with a fix every 10 seconds, and then a blind hop to `east`.
 fn from_a_stop(drift: [Int], blind_seconds: Int, east: Int) -> List<Fix> {
   stop = List.filled_by(drift.size, i => at(100 + 10 * i, 900 + drift[i]))
-  ride(0, 0) + stop + ride(90 + 10 * drift.size + blind_seconds, east)
+  short_ride(0, 0) + stop + short_ride(90 + 10 * drift.size + blind_seconds, east)
 }
 
 test "only a stop's first minute counts toward a hop's time at the limit" {
@@ -163,7 +158,7 @@ test "standing longer never adds to a hop's gain" (
 fn leaving(stop: [Fix], silence: Int, east: Int, has_spike: Bool = false) -> List<Fix> {
   left = stop[stop.size - 1].time.seconds()
   spike = List.filled(if has_spike { 1 } else { 0 }, at(left + 15, 0, 90_000))
-  stop + spike + ride(left + silence, east)
+  stop + spike + short_ride(left + silence, east)
 }
 
 test "nor does any one more record of it, whether or not its drift is believed" (
@@ -176,7 +171,7 @@ test "nor does any one more record of it, whether or not its drift is believed" 
   // that the speed limit holds back.
   silence = each(30, 31, 100, 120, 121, 150)
   east = 900 + each(240, 270, 20 * silence, 25 * silence - 31)
-  var stop = ride(0, 0) + List.filled_by(6, i => at(100 + 10 * i, 900 + minute[i]))
+  var stop = short_ride(0, 0) + List.filled_by(6, i => at(100 + 10 * i, 900 + minute[i]))
   for (pause, drift) in longer {
     brief = leaving(stop, silence, east, has_spike)
     stop.push(at(stop[stop.size - 1].time.seconds() + pause, 900 + drift))
@@ -190,11 +185,13 @@ test "nor does it if a crawl into the stop leaves the hop to begin in its drift"
   stop = [-25, -24, -23, -24, -25, -24, 25] + List.filled(each(0..10), 24)
   standing = List.filled_by(stop.size, i => at(90 + 10 * i, stop[i]))
   left = 80 + 10 * stop.size
-  expect gains_in(crawl + standing + ride(left + 150, 3025), 100) == [(150, left + 150, 750)]
+  expect gains_in(crawl + standing + short_ride(left + 150, 3025), 100) == [(150, left + 150, 750)]
 }
 
 // 900 m of riding, and then a stop whose first minute ends at second 150.
-fn minute_at_a_stop() -> List<Fix> { ride(0, 0) + List.filled_by(6, i => at(100 + 10 * i, 900)) }
+fn minute_at_a_stop() -> List<Fix> {
+  short_ride(0, 0) + List.filled_by(6, i => at(100 + 10 * i, 900))
+}
 
 test "drift that isn't believed counts as standing, and any other record still makes a hop blind" {
   (drifted, strayed) = (at(151, 840), at(151, 839))
@@ -211,7 +208,7 @@ test "a hop gains nothing if an earlier end to the stop would have made it a jum
 }
 
 test "a freeze's late records aren't standing, so the hop across them gains" {
-  frozen = ride(0, 0) + List.filled_by(47, i => at(100 + 10 * i, 900))
+  frozen = short_ride(0, 0) + List.filled_by(47, i => at(100 + 10 * i, 900))
   expect gains_in(leaving(frozen, 10, 4890), 25) == [(90, 570, 998)]
   expect gains_in(leaving(frozen, 10, 4890), 100) == [(90, 570, 1510)]
 }
