@@ -102,6 +102,14 @@ test "made-up trips can be compared" with scenarios {
 // Meters east and north of a place in Jakarta.
 type Place = (F64, F64)
 
+const meters_per_degree = 111_195.0802
+
+fn meters_per_degree_east() -> F64 { meters_per_degree * F64(6.2).to_radians().cos() }
+
+fn place_at(latitude: F64, longitude: F64) -> Place {
+  ((longitude - 106.8) * meters_per_degree_east(), (latitude + 6.2) * meters_per_degree)
+}
+
 // Each place is `step` on from the one before it.
 fn places(count: Size, from: Place, step: Place = (0.0, 0.0)) -> List<Place> {
   List.filled_by(count, i => (from.0 + step.0 * F64(i), from.1 + step.1 * F64(i)))
@@ -117,53 +125,53 @@ fn rows(
   interval: Duration = 20s,
   from: Duration = 0s,
 ) -> Text {
-  meters_per_degree = 111_195.0802
   var text = ""
   for i, (east, north) in path {
     time = Moment.from_seconds(1_799_024_400) + from + interval * i
     latitude = -6.2 + north / meters_per_degree
-    longitude = 106.8 + east / meters_per_degree / F64(6.2).to_radians().cos()
+    longitude = 106.8 + east / meters_per_degree_east()
     text.add("{trip_and_region},{time},{latitude.to_fixed(7)},{longitude.to_fixed(7)}\n")
   }
 
   text
 }
 
-// Checks all that's printed about one trip, up to the totals.
-fn expect_report(trip_rows: Str, expected: Str) {
-  with_tool(() => {
-    result = run_command("compare", input: csv_header + trip_rows)
-    expect result.exit_code == 0
-    expect result.stdout.cut_text("\n\n").0 == expected
-  })
-}
-
 test "a jump at the drop-off isn't billed" with scenarios {
-  expect_report(rows("dropoff,jakarta", ride_east(31) + places(9, (6000.0, 3000.0))), """
+  expect_compared("", rows("dropoff,jakarta", ride_east(31) + places(9, (6000.0, 3000.0))), """
     Trip dropoff in jakarta
       old fare  Rp24,000 for 9,000.0 m
       new fare  Rp16,000 for 6,000.0 m
       time      600s moving, 0s waiting, 180s unknown
       -Rp8,000 for location jumps
         -3,000.0 m  lines 33-41
+
+    region   trips  cheaper  dearer  old fares  new fares    change
+    jakarta      1        1       0   Rp24,000   Rp16,000  -Rp8,000
+    all          1        1       0   Rp24,000   Rp16,000  -Rp8,000
+
     """)
 }
 
 test "a jump at the pickup isn't billed" with scenarios {
-  expect_report(rows("pickup,jakarta", places(9, (0.0, 3000.0)) + ride_east(31)), """
+  expect_compared("", rows("pickup,jakarta", places(9, (0.0, 3000.0)) + ride_east(31)), """
     Trip pickup in jakarta
       old fare  Rp24,000 for 9,000.0 m
       new fare  Rp16,000 for 6,000.0 m
       time      600s moving, 0s waiting, 180s unknown
       -Rp8,000 for location jumps
         -3,000.0 m  lines 2-10
+
+    region   trips  cheaper  dearer  old fares  new fares    change
+    jakarta      1        1       0   Rp24,000   Rp16,000  -Rp8,000
+    all          1        1       0   Rp24,000   Rp16,000  -Rp8,000
+
     """)
 }
 
 test "a jump at each end isn't billed, though the phone drifts there" with scenarios {
   opening = List.filled_by(12, i => (F64(i % 2 * 40), -2500.0))
   closing = List.filled_by(12, i => (7000.0, F64(2000 + i % 2 * 40)))
-  expect_report(rows("both,surabaya", opening + ride_east(26) + closing), """
+  expect_compared("", rows("both,surabaya", opening + ride_east(26) + closing), """
     Trip both in surabaya
       old fare  Rp25,500 for 11,208.7 m
       new fare  Rp12,500 for 5,000.0 m
@@ -171,6 +179,11 @@ test "a jump at each end isn't billed, though the phone drifts there" with scena
       -Rp13,000 for location jumps
         -2,940.3 m  lines 2-13
         -3,268.4 m  lines 40-51
+
+    region    trips  cheaper  dearer  old fares  new fares     change
+    surabaya      1        1       0   Rp25,500   Rp12,500  -Rp13,000
+    all           1        1       0   Rp25,500   Rp12,500  -Rp13,000
+
     """)
 }
 
@@ -178,7 +191,7 @@ test "a jump at the drop-off isn't billed if two spikes come in the wait before 
   spikes = places(1, (6000.0, 3000.0)) + places(1, (9000.0, 0.0))
   waiting = places(3, (6000.0, 0.0))
   stay = places(9, (6000.0, -3000.0))
-  expect_report(rows("spiked,jakarta", ride_east(31) + spikes + waiting + stay), """
+  expect_compared("", rows("spiked,jakarta", ride_east(31) + spikes + waiting + stay), """
     Trip spiked in jakarta
       old fare  Rp51,000 for 19,242.7 m
       new fare  Rp16,000 for 6,000.0 m
@@ -186,18 +199,28 @@ test "a jump at the drop-off isn't billed if two spikes come in the wait before 
       -Rp35,000 for location jumps
         -10,242.7 m  lines 33-34
         -3,000.0 m  lines 38-46
+
+    region   trips  cheaper  dearer  old fares  new fares     change
+    jakarta      1        1       0   Rp51,000   Rp16,000  -Rp35,000
+    all          1        1       0   Rp51,000   Rp16,000  -Rp35,000
+
     """)
 }
 
 test "nor if the phone reports a place halfway there" with scenarios {
   path = ride_east(31) + places(1, (6000.0, 1500.0)) + places(9, (6000.0, 3000.0))
-  expect_report(rows("halfway,jakarta", path), """
+  expect_compared("", rows("halfway,jakarta", path), """
     Trip halfway in jakarta
       old fare  Rp24,000 for 9,000.0 m
       new fare  Rp16,000 for 6,000.0 m
       time      600s moving, 0s waiting, 200s unknown
       -Rp8,000 for location jumps
         -3,000.0 m  lines 33-42
+
+    region   trips  cheaper  dearer  old fares  new fares    change
+    jakarta      1        1       0   Rp24,000   Rp16,000  -Rp8,000
+    all          1        1       0   Rp24,000   Rp16,000  -Rp8,000
+
     """)
 }
 
@@ -205,13 +228,18 @@ test "nor if the phone reports a place halfway there" with scenarios {
 test "a phone that jumps to one place and then another at an end is billed to the outer one"
     with scenarios {
   (inner, outer) = (places(9, (6000.0, 3000.0)), places(9, (6000.0, -3000.0)))
-  expect_report(rows("twice,jakarta", ride_east(31) + inner + outer), """
+  expect_compared("", rows("twice,jakarta", ride_east(31) + inner + outer), """
     Trip twice in jakarta
       old fare  Rp40,000 for 15,000.0 m
       new fare  Rp24,000 for 9,000.0 m
       time      600s moving, 160s waiting, 200s unknown
       -Rp16,000 for location jumps
         -6,000.0 m  lines 33-41
+
+    region   trips  cheaper  dearer  old fares  new fares     change
+    jakarta      1        1       0   Rp40,000   Rp24,000  -Rp16,000
+    all          1        1       0   Rp40,000   Rp24,000  -Rp16,000
+
     """)
 }
 
@@ -219,13 +247,18 @@ test "a stay at a tower isn't billed if it has two spikes in it" with scenarios 
   tower = places(9, (3000.0, 3000.0))
   spikes = places(1, (9000.0, 9000.0)) + places(1, (-4000.0, 0.0))
   path = ride_east(16) + tower + spikes + tower + ride_east(11, from: 4000.0)
-  expect_report(rows("tower,jakarta", path), """
+  expect_compared("", rows("tower,jakarta", path), """
     Trip tower in jakarta
       old fare  Rp114,500 for 43,076.1 m
       new fare  Rp16,000 for 6,000.0 m
       time      500s moving, 0s waiting, 420s unknown
       -Rp98,500 for location jumps
         -37,076.1 m  lines 18-37
+
+    region   trips  cheaper  dearer  old fares  new fares     change
+    jakarta      1        1       0  Rp114,500   Rp16,000  -Rp98,500
+    all          1        1       0  Rp114,500   Rp16,000  -Rp98,500
+
     """)
 }
 
@@ -233,45 +266,65 @@ test "nor if the phone sends its records more often while it's there" with scena
   before = rows("eager,jakarta", ride_east(16))
   tower = rows("eager,jakarta", places(99, (3000.0, 3000.0)), interval: 1s, from: 301s)
   after = rows("eager,jakarta", ride_east(11, from: 4000.0), from: 400s)
-  expect_report(before + tower + after, """
+  expect_compared("", before + tower + after, """
     Trip eager in jakarta
       old fare  Rp29,500 for 11,162.3 m
       new fare  Rp16,000 for 6,000.0 m
       time      500s moving, 0s waiting, 100s unknown
       -Rp13,500 for location jumps
         -5,162.3 m  lines 18-116
+
+    region   trips  cheaper  dearer  old fares  new fares     change
+    jakarta      1        1       0   Rp29,500   Rp16,000  -Rp13,500
+    all          1        1       0   Rp29,500   Rp16,000  -Rp13,500
+
     """)
 }
 
 test "a phone that freezes in the middle of a ride is billed for catching up" with scenarios {
   path = ride_east(10) + places(10, (2000.0, 0.0)) + places(11, (4000.0, 0.0), (0.0, 200.0))
-  expect_report(rows("frozen,jakarta", path), """
+  expect_compared("", rows("frozen,jakarta", path), """
     Trip frozen in jakarta
       old fare  Rp16,000 for 6,000.0 m
       new fare  Rp16,000 for 6,000.0 m
       time      400s moving, 100s waiting, 100s unknown
+
+    region   trips  cheaper  dearer  old fares  new fares  change
+    jakarta      1        0       0   Rp16,000   Rp16,000     Rp0
+    all          1        0       0   Rp16,000   Rp16,000     Rp0
+
     """)
 }
 
 test "a stay that could have been ridden to during a silence is billed" with scenarios {
   stay = rows("silent,jakarta", places(4, (7000.0, 0.0)), from: 700s)
-  expect_report(rows("silent,jakarta", ride_east(21)) + stay, """
+  expect_compared("", rows("silent,jakarta", ride_east(21)) + stay, """
     Trip silent in jakarta
       old fare  Rp18,500 for 7,000.0 m
       new fare  Rp18,500 for 7,000.0 m
       time      400s moving, 60s waiting, 300s unknown
+
+    region   trips  cheaper  dearer  old fares  new fares  change
+    jakarta      1        0       0   Rp18,500   Rp18,500     Rp0
+    all          1        0       0   Rp18,500   Rp18,500     Rp0
+
     """)
 }
 
 test "a minute of drift around a spot is waiting" with scenarios {
   path = List.filled_by(7, i => (0.0, F64(i % 2 * 32 - 16)))
-  expect_report(rows("parked,jakarta", path, interval: 10s), """
+  expect_compared("", rows("parked,jakarta", path, interval: 10s), """
     Trip parked in jakarta
       old fare  Rp10,500 for 192.0 m
       new fare  Rp10,500 for 0.0 m
       time      0s moving, 60s waiting, 0s unknown
       Rp0 for standstill jitter
         -192.0 m  lines 3-8
+
+    region   trips  cheaper  dearer  old fares  new fares  change
+    jakarta      1        0       0   Rp10,500   Rp10,500     Rp0
+    all          1        0       0   Rp10,500   Rp10,500     Rp0
+
     """)
 }
 
@@ -281,22 +334,32 @@ test "ten minutes of drift in the middle of a ride aren't billed" with scenarios
     (3000.0 + 25.0 * angle.cos(), 25.0 * angle.sin())
   })
 
-  expect_report(rows("mall,jakarta", ride_east(15) + stop + ride_east(15, from: 3200.0)), """
+  expect_compared("", rows("mall,jakarta", ride_east(15) + stop + ride_east(15, from: 3200.0)), """
     Trip mall in jakarta
       old fare  Rp20,000 for 7,447.4 m
       new fare  Rp16,000 for 6,000.0 m
       time      600s moving, 600s waiting, 0s unknown
       -Rp4,000 for standstill jitter
         -1,447.3 m  lines 18-47
+
+    region   trips  cheaper  dearer  old fares  new fares    change
+    jakarta      1        1       0   Rp20,000   Rp16,000  -Rp4,000
+    all          1        1       0   Rp20,000   Rp16,000  -Rp4,000
+
     """)
 }
 
 test "a slow, steady ride is billed as moving" with scenarios {
-  expect_report(rows("slow,bandung", places(25, (0.0, 0.0), (10.0, 0.0)), interval: 5s), """
+  expect_compared("", rows("slow,bandung", places(25, (0.0, 0.0), (10.0, 0.0)), interval: 5s), """
     Trip slow in bandung
       old fare  Rp8,000 for 240.0 m
       new fare  Rp8,000 for 240.0 m
       time      120s moving, 0s waiting, 0s unknown
+
+    region   trips  cheaper  dearer  old fares  new fares  change
+    bandung      1        0       0    Rp8,000    Rp8,000     Rp0
+    all          1        0       0    Rp8,000    Rp8,000     Rp0
+
     """)
 }
 
@@ -310,11 +373,16 @@ fn out_and_back() -> List<Place> {
 
 test "a ride is billed in full if the phone sends its last place until it learns the next"
     with scenarios {
-  expect_report(rows("return,jakarta", held(out_and_back(), 12), interval: 5s), """
+  expect_compared("", rows("return,jakarta", held(out_and_back(), 12), interval: 5s), """
     Trip return in jakarta
       old fare  Rp16,000 for 6,000.0 m
       new fare  Rp16,000 for 6,000.0 m
       time      0s moving, 0s waiting, 655s unknown
+
+    region   trips  cheaper  dearer  old fares  new fares  change
+    jakarta      1        0       0   Rp16,000   Rp16,000     Rp0
+    all          1        0       0   Rp16,000   Rp16,000     Rp0
+
     """)
 }
 
@@ -322,35 +390,55 @@ test "copies add no waiting, and only the last ones add time" with scenarios {
   path = places(8, (0.0, 0.0), (300.0, 0.0))
     + places(3, (2100.0, 300.0), (0.0, 300.0))
     + places(6, (1800.0, 900.0), (-300.0, 0.0))
-  expect_report(rows("copies,bandung", held(path, 3), interval: 10s), """
+  expect_compared("", rows("copies,bandung", held(path, 3), interval: 10s), """
     Trip copies in bandung
       old fare  Rp10,000 for 4,800.0 m
       new fare  Rp10,000 for 4,800.0 m
       time      480s moving, 0s waiting, 20s unknown
+
+    region   trips  cheaper  dearer  old fares  new fares  change
+    bandung      1        0       0   Rp10,000   Rp10,000     Rp0
+    all          1        0       0   Rp10,000   Rp10,000     Rp0
+
     """)
-  expect_report(rows("plain,bandung", path, interval: 30s), """
+  expect_compared("", rows("plain,bandung", path, interval: 30s), """
     Trip plain in bandung
       old fare  Rp10,000 for 4,800.0 m
       new fare  Rp10,000 for 4,800.0 m
       time      480s moving, 0s waiting, 0s unknown
+
+    region   trips  cheaper  dearer  old fares  new fares  change
+    bandung      1        0       0   Rp10,000   Rp10,000     Rp0
+    all          1        0       0   Rp10,000   Rp10,000     Rp0
+
     """)
 }
 
 test "five held places in a row have copies, and four don't" with scenarios {
   path = places(3, (0.0, 0.0), (900.0, 0.0)) + places(2, (1800.0, 900.0), (0.0, 900.0))
-  expect_report(rows("five,surabaya", held(path, 3)), """
+  expect_compared("", rows("five,surabaya", held(path, 3)), """
     Trip five in surabaya
       old fare  Rp9,500 for 3,600.0 m
       new fare  Rp9,500 for 3,600.0 m
       time      0s moving, 0s waiting, 280s unknown
+
+    region    trips  cheaper  dearer  old fares  new fares  change
+    surabaya      1        0       0    Rp9,500    Rp9,500     Rp0
+    all           1        0       0    Rp9,500    Rp9,500     Rp0
+
     """)
-  expect_report(rows("four,surabaya", held(path[..4], 3)), """
+  expect_compared("", rows("four,surabaya", held(path[..4], 3)), """
     Trip four in surabaya
       old fare  Rp8,000 for 2,700.0 m
       new fare  Rp8,000 for 2,012.5 m
       time      0s moving, 80s waiting, 140s unknown
       Rp0 for location jumps
         -687.5 m  lines 5-10
+
+    region    trips  cheaper  dearer  old fares  new fares  change
+    surabaya      1        0       0    Rp8,000    Rp8,000     Rp0
+    all           1        0       0    Rp8,000    Rp8,000     Rp0
+
     """)
 }
 
@@ -360,74 +448,117 @@ fn held_east(count: Size, from: F64) -> List<Place> {
 }
 
 test "a first place that's held for over two minutes can be dropped as a stay" with scenarios {
-  expect_report(rows("two-minutes,jakarta", places(7, (0.0, 0.0)) + held_east(10, 600.0)), """
-    Trip two-minutes in jakarta
-      old fare  Rp16,000 for 6,000.0 m
-      new fare  Rp16,000 for 6,000.0 m
-      time      0s moving, 0s waiting, 720s unknown
-    """)
+  expect_compared(
+    "",
+    rows("two-minutes,jakarta", places(7, (0.0, 0.0)) + held_east(10, 600.0)),
+    """
+      Trip two-minutes in jakarta
+        old fare  Rp16,000 for 6,000.0 m
+        new fare  Rp16,000 for 6,000.0 m
+        time      0s moving, 0s waiting, 720s unknown
+
+      region   trips  cheaper  dearer  old fares  new fares  change
+      jakarta      1        0       0   Rp16,000   Rp16,000     Rp0
+      all          1        0       0   Rp16,000   Rp16,000     Rp0
+
+      """,
+  )
 
   longer = rows("longer,jakarta", places(7, (0.0, 0.0)))
     + rows("longer,jakarta", places(1, (0.0, 0.0)), from: 121s)
     + rows("longer,jakarta", held_east(10, 600.0), from: 140s)
-  expect_report(longer, """
+  expect_compared("", longer, """
     Trip longer in jakarta
       old fare  Rp16,000 for 6,000.0 m
       new fare  Rp14,500 for 5,400.0 m
       time      0s moving, 0s waiting, 720s unknown
       -Rp1,500 for location jumps
         -600.0 m  lines 2-9
+
+    region   trips  cheaper  dearer  old fares  new fares    change
+    jakarta      1        1       0   Rp16,000   Rp14,500  -Rp1,500
+    all          1        1       0   Rp16,000   Rp14,500  -Rp1,500
+
     """)
 }
 
 test "a tower among held places isn't billed if it's long or out of reach" with scenarios {
   before = held_east(6, 0.0)
   tower = (3000.0, 3000.0)
-  expect_report(rows("tower,jakarta", before + places(9, tower) + held_east(5, 5400.0)), """
+  expect_compared("", rows("tower,jakarta", before + places(9, tower) + held_east(5, 5400.0)), """
     Trip tower in jakarta
       old fare  Rp32,500 for 12,241.9 m
       new fare  Rp21,000 for 7,800.0 m
       time      0s moving, 0s waiting, 820s unknown
       -Rp11,500 for location jumps
         -4,441.9 m  lines 20-28
+
+    region   trips  cheaper  dearer  old fares  new fares     change
+    jakarta      1        1       0   Rp32,500   Rp21,000  -Rp11,500
+    all          1        1       0   Rp32,500   Rp21,000  -Rp11,500
+
     """)
-  expect_report(rows("brief-tower,jakarta", before + places(3, tower) + held_east(7, 4200.0)), """
-    Trip brief-tower in jakarta
-      old fare  Rp34,000 for 12,831.1 m
-      new fare  Rp21,000 for 7,800.0 m
-      time      0s moving, 0s waiting, 820s unknown
-      -Rp13,000 for location jumps
-        -5,031.1 m  line 20
-    """)
+  expect_compared(
+    "",
+    rows("brief-tower,jakarta", before + places(3, tower) + held_east(7, 4200.0)),
+    """
+      Trip brief-tower in jakarta
+        old fare  Rp34,000 for 12,831.1 m
+        new fare  Rp21,000 for 7,800.0 m
+        time      0s moving, 0s waiting, 820s unknown
+        -Rp13,000 for location jumps
+          -5,031.1 m  line 20
+
+      region   trips  cheaper  dearer  old fares  new fares     change
+      jakarta      1        1       0   Rp34,000   Rp21,000  -Rp13,000
+      all          1        1       0   Rp34,000   Rp21,000  -Rp13,000
+
+      """,
+  )
 }
 
 test "a phone has no copies at a red light, or between two towers" with scenarios {
   path = ride_east(15) + places(5, (3000.0, 0.0)) + ride_east(15, from: 3200.0)
-  expect_report(rows("red-light,denpasar", path), """
+  expect_compared("", rows("red-light,denpasar", path), """
     Trip red-light in denpasar
       old fare  Rp16,500 for 6,000.0 m
       new fare  Rp16,500 for 6,000.0 m
       time      600s moving, 80s waiting, 0s unknown
+
+    region    trips  cheaper  dearer  old fares  new fares  change
+    denpasar      1        0       0   Rp16,500   Rp16,500     Rp0
+    all           1        0       0   Rp16,500   Rp16,500     Rp0
+
     """)
 
   towers = List.filled_by(6, i => (6000.0, if i % 2 == 0 { 3000.0 } else { -3000.0 }))
-  expect_report(rows("two-towers,denpasar", ride_east(31) + held(towers, 2)), """
+  expect_compared("", rows("two-towers,denpasar", ride_east(31) + held(towers, 2)), """
     Trip two-towers in denpasar
       old fare  Rp95,500 for 39,000.0 m
       new fare  Rp16,500 for 6,000.0 m
       time      600s moving, 0s waiting, 240s unknown
       -Rp79,000 for location jumps
         -33,000.0 m  lines 33-44
+
+    region    trips  cheaper  dearer  old fares  new fares     change
+    denpasar      1        1       0   Rp95,500   Rp16,500  -Rp79,000
+    all           1        1       0   Rp95,500   Rp16,500  -Rp79,000
+
     """)
 }
 
 test "a phone may begin to send copies in the middle of a ride" with scenarios {
   saving = places(3, (3000.0, 0.0), (0.0, 700.0)) + places(3, (2300.0, 1400.0), (-700.0, 0.0))
-  expect_report(rows("saver,makassar", ride_east(15) + held(saving, 3)), """
+  expect_compared("", rows("saver,makassar", ride_east(15) + held(saving, 3)), """
     Trip saver in makassar
       old fare  Rp15,500 for 6,500.1 m
       new fare  Rp15,500 for 6,500.1 m
       time      300s moving, 0s waiting, 340s unknown
+
+    region    trips  cheaper  dearer  old fares  new fares  change
+    makassar      1        0       0   Rp15,500   Rp15,500     Rp0
+    all           1        0       0   Rp15,500   Rp15,500     Rp0
+
     """)
 }
 
@@ -437,22 +568,27 @@ test "copies are listed as repeats, and only where they changed the old distance
   lines.insert(19, copy lines[19])
   late = lines.remove(7)
   lines.insert(10, late)
-  expect_report(lines.join(""), """
+  expect_compared("", lines.join(""), """
     Trip late-copy in jakarta
       old fare  Rp16,000 for 6,000.0 m
       new fare  Rp13,000 for 4,800.0 m
       time      0s moving, 0s waiting, 520s unknown
       -Rp3,000 for repeated records
         -1,200.0 m  lines 11-13
+
+    region   trips  cheaper  dearer  old fares  new fares    change
+    jakarta      1        1       0   Rp16,000   Rp13,000  -Rp3,000
+    all          1        1       0   Rp16,000   Rp13,000  -Rp3,000
+
     """)
 }
 
 const settled_header = "trip,region,decision,old_fare,new_fare,low_fare,high_fare,refund,note\n"
 
 // Checks all that `settle` prints.
-fn expect_settled(options: Str, trips_rows: [Text], expected: Str) {
+fn expect_settled(options: Str, trips_rows: Str, expected: Str) {
   with_tool(() => {
-    expect run_command("settle {options}", input: csv_header + trips_rows.join(""))
+    expect run_command("settle {options}", input: csv_header + trips_rows)
       == CommandResult { stdout: settled_header + expected + "\n" }
   })
 }
@@ -481,15 +617,15 @@ fn silence_trip(trip: Str) -> Text {
 
 test "each trip is kept, refunded or put in review" with scenarios {
   (first, two) = ("first-stay,jakarta", "two-stays,surabaya")
-  day: List<Text> = [
-    riding("clean,jakarta", 21),
-    spike_trip("spike,jakarta"),
-    tower_trip("tower,bandung"),
-    staying(first, 6, 0s, (0.0, 4000.0)) + riding(first, 21, 180s),
-    silence_trip("silence,jakarta"),
-    riding(two, 21) + staying(two, 6, 630s, (6000.0, -5000.0)),
-    staying(two, 3, 810s, (6000.0, 3000.0)),
-  ]
+  day = riding("clean,jakarta", 21)
+    + spike_trip("spike,jakarta")
+    + tower_trip("tower,bandung")
+    + staying(first, 6, 0s, (0.0, 4000.0))
+    + riding(first, 21, 180s)
+    + silence_trip("silence,jakarta")
+    + riding(two, 21)
+    + staying(two, 6, 630s, (6000.0, -5000.0))
+    + staying(two, 3, 810s, (6000.0, 3000.0))
   expect_settled("", day, """
     clean,jakarta,keep,16000,16000,16000,16000,0,
     spike,jakarta,refund,36500,16000,16000,16000,20500,
@@ -512,16 +648,14 @@ fn with_gap(trip: Str, lasts: Duration, meters: F64, has_spike: Bool = false) ->
 }
 
 test "a stretch is blind just past each of its limits" with scenarios {
-  day: List<Text> = [
-    ending_at_a_tower("end-30s,jakarta", 30s),
-    ending_at_a_tower("end-31s,jakarta", 31s),
-    with_gap("gap-120s,jakarta", 120s, 2000.0),
-    with_gap("gap-121s,jakarta", 121s, 2000.0),
-    with_gap("spike-30s,jakarta", 30s, 700.0, has_spike: true),
-    with_gap("spike-31s,jakarta", 31s, 700.0, has_spike: true),
-    with_gap("apart-249m,jakarta", 300s, 249.0),
-    with_gap("apart-251m,jakarta", 300s, 251.0),
-  ]
+  day = ending_at_a_tower("end-30s,jakarta", 30s)
+    + ending_at_a_tower("end-31s,jakarta", 31s)
+    + with_gap("gap-120s,jakarta", 120s, 2000.0)
+    + with_gap("gap-121s,jakarta", 121s, 2000.0)
+    + with_gap("spike-30s,jakarta", 30s, 700.0, has_spike: true)
+    + with_gap("spike-31s,jakarta", 31s, 700.0, has_spike: true)
+    + with_gap("apart-249m,jakarta", 300s, 249.0)
+    + with_gap("apart-251m,jakarta", 300s, 251.0)
   expect_settled("--tolerance 0", day, """
     end-30s,jakarta,refund,26500,16000,16000,16000,10500,
     end-31s,jakarta,review,26500,16000,16000,16500,10000,lines 45 to 47
@@ -536,13 +670,15 @@ test "a stretch is blind just past each of its limits" with scenarios {
 
 test "a trip is in review if what's owed could be off by over Rp2,000" with scenarios {
   (within, over, both) = ("just-within,jakarta", "just-over,jakarta", "both-ways,jakarta")
-  day: List<Text> = [
-    staying(within, 4, 0s, (0.0, 4000.0)) + riding(within, 21, 110s),
-    staying(over, 5, 0s, (0.0, 4000.0)) + riding(over, 21, 140s),
-    with_gap("nothing-owed,jakarta", 600s, 600.0),
-    riding(both, 11) + riding(both, 6, 480s, 6000.0) + staying(both, 9, 660s, (7500.0, 4000.0)),
-    with_gap("long-gap,jakarta", 960s, 4000.0),
-  ]
+  day = staying(within, 4, 0s, (0.0, 4000.0))
+    + riding(within, 21, 110s)
+    + staying(over, 5, 0s, (0.0, 4000.0))
+    + riding(over, 21, 140s)
+    + with_gap("nothing-owed,jakarta", 600s, 600.0)
+    + riding(both, 11)
+    + riding(both, 6, 480s, 6000.0)
+    + staying(both, 9, 660s, (7500.0, 4000.0))
+    + with_gap("long-gap,jakarta", 960s, 4000.0)
   expect_settled("", day, """
     just-within,jakarta,refund,26500,16000,16000,18000,10500,
     just-over,jakarta,review,26500,16000,16000,18500,8000,lines 27 to 32
@@ -555,16 +691,18 @@ test "a trip is in review if what's owed could be off by over Rp2,000" with scen
 test "copies, late records, stops and repeats are settled as they're measured" with scenarios {
   (copies, dearer) = ("copies,jakarta", "dearer,jakarta")
   (stop, resent) = ("from-a-stop,jakarta", "resent,jakarta")
-  day: List<Text> = [
-    rows(copies, held(places(10, (0.0, 0.0), (600.0, 0.0)), 2), interval: 30s),
-    rows(copies, places(3, (6000.0, 0.0)), interval: 60s, from: 600s),
-    rows(dearer, [(0.0, 0.0), (500.0, 0.0)], interval: 240s),
-    rows(dearer, [(2500.0, 0.0), (3000.0, 0.0)], interval: 240s, from: 120s),
-    riding(stop, 16) + riding(stop, 1, 480s, 4480.0) + riding(stop, 1, 510s, 4475.0),
-    riding(stop, 6, 690s, 7500.0),
-    riding(resent, 21, 180s) + staying(resent, 6, 0s, (0.0, 4000.0)),
-    riding(resent, 1, 180s) + staying(resent, 1, 0s, (0.0, 4000.0)),
-  ]
+  day = rows(copies, held(places(10, (0.0, 0.0), (600.0, 0.0)), 2), interval: 30s)
+    + rows(copies, places(3, (6000.0, 0.0)), interval: 60s, from: 600s)
+    + rows(dearer, [(0.0, 0.0), (500.0, 0.0)], interval: 240s)
+    + rows(dearer, [(2500.0, 0.0), (3000.0, 0.0)], interval: 240s, from: 120s)
+    + riding(stop, 16)
+    + riding(stop, 1, 480s, 4480.0)
+    + riding(stop, 1, 510s, 4475.0)
+    + riding(stop, 6, 690s, 7500.0)
+    + riding(resent, 21, 180s)
+    + staying(resent, 6, 0s, (0.0, 4000.0))
+    + riding(resent, 1, 180s)
+    + staying(resent, 1, 0s, (0.0, 4000.0))
   expect_settled("", day, """
     copies,jakarta,keep,16000,16000,16000,16000,0,
     dearer,jakarta,keep,10500,18500,18500,18500,0,
@@ -574,7 +712,7 @@ test "copies, late records, stops and repeats are settled as they're measured" w
 }
 
 test "trips can be settled at another pace, and in one region" with scenarios {
-  day: List<Text> = [tower_trip("tower,bandung"), silence_trip("silence,jakarta")]
+  day = tower_trip("tower,bandung") + silence_trip("silence,jakarta")
   expect_settled("--pace 60 --region makassar", day, """
     tower,makassar,review,37500,17000,17000,21000,16500,lines 12 to 18
     silence,makassar,keep,28000,28000,28000,28000,0,
@@ -654,14 +792,14 @@ test "nothing is settled if a bad row could be any trip's" with scenarios {
 test "a trip that's believed at one wrong place all along has no blind stretch" with scenarios {
   // Under a third of its records are right.
   path = List.filled_by(13, i => if i % 4 == 0 { (200.0 * F64(i), 0.0) } else { (1200.0, 4000.0) })
-  day: List<Text> = [rows("flicker,jakarta", path)]
+  day = rows("flicker,jakarta", path)
   expect_settled("", day, "flicker,jakarta,refund,65000,10500,10500,10500,54500,")
 }
 
 // Checks all that `compare` prints.
-fn expect_compared(options: Str, trips_rows: [Text], expected: Str) {
+fn expect_compared(options: Str, trips_rows: Str, expected: Str) {
   with_tool(() => {
-    expect run_command("compare {options}", input: csv_header + trips_rows.join(""))
+    expect run_command("compare {options}", input: csv_header + trips_rows)
       == CommandResult { stdout: expected }
   })
 }
@@ -677,11 +815,9 @@ fn past_a_tower(trip: Str, interval: Duration, back: Duration, east: F64) -> Tex
 fn last_stay_trip(trip: Str) -> Text { riding(trip, 16) + staying(trip, 3, 480s, (4500.0, 9000.0)) }
 
 test "a hop across a blind stretch is billed longer for winding roads" with scenarios {
-  day: List<Text> = [
-    riding("clean,jakarta", 17),
-    tunnel_trip("tunnel,jakarta"),
-    past_a_tower("tower,bandung", 30s, 360s, 3400.0),
-  ]
+  day = riding("clean,jakarta", 17)
+    + tunnel_trip("tunnel,jakarta")
+    + past_a_tower("tower,bandung", 30s, 360s, 3400.0)
   expect_compared("--winding 30", day, """
     Trip clean in jakarta
       old fare  Rp13,000 for 4,800.0 m
@@ -715,13 +851,18 @@ test "a hop across a blind stretch is billed longer for winding roads" with scen
 test "winding roads come after the other causes, with a line for each hop" with scenarios {
   (many, stop, again) = ("many,surabaya", "stop,jakarta", "again,jakarta")
   drift = [(2108.0, 5.0), (2094.0, 5.0), (2108.0, -7.0), (2094.0, 5.0)]
-  day: List<Text> = [
-    riding(many, 6) + riding(many, 4, 350s, 3000.0) + riding(many, 4, 1341s, 6900.0),
-    staying(many, 1, 1461s, (7800.0, 9000.0)) + riding(many, 5, 1491s, 8300.0),
-    riding(stop, 8) + rows(stop, drift, from: 230s) + riding(stop, 7, 530s, 3900.0),
-    riding(again, 9) + riding(again, 1, 240s, 2400.0),
-    riding(again, 7, 540s, 4400.0) + riding(again, 1, 540s, 4400.0),
-  ]
+  day = riding(many, 6)
+    + riding(many, 4, 350s, 3000.0)
+    + riding(many, 4, 1341s, 6900.0)
+    + staying(many, 1, 1461s, (7800.0, 9000.0))
+    + riding(many, 5, 1491s, 8300.0)
+    + riding(stop, 8)
+    + rows(stop, drift, from: 230s)
+    + riding(stop, 7, 530s, 3900.0)
+    + riding(again, 9)
+    + riding(again, 1, 240s, 2400.0)
+    + riding(again, 7, 540s, 4400.0)
+    + riding(again, 1, 540s, 4400.0)
   expect_compared("--winding 25", day, """
     Trip many in surabaya
       old fare  Rp58,500 for 27,013.9 m
@@ -764,13 +905,16 @@ test "winding roads come after the other causes, with a line for each hop" with 
 test "nothing is added unless a billed hop is across a blind stretch" with scenarios {
   (within, over) = ("two-minutes,jakarta", "just-over,jakarta")
   (near, spike) = ("near,jakarta", "spike,jakarta")
-  day: List<Text> = [
-    riding(within, 8) + riding(within, 7, 330s, 3100.0),
-    riding(over, 8) + riding(over, 7, 331s, 3100.0),
-    riding(near, 8) + riding(near, 8, 410s, 2349.0),
-    riding(spike, 8) + staying(spike, 1, 225s, (2100.0, 9000.0)) + riding(spike, 8, 240s, 2400.0),
-    last_stay_trip("last-stay,jakarta"),
-  ]
+  day = riding(within, 8)
+    + riding(within, 7, 330s, 3100.0)
+    + riding(over, 8)
+    + riding(over, 7, 331s, 3100.0)
+    + riding(near, 8)
+    + riding(near, 8, 410s, 2349.0)
+    + riding(spike, 8)
+    + staying(spike, 1, 225s, (2100.0, 9000.0))
+    + riding(spike, 8, 240s, 2400.0)
+    + last_stay_trip("last-stay,jakarta")
   expect_compared("--winding 100", day, """
     Trip two-minutes in jakarta
       old fare  Rp13,000 for 4,900.0 m
@@ -810,15 +954,13 @@ test "nothing is added unless a billed hop is across a blind stretch" with scena
     """)
 }
 
-fn blind_day() -> List<Text> {
-  [
-    riding("clean,jakarta", 17),
-    tunnel_trip("tunnel,jakarta"),
-    past_a_tower("tower,jakarta", 30s, 360s, 3400.0),
-    past_a_tower("quick,jakarta", 60s, 480s, 4800.0),
-    past_a_tower("slow,jakarta", 60s, 720s, 4400.0),
-    last_stay_trip("last-stay,jakarta"),
-  ]
+fn blind_day() -> Text {
+  riding("clean,jakarta", 17)
+    + tunnel_trip("tunnel,jakarta")
+    + past_a_tower("tower,jakarta", 30s, 360s, 3400.0)
+    + past_a_tower("quick,jakarta", 60s, 480s, 4800.0)
+    + past_a_tower("slow,jakarta", 60s, 720s, 4400.0)
+    + last_stay_trip("last-stay,jakarta")
 }
 
 test "the summary includes what winding roads add" with scenarios {
@@ -859,7 +1001,7 @@ test "a stretch is settled with what winding roads add to it" with scenarios {
 }
 
 test "the percentage is a whole number from 0 to 100, and is 0 by default" with scenarios {
-  input = csv_header + blind_day().join("")
+  input = csv_header + blind_day()
   command = each("compare", "settle")
   with_tool(() => {
     expect run_command("{command} --winding 0", input: input) == run_command(command, input: input)
@@ -870,35 +1012,22 @@ test "the percentage is a whole number from 0 to 100, and is 0 by default" with 
   })
 }
 
-// A latitude and a longitude.
-type Coordinates = (F64, F64)
-
-fn rows_at(trip: Str, path: [Coordinates], interval: Duration = 5s, from: Duration = 0s) -> Text {
-  var text = ""
-  for i, (latitude, longitude) in path {
-    time = Moment.from_seconds(1_799_024_400) + from + interval * i
-    text.add("{trip},jakarta,{time},{latitude.to_fixed(7)},{longitude.to_fixed(7)}\n")
-  }
-
-  text
-}
-
 // Record `i` of a ride north, which is 8 km by record 180.
-fn on_the_road(i: Int) -> Coordinates { (-6.2 + 0.0004 * F64(i), 106.8) }
+fn on_the_road(i: Int) -> Place { place_at(-6.2 + 0.0004 * F64(i), 106.8) }
 
 // That ride, from a phone that's at one tower for these of every `period` records.
 fn flickering(trip: Str, count: Size, period: Int, wrong: [Int]) -> Text {
   path = List.filled_by(count, i => if wrong.has(i % period) {
-    (-6.164, 106.82)
+    place_at(-6.164, 106.82)
   } else {
     on_the_road(i)
   })
 
-  rows_at(trip, path)
+  rows(trip, path, interval: 5s)
 }
 
 test "a ride is believed if the phone flickers to one tower for a third of it" with scenarios {
-  expect_compared("", [flickering("flicker", 181, 12, [6, 7, 9, 11])], """
+  expect_compared("", flickering("flicker,jakarta", 181, 12, [6, 7, 9, 11]), """
     Trip flicker in jakarta
       old fare  Rp752,000 for 283,634.4 m
       new fare  Rp21,500 for 8,006.2 m
@@ -960,11 +1089,9 @@ test "a ride is believed if the phone flickers to one tower for a third of it" w
 test "so it is for two thirds, but a parked phone's spikes are no ride" with scenarios {
   parked =
     List.filled_by(61, i => if i % 30 == 0 { (F64(i / 30 * 500), 3000.0) } else { (0.0, 0.0) })
-  day: List<Text> = [
-    flickering("every-other", 61, 2, [0]),
-    flickering("a-third", 60, 3, [0, 2]),
-    rows("parked,jakarta", parked, interval: 10s),
-  ]
+  day = flickering("every-other,jakarta", 61, 2, [0])
+    + flickering("a-third,jakarta", 60, 3, [0, 2])
+    + rows("parked,jakarta", parked, interval: 10s)
   expect_compared("", day, """
     Trip every-other in jakarta
       old fare  Rp557,000 for 210,115.6 m
@@ -1047,19 +1174,17 @@ test "so it is for two thirds, but a parked phone's spikes are no ride" with sce
 }
 
 // Ten minutes at one tower, with this many records at the pickup and at the drop-off.
-fn tower_between(trip: Str, count: Size, drop_off: Coordinates = (-6.15, 106.8)) -> Text {
+fn tower_between(trip: Str, count: Size, drop_off: Place = place_at(-6.15, 106.8)) -> Text {
   path = List.filled(count, on_the_road(0))
-    + List.filled(120, (-6.175, 106.83))
+    + List.filled(120, place_at(-6.175, 106.83))
     + List.filled(count, drop_off)
-  rows_at(trip, path, from: 185s - 5s * count)
+  rows(trip, path, interval: 5s, from: 185s - 5s * count)
 }
 
 test "one tower between the pickup and the drop-off isn't billed" with scenarios {
-  day: List<Text> = [
-    tower_between("tower", 37),
-    tower_between("short-ends", 7),
-    tower_between("same-place", 37, drop_off: on_the_road(0)),
-  ]
+  day = tower_between("tower,jakarta", 37)
+    + tower_between("short-ends,jakarta", 7)
+    + tower_between("same-place,jakarta", 37, drop_off: on_the_road(0))
   expect_compared("", day, """
     Trip tower in jakarta
       old fare  Rp23,000 for 8,654.9 m
@@ -1096,14 +1221,12 @@ fn frozen_until(trip: Str, caught_up: Int, turns_back: Bool = false) -> Text {
     on_the_road(if turns_back { 2 * caught_up - i } else { i })
   })
 
-  rows_at(trip, path)
+  rows(trip, path, interval: 5s)
 }
 
 test "the ride after a freeze is believed, though a longer chain would cut it" with scenarios {
-  day: List<Text> = [
-    frozen_until("frozen", 156),
-    frozen_until("frozen-then-back", 96, turns_back: true),
-  ]
+  day = frozen_until("frozen,jakarta", 156)
+    + frozen_until("frozen-then-back,jakarta", 96, turns_back: true)
   expect_compared("", day, """
     Trip frozen in jakarta
       old fare  Rp21,500 for 8,006.1 m
@@ -1130,22 +1253,22 @@ test "the ride after a freeze is believed, though a longer chain would cut it" w
 fn spiked_north(trip: Str, from: Int, to: Int, spike: F64, meters_behind: F64 = 0.0) -> Text {
   path = List.filled_by(to - from, i => {
     meters = 160.0 * F64(from + i) - meters_behind
-    (-6.2 + meters / 111_195.0802, if from + i == 5 { spike } else { 106.8 })
+    place_at(-6.2 + meters / meters_per_degree, if from + i == 5 { spike } else { 106.8 })
   })
 
-  rows_at(trip, path, interval: 20s, from: 20s * from)
+  rows(trip, path, interval: 20s, from: 20s * from)
 }
 
 test "a refund of over Rp100,000 is held, even on a trip that's in review" with scenarios {
-  (blind, paid) = ("held-and-blind", "paid-in-review")
-  day: List<Text> = [
-    spiked_north("just-paid", 0, 41, 106.9715143),
-    spiked_north("just-held", 0, 41, 106.9724189),
-    spiked_north(blind, 0, 16, 107.0057086) + spiked_north(blind, 35, 41, 0.0),
-    spiked_north(paid, -30, 16, 106.9809223)
-      + spiked_north(paid, 35, 41, 0.0, meters_behind: 2900.0),
-    rows_at("cut-short", List.filled_by(181, on_the_road)).trim_suffix("6.8000000\n"),
-  ]
+  (blind, paid) = ("held-and-blind,jakarta", "paid-in-review,jakarta")
+  day = spiked_north("just-paid,jakarta", 0, 41, 106.9715143)
+    + spiked_north("just-held,jakarta", 0, 41, 106.9724189)
+    + spiked_north(blind, 0, 16, 107.0057086)
+    + spiked_north(blind, 35, 41, 0.0)
+    + spiked_north(paid, -30, 16, 106.9809223)
+    + spiked_north(paid, 35, 41, 0.0, meters_behind: 2900.0)
+    + rows("cut-short,jakarta", List.filled_by(181, on_the_road), interval: 5s)
+      .trim_suffix("6.8000000\n")
   expect_settled("", day, """
     just-paid,jakarta,refund,117000,17000,17000,17000,100000,
     just-held,jakarta,review,117500,17000,17000,17000,0,large refund; lines 47 to 49
@@ -1156,11 +1279,9 @@ test "a refund of over Rp100,000 is held, even on a trip that's in review" with 
 }
 
 test "a freeze and a tower are reviewed, and a flicker's large refund is held" with scenarios {
-  day: List<Text> = [
-    frozen_until("frozen", 156),
-    tower_between("short-ends", 7),
-    flickering("flicker", 181, 12, [1, 3, 10, 11]),
-  ]
+  day = frozen_until("frozen,jakarta", 156)
+    + tower_between("short-ends,jakarta", 7)
+    + flickering("flicker,jakarta", 181, 12, [1, 3, 10, 11])
   expect_settled("", day, """
     frozen,jakarta,review,21500,21500,13000,21500,0,lines 123 to 158
     short-ends,jakarta,review,23000,15000,11500,15000,8000,lines 189 to 310
@@ -1170,16 +1291,20 @@ test "a freeze and a tower are reviewed, and a flicker's large refund is held" w
 
 // Two long hops north, and then 90 seconds of standing.
 fn stopped(trip: Str) -> Text {
-  rows_at(trip, [(-6.23, 106.8), (-6.215, 106.8)], interval: 100s)
-    + rows_at(trip, List.filled(10, (-6.2, 106.8)), interval: 10s, from: 200s)
+  rows(trip, [place_at(-6.23, 106.8), place_at(-6.215, 106.8)], interval: 100s)
+    + rows(trip, List.filled(10, place_at(-6.2, 106.8)), interval: 10s, from: 200s)
 }
 
 test "one more second of standing, with drift that isn't believed, adds no winding" with scenarios {
-  day: List<Text> = [
-    stopped("stands") + rows_at("stands", [(-6.185, 106.8)], from: 390s),
-    stopped("stands-longer"),
-    rows_at("stands-longer", [(-6.20025, 106.8), (-6.185, 106.8)], interval: 100s, from: 291s),
-  ]
+  day = stopped("stands,jakarta")
+    + rows("stands,jakarta", [place_at(-6.185, 106.8)], from: 390s)
+    + stopped("stands-longer,jakarta")
+    + rows(
+      "stands-longer,jakarta",
+      [place_at(-6.20025, 106.8), place_at(-6.185, 106.8)],
+      interval: 100s,
+      from: 291s,
+    )
   expect_compared("--winding 25", day, """
     Trip stands in jakarta
       old fare  Rp13,500 for 5,003.8 m
@@ -1201,7 +1326,7 @@ test "one more second of standing, with drift that isn't believed, adds no windi
 }
 
 test "a change that rounds to nothing is listed without a sign" with scenarios {
-  expect_compared("", [frozen_until("caught-up", 147)], """
+  expect_compared("", frozen_until("caught-up,jakarta", 147), """
     Trip caught-up in jakarta
       old fare  Rp21,500 for 8,006.1 m
       new fare  Rp21,500 for 8,006.1 m
