@@ -7,7 +7,7 @@ fn marked(letters: Str, seconds_apart: Int = 10) -> Text {
   List.filled_by(sent.size, i => if found.has(sent[i]) { "-" } else { letters[i..i + 1] }).join("")
 }
 
-test "it takes five held places in a row" {
+test "there are copies only among five held places in a row" {
   expect marked("") == ""
   expect marked("aabbccdd") == "aabbccdd"
   expect marked("aabbbccddee") == "a-b--c-d-e-"
@@ -15,7 +15,7 @@ test "it takes five held places in a row" {
   expect marked("aabbxccddeeff") == "aabbxccddeeff"
 }
 
-test "the five have to be different, but a place may come back later" {
+test "the five held places have to be different, but a place may come back later" {
   expect marked("aabbaabbaabb") == "aabbaabbaabb"
   expect marked("aabbccddaa") == "aabbccddaa"
   expect marked("aabbccddeeddcc") == "a-b-c-d-e-ddcc"

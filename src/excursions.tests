@@ -25,18 +25,18 @@ test "a stay at a tower is removed, however long it would take to ride there" {
     == ride(0, 400) + ride(back, 1300)
 }
 
-test "so is a stay at one tower and then another" {
+test "a stay at one tower and then another is removed" {
   stays = tower(400, 650) + tower(650, 900, north: -2000)
   expect remove(ride(0, 400) + stays + ride(900, 1300), 90) == ride(0, 400) + ride(900, 1300)
 }
 
-test "so is a stay that a few good fixes interrupt" {
+test "a stay that a few good fixes interrupt is removed" {
   stays = tower(400, 600) + ride(600, 605) + tower(605, 800)
   kept = remove(ride(0, 400) + stays + ride(800, 1300), 90)
   expect kept.all(fix => fix.latitude == 0) and kept.size >= 900
 }
 
-test "so is a stay with a burst of spikes to as many as 20 places" {
+test "a stay with a burst of spikes to as many as 20 places is removed" {
   burst = List.filled_by(20, i => at(550 + i, 0, -20_000 * (i + 1)))
   stay = tower(400, 550) + burst + tower(570, 720)
   expect remove(ride(0, 400) + stay + ride(720, 1300), 90) == ride(0, 400) + ride(720, 1300)
@@ -128,7 +128,7 @@ test "an excursion doesn't hide a stay at an end" {
 }
 
 // With a fix every 20 seconds, the ride goes on too far from the spike for it to be an excursion.
-test "nor does a spike, even if it could have been ridden to from the stay" {
+test "a spike doesn't hide a stay at an end, even if it could have been ridden to from there" {
   stay = List.filled_by(100, i => at(20 * (i - 100), -5000))
   waited = each(1, 18)
   rest = List.filled_by(waited, i => at(20 * i, 0))
@@ -165,7 +165,7 @@ test "the tower's fixes have to be within 250 m of the first, and the others mus
   expect has_one_tower([at(0, 0), at(20, 1000, 3000), at(40, 0, 251), at(60, 1000, 3000)])
 }
 
-test "with fewer fixes, it needs one visit and 30 seconds on each side" {
+test "with under a third of the fixes, the rule for one tower needs one visit and 30 seconds each side" {
   (pickup, drop_off) = ([at(0, 0), at(30, 0)], [at(600, 5000), at(630, 5000)])
   visit = tower(31, 600)
   expect remove(pickup + visit + drop_off, 90) == pickup[..] + drop_off

@@ -5,7 +5,7 @@ fn place(latitude: Latitude, longitude: Longitude) -> Fix {
   Fix { time: Moment.epoch(), latitude, longitude }
 }
 
-test "known distances" {
+test "hops between known places have their known lengths" {
   expect distance(place(-6, 106), place(-5, 106)) == 111_195_081
   expect distance(place(60, 0), place(60, 0.001)) == 55_598
   expect distance(place(0, 179.5), place(0, -179.5)) == 111_195_081
@@ -15,7 +15,7 @@ test "known distances" {
 
 test "a hop is as long as the Go module says" (from: Fix, to: Fix) { check_against_go(from, to) }
 
-test "so is one to the far side of the Earth, to the meter" {
+test "a hop to the far side of the Earth is as long as the Go module says, to the meter" {
   check_against_go(place(0, 0.0223435), place(0, -179.9999998))
 }
 

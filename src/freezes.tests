@@ -18,7 +18,7 @@ test "a freeze is kept up to its last fix that leaves time to catch up" {
   expect late_in(trip([0, 300, 300, 1299, 1600])) == [40]
 }
 
-test "the ride has to be within reach of the freeze's first fix" {
+test "the ride after a freeze has to be within reach of the freeze's first fix" {
   expect late_in(trip([0, 300, 300, 300, 1799, 2100])) == [40, 60]
   expect late_in(trip([0, 300, 300, 300, 1801, 2100])) == []
 }
@@ -29,7 +29,7 @@ test "a freeze is a held place that's reached without a jump" {
   expect late_in(trip([300, 300, 300, 1299, 1600])) == []
 }
 
-test "what follows mustn't be a stay, as far as the next jump" {
+test "what follows a freeze mustn't be a stay, as far as the next jump" {
   frozen = trip([0, 300, 300, 300])
   expect late_in(frozen + [at(80, 1299), at(100, 1299, 250)]) == []
   expect late_in(frozen + [at(80, 1299), at(100, 1299, 251)]) == [60]

@@ -207,7 +207,8 @@ test "a jump at the drop-off isn't billed if two spikes come in the wait before 
     """)
 }
 
-test "nor if the phone reports a place halfway there" with scenarios {
+test "a jump at the drop-off isn't billed if the phone reports a place halfway there"
+    with scenarios {
   path = ride_east(31) + places(1, (6000.0, 1500.0)) + places(9, (6000.0, 3000.0))
   expect_compared("", rows("halfway,jakarta", path), """
     Trip halfway in jakarta
@@ -262,7 +263,8 @@ test "a stay at a tower isn't billed if it has two spikes in it" with scenarios 
     """)
 }
 
-test "nor if the phone sends its records more often while it's there" with scenarios {
+test "a stay at a tower isn't billed if the phone sends its records more often there"
+    with scenarios {
   before = rows("eager,jakarta", ride_east(16))
   tower = rows("eager,jakarta", places(99, (3000.0, 3000.0)), interval: 1s, from: 301s)
   after = rows("eager,jakarta", ride_east(11, from: 4000.0), from: 400s)
@@ -902,7 +904,7 @@ test "winding roads come after the other causes, with a line for each hop" with 
     """)
 }
 
-test "nothing is added unless a billed hop is across a blind stretch" with scenarios {
+test "--winding adds nothing unless a billed hop is across a blind stretch" with scenarios {
   (within, over) = ("two-minutes,jakarta", "just-over,jakarta")
   (near, spike) = ("near,jakarta", "spike,jakarta")
   day = riding(within, 8)
@@ -1000,7 +1002,7 @@ test "a stretch is settled with what winding roads add to it" with scenarios {
     """)
 }
 
-test "the percentage is a whole number from 0 to 100, and is 0 by default" with scenarios {
+test "--winding is a whole number from 0 to 100, and is 0 by default" with scenarios {
   input = csv_header + blind_day()
   command = each("compare", "settle")
   with_tool(() => {
@@ -1086,7 +1088,8 @@ test "a ride is believed if the phone flickers to one tower for a third of it" w
     """)
 }
 
-test "so it is for two thirds, but a parked phone's spikes are no ride" with scenarios {
+test "a ride with a third of the records is believed, but a parked phone's spikes aren't"
+    with scenarios {
   parked =
     List.filled_by(61, i => if i % 30 == 0 { (F64(i / 30 * 500), 3000.0) } else { (0.0, 0.0) })
   day = flickering("every-other,jakarta", 61, 2, [0])

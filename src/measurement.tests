@@ -17,7 +17,7 @@ fn measure_with(sent: [Fix], keeps_copies: Bool) -> Measurement {
 
 expect summary([at(5, 0)]) == (0, 0, 0, 0)
 
-test "a ride with a wait and a jump" {
+test "a ride's wait is waiting, and neither its drift nor its jump is billed" {
   waiting = [at(20, 108), at(30, 95), at(40, 104)]
   riding_on = [at(50, 200), at(60, 9000), at(70, 400)]
   expect summary([at(0, 0), at(10, 100)] + waiting + riding_on) == (400, 40, 30, 0)
@@ -150,7 +150,7 @@ test "a stop's copies don't count toward its minute" {
   expect summary(drifting + [at(60, 4, 0)]) == (160, 40, 0, 20)
 }
 
-test "nor do they shorten a silence" {
+test "copies don't shorten a silence" {
   updates = List.filled_by(10, i => at(30 * i, 600 * (i / 2)))
   expect summary(updates + [at(240 + 900, 3000)]).0 == 3000
   expect summary(updates + [at(240 + 901, 3000)]).0 == 2400
@@ -272,7 +272,7 @@ fn wandering_beyond(edit rng: Rng, end: Fix, step: Int) -> List<Fix> {
   fixes
 }
 
-test "nor do any number of stays and spikes there, at places that it couldn't have got to" (
+test "no stay or spike beyond an end of a ride is believed, if its place was out of reach" (
   seed: u32,
 ) {
   var rng = random.new(seed)
@@ -299,7 +299,7 @@ test "nor do any number of stays and spikes there, at places that it couldn't ha
 }
 
 // README.md gives this as a limit of the rules for stays.
-test "but a stay that could have been ridden to while the phone sent copies is billed" {
+test "a stay that could have been ridden to while the phone sent copies is billed" {
   ride = List.filled_by(30, i => at(10 * i, 100 * i))
   waiting = List.filled_by(12, i => at(300 + 10 * i, 3000))
   stay = List.filled_by(30, i => at(420 + 10 * i, 3000, 800))
@@ -322,17 +322,17 @@ fn damaged_ride(edit rng: Rng, interval: Int) -> List<Fix> {
   ride
 }
 
-test "nor does such a stay change what's billed if the middle of the ride is full of faults" (
+test "stays at the ends change nothing that's billed, if the ride's middle is full of faults" (
   seed: u32,
 ) {
   check_stays_beyond_damage(seed, each(1, 5, 20))
 }
 
-test "nor if its records would earn the search for excursions another round" {
+test "stays at the ends don't earn the search for excursions another round" {
   check_stays_beyond_damage(308_169, 20)
 }
 
-test "nor is it believed if it takes the ride out of the rule for one tower" {
+test "stays at the ends aren't believed if they take the ride out of the rule for one tower" {
   check_stays_beyond_damage(20_000_000, 20)
 }
 
@@ -392,7 +392,7 @@ test "just the ride is believed around a stay at a tower, whatever its spikes an
 }
 
 // README.md gives this as a limit of the rule for one tower.
-test "but a spike in the stay is billed if there's time to ride there and back" {
+test "a spike in a stay at a tower is billed if there's time to ride there and back" {
   ride = List.filled_by(61, i => at(20 * i, 100 * i))
   stay = List.filled_by(21, i => at(400 + 20 * i, 3000, if i == 10 { -2000 } else { 3000 }))
   expect measure(ride[..20] + stay + ride[41..], 90).believed
@@ -430,7 +430,7 @@ test "just a ride that has a third of the records is believed, however the phone
   expect measure_with(sent, keeps_copies: true).believed == ride
 }
 
-test "so it is for every way that twelve records can flicker" {
+test "just the ride is believed, for every way that twelve records can flicker to a tower" {
   for pattern in 0..1 << 12 {
     sent = List.filled_by(12, i => if (pattern >> i) & 1 == 1 {
       at(20 * i, 1000, -900)
@@ -521,7 +521,7 @@ test "a freeze costs no good record, and is believed for as long as leaves time 
   expect measure(sent, 90).believed == expected
 }
 
-test "nor can an earlier freeze cut that ride, if the phone was hardly right between them" (
+test "an earlier freeze can't cut the ride after a later one, however soon that follows" (
   seed: u32,
 ) {
   var rng = random.new(seed)

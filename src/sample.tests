@@ -24,11 +24,11 @@ test "the new distance is close to what was ridden, and the right fault is blame
   check_ride(seed, region, each(Fault.all))
 }
 
-test "so it is for a ride that goes around the block in a tunnel" {
+test "a ride that goes around the block in a tunnel is billed close to what was ridden" {
   check_ride(each(4478, 4840), :jakarta, :tunnel)
 }
 
-test "so it is for a ride that turns back beside a wait" {
+test "a ride that turns back beside a wait is billed close to what was ridden" {
   check_ride(each(1924, 723_372_425), :surabaya, :wait)
 }
 

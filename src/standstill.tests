@@ -7,11 +7,11 @@ test "a standstill lasts until the phone is over 30 m from where it began" {
   expect last_position(fixes, 0, none, 90) == 2
 }
 
-test "a pause of under 20 seconds isn't one" {
+test "a pause of under 20 seconds isn't a standstill" {
   expect last_position([at(0, 0), at(19, 5), at(30, 100)], 0, none, 90) == 0
 }
 
-test "a trip can end in one" {
+test "a trip can end in a standstill" {
   fixes = [at(0, 0), at(10, 100), at(20, 105), at(30, 95)]
   expect last_position(fixes, 0, none, 90) == 0
   expect last_position(fixes, 1, none, 90) == 3
@@ -25,7 +25,7 @@ test "a long stop takes a minute in which no two fixes are over 60.1 m apart" {
   expect next_long_stop([at(0, 0), at(20, 31), at(40, -30), at(60, 0)], 0) is none
 }
 
-test "it lasts until the phone is over 60.1 m from where that minute ended" {
+test "a long stop lasts until the phone is over 60.1 m from where its first minute ended" {
   fixes = [at(0, -200), at(10, -85), at(40, -30), at(70, -30), at(80, 30), at(90, 31)]
   expect next_long_stop(fixes, 0) == LongStop { first: 1, center: 3, last: 4 }
 }

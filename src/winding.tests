@@ -161,7 +161,7 @@ fn leaving(stop: [Fix], silence: Int, east: Int, has_spike: Bool = false) -> Lis
   stop + spike + short_ride(left + silence, east)
 }
 
-test "nor does any one more record of it, whether or not its drift is believed" (
+test "one more record of standing never adds to a hop's gain, whether or not it's believed" (
   minute: [Drift; 6],
   longer: [(Pause, Drift); 8],
   percent: Percent,
@@ -179,7 +179,7 @@ test "nor does any one more record of it, whether or not its drift is believed" 
   }
 }
 
-test "nor does it if a crawl into the stop leaves the hop to begin in its drift" {
+test "standing longer adds no gain if a crawl into the stop leaves the hop to begin in its drift" {
   // The crawl's own stop ends when the phone first drifts to 25 m, as the next one's minute ends.
   crawl = List.filled_by(9, i => at(10 * i, -70 + 4 * i))
   stop = [-25, -24, -23, -24, -25, -24, 25] + List.filled(each(0..10), 24)
