@@ -94,6 +94,35 @@ test "nothing is priced if the input is bad or missing" with scenarios {
   })
 }
 
+test "compare names the file's first bad row, whatever is wrong after it" with scenarios {
+  input = csv_header + """
+    a,jakarta,2027-01-04T08:00:00+07:00,-6.2,106.8
+    b,jakarta,2027-01-04T08:00:00+07:00,-6.2,106.8
+    b,bandung,2027-01-04T08:00:20+07:00,-6.2,106.8
+    a,jakarta,noon,-6.2,106.8
+
+    """
+  last_row = each("", "a,jakarta\n", ",jakarta,noon,-6.2,106.8\n")
+  with_tool(() => {
+    expect run_command("compare", input: input + last_row) == CommandResult {
+      exit_code: 1,
+      stderr: "ridefare: line 4: an earlier row puts this trip in another region\n",
+    }
+  })
+}
+
+test "a file with no trips has only a total of nothing" with scenarios {
+  expect_compared(
+    "",
+    "",
+    """
+      region  trips  cheaper  dearer  old fares  new fares  change
+      all         0        0       0        Rp0        Rp0     Rp0
+
+      """,
+  )
+}
+
 test "a region with no tariff stops the run before anything is printed" with scenarios {
   with_tool(() => {
     Legacy.fare.answer_next(glue.LibraryError { message: "no tariff" })

@@ -58,3 +58,52 @@ test "a change that rounds to nothing is listed without a sign" with scenarios {
 
     """)
 }
+
+// README.md gives these as limits of the rule for freezes.
+test "a freeze can still cost riding at the start, before another jump, or if the phone drifts"
+    with scenarios {
+  at_the_start = ride_east(1) + places(11, (200.0, 0.0)) + ride_east(16, from: 2400.0)
+  jumps_again = ride_east(16)
+    + places(6, (3000.0, 0.0))
+    + places(2, (3000.0, 1500.0), (0.0, 300.0))
+    + ride_east(16, from: 3600.0)
+  drift = List.filled_by(24, i => (F64(2000 + i % 2), 0.0))
+  day = rows("first-250m,jakarta", at_the_start)
+    + rows("jumps-again,jakarta", jumps_again)
+    + rows("held,jakarta", ride_east(11) + places(24, (2000.0, 0.0)) + ride_east(6, from: 7000.0))
+    + rows("drifting,jakarta", ride_east(11) + drift + ride_east(6, from: 7000.0))
+  expect_compared("", day, """
+    Trip first-250m in jakarta
+      old fare  Rp14,500 for 5,400.0 m
+      new fare  Rp10,500 for 3,000.0 m
+      time      300s moving, 0s waiting, 240s unknown
+      -Rp4,000 for location jumps
+        -2,400.0 m  lines 2-13
+
+    Trip jumps-again in jakarta
+      old fare  Rp26,000 for 9,697.4 m
+      new fare  Rp17,500 for 6,600.0 m
+      time      600s moving, 80s waiting, 100s unknown
+      -Rp8,500 for location jumps
+        -3,097.4 m  lines 50-53
+
+    Trip held in jakarta
+      old fare  Rp21,500 for 8,000.0 m
+      new fare  Rp21,500 for 8,000.0 m
+      time      300s moving, 280s waiting, 220s unknown
+
+    Trip drifting in jakarta
+      old fare  Rp21,500 for 8,022.1 m
+      new fare  Rp10,500 for 2,000.0 m
+      time      200s moving, 480s waiting, 120s unknown
+      -Rp11,000 for location jumps
+        -5,999.0 m  lines 146-151
+      Rp0 for standstill jitter
+        -23.1 m  lines 122-145
+
+    region   trips  cheaper  dearer  old fares  new fares     change
+    jakarta      4        3       0   Rp83,500   Rp60,000  -Rp23,500
+    all          4        3       0   Rp83,500   Rp60,000  -Rp23,500
+
+    """)
+}

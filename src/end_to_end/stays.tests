@@ -1,7 +1,19 @@
 // What `compare` makes of stays that the phone jumps to, at the ends of a trip and in its middle.
 import server/scenarios
 import ../main { expect_compared }
-import ./rows { places, ride_east, rows }
+import ./rows { Place, place_at, places, ride_east, rows }
+
+// A ride that ends in a stay, whose last record is at `edge`.
+fn stay_at_the_end(trip: Str, edge: Place) -> Text {
+  rows(trip, ride_east(21) + places(9, (4000.0, 3000.0)) + [edge])
+}
+
+// The same in the middle of a ride. Its spike takes the trip out of the rule for one tower.
+fn stay_in_the_middle(trip: Str, edge: Place) -> Text {
+  var before = ride_east(11)
+  before[3] = (600.0, -9000.0)
+  rows(trip, before + places(19, (2000.0, 3000.0)) + [edge] + ride_east(11, from: 3000.0))
+}
 
 test "a jump at the drop-off isn't billed" with scenarios {
   expect_compared("", rows("dropoff,jakarta", ride_east(31) + places(9, (6000.0, 3000.0))), """
@@ -161,6 +173,48 @@ test "a stay at a tower isn't billed if the phone sends its records more often t
     region   trips  cheaper  dearer  old fares  new fares     change
     jakarta      1        1       0   Rp29,500   Rp16,000  -Rp13,500
     all          1        1       0   Rp29,500   Rp16,000  -Rp13,500
+
+    """)
+}
+
+test "a stay that spreads exactly 250 m is dropped at an end, but not in the middle"
+    with scenarios {
+  day = stay_at_the_end("end-250m,jakarta", place_at(-6.1707724, 106.8362210))
+    + stay_at_the_end("end-over,jakarta", place_at(-6.1707724, 106.8362215))
+    + stay_in_the_middle("middle-under,jakarta", place_at(-6.1707724, 106.8181281))
+    + stay_in_the_middle("middle-250m,jakarta", place_at(-6.1707724, 106.8181287))
+  expect_compared("", day, """
+    Trip end-250m in jakarta
+      old fare  Rp19,500 for 7,250.0 m
+      new fare  Rp10,500 for 4,000.0 m
+      time      400s moving, 0s waiting, 200s unknown
+      -Rp9,000 for location jumps
+        -3,250.0 m  lines 23-32
+
+    Trip end-over in jakarta
+      old fare  Rp19,500 for 7,250.0 m
+      new fare  Rp19,500 for 7,250.0 m
+      time      420s moving, 60s waiting, 120s unknown
+
+    Trip middle-under in jakarta
+      old fare  Rp75,000 for 28,253.6 m
+      new fare  Rp13,500 for 5,000.0 m
+      time      360s moving, 0s waiting, 460s unknown
+      -Rp61,500 for location jumps
+        -17,604.4 m  line 67
+        -5,649.2 m  lines 75-94
+
+    Trip middle-250m in jakarta
+      old fare  Rp75,000 for 28,253.6 m
+      new fare  Rp26,000 for 9,698.6 m
+      time      280s moving, 240s waiting, 300s unknown
+      -Rp49,000 for location jumps
+        -17,604.4 m  line 109
+        -950.6 m  lines 135-140
+
+    region   trips  cheaper  dearer  old fares  new fares      change
+    jakarta      4        3       0  Rp189,000   Rp69,500  -Rp119,500
+    all          4        3       0  Rp189,000   Rp69,500  -Rp119,500
 
     """)
 }

@@ -191,3 +191,21 @@ test "a trip that's believed at one wrong place all along has no blind stretch" 
   day = rows("flicker,jakarta", path)
   expect_settled("", day, "flicker,jakarta,refund,65000,10500,10500,10500,54500,")
 }
+
+// README.md gives this as a limit of the rule for one tower.
+test "a spike during a stay at a tower is billed, unless the trip has another jump" with scenarios {
+  at_a_tower =
+    List.filled_by(61, i => if 20 <= i <= 40 { (3000.0, 3000.0) } else { (100.0 * F64(i), 0.0) })
+  var one_spike = copy at_a_tower
+  one_spike[30] = (3000.0, -2000.0)
+  var two_spikes = copy one_spike
+  two_spikes[5] = (500.0, -9000.0)
+  day = rows("tower,jakarta", at_a_tower)
+    + rows("spike-in-it,jakarta", one_spike)
+    + rows("another-spike,jakarta", two_spikes)
+  expect_settled("", day, """
+    tower,jakarta,review,27000,16000,16000,18500,8500,lines 21 to 43
+    spike-in-it,jakarta,review,53500,22500,18500,22500,31000,lines 82 to 93; lines 93 to 104
+    another-spike,jakarta,review,101000,16000,16000,18500,82500,lines 143 to 165
+    """)
+}

@@ -2,7 +2,7 @@
 import server/scenarios { run_command }
 import ../helpers { csv_header }
 import ../main { expect_compared, expect_settled, with_tool }
-import ./rows { place_at, places, riding, rows, staying, with_gap }
+import ./rows { ride_east, place_at, places, riding, rows, staying, with_gap }
 
 fn tunnel_trip(trip: Str) -> Text { riding(trip, 9) + riding(trip, 7, 540s, 4400.0) }
 
@@ -27,6 +27,12 @@ fn blind_day() -> Text {
 fn stopped(trip: Str) -> Text {
   rows(trip, [place_at(-6.23, 106.8), place_at(-6.215, 106.8)], interval: 100s)
     + rows(trip, List.filled(10, place_at(-6.2, 106.8)), interval: 10s, from: 200s)
+}
+
+// 2,000 m of riding, this many more records there, and then a blind hop of 3,000 m in 150 seconds.
+fn standing_for(trip: Str, count: Size) -> Text {
+  rows(trip, ride_east(11) + places(count, (2000.0, 0.0)))
+    + rows(trip, ride_east(6, from: 5000.0), from: 350s + 20s * count)
 }
 
 test "a hop across a blind stretch is billed longer for winding roads" with scenarios {
@@ -246,4 +252,47 @@ test "--winding is a whole number from 0 to 100, and is 0 by default" with scena
       expect result.exit_code == 2 and result.stdout == "" and result.stderr.contains("--winding")
     }
   })
+}
+
+test "a hop has the time of a freeze's late records to gain in, but only a minute of a stop"
+    with scenarios {
+  frozen = ride_east(11) + places(24, (2000.0, 0.0)) + ride_east(6, from: 7000.0)
+  day = rows("freeze,jakarta", frozen)
+    + standing_for("at-the-limit,jakarta", 0)
+    + standing_for("one-minute,jakarta", 3)
+    + standing_for("ten-minutes,jakarta", 30)
+  expect_compared("--winding 100", day, """
+    Trip freeze in jakarta
+      old fare  Rp21,500 for 8,000.0 m
+      new fare  Rp26,500 for 10,000.0 m
+      time      300s moving, 280s waiting, 220s unknown
+      +Rp5,000 for winding roads
+        +2,000.0 m  lines 12, 37
+
+    Trip at-the-limit in jakarta
+      old fare  Rp16,000 for 6,000.0 m
+      new fare  Rp18,000 for 6,750.0 m
+      time      300s moving, 0s waiting, 150s unknown
+      +Rp2,000 for winding roads
+        +750.0 m  lines 53-54
+
+    Trip one-minute in jakarta
+      old fare  Rp16,000 for 6,000.0 m
+      new fare  Rp22,000 for 8,250.0 m
+      time      300s moving, 60s waiting, 150s unknown
+      +Rp6,000 for winding roads
+        +2,250.0 m  lines 70, 74
+
+    Trip ten-minutes in jakarta
+      old fare  Rp16,000 for 6,000.0 m
+      new fare  Rp22,000 for 8,250.0 m
+      time      300s moving, 600s waiting, 150s unknown
+      +Rp6,000 for winding roads
+        +2,250.0 m  lines 90, 121
+
+    region   trips  cheaper  dearer  old fares  new fares     change
+    jakarta      4        0       4   Rp69,500   Rp88,500  +Rp19,000
+    all          4        0       4   Rp69,500   Rp88,500  +Rp19,000
+
+    """)
 }
