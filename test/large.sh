@@ -2,6 +2,25 @@
 # Runs the built program on many trips, and on one very long one.
 set -eu
 
+# write_trip NAME COUNT SECONDS CODE writes one trip to NAME.csv, with COUNT records that are SECONDS
+# apart. CODE is awk that returns the latitude and longitude of record i, or "" to leave it out. It
+# can call at(east, north), for a place that's so many meters from longitude 106 on the equator.
+write_trip() {
+  awk -v trip="$1" -v count="$2" -v seconds="$3" '
+    function at(east, north) { return sprintf("%.7f,%.7f", north / 111195.08, 106 + east / 111195.08) }
+    function place(i) { '"$4"' }
+    BEGIN {
+      print "trip,region,time,latitude,longitude"
+      for (record = 0; record < count; record++) {
+        where = place(record)
+        if (where == "") continue
+        t = record * seconds
+        printf "%s,jakarta,2027-01-%02dT%02d:%02d:%02dZ,%s\n", \
+          trip, 4 + t / 86400, t / 3600 % 24, t / 60 % 60, t % 60, where
+      }
+    }' > "$1.csv"
+}
+
 # About 440,000 records. Sending each of them again, in reverse, must leave every new fare alone.
 "$PROGRAM" sample --trips 2000 > trips.csv
 "$PROGRAM" compare trips.csv > once
@@ -19,13 +38,7 @@ awk '/^  (old|new) fare/ { gsub(/Rp|,/, "", $3); print $3 }' once > compared
 awk -F, 'NR > 1 { print $4; print $5 }' once.csv | cmp - compared
 
 # A day of records, one each second, of which every tenth is at latitude 0 and longitude 0.
-awk 'BEGIN {
-  print "trip,region,time,latitude,longitude"
-  for (i = 0; i < 86400; i++) {
-    place = i % 10 == 5 ? "0,0" : sprintf("0,%.5f", 106 + i * 0.00005)
-    printf "day,jakarta,2027-01-04T%02d:%02d:%02dZ,%s\n", i / 3600, i / 60 % 60, i % 60, place
-  }
-}' > day.csv
+write_trip day 86400 1 'return i % 10 == 5 ? "0,0" : sprintf("0,%.5f", 106 + i * 0.00005)'
 "$PROGRAM" compare day.csv > day
 
 # The ride covers 4.31995 degrees of the equator, which is 480.4 km.
@@ -33,16 +46,11 @@ grep -q 'new fare  .* for 480,3[0-9][0-9]\.[0-9] m' day
 grep -q '86399s moving, 0s waiting, 0s unknown' day
 
 # An hour at a tower, and then a ride of 3 km, and the rest of the day drifting on a circle of 29 m.
-awk 'BEGIN {
-  print "trip,region,time,latitude,longitude"
-  for (i = 0; i < 86400; i++) {
-    if (i < 3600) { east = 0; north = 5000 }
-    else if (i < 3900) { east = (i - 3600) * 10; north = 0 }
-    else { east = 3000 - 29 * cos((i - 3900) / 2); north = 29 * sin((i - 3900) / 2) }
-    printf "parked,jakarta,2027-01-04T%02d:%02d:%02dZ,%.7f,%.7f\n", \
-      i / 3600, i / 60 % 60, i % 60, north / 111195.08, 106 + east / 111195.08
-  }
-}' > parked.csv
+write_trip parked 86400 1 '
+  if (i < 3600) return at(0, 5000)
+  if (i < 3900) return at((i - 3600) * 10, 0)
+  return at(3000 - 29 * cos((i - 3900) / 2), 29 * sin((i - 3900) / 2))
+'
 "$PROGRAM" compare parked.csv > parked
 
 # The stop begins at 2,970 m, which is the first record within 60 m of the circle's far side.
@@ -50,13 +58,7 @@ grep -q 'new fare  .* for 2,970\.[0-9] m' parked
 grep -q '297s moving, 82502s waiting, 3600s unknown' parked
 
 # A day of records, one each second, from a phone that learns a place 600 m on once a minute.
-awk 'BEGIN {
-  print "trip,region,time,latitude,longitude"
-  for (i = 0; i < 86400; i++) {
-    printf "held,jakarta,2027-01-04T%02d:%02d:%02dZ,0,%.7f\n", \
-      i / 3600, i / 60 % 60, i % 60, 106 + int(i / 60) * 600 / 111195.08
-  }
-}' > held.csv
+write_trip held 86400 1 'return at(int(i / 60) * 600, 0)'
 "$PROGRAM" compare held.csv > held
 
 # There are 1,439 hops between its updates.
@@ -65,14 +67,7 @@ grep -q '0s moving, 0s waiting, 86399s unknown' held
 
 # A day of records, one every 20 seconds and 200 m, of which every fourth is at latitude 0 and
 # longitude 0. The 1,080 hops across those are blind.
-awk 'BEGIN {
-  print "trip,region,time,latitude,longitude"
-  for (i = 0; i <= 4320; i++) {
-    place = i % 4 == 2 ? "0,0" : sprintf("0,%.7f", 106 + i * 200 / 111195.08)
-    printf "blind,jakarta,2027-01-%02dT%02d:%02d:%02dZ,%s\n", \
-      4 + i / 4320, i / 180 % 24, i / 3 % 60, i % 3 * 20, place
-  }
-}' > blind.csv
+write_trip blind 4321 20 'return i % 4 == 2 ? "0,0" : at(i * 200, 0)'
 "$PROGRAM" settle blind.csv > blind
 
 # It's billed 864 km. Half of that is blind, and would be 300 km in its 12 hours at 25 km/h.
@@ -86,27 +81,14 @@ test "$(grep -c '^    +100\.0 m  lines ' wound)" -eq 1080
 "$PROGRAM" settle --winding 25 blind.csv | grep -q '^blind,jakarta,review,[0-9]*,2576000,1940000,2576000,'
 
 # A day of records, one each second, which stand for an hour and then are blind for 3,000 m and 150 s.
-awk 'BEGIN {
-  print "trip,region,time,latitude,longitude"
-  for (i = 0; i < 86400; i++) {
-    if (i % 3750 > 3600) continue
-    printf "stops,jakarta,2027-01-04T%02d:%02d:%02dZ,%.7f,%.7f\n", \
-      i / 3600, i / 60 % 60, i % 60, i % 2 / 111195.08, 106 + int(i / 3750) * 3000 / 111195.08
-  }
-}' > stops.csv
+write_trip stops 86400 1 'return i % 3750 > 3600 ? "" : at(int(i / 3750) * 3000, i % 2)'
 
 # With a minute of its stop, each of the 23 hops has time for 5,250 m at the speed limit.
 "$PROGRAM" compare --winding 100 stops.csv > stops
 test "$(grep -c '^    +2,250\.0 m  lines ' stops)" -eq 23
 
 # A day of records, one each second and 5 m apart, of which two in three are at one tower.
-awk 'BEGIN {
-  print "trip,region,time,latitude,longitude"
-  for (i = 0; i <= 86397; i++) {
-    place = i % 3 ? "1,106" : sprintf("0,%.7f", 106 + i * 5 / 111195.08)
-    printf "flicker,jakarta,2027-01-04T%02d:%02d:%02dZ,%s\n", i / 3600, i / 60 % 60, i % 60, place
-  }
-}' > flicker.csv
+write_trip flicker 86398 1 'return i % 3 ? "1,106" : at(i * 5, 0)'
 "$PROGRAM" compare flicker.csv > flicker
 
 # The ride is 431,985 m, and each hop is rounded up by less than a millimeter.
@@ -114,14 +96,7 @@ grep -Eq 'new fare  .* for (431,9[89]|432,0[01])[0-9]\.[0-9] m' flicker
 grep -q '86397s moving, 0s waiting, 0s unknown' flicker
 
 # The same ride from a phone that's right for a minute, and then frozen for nine.
-awk 'BEGIN {
-  print "trip,region,time,latitude,longitude"
-  for (i = 0; i < 85860; i++) {
-    seen = i % 600 < 60 ? i : i - i % 600 + 60
-    printf "frozen,jakarta,2027-01-04T%02d:%02d:%02dZ,0,%.7f\n", \
-      i / 3600, i / 60 % 60, i % 60, 106 + seen * 5 / 111195.08
-  }
-}' > frozen.csv
+write_trip frozen 85860 1 'return at((i % 600 < 60 ? i : i - i % 600 + 60) * 5, 0)'
 
 # Its last record is 429,295 m from its first.
 "$PROGRAM" compare frozen.csv | grep -Eq 'new fare  .* for 429,(29[5-9]|30[0-4])\.[0-9] m'
