@@ -1,8 +1,6 @@
 // Finds the stretches of a trip in which its records don't show where the motorcycle went, and how
 // much shorter or longer they could make it.
-import ./chain
-import ./excursions { is_ascending }
-import ./fixes { Fix, distance }
+import ./fixes { Fix, distance, is_sorted_without_repeats, times_increase }
 import ./measurement { Hop, Measurement }
 
 const max_seen_time = 30s
@@ -45,7 +43,8 @@ spec fn is_billed_across(millimeters: Int, from: Fix, to: Fix, billed: [Hop]) ->
   }) and (millimeters == 0 or any hop in billed { is_across(hop, from, to) })
 }
 
-pub spec fn are_in_order(hops: [Hop]) -> Bool {
+// Each takes some time, and ends no later than the next begins.
+pub spec fn hops_follow_each_other(hops: [Hop]) -> Bool {
   (every hop in hops { hop.from.time < hop.to.time }) and every j in 0..hops.size {
     every i in 0..j { hops[i].to.time <= hops[j].from.time }
   }
@@ -77,7 +76,7 @@ spec fn are_stretches_of(
 // What `measure` promises, as far as it matters here.
 pub spec fn is_sound(measured: Measurement) -> Bool {
   measurement.believes_originals(measured)
-    and chain.is_in_order(measured.believed)
+    and times_increase(measured.believed)
     and (every hop in measured.billed {
       hop.from.time < hop.to.time
         and measured.believed.has(hop.from)
@@ -97,7 +96,9 @@ pub fn stretches(measured: Measurement) -> List<Stretch> {
 
 // This sees nothing of the repeats and the copies, so they can't change what it finds.
 fn find(originals: [Fix], believed: [Fix], billed: [Hop]) -> List<Stretch> {
-  proved require is_ascending(originals) and chain.is_in_order(believed) and are_in_order(billed)
+  proved require is_sorted_without_repeats(originals)
+    and times_increase(believed)
+    and hops_follow_each_other(billed)
   proved require every hop in billed { believed.has(hop.from) and believed.has(hop.to) }
   claim are_stretches_of(result, originals, believed, billed)
 
@@ -141,7 +142,7 @@ fn find(originals: [Fix], believed: [Fix], billed: [Hop]) -> List<Stretch> {
 fn is_long(from: Fix, to: Fix) -> Bool { to.time - from.time > max_seen_time }
 
 pub fn hides_a_ride(from: Fix, to: Fix, originals: [Fix]) -> Bool {
-  proved require is_ascending(originals)
+  proved require is_sorted_without_repeats(originals)
   claim result == is_blind_hop(from, to, originals)
 
   is_long(from, to)
@@ -150,7 +151,7 @@ pub fn hides_a_ride(from: Fix, to: Fix, originals: [Fix]) -> Bool {
 }
 
 fn has_fix_between(from: Fix, to: Fix, originals: [Fix]) -> Bool {
-  proved require is_ascending(originals)
+  proved require is_sorted_without_repeats(originals)
   claim result == any fix in originals { from < fix and fix < to }
 
   originals.get(originals.partition_point(fix => fix <= from)) is some(next) and next < to
@@ -158,7 +159,7 @@ fn has_fix_between(from: Fix, to: Fix, originals: [Fix]) -> Bool {
 
 // The hop begins before `from` if that's drift in a stop.
 fn billed_across(from: Fix, to: Fix, billed: [Hop]) -> Int {
-  proved require are_in_order(billed) and from.time < to.time
+  proved require hops_follow_each_other(billed) and from.time < to.time
   claim is_billed_across(result, from, to, billed)
 
   match billed.get(billed.partition_point(hop => hop.to.time < to.time)) {

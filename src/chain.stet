@@ -1,23 +1,10 @@
 // Chooses the fixes to believe: the longest chain in which a motorcycle could get from each one to
 // the next.
-import ./fixes { Fix, can_reach, distance, is_plausible }
+import ./fixes { Fix, can_reach, distance, is_plausible, times_increase, times_never_decrease }
 import ./regions { SpeedLimit }
 
 pub spec fn is_chain(chain: [Fix], limit: SpeedLimit) -> Bool {
   every i in 1..chain.size { is_plausible(chain[i - 1], chain[i], limit) }
-}
-
-pub spec fn is_in_order(chain: [Fix]) -> Bool {
-  every j in 0..chain.size {
-    every i in 0..j { chain[i].time < chain[j].time }
-  }
-}
-
-// Unlike in a chain, fixes may be at one time.
-pub spec fn is_by_time(fixes: [Fix]) -> Bool {
-  every j in 0..fixes.size {
-    every i in 0..j { fixes[i].time <= fixes[j].time }
-  }
 }
 
 pub spec fn is_chain_of(chain: [Fix], fixes: [Fix], limit: SpeedLimit) -> Bool {
@@ -35,17 +22,17 @@ fn Ending.beats(self, other: Ending) -> Bool {
 // The fixes have to be in order of time. Every fix is weighed against the rest of the trip, so a
 // wrong first one is dropped like any other.
 pub fn longest(fixes: [Fix], limit: SpeedLimit) -> List<Fix> {
-  claim is_chain(result, limit) and is_in_order(result)
+  claim is_chain(result, limit) and times_increase(result)
   claim every fix in result { fixes.has(fix) }
   claim if is_chain(fixes, limit) { result == fixes }
-  claim if is_by_time(fixes) {
+  claim if times_never_decrease(fixes) {
     every other: List<Fix> {
       if is_chain_of(other, fixes, limit) { other.size <= result.size }
     }
   }
 
   endings = best_endings(fixes, limit)
-  prove if is_by_time(fixes) {
+  prove if times_never_decrease(fixes) {
     every other: List<Fix> {
       if is_chain_of(other, fixes, limit) and other.size > 0 {
         any ending in endings { other.size <= ending.count }
@@ -114,7 +101,9 @@ proof fn counts_are_highest(
   at: Int,
   limit: SpeedLimit,
 ) {
-  require endings.size == fixes.size, are_unbeaten(endings, fixes, limit), is_by_time(fixes)
+  require endings.size == fixes.size,
+    are_unbeaten(endings, fixes, limit),
+    times_never_decrease(fixes)
   require is_chain_of(other, fixes, limit), 0 <= at < fixes.size, other.last() == fixes[at]
   decreases other.size
   claim other.size <= endings[at].count

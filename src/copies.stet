@@ -4,8 +4,7 @@
 // The records can't always tell the two apart, so they're told by how many places come in a row.
 part proofs/copies
 
-import ./excursions { is_ascending }
-import ./fixes { Fix, Latitude, Longitude }
+import ./fixes { Fix, Latitude, Longitude, is_sorted_without_repeats }
 
 const places_in_a_row = 5
 
@@ -75,8 +74,8 @@ pub data Split { originals: List<Fix>, copies: List<Fix> }
 
 // The fixes have to be in order, without repeats.
 pub fn split(fixes: [Fix]) -> Split {
-  proved require is_ascending(fixes)
-  claim result.originals == originals(fixes) and is_ascending(result.originals)
+  proved require is_sorted_without_repeats(fixes)
+  claim result.originals == originals(fixes) and is_sorted_without_repeats(result.originals)
   claim result.originals.first() == fixes.first()
   claim every fix in result.originals { fixes.has(fix) and not result.copies.has(fix) }
   claim every fix: Fix { result.copies.has(fix) == is_a_copy(fix, fixes) }

@@ -4,7 +4,7 @@
 // a chain can drop good fixes until there's time to ride to the tower, and still come out longer.
 part proofs/excursions
 
-import ./fixes { Fix, can_reach, distance, is_plausible }
+import ./fixes { Fix, can_reach, distance, is_plausible, is_sorted_without_repeats }
 import ./regions { SpeedLimit }
 
 // Fixes this close are at the same place. A shorter hop that's too fast is only noise, which is
@@ -155,17 +155,11 @@ pub spec fn drops_stays_out_of_reach(fixes: [Fix], kept: [Fix], limit: SpeedLimi
   }
 }
 
-pub spec fn is_ascending(fixes: [Fix]) -> Bool {
-  every j in 0..fixes.size {
-    every i in 0..j { fixes[i] < fixes[j] }
-  }
-}
-
 // The fixes have to be in order, without repeats.
 pub fn remove(fixes: [Fix], limit: SpeedLimit) -> List<Fix> {
-  proved require is_ascending(fixes)
+  proved require is_sorted_without_repeats(fixes)
   claim every fix in result { fixes.has(fix) }
-  claim is_ascending(result)
+  claim is_sorted_without_repeats(result)
   claim drops_end_stays(fixes, result, limit)
   claim drops_stays_out_of_reach(fixes, result, limit)
   claim every at, fix in fixes {
@@ -240,7 +234,7 @@ pub fn remove(fixes: [Fix], limit: SpeedLimit) -> List<Fix> {
 // Returns the other runs, if every jump is to or from a tower that's first seen in runs[first], and
 // they're more credible than it is. Judged one at a time, its visits can outweigh a ride's pieces.
 fn without_tower(runs: [Run], first: Size, limit: SpeedLimit) -> List<Run>? {
-  proved require first <= 1 and are_in_order(runs)
+  proved require first <= 1 and runs_follow_each_other(runs)
   claim if result is some(others) { are_beside_a_tower(others, runs, limit) }
 
   if runs.size < 2 or not runs[first].is_stay() { return none }
@@ -271,8 +265,8 @@ fn surround_one_visit(others: [Run], runs: [Run]) -> Bool {
 }
 
 fn remove_excursions(edit runs: List<Run>, fixes: ProofOnly<List<Fix>>, limit: SpeedLimit) {
-  proved require are_drawn_from(runs, fixes) and are_in_order(runs)
-  claim are_drawn_from(runs, fixes) and are_in_order(runs) and are_within(runs, old runs)
+  proved require are_drawn_from(runs, fixes) and runs_follow_each_other(runs)
+  claim are_drawn_from(runs, fixes) and runs_follow_each_other(runs) and are_within(runs, old runs)
   claim keeps_rides(old runs, runs, fixes)
   claim if (old runs).size == 1 { runs == old runs }
 
@@ -297,8 +291,8 @@ fn remove_excursions(edit runs: List<Run>, fixes: ProofOnly<List<Fix>>, limit: S
 }
 
 fn split_at_jumps(fixes: [Fix], limit: SpeedLimit) -> List<Run> {
-  proved require is_ascending(fixes)
-  claim are_drawn_from(result, fixes) and are_in_order(result)
+  proved require is_sorted_without_repeats(fixes)
+  claim are_drawn_from(result, fixes) and runs_follow_each_other(result)
   claim every run in result { is_a_run_of(run, fixes, limit) }
   claim every end in 0..fixes.size + 1 {
     every start in 0..end {
@@ -337,9 +331,9 @@ fn split_at_jumps(fixes: [Fix], limit: SpeedLimit) -> List<Run> {
 
 // Adds `next`, in place of an excursion of at most `max_size` fixes that comes right before it.
 fn add_run(edit runs: List<Run>, next: Run, max_size: Int, limit: SpeedLimit) {
-  proved require are_in_order(runs) and is_ascending(next.fixes)
+  proved require runs_follow_each_other(runs) and is_sorted_without_repeats(next.fixes)
   proved require if runs.last() is some(run) { run.last() < next.first() }
-  claim are_in_order(runs) and runs.last() is some(run) and run.last() == next.last()
+  claim runs_follow_each_other(runs) and runs.last() is some(run) and run.last() == next.last()
   claim is_added(old runs, next, runs)
 
   if start_of_excursion(runs, next, max_size, limit) is some(start) {
@@ -407,13 +401,13 @@ fn could_fool_the_chain(before: Run, run: Run, after: Run, limit: SpeedLimit) ->
 // Removes a stay that the phone jumps from at the start of a ride, or to at its end. It may have
 // been frozen there and not wrong, but the doubt goes the rider's way.
 fn remove_end_stays(edit runs: List<Run>, fixes: ProofOnly<List<Fix>>, limit: SpeedLimit) {
-  proved require are_drawn_from(runs, fixes) and are_in_order(runs)
+  proved require are_drawn_from(runs, fixes) and runs_follow_each_other(runs)
   claim every run in old runs {
     if is_wide(run.fixes, fixes) { runs.has(run) }
   }
 
   claim every run in runs { (old runs).has(run) }
-  claim are_in_order(runs)
+  claim runs_follow_each_other(runs)
   claim is_trimmed(old runs, runs, limit)
   claim if (old runs).size == 1 { runs == old runs }
 
@@ -446,8 +440,10 @@ fn Run.stays_at(self, place: Fix) -> Bool {
 // Returns the runs between the jumps that remain. A spike that's left to the chain is taken back
 // too, so it mustn't cut off the end of a ride and make it look like a second stay.
 fn join_across_spikes(runs: [Run], fixes: ProofOnly<List<Fix>>, limit: SpeedLimit) -> List<Run> {
-  proved require are_drawn_from(runs, fixes) and are_in_order(runs)
-  claim are_drawn_from(result, fixes) and are_in_order(result) and keeps_rides(runs, result, fixes)
+  proved require are_drawn_from(runs, fixes) and runs_follow_each_other(runs)
+  claim are_drawn_from(result, fixes)
+    and runs_follow_each_other(result)
+    and keeps_rides(runs, result, fixes)
   claim if has_opening(runs, limit) {
     result.size >= 2 and result[0] == runs[0] and runs[1].fixes.is_prefix_of(result[1].fixes)
   }
@@ -467,7 +463,7 @@ fn join_across_spikes(runs: [Run], fixes: ProofOnly<List<Fix>>, limit: SpeedLimi
   var joined = List<Run>()
   for at, next in runs {
     invariant are_drawn_from(joined, fixes)
-      and are_in_order(joined)
+      and runs_follow_each_other(joined)
       and keeps_rides(runs[..at], joined, fixes)
     invariant if at <= 1 { joined == runs[..at] } else { joined.size >= 1 }
     invariant every run in joined {
@@ -526,8 +522,8 @@ fn is_spike(before: Run, run: Run, after: Run, limit: SpeedLimit) -> Bool {
 
 // Removes what's still wrong beyond the first and last rides, where there are several stays.
 fn remove_stays_out_of_reach(edit runs: List<Run>, fixes: ProofOnly<List<Fix>>, limit: SpeedLimit) {
-  proved require are_drawn_from(runs, fixes) and are_in_order(runs)
-  claim are_in_order(runs) and every run in runs { (old runs).has(run) }
+  proved require are_drawn_from(runs, fixes) and runs_follow_each_other(runs)
+  claim runs_follow_each_other(runs) and every run in runs { (old runs).has(run) }
   claim every run in old runs { is_one_place(run) or runs.has(run) }
   claim every run in old runs { is_one_place(run) or is_cut_at(run, old runs, runs, limit) }
   claim if (old runs).size == 1 { runs == old runs }

@@ -4,8 +4,7 @@
 // another until it's the billed one. So the corrections add up to the whole difference.
 part proofs/explanation
 
-import ./chain { is_by_time, is_in_order }
-import ./fixes { Fix, distance, path_length }
+import ./fixes { Fix, distance, path_length, times_increase, times_never_decrease }
 import ./measurement { Measurement }
 import ./trips { Record }
 import ./winding { Gain }
@@ -34,7 +33,7 @@ pub spec fn are_on_separate_lines(records: [Record]) -> Bool {
 }
 
 pub fn explain(records: [Record], measured: Measurement, gains: [Gain]) -> List<Finding> {
-  proved require is_in_order(measured.believed) and measurement.follows_the_route(measured)
+  proved require times_increase(measured.believed) and measurement.follows_the_route(measured)
   proved require every fix in measured.believed {
     fixes_of(records).has(fix) and not measured.copies.has(fix)
   }
@@ -143,7 +142,7 @@ fn discard(
 // Sorts the path by time, and returns a finding for each stretch that this changes. A finding names
 // only the records that came after a later one, and not all those that they displaced.
 fn put_in_order(edit path: List<Record>) -> List<Finding> {
-  claim is_permutation(path, old path) and is_by_time(fixes_of(path))
+  claim is_permutation(path, old path) and times_never_decrease(fixes_of(path))
   claim path_length(fixes_of(old path)) + total(result) == path_length(fixes_of(path))
 
   sorted = path.sorted_by(record => record.fix.time)

@@ -10,6 +10,29 @@ pub type Longitude = Degrees where -180 <= it <= 180
 pub data Fix { time: Moment, latitude: Latitude, longitude: Longitude }
 pub Fix is Ordered
 
+// A list of fixes can be in order in three ways, of which each is stricter than the one before.
+
+// Fixes at one time may be in any order, and may be repeats.
+pub spec fn times_never_decrease(fixes: [Fix]) -> Bool {
+  every j in 0..fixes.size {
+    every i in 0..j { fixes[i].time <= fixes[j].time }
+  }
+}
+
+// Fixes may be at one time, if they're at different places and in order of those.
+pub spec fn is_sorted_without_repeats(fixes: [Fix]) -> Bool {
+  every j in 0..fixes.size {
+    every i in 0..j { fixes[i] < fixes[j] }
+  }
+}
+
+// No two fixes are at one time.
+pub spec fn times_increase(fixes: [Fix]) -> Bool {
+  every j in 0..fixes.size {
+    every i in 0..j { fixes[i].time < fixes[j].time }
+  }
+}
+
 // No two places are further apart than half of the way around the Earth.
 pub type HopLength = Int where 0 <= it <= 20_015_114_443
 

@@ -5,8 +5,8 @@
 part proofs/freezes
 
 import ./copies
-import ./excursions { is_ascending, is_jump, is_run, jumps_at, place_millimeters }
-import ./fixes { Fix, can_reach, distance, is_plausible }
+import ./excursions { is_jump, is_run, jumps_at, place_millimeters }
+import ./fixes { Fix, can_reach, distance, is_plausible, is_sorted_without_repeats }
 import ./regions { SpeedLimit }
 
 // The claims spell out README.md's limits, and don't use the code's constants.
@@ -52,8 +52,8 @@ pub spec fn in_time_for(caught_up: Fix, fixes: [Fix], limit: SpeedLimit) -> [Fix
 // Removes from `kept` each fix that leaves no time to get to where the phone next catches up.
 // `fixes` is the whole trip, since dropping a stay can hide the jumps that tell a freeze.
 pub fn remove_late(kept: [Fix], fixes: [Fix], limit: SpeedLimit) -> List<Fix> {
-  proved require is_ascending(kept) and is_ascending(fixes)
-  claim is_ascending(result) and every fix in result { kept.has(fix) }
+  proved require is_sorted_without_repeats(kept) and is_sorted_without_repeats(fixes)
+  claim is_sorted_without_repeats(result) and every fix in result { kept.has(fix) }
   claim every fix in kept { result.has(fix) or is_late(fix, fixes, limit) }
   claim if every fix in kept { not is_late(fix, fixes, limit) } { result == kept }
   claim every at in 0..fixes.size {
@@ -87,8 +87,8 @@ fn is_in_time(fix: Fix, catch_ups: [Fix], limit: SpeedLimit) -> Bool {
 
 // Returns the fixes in `kept` at which the phone catches up.
 fn find_catch_ups(kept: [Fix], fixes: [Fix], limit: SpeedLimit) -> List<Fix> {
-  proved require is_ascending(kept) and is_ascending(fixes)
-  claim is_ascending(result)
+  proved require is_sorted_without_repeats(kept) and is_sorted_without_repeats(fixes)
+  claim is_sorted_without_repeats(result)
   claim every fix in result {
     any at in 0..fixes.size { fixes[at] == fix and catches_up_at(fixes, at, limit) }
   }
@@ -144,7 +144,7 @@ fn begins_ride(fixes: [Fix], start: Size, limit: SpeedLimit) -> Bool {
 }
 
 fn is_among(fix: Fix, kept: [Fix]) -> Bool {
-  proved require is_ascending(kept)
+  proved require is_sorted_without_repeats(kept)
   claim result == kept.has(fix)
 
   kept.get(kept.partition_point(other => other < fix)) == fix

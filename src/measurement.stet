@@ -4,7 +4,10 @@ part proofs/measurement
 import ./chain
 import ./copies
 import ./excursions
-import ./fixes { Fix, distance, is_plausible, is_within_limit, path_length }
+import ./fixes {
+  Fix, distance, is_plausible, is_sorted_without_repeats, is_within_limit, path_length,
+  times_increase,
+}
 import ./freezes
 import ./regions { SpeedLimit }
 import ./standstill {
@@ -35,7 +38,7 @@ pub data Measurement {
 pub fn measure(sent: [Fix], limit: SpeedLimit) -> Measurement {
   require not sent.is_empty()
   claim is_fairly_billed(result.billed, sent, limit) and are_hops_right(result, limit)
-  claim chain.is_in_order(result.believed) and every fix in result.believed { sent.has(fix) }
+  claim times_increase(result.believed) and every fix in result.believed { sent.has(fix) }
   claim every fix in result.believed { not result.copies.has(fix) }
   claim result.originals == copies.originals(distinct_in_order(sent)) and believes_originals(result)
   claim spans_the_trip(result.timeline, sent) and is_fairly_timed(result.timeline, result.believed)
@@ -54,7 +57,7 @@ pub fn measure(sent: [Fix], limit: SpeedLimit) -> Measurement {
 }
 
 pub spec fn believes_originals(measured: Measurement) -> Bool {
-  excursions.is_ascending(measured.originals)
+  is_sorted_without_repeats(measured.originals)
     and measured.believed.size > 0
     and every fix in measured.believed { measured.originals.has(fix) }
 }
@@ -224,9 +227,7 @@ spec fn never_stops(believed: [Fix]) -> Bool {
 // A trip with no stops and nothing wrong in its records is billed the sum of every hop, as before.
 // If it has copies, that goes for the records that are left.
 pub proof fn clean_trips_are_billed_in_full(sent: [Fix], limit: SpeedLimit) {
-  require not sent.is_empty(),
-    chain.is_in_order(sent),
-    chain.is_chain(copies.originals(sent), limit)
+  require not sent.is_empty(), times_increase(sent), chain.is_chain(copies.originals(sent), limit)
   claim if measure(sent, limit) returns measured { measured.believed == copies.originals(sent) }
   claim if measure(sent, limit) returns measured {
     if never_stops(measured.believed) { measured.millimeters == path_length(measured.believed) }
@@ -279,7 +280,7 @@ pub proof fn copies_change_nothing(sent: [Fix], originals: [Fix], limit: SpeedLi
 }
 
 fn distinct_in_order(sent: [Fix]) -> List<Fix> {
-  claim result.strictly_sorted((a, b) => a < b) and excursions.is_ascending(result)
+  claim result.strictly_sorted((a, b) => a < b) and is_sorted_without_repeats(result)
   claim every fix in sent { result.has(fix) }
   claim every fix in result { sent.has(fix) }
 
@@ -291,10 +292,10 @@ fn distinct_in_order(sent: [Fix]) -> List<Fix> {
 // Copies are left out before anything else is judged, but the trip's time runs to its last fix.
 fn measure_distinct(fixes: [Fix], limit: SpeedLimit) -> Measurement {
   require not fixes.is_empty()
-  proved require excursions.is_ascending(fixes)
+  proved require is_sorted_without_repeats(fixes)
   claim is_billed_alike(result, measure_originals(copies.split(fixes).originals, limit))
   claim result.originals == copies.split(fixes).originals and believes_originals(result)
-  claim chain.is_in_order(result.believed)
+  claim times_increase(result.believed)
   claim every fix in result.believed { fixes.has(fix) and not result.copies.has(fix) }
   claim is_fairly_billed(result.billed, fixes, limit) and are_hops_right(result, limit)
   claim is_fairly_timed(result.timeline, result.believed)
@@ -315,9 +316,9 @@ fn measure_distinct(fixes: [Fix], limit: SpeedLimit) -> Measurement {
 
 fn measure_originals(fixes: [Fix], limit: SpeedLimit) -> Measurement {
   require not fixes.is_empty()
-  proved require excursions.is_ascending(fixes)
+  proved require is_sorted_without_repeats(fixes)
   claim is_fairly_believed(result.believed, fixes, limit)
-  claim chain.is_in_order(result.believed) and every fix in result.believed { fixes.has(fix) }
+  claim times_increase(result.believed) and every fix in result.believed { fixes.has(fix) }
   claim if chain.is_chain(fixes, limit) { result.believed == fixes }
   claim is_fairly_billed(result.billed, fixes, limit) and are_hops_right(result, limit)
   claim is_fairly_timed(result.timeline, result.believed)
@@ -341,7 +342,7 @@ fn bill(edit measured: Measurement, steps: [Step], limit: SpeedLimit) {
   require measured.believed.size == steps.size + 1
   proved require measured.jitter.size + measured.billed.size + measured.blackouts.size == 0
     and measured.millimeters == 0
-  proved require chain.is_in_order(measured.believed) and standstill.are_linked(steps)
+  proved require times_increase(measured.believed) and standstill.are_linked(steps)
   proved require every at, step in steps { standstill.is_right(step, measured.believed, at, limit) }
   claim are_hops_right(measured, limit)
   claim is_within_limit(
@@ -395,9 +396,9 @@ fn bill(edit measured: Measurement, steps: [Step], limit: SpeedLimit) {
 }
 
 fn believe(fixes: [Fix], limit: SpeedLimit) -> List<Fix> {
-  proved require excursions.is_ascending(fixes)
+  proved require is_sorted_without_repeats(fixes)
   claim is_fairly_believed(result, fixes, limit)
-  claim chain.is_chain_of(result, fixes, limit) and chain.is_in_order(result)
+  claim chain.is_chain_of(result, fixes, limit) and times_increase(result)
 
   credible = excursions.remove(fixes, limit)
   kept = freezes.remove_late(credible, fixes, limit)

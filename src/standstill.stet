@@ -1,8 +1,8 @@
 // Tells a phone that's drifting at a standstill from one that's traveling.
 part proofs/standstill
 
-import ./chain { is_chain, is_in_order }
-import ./fixes { Fix, can_reach, distance, is_plausible }
+import ./chain { is_chain }
+import ./fixes { Fix, can_reach, distance, is_plausible, times_increase }
 import ./regions { SpeedLimit }
 
 // Staying this close for this long is about a walking pace.
@@ -117,7 +117,7 @@ pub spec fn are_linked(steps: [Step]) -> Bool {
 // Returns the step from each fix to the next.
 pub fn steps_of(chain: [Fix], limit: SpeedLimit) -> List<Step> {
   require not chain.is_empty()
-  proved require is_chain(chain, limit) and is_in_order(chain)
+  proved require is_chain(chain, limit) and times_increase(chain)
   claim result.size == chain.size - 1 and are_linked(result)
   claim every at, step in result { is_right(step, chain, at, limit) }
 
@@ -177,7 +177,7 @@ spec fn misses_nothing(chain: [Fix], from: Int, found: LongStop?) -> Bool {
 // so overlaps the one before it.
 fn next_long_stop(chain: [Fix], from: Size) -> LongStop? {
   require from < chain.size
-  proved require is_in_order(chain)
+  proved require times_increase(chain)
   claim if result is some(stop) { from <= stop.center <= stop.last < chain.size }
   claim if result is some(stop) { is_long_stop(chain, stop.first, stop.center, stop.last) }
   claim misses_nothing(chain, from, result)

@@ -2,9 +2,9 @@
 part proofs/winding
 
 import ./blind { Distances, Pace, Stretch, is_across, microseconds }
-import ./chain
-import ./excursions { is_ascending }
-import ./fixes { Fix, can_reach, distance, is_within_limit }
+import ./fixes {
+  Fix, can_reach, distance, is_sorted_without_repeats, is_within_limit, times_increase,
+}
 import ./measurement { Hop, Measurement }
 import ./regions { SpeedLimit }
 import ./standstill { is_drift, min_long_stop }
@@ -54,7 +54,8 @@ spec fn is_share(added: Int, full: Int, hop: Hop, found: [Stretch], believed: [F
       })
 }
 
-spec fn are_in_sequence(gains: [Gain]) -> Bool {
+// Each one's hop takes some time, and ends no later than the next begins.
+spec fn gains_follow_each_other(gains: [Gain]) -> Bool {
   (every gain in gains { gain.hop.from.time < gain.hop.to.time }) and every j in 0..gains.size {
     every i in 0..j { gains[i].hop.to.time <= gains[j].hop.from.time }
   }
@@ -95,7 +96,7 @@ pub fn allow(measured: Measurement, limit: SpeedLimit, percent: Percent) -> Allo
     limit,
     percent,
   )
-  claim are_in_sequence(result.gains)
+  claim gains_follow_each_other(result.gains)
   claim if percent == 0 {
     result.gains.is_empty() and result.millimeters == measured.millimeters
   }
@@ -134,15 +135,18 @@ fn gains_of(
   limit: SpeedLimit,
   percent: Percent,
 ) -> List<Gain> {
-  proved require blind.are_in_order(billed) and are_in_order(found) and chain.is_in_order(believed)
-  proved require is_ascending(originals) and every hop in billed { believed.has(hop.from) }
+  proved require blind.hops_follow_each_other(billed)
+    and stretches_follow_each_other(found)
+    and times_increase(believed)
+  proved require is_sorted_without_repeats(originals)
+    and every hop in billed { believed.has(hop.from) }
   claim are_gains_of(result, found, originals, believed, billed, limit, percent)
-    and are_in_sequence(result)
+    and gains_follow_each_other(result)
 
   var gains = List<Gain>()
   for at, hop in billed {
     invariant are_gains_of(gains, found, originals, believed, billed[..at], limit, percent)
-    invariant are_in_sequence(gains)
+    invariant gains_follow_each_other(gains)
 
     added = added_to(hop, found, originals, believed, limit, percent)
     if added > 0 { gains.push(Gain { hop, millimeters: added }) }
@@ -215,7 +219,7 @@ fn could_have_gained_nothing(
   originals: [Fix],
   limit: SpeedLimit,
 ) -> Bool {
-  proved require is_ascending(originals)
+  proved require is_sorted_without_repeats(originals)
 
   if stood.fixes.any(fix => distance(fix, next) < blind.min_hop_millimeters) { return true }
   if stood.is_frozen(next, limit) { return false }
@@ -225,7 +229,7 @@ fn could_have_gained_nothing(
 
 // It's none unless the stretch begins in such a stop.
 fn standing_before(stretch: Stretch, hop: Hop, originals: [Fix], believed: [Fix]) -> Standing? {
-  proved require chain.is_in_order(believed) and believed.has(hop.from)
+  proved require times_increase(believed) and believed.has(hop.from)
   proved require hop.from.time <= stretch.from.time
   claim if result is some(stood) {
     stood.since <= stretch.from.time <= stood.last.time
@@ -250,7 +254,7 @@ fn standing_before(stretch: Stretch, hop: Hop, originals: [Fix], believed: [Fix]
 
 // The blind stretch that this hop is across.
 fn stretch_in(hop: Hop, found: [Stretch]) -> Stretch? {
-  proved require are_in_order(found)
+  proved require stretches_follow_each_other(found)
   claim if result is some(stretch) {
     found.has(stretch) and is_across(hop, stretch.from, stretch.to)
   }
@@ -277,7 +281,7 @@ spec fn is_wound(wound: Stretch, stretch: Stretch, gains: [Gain]) -> Bool {
 }
 
 pub fn with_gains(found: [Stretch], gains: [Gain]) -> List<Stretch> {
-  proved require are_in_order(found) and are_in_sequence(gains)
+  proved require stretches_follow_each_other(found) and gains_follow_each_other(gains)
   claim result.size == found.size
   claim every i, stretch in found { is_wound(result[i], stretch, gains) }
 
@@ -285,7 +289,7 @@ pub fn with_gains(found: [Stretch], gains: [Gain]) -> List<Stretch> {
 }
 
 fn with_gain(stretch: Stretch, gains: [Gain]) -> Stretch {
-  proved require stretch.from.time < stretch.to.time and are_in_sequence(gains)
+  proved require stretch.from.time < stretch.to.time and gains_follow_each_other(gains)
   claim is_wound(result, stretch, gains)
 
   match gains.get(gains.partition_point(gain => gain.hop.to.time < stretch.to.time)) {

@@ -2,7 +2,7 @@
 import server/scenarios { run_command }
 import ../helpers { csv_header }
 import ../main { expect_compared, expect_settled, with_tool }
-import ./rows { ride_east, place_at, places, riding, rows, staying, with_gap }
+import ./rows { place_at, places, ride_east, riding, rows, staying, with_gap }
 
 fn tunnel_trip(trip: Str) -> Text { riding(trip, 9) + riding(trip, 7, 540s, 4400.0) }
 

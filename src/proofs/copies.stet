@@ -103,7 +103,7 @@ spec fn positions_before(fixes: [Fix], end: Int) -> [Int] {
 }
 
 proof fn originals_have_positions(fixes: [Fix], end: Int) {
-  require is_ascending(fixes), 0 <= end <= fixes.size
+  require is_sorted_without_repeats(fixes), 0 <= end <= fixes.size
   decreases end
   claim are_positions(positions_before(fixes, end) + [end], originals_before(fixes, end), fixes)
 
@@ -195,7 +195,7 @@ proof fn held_was_long(fixes: [Fix], left: [Fix], positions: [Int], start: Int, 
 
 // Leaving out the copies makes no new ones.
 pub proof fn originals_have_no_copies(fixes: [Fix]) {
-  require is_ascending(fixes)
+  require is_sorted_without_repeats(fixes)
   claim originals(originals(fixes)) == originals(fixes)
 
   (left, positions) = (originals(fixes), positions_before(fixes, fixes.size) + [fixes.size])

@@ -1,9 +1,10 @@
 // The terms and lemmas that the proofs in excursions.stet use.
 part of excursions
 
-spec fn are_in_order(runs: [Run]) -> Bool {
+// Their fixes, taken together, are sorted without repeats.
+spec fn runs_follow_each_other(runs: [Run]) -> Bool {
   every j, run in runs {
-    is_ascending(run.fixes) and every i in 0..j { runs[i].last() < run.first() }
+    is_sorted_without_repeats(run.fixes) and every i in 0..j { runs[i].last() < run.first() }
   }
 }
 
@@ -167,7 +168,7 @@ spec fn is_added(before: [Run], next: Run, after: [Run]) -> Bool {
 
 // These are the runs that aren't at the tower, which is first seen in runs[first].
 spec fn are_others(others: [Run], runs: [Run], first: Int, tower: Fix, limit: SpeedLimit) -> Bool {
-  are_in_order(others)
+  runs_follow_each_other(others)
     and (every i in 1..others.size { not is_jump_between(others[i - 1], others[i], limit) })
     and (every other in others {
       any i, run in runs {
@@ -190,7 +191,7 @@ spec fn are_beside_a_tower(others: [Run], runs: [Run], limit: SpeedLimit) -> Boo
 }
 
 proof fn others_are_trimmed(others: [Run], runs: [Run], limit: SpeedLimit) {
-  require are_in_order(runs), are_beside_a_tower(others, runs, limit)
+  require runs_follow_each_other(runs), are_beside_a_tower(others, runs, limit)
   claim is_trimmed(runs, others, limit)
 
   last = runs.size - 1
@@ -204,14 +205,16 @@ proof fn others_are_trimmed(others: [Run], runs: [Run], limit: SpeedLimit) {
 }
 
 proof fn others_are_cut(others: [Run], at: Int, limit: SpeedLimit) {
-  require are_in_order(others), 0 <= at < others.size
+  require runs_follow_each_other(others), 0 <= at < others.size
   require every i in 1..others.size { not is_jump_between(others[i - 1], others[i], limit) }
   claim is_cut_at(others[at], others, others, limit)
 }
 
 // Dropping a lone tower keeps all that `remove` promises of stays and rides.
 proof fn others_are_the_rides(fixes: [Fix], runs: [Run], others: [Run], limit: SpeedLimit) {
-  require is_ascending(fixes), are_drawn_from(runs, fixes), are_in_order(runs)
+  require is_sorted_without_repeats(fixes),
+    are_drawn_from(runs, fixes),
+    runs_follow_each_other(runs)
   require every run in runs { is_a_run_of(run, fixes, limit) }
   require every end in 0..fixes.size + 1 {
     every start in 0..end {
@@ -222,7 +225,7 @@ proof fn others_are_the_rides(fixes: [Fix], runs: [Run], others: [Run], limit: S
   require are_beside_a_tower(others, runs, limit)
 
   spec kept = others.flat_map(run => run.fixes)
-  claim is_ascending(kept) and every fix in kept { fixes.has(fix) }
+  claim is_sorted_without_repeats(kept) and every fix in kept { fixes.has(fix) }
   claim drops_end_stays(fixes, kept, limit)
   claim drops_stays_out_of_reach(fixes, kept, limit)
   claim every at, fix in fixes {
@@ -297,7 +300,9 @@ proof fn kept_ride_is_in_the_result(
 }
 
 proof fn rides_lie_between_stays(runs: [Run], joined: [Run], fixes: [Fix]) {
-  require are_drawn_from(joined, fixes), are_in_order(joined), keeps_rides(runs, joined, fixes)
+  require are_drawn_from(joined, fixes),
+    runs_follow_each_other(joined),
+    keeps_rides(runs, joined, fixes)
   claim if joined is [opening, ..] and is_one_place(opening) {
     every run in runs {
       if is_wide(run.fixes, fixes) { run.first() > opening.last() }
@@ -312,15 +317,15 @@ proof fn rides_lie_between_stays(runs: [Run], joined: [Run], fixes: [Fix]) {
 }
 
 proof fn filter_keeps_order(runs: [Run], is_kept: fn(Run) -> Bool) {
-  require are_in_order(runs)
-  claim are_in_order(runs.filter(is_kept))
+  require runs_follow_each_other(runs)
+  claim runs_follow_each_other(runs.filter(is_kept))
 
   if runs.size > 0 { filter_keeps_order(runs[..runs.size - 1], is_kept) }
 }
 
 proof fn joining_keeps_order(runs: [Run]) {
-  require are_in_order(runs)
-  claim is_ascending(runs.flat_map(run => run.fixes))
+  require runs_follow_each_other(runs)
+  claim is_sorted_without_repeats(runs.flat_map(run => run.fixes))
 
   if runs.size > 0 {
     joining_keeps_order(runs[..runs.size - 1])
@@ -338,8 +343,8 @@ proof fn trimming_drops_stays(
   end: Int,
   limit: SpeedLimit,
 ) {
-  require is_ascending(fixes),
-    are_in_order(runs),
+  require is_sorted_without_repeats(fixes),
+    runs_follow_each_other(runs),
     are_drawn_from(runs, fixes),
     is_trimmed(runs, kept, limit)
   require is_run(fixes, start, end, limit), has_run(runs, fixes, start, end, limit)
@@ -372,7 +377,7 @@ proof fn cutting_at_the_outer_rides(
   end: Int,
   limit: SpeedLimit,
 ) {
-  require are_in_order(runs), 0 <= start <= first <= last < end <= runs.size
+  require runs_follow_each_other(runs), 0 <= start <= first <= last < end <= runs.size
   require not is_one_place(runs[first]), not is_one_place(runs[last])
   require every i, run in runs { first <= i <= last or is_one_place(run) }
   require if are_stranded_before(runs[first], runs, limit) { start == first }
@@ -396,7 +401,7 @@ proof fn cutting_drops_stays(
   end: Int,
   limit: SpeedLimit,
 ) {
-  require is_ascending(fixes), are_in_order(kept)
+  require is_sorted_without_repeats(fixes), runs_follow_each_other(kept)
   require has_run(split, fixes, start, end, limit), is_wide(fixes[start..end], fixes)
   require every run in split { is_a_run_of(run, fixes, limit) }
   require every run in split {

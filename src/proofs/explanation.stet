@@ -59,7 +59,7 @@ proof fn only_the_believed_are_left(
   measured: Measurement,
 ) {
   require are_on_separate_lines(records), has_a_line_for_each(first_lines, records)
-  require is_in_order(measured.believed)
+  require times_increase(measured.believed)
   require every fix in measured.believed {
     fixes_of(records).has(fix) and not measured.copies.has(fix)
   }
@@ -69,7 +69,7 @@ proof fn only_the_believed_are_left(
   })
 
   require unsorted == unrepeated.filter(record => measured.believed.has(record.fix))
-  require is_permutation(sorted, unsorted), is_by_time(fixes_of(sorted))
+  require is_permutation(sorted, unsorted), times_never_decrease(fixes_of(sorted))
   claim fixes_of(sorted) == measured.believed
 
   prove are_on_separate_lines(unsorted)

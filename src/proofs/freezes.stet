@@ -10,8 +10,8 @@ proof fn one_catch_up(fixes: [Fix], catch_ups: [Fix], limit: SpeedLimit) {
 }
 
 proof fn filter_keeps_order(fixes: [Fix], is_kept: fn(Fix) -> Bool) {
-  require is_ascending(fixes)
-  claim is_ascending(fixes.filter(is_kept))
+  require is_sorted_without_repeats(fixes)
+  claim is_sorted_without_repeats(fixes.filter(is_kept))
 
   if fixes.size > 0 { filter_keeps_order(fixes[..fixes.size - 1], is_kept) }
 }

@@ -2,7 +2,7 @@
 part of measurement
 
 proof fn still_minutes_by_position(believed: [Fix], from: Int, to: Int) {
-  require chain.is_in_order(believed), 0 <= from < to < believed.size
+  require times_increase(believed), 0 <= from < to < believed.size
   claim if is_during_a_still_minute(Hop { from: believed[from], to: believed[to] }, believed) {
     are_in_a_still_minute(believed, from, to)
   }
@@ -35,7 +35,7 @@ proof fn a_chain_is_one_ride(believed: [Fix], fixes: [Fix], limit: SpeedLimit) {
 }
 
 proof fn both_rides_are_kept(kept: [Fix], fixes: [Fix], at: Int, limit: SpeedLimit) {
-  require excursions.is_ascending(kept), excursions.is_ascending(fixes)
+  require is_sorted_without_repeats(kept), is_sorted_without_repeats(fixes)
   require is_frozen_between_rides(fixes, at, limit), every fix in kept { fixes.has(fix) }
   require every i, fix in fixes {
     if excursions.is_in_a_ride(fixes, i, limit) { kept.has(fix) }

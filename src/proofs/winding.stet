@@ -1,7 +1,8 @@
 // The terms and lemmas that the proofs in winding.stet use.
 part of winding
 
-spec fn are_in_order(found: [Stretch]) -> Bool {
+// Each takes some time, and ends no later than the next begins.
+spec fn stretches_follow_each_other(found: [Stretch]) -> Bool {
   (every stretch in found { stretch.from.time < stretch.to.time })
     and every i in 1..found.size { found[i - 1].to.time <= found[i].from.time }
 }
@@ -24,9 +25,9 @@ spec fn gain_of(
 }
 
 spec fn can_have_room(hop: Hop, found: [Stretch], originals: [Fix], believed: [Fix]) -> Bool {
-  are_in_order(found)
-    and is_ascending(originals)
-    and chain.is_in_order(believed)
+  stretches_follow_each_other(found)
+    and is_sorted_without_repeats(originals)
+    and times_increase(believed)
     and believed.has(hop.from)
 }
 
@@ -38,7 +39,7 @@ proof fn hops_keep_to_the_limit(
   limit: SpeedLimit,
   percent: Percent,
 ) {
-  require not billed.is_empty(), blind.are_in_order(billed)
+  require not billed.is_empty(), blind.hops_follow_each_other(billed)
   require every hop in billed {
     is_within_limit(
       length(hop) + gain_of(hop, found, originals, believed, limit, percent),
