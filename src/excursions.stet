@@ -4,73 +4,20 @@
 // a chain can drop good fixes until there's time to ride to the tower, and still come out longer.
 part proofs/excursions
 
-import ./fixes { Fix, can_reach, distance, is_plausible, is_sorted_without_repeats }
+import ./fixes { Fix, can_reach, is_sorted_without_repeats }
 import ./regions { SpeedLimit }
-
-// Fixes this close are at the same place. A shorter hop that's too fast is only noise, which is
-// left to the chain.
-pub const place_millimeters = 250_000
+import ./runs {
+  Run, adding_keeps_rides, are_drawn_from, are_within, filter_keeps_order, has_run, holds,
+  is_a_run_of, is_added, is_around, is_in_a_ride, is_jump, is_jump_between, is_near, is_one_place,
+  is_run, is_too_far, is_wide, joining_keeps_order, keeping_rides_twice, keeps_rides,
+  kept_ride_is_in_the_result, runs_follow_each_other, split_at_jumps,
+}
 
 // Looking further back for the start of a burst of spikes would take time by the square of a trip.
 const max_burst_places = 20
 
 // One visit to a tower needs this much time of other fixes on each side of it.
 const min_time_beside_visit = 30s
-
-fn is_near(from: Fix, to: Fix) -> Bool { distance(from, to) < place_millimeters }
-
-pub fn is_jump(from: Fix, to: Fix, limit: SpeedLimit) -> Bool {
-  not is_near(from, to) and not can_reach(from, to, limit)
-}
-
-// Fixes with no jump between them.
-type Run { fixes: List<Fix> } where fixes.size > 0
-
-fn Run.first(self) -> Fix { @fixes[0] }
-fn Run.last(self) -> Fix { @fixes[@fixes.size - 1] }
-
-fn Run.travels(self) -> Bool {
-  claim result or is_one_place(self)
-
-  @fixes.any(fix => not is_near(@first(), fix))
-}
-
-// The claims spell out README.md's limits, and don't use the constant above.
-spec fn is_too_far(from: Fix, to: Fix, limit: SpeedLimit) -> Bool {
-  distance(from, to) >= 250_000 and not is_plausible(from, to, limit)
-}
-
-pub spec fn jumps_at(fixes: [Fix], at: Int, limit: SpeedLimit) -> Bool {
-  0 < at < fixes.size and is_too_far(fixes[at - 1], fixes[at], limit)
-}
-
-// fixes[start..end] has no jump in it, and has a jump or an end of the trip on each side.
-pub spec fn is_run(fixes: [Fix], start: Int, end: Int, limit: SpeedLimit) -> Bool {
-  0 <= start < end <= fixes.size
-    and (start == 0 or jumps_at(fixes, start, limit))
-    and (end == fixes.size or jumps_at(fixes, end, limit))
-    and every at in start + 1..end { not jumps_at(fixes, at, limit) }
-}
-
-spec fn is_around(place: Fix, fixes: [Fix]) -> Bool {
-  every fix in fixes { distance(place, fix) <= 250_000 }
-}
-
-// No fix of the trip has all of these within 250 m of it, as is so if two are over 500 m apart.
-pub spec fn is_wide(ride: [Fix], fixes: [Fix]) -> Bool {
-  opaque
-
-  every place in fixes { not is_around(place, ride) }
-}
-
-// The fix at this position is in a wide stretch of riding, with no jump in it.
-pub spec fn is_in_a_ride(fixes: [Fix], at: Int, limit: SpeedLimit) -> Bool {
-  any end in at + 1..fixes.size + 1 {
-    any start in 0..at + 1 {
-      is_run(fixes, start, end, limit) and is_wide(fixes[start..end], fixes)
-    }
-  }
-}
 
 // The trip begins with a stay, which ends at `start` with a jump to a ride.
 pub spec fn opens_with_stay(fixes: [Fix], start: Int, end: Int, limit: SpeedLimit) -> Bool {
@@ -290,45 +237,6 @@ fn remove_excursions(edit runs: List<Run>, fixes: ProofOnly<List<Fix>>, limit: S
   }
 }
 
-fn split_at_jumps(fixes: [Fix], limit: SpeedLimit) -> List<Run> {
-  proved require is_sorted_without_repeats(fixes)
-  claim are_drawn_from(result, fixes) and runs_follow_each_other(result)
-  claim every run in result { is_a_run_of(run, fixes, limit) }
-  claim every end in 0..fixes.size + 1 {
-    every start in 0..end {
-      if is_run(fixes, start, end, limit) { has_run(result, fixes, start, end, limit) }
-    }
-  }
-
-  var runs = List<Run>(), start = 0
-  spec var bounds: List<Int> = [0]
-  for end in 1..fixes.size + 1 {
-    invariant bounds.size == runs.size + 1 and bounds[0] == 0 and bounds[runs.size] == start
-    invariant if end > fixes.size { start == fixes.size }
-    invariant every at in start + 1..end { not jumps_at(fixes, at, limit) }
-    invariant every i, run in runs {
-      is_run(fixes, bounds[i], bounds[i + 1], limit)
-        and run.fixes == fixes[bounds[i]..bounds[i + 1]]
-    }
-
-    invariant every j in 0..bounds.size {
-      every i in 0..j { bounds[i] < bounds[j] }
-    }
-
-    invariant every at in 0..start {
-      any i in 0..runs.size { bounds[i] <= at < bounds[i + 1] }
-    }
-
-    if end == fixes.size or is_jump(fixes[end - 1], fixes[end], limit) {
-      runs.push(Run { fixes: copy fixes[start..end] })
-      spec bounds += [end]
-      start = end
-    }
-  }
-
-  runs
-}
-
 // Adds `next`, in place of an excursion of at most `max_size` fixes that comes right before it.
 fn add_run(edit runs: List<Run>, next: Run, max_size: Int, limit: SpeedLimit) {
   proved require runs_follow_each_other(runs) and is_sorted_without_repeats(next.fixes)
@@ -364,7 +272,7 @@ fn start_of_excursion(runs: [Run], next: Run, max_size: Int, limit: SpeedLimit) 
     if not comes_back(before, size, next) { continue }
 
     for run in runs[start..] {
-      if run.travels() or not is_jump(before.last(), run.first(), limit) { return none }
+      if not run.is_tight_stay() or not is_jump(before.last(), run.first(), limit) { return none }
     }
 
     return start
@@ -381,7 +289,7 @@ fn comes_back(before: Run, fixes_away: Int, after: Run) -> Bool {
 // An excursion stays in one place, so taking a real run for one costs the driver very little. Its
 // neighbors have to be more credible than it is, or a wait between two spikes would pass for one.
 fn is_excursion(before: Run, run: Run, after: Run, limit: SpeedLimit) -> Bool {
-  if run.travels() { return false }
+  if not run.is_tight_stay() { return false }
   if comes_back(before, run.fixes.size, after) { return true }
 
   could_fool = could_fool_the_chain(before, run, after, limit)
@@ -389,7 +297,7 @@ fn is_excursion(before: Run, run: Run, after: Run, limit: SpeedLimit) -> Bool {
 
   // However brief a stay is, it may have more fixes than the chain would drop to ride there.
   (could_fool or (run.fixes.size > 1 and can_reach(before.last(), after.first(), limit)))
-    and (before.travels() or after.travels())
+    and not (before.is_tight_stay() and after.is_tight_stay())
 }
 
 // The stay is long enough to hide a ride to it or from it, and the trip makes sense without it.
@@ -422,19 +330,6 @@ fn remove_end_stays(edit runs: List<Run>, fixes: ProofOnly<List<Fix>>, limit: Sp
     proof filter_keeps_order(runs, run => run.first() < closing.first())
     runs.retain(run => run.first() < closing.first())
   }
-}
-
-// Unlike in `travels`, a fix that's exactly 250 m away is still part of the stay.
-fn Run.is_stay(self) -> Bool {
-  claim result == is_one_place(self)
-
-  @stays_at(@first())
-}
-
-fn Run.stays_at(self, place: Fix) -> Bool {
-  claim result == is_around(place, @fixes)
-
-  @fixes.all(fix => distance(place, fix) <= place_millimeters)
 }
 
 // Returns the runs between the jumps that remain. A spike that's left to the chain is taken back
@@ -515,7 +410,7 @@ fn join_across_spikes(runs: [Run], fixes: ProofOnly<List<Fix>>, limit: SpeedLimi
 
 fn is_spike(before: Run, run: Run, after: Run, limit: SpeedLimit) -> Bool {
   run.fixes.size <= min(before.fixes.size, after.fixes.size)
-    and not run.travels()
+    and run.is_tight_stay()
     and not is_jump(before.last(), after.first(), limit)
     and not could_fool_the_chain(before, run, after, limit)
 }

@@ -94,7 +94,7 @@ test "a stay at an end is removed, however long it lasts, and a wait before its 
 
 test "a stay at an end can spread over 250 m, and no more" {
   stay = [at(100, 0, 3000), at(120, 0, 3250)]
-  expect distance(stay[0], stay[1]) == 250_000
+  expect fixes.distance(stay[0], stay[1]) == 250_000
   expect remove(ride(0, 100) + stay, 90) == ride(0, 100)
 
   second_ride = [at(100, 0, 3000), at(120, 0, 3251)]

@@ -5,19 +5,11 @@
 part proofs/freezes
 
 import ./copies
-import ./excursions { is_jump, is_run, jumps_at, place_millimeters }
-import ./fixes { Fix, can_reach, distance, is_plausible, is_sorted_without_repeats }
+import ./fixes { Fix, can_reach, is_plausible, is_sorted_without_repeats }
 import ./regions { SpeedLimit }
+import ./runs { begins_ride, is_jump, is_run, jumps_at, rides_on }
 
 // The claims spell out README.md's limits, and don't use the code's constants.
-
-// The fixes from `start` up to the next jump aren't a stay.
-spec fn rides_on(fixes: [Fix], start: Int, limit: SpeedLimit) -> Bool {
-  0 <= start and any far in start + 1..fixes.size {
-    distance(fixes[start], fixes[far]) > 250_000
-      and every at in start + 1..far + 1 { not jumps_at(fixes, at, limit) }
-  }
-}
 
 // A freeze ends at this position, in a ride that could have been ridden to from its first fix.
 spec fn catches_up_at(fixes: [Fix], at: Int, limit: SpeedLimit) -> Bool {
@@ -130,17 +122,6 @@ fn ends_in_catching_up(fixes: [Fix], start: Int, end: Int, limit: SpeedLimit) ->
     and not is_jump(fixes[start - 1], fixes[start], limit)
     and can_reach(fixes[start], fixes[end], limit)
     and begins_ride(fixes, end, limit)
-}
-
-fn begins_ride(fixes: [Fix], start: Size, limit: SpeedLimit) -> Bool {
-  claim result == rides_on(fixes, start, limit)
-
-  for at in start + 1..fixes.size {
-    if is_jump(fixes[at - 1], fixes[at], limit) { return false }
-    if distance(fixes[start], fixes[at]) > place_millimeters { return true }
-  }
-
-  false
 }
 
 fn is_among(fix: Fix, kept: [Fix]) -> Bool {

@@ -10,6 +10,7 @@ import ./fixes {
 }
 import ./freezes
 import ./regions { SpeedLimit }
+import ./runs
 import ./standstill {
   Step, are_in_a_still_minute, has_plausible_shortcuts, is_at_rest, is_still_minute,
 }
@@ -92,9 +93,8 @@ pub spec fn spans_the_trip(timeline: Timeline, fixes: [Fix]) -> Bool {
 // after any freeze.
 spec fn is_ridden(other: [Fix], fixes: [Fix], limit: SpeedLimit) -> Bool {
   chain.is_chain(other, limit) and every fix in other {
-    not freezes.is_late(fix, fixes, limit) and any at in 0..fixes.size {
-      fixes[at] == fix and excursions.is_in_a_ride(fixes, at, limit)
-    }
+    not freezes.is_late(fix, fixes, limit)
+      and any at in 0..fixes.size { fixes[at] == fix and runs.is_in_a_ride(fixes, at, limit) }
   }
 }
 
@@ -112,8 +112,8 @@ spec fn survives_a_freeze(believed: [Fix], fixes: [Fix], limit: SpeedLimit) -> B
 
 spec fn is_frozen_between_rides(fixes: [Fix], at: Int, limit: SpeedLimit) -> Bool {
   freezes.has_one_freeze(fixes, at, limit)
-    and excursions.is_wide(fixes[0..at], fixes)
-    and excursions.is_wide(fixes[at..fixes.size], fixes)
+    and runs.is_wide(fixes[0..at], fixes)
+    and runs.is_wide(fixes[at..fixes.size], fixes)
 }
 
 // No stay at an end is believed, and a plausible ride between such stays, or with none, is.

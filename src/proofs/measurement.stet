@@ -38,7 +38,7 @@ proof fn both_rides_are_kept(kept: [Fix], fixes: [Fix], at: Int, limit: SpeedLim
   require is_sorted_without_repeats(kept), is_sorted_without_repeats(fixes)
   require is_frozen_between_rides(fixes, at, limit), every fix in kept { fixes.has(fix) }
   require every i, fix in fixes {
-    if excursions.is_in_a_ride(fixes, i, limit) { kept.has(fix) }
+    if runs.is_in_a_ride(fixes, i, limit) { kept.has(fix) }
   }
 
   claim kept == fixes
@@ -55,7 +55,7 @@ proof fn rides_in_time_are_kept(
 ) {
   require is_ridden(other, fixes, limit)
   require every at, fix in fixes {
-    if excursions.is_in_a_ride(fixes, at, limit) { credible.has(fix) }
+    if runs.is_in_a_ride(fixes, at, limit) { credible.has(fix) }
   }
 
   require every fix in credible { kept.has(fix) or freezes.is_late(fix, fixes, limit) }
