@@ -3,17 +3,19 @@ part proofs/measurement
 
 import ./chain
 import ./copies
-import ./excursions
+import ./end_stays
 import ./fixes {
   Fix, distance, is_plausible, is_sorted_without_repeats, is_within_limit, path_length,
   times_increase,
 }
 import ./freezes
+import ./out_of_reach
 import ./regions { SpeedLimit }
 import ./runs
 import ./standstill {
   Step, are_in_a_still_minute, has_plausible_shortcuts, is_at_rest, is_still_minute,
 }
+import ./stays
 import ./timeline { Activity, Span, Timeline }
 
 // If no fix is believed for longer than this, nobody knows whether the motorcycle was moving.
@@ -123,15 +125,15 @@ pub spec fn is_fairly_believed(believed: [Fix], fixes: [Fix], limit: SpeedLimit)
   opaque
 
   chain.is_chain_of(believed, fixes, limit)
-    and excursions.drops_end_stays(fixes, believed, limit)
-    and excursions.drops_stays_out_of_reach(fixes, believed, limit)
+    and end_stays.drops_end_stays(fixes, believed, limit)
+    and out_of_reach.drops_stays_out_of_reach(fixes, believed, limit)
     and survives_a_freeze(believed, fixes, limit)
     and (every other: List<Fix> {
       if is_ridden(other, fixes, limit) { other.size <= believed.size }
     })
     and every end in 0..fixes.size + 1 {
       every start in 0..end {
-        if excursions.is_ride_between_stays(fixes, start, end, limit)
+        if end_stays.is_ride_between_stays(fixes, start, end, limit)
             and chain.is_chain(fixes[start..end], limit) {
           believed == fixes[start..end]
         }
@@ -400,7 +402,7 @@ fn believe(fixes: [Fix], limit: SpeedLimit) -> List<Fix> {
   claim is_fairly_believed(result, fixes, limit)
   claim chain.is_chain_of(result, fixes, limit) and times_increase(result)
 
-  credible = excursions.remove(fixes, limit)
+  credible = stays.remove(fixes, limit)
   kept = freezes.remove_late(credible, fixes, limit)
   prove every at in 0..fixes.size {
     if is_frozen_between_rides(fixes, at, limit) { credible == fixes }
@@ -410,7 +412,7 @@ fn believe(fixes: [Fix], limit: SpeedLimit) -> List<Fix> {
 
   prove every end in 0..fixes.size + 1 {
     every start in 0..end {
-      if excursions.is_ride_between_stays(fixes, start, end, limit) { kept == fixes[start..end] }
+      if end_stays.is_ride_between_stays(fixes, start, end, limit) { kept == fixes[start..end] }
     }
   }
 
@@ -421,7 +423,7 @@ fn believe(fixes: [Fix], limit: SpeedLimit) -> List<Fix> {
   }
 
   believed = chain.longest(kept, limit)
-  proof excursions.fewer_keep_no_stay(fixes, credible, believed, limit)
+  proof stays.fewer_keep_no_stay(fixes, credible, believed, limit)
   prove survives_a_freeze(believed, fixes, limit)
   believed
 }

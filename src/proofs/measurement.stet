@@ -30,7 +30,7 @@ proof fn a_chain_is_one_ride(believed: [Fix], fixes: [Fix], limit: SpeedLimit) {
   claim if chain.is_chain(fixes, limit) { believed == fixes }
 
   prove if chain.is_chain(fixes, limit) {
-    excursions.is_ride_between_stays(fixes, 0, fixes.size, limit)
+    end_stays.is_ride_between_stays(fixes, 0, fixes.size, limit)
   }
 }
 
