@@ -1,6 +1,109 @@
 // The terms and lemmas that the proofs in stays.stet use.
 part of stays
 
+// These are all the trip's runs, as `split_at_jumps` promises.
+spec fn are_runs_of(runs: [Run], fixes: [Fix], limit: SpeedLimit) -> Bool {
+  is_sorted_without_repeats(fixes)
+    and are_drawn_from(runs, fixes)
+    and runs_follow_each_other(runs)
+    and (every run in runs { is_a_run_of(run, fixes, limit) })
+    and every end in 0..fixes.size + 1 {
+      every start in 0..end {
+        if is_run(fixes, start, end, limit) { has_run(runs, fixes, start, end, limit) }
+      }
+    }
+}
+
+// What `remove` promises, said of the runs that it keeps.
+spec fn are_fairly_kept(kept: [Run], split: [Run], fixes: [Fix], limit: SpeedLimit) -> Bool {
+  opaque
+
+  are_drawn_from(kept, fixes)
+    and runs_follow_each_other(kept)
+    and keeps_rides(split, kept, fixes)
+    and every end in 0..fixes.size + 1 {
+      every start in 0..end {
+        if is_run(fixes, start, end, limit) {
+          is_trimmed_around(fixes, kept, start, end, limit)
+            and if is_wide(fixes[start..end], fixes) {
+              is_cut_around(fixes, kept, start, end, limit)
+            }
+        }
+      }
+    }
+}
+
+proof fn fair_runs_have_fair_fixes(runs: [Run], split: [Run], fixes: [Fix], limit: SpeedLimit) {
+  require are_runs_of(split, fixes, limit), are_fairly_kept(runs, split, fixes, limit)
+
+  spec kept = runs.flat_map(run => run.fixes)
+  claim is_sorted_without_repeats(kept) and every fix in kept { fixes.has(fix) }
+  claim drops_end_stays(fixes, kept, limit)
+  claim drops_stays_out_of_reach(fixes, kept, limit)
+  claim every at, fix in fixes {
+    if is_in_a_ride(fixes, at, limit) { kept.has(fix) }
+  }
+
+  claim every end in 0..fixes.size + 1 {
+    every start in 0..end {
+      if is_ride_between_stays(fixes, start, end, limit) { kept == fixes[start..end] }
+    }
+  }
+
+  joining_keeps_order(runs)
+  prove every fix in kept { holds(runs, fix) }
+  prove every end in 0..fixes.size + 1 {
+    every start in 0..end {
+      if is_run(fixes, start, end, limit) and is_wide(fixes[start..end], fixes) {
+        every at in start..end { kept.has(fixes[at]) }
+      }
+    }
+  } by {
+    kept_ride_is_in_the_result(fixes, split, runs, start, end, limit)
+  }
+}
+
+// `trimmed` has lost its stays at the ends, `cut` those out of reach too, and `kept` perhaps more.
+proof fn trimmed_and_cut_are_fairly_kept(
+  kept: [Run],
+  cut: [Run],
+  trimmed: [Run],
+  split: [Run],
+  fixes: [Fix],
+  limit: SpeedLimit,
+) {
+  require are_runs_of(split, fixes, limit), is_trimmed(split, trimmed, limit)
+  require every run in split {
+    if is_wide(run.fixes, fixes) { trimmed.has(run) }
+  }
+
+  require runs_follow_each_other(cut), every run in cut { trimmed.has(run) }
+  require every run in trimmed { is_one_place(run) or is_cut_at(run, trimmed, cut, limit) }
+  require runs_follow_each_other(kept), are_within(kept, cut), keeps_rides(split, kept, fixes)
+  require if trimmed.size == 1 { kept == trimmed }
+  claim are_fairly_kept(kept, split, fixes, limit)
+
+  prove are_within(kept, trimmed)
+  prove are_drawn_from(kept, fixes)
+  prove every end in 0..fixes.size + 1 {
+    every start in 0..end {
+      if is_run(fixes, start, end, limit) { is_trimmed_around(fixes, kept, start, end, limit) }
+    }
+  } by {
+    trimming_drops_stays(fixes, split, trimmed, start, end, limit)
+  }
+
+  prove every end in 0..fixes.size + 1 {
+    every start in 0..end {
+      if is_run(fixes, start, end, limit) and is_wide(fixes[start..end], fixes) {
+        is_cut_around(fixes, kept, start, end, limit)
+      }
+    }
+  } by {
+    cutting_drops_stays(fixes, split, trimmed, cut, start, end, limit)
+  }
+}
+
 proof fn others_are_trimmed(others: [Run], runs: [Run], limit: SpeedLimit) {
   require runs_follow_each_other(runs), are_beside_a_tower(others, runs, limit)
   claim is_trimmed(runs, others, limit)
@@ -22,36 +125,11 @@ proof fn others_are_cut(others: [Run], at: Int, limit: SpeedLimit) {
 }
 
 // Dropping a lone tower keeps all that `remove` promises of stays and rides.
-proof fn others_are_the_rides(fixes: [Fix], runs: [Run], others: [Run], limit: SpeedLimit) {
-  require is_sorted_without_repeats(fixes),
-    are_drawn_from(runs, fixes),
-    runs_follow_each_other(runs)
-  require every run in runs { is_a_run_of(run, fixes, limit) }
-  require every end in 0..fixes.size + 1 {
-    every start in 0..end {
-      if is_run(fixes, start, end, limit) { has_run(runs, fixes, start, end, limit) }
-    }
-  }
+proof fn others_are_fairly_kept(others: [Run], runs: [Run], fixes: [Fix], limit: SpeedLimit) {
+  require are_runs_of(runs, fixes, limit), are_beside_a_tower(others, runs, limit)
+  claim are_fairly_kept(others, runs, fixes, limit)
 
-  require are_beside_a_tower(others, runs, limit)
-
-  spec kept = others.flat_map(run => run.fixes)
-  claim is_sorted_without_repeats(kept) and every fix in kept { fixes.has(fix) }
-  claim drops_end_stays(fixes, kept, limit)
-  claim drops_stays_out_of_reach(fixes, kept, limit)
-  claim every at, fix in fixes {
-    if is_in_a_ride(fixes, at, limit) { kept.has(fix) }
-  }
-
-  claim every end in 0..fixes.size + 1 {
-    every start in 0..end {
-      if is_ride_between_stays(fixes, start, end, limit) { kept == fixes[start..end] }
-    }
-  }
-
-  joining_keeps_order(others)
   others_are_trimmed(others, runs, limit)
-  prove every fix in kept { holds(others, fix) }
   prove every run in runs {
     if is_wide(run.fixes, fixes) { others.has(run) }
   }
@@ -61,25 +139,7 @@ proof fn others_are_the_rides(fixes: [Fix], runs: [Run], others: [Run], limit: S
     others_are_cut(others, at, limit)
   }
 
-  prove every end in 0..fixes.size + 1 {
-    every start in 0..end {
-      if is_run(fixes, start, end, limit) { is_trimmed_around(fixes, others, start, end, limit) }
-    }
-  } by {
-    trimming_drops_stays(fixes, runs, others, start, end, limit)
-  }
-
-  prove every end in 0..fixes.size + 1 {
-    every start in 0..end {
-      if is_run(fixes, start, end, limit) and is_wide(fixes[start..end], fixes) {
-        is_cut_around(fixes, others, start, end, limit)
-          and every at in start..end { kept.has(fixes[at]) }
-      }
-    }
-  } by {
-    cutting_drops_stays(fixes, runs, others, others, start, end, limit)
-    kept_ride_is_in_the_result(fixes, runs, others, start, end, limit)
-  }
+  trimmed_and_cut_are_fairly_kept(others, others, others, runs, fixes, limit)
 }
 
 pub proof fn fewer_keep_no_stay(fixes: [Fix], kept: [Fix], fewer: [Fix], limit: SpeedLimit) {
