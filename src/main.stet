@@ -8,7 +8,7 @@ import ./regions { Region }
 import ./report
 import ./sample
 import ./settlement { Terms, Tolerance }
-import ./trips { Entry, Trip }
+import ./trips { BadRow, Entry }
 import ./winding { Percent }
 
 // Compares the old and the new fares of motorcycle taxi trips.
@@ -55,10 +55,10 @@ data Stop { failure: Failure, message: Text }
 fn compare(options: Compare) {
   // What's printed is the report on the trips that were read, and nothing else.
   claim if succeeds {
-    any read_trips(file) returned all_trips {
+    any read_entries(file, _) returned entries {
       any comparison.compare_all(given, region, percent) returned comparisons {
         identical(file, options.file)
-          and identical(given, all_trips)
+          and trips.are_trips_in(given, entries)
           and region == options.region
           and percent == options.winding
           and io.printed() == joined(report.sections(comparisons, options.summary))
@@ -66,7 +66,7 @@ fn compare(options: Compare) {
     }
   }
 
-  all_trips = read_trips(options.file)
+  all_trips = trips.all_valid(read_entries(options.file, :fails_the_file))
   comparisons = comparison.compare_all(all_trips, options.region, options.winding) catch e {
     fail Stop { failure: :no_tariff, message: e.message }
   }
@@ -77,7 +77,7 @@ fn compare(options: Compare) {
 fn settle(options: Settle) {
   // What's printed is the outcome of each trip that was read, and nothing else.
   claim if succeeds or fails Stop { failure: :some_invalid, .. } {
-    any read_entries(file) returned entries {
+    any read_entries(file, _) returned entries {
       any settlement.settle_all(given, region, terms) returned outcomes {
         identical(file, options.file)
           and identical(given, entries)
@@ -91,7 +91,7 @@ fn settle(options: Settle) {
   }
 
   terms = Terms { pace: options.pace, tolerance: options.tolerance, winding: options.winding }
-  entries = read_entries(options.file)
+  entries = read_entries(options.file, :spoils_its_trip)
   outcomes = settlement.settle_all(entries, options.region, terms) catch e {
     fail Stop { failure: :no_tariff, message: e.message }
   }
@@ -114,22 +114,13 @@ fn print(sections: [Text]) {
   io.with_stdout(add => for section in sections { add(section) }) catch e { fail output_lost(e) }
 }
 
-fn read_trips(file: cli.FileOrDash?) -> List<Trip> {
+fn read_entries(file: cli.FileOrDash?, bad_row: BadRow) -> List<Entry> {
   claim if succeeds {
-    last trips.read(_) returned all_trips and identical(all_trips, result)
+    last trips.read(_, _) returned entries and identical(entries, result)
   }
 
   text = read_text(file)
-  trips.read(text) catch e { fail Stop { failure: :invalid_trips, message: "{e}" } }
-}
-
-fn read_entries(file: cli.FileOrDash?) -> List<Entry> {
-  claim if succeeds {
-    last trips.read_entries(_) returned entries and identical(entries, result)
-  }
-
-  text = read_text(file)
-  trips.read_entries(text) catch e { fail Stop { failure: :invalid_trips, message: "{e}" } }
+  trips.read(text, bad_row) catch e { fail Stop { failure: :invalid_trips, message: "{e}" } }
 }
 
 fn read_text(file: cli.FileOrDash?) -> Text {

@@ -9,11 +9,16 @@ import ./regions { Region }
 import ./trips { Row, Trip }
 import ./winding { Percent }
 
-// Each row has one among the others for the same trip, region, time and place, on whatever line.
+// Each good row has one among the others for the same trip, region, time and place, on any line.
 spec fn are_among(rows: [Row], others: [Row]) -> Bool {
   every row in rows {
-    any other in others {
-      other.id == row.id and other.region == row.region and other.record.fix == row.record.fix
+    if row.reading is :good(region, record) {
+      any other in others {
+        other.id == row.id
+          and other.reading is :good(other_region, other_record)
+          and other_region == region
+          and other_record.fix == record.fix
+      }
     }
   }
 }
@@ -50,7 +55,10 @@ pub fn compare_both(
 
   // Only the proof uses these rows. Reading them here shows it that they can be read.
   (_rows, _resent_rows) = (trips.rows_of(text), trips.rows_of(resent))
-  (all_trips, resent_trips) = (trips.read(text), trips.read(resent))
+  all_trips = trips.all_valid(trips.read(text, :fails_the_file))
+  prove every trip in all_trips { is_gathered_from(trip, _rows) }
+  resent_trips = trips.all_valid(trips.read(resent, :fails_the_file))
+  prove every trip in resent_trips { is_gathered_from(trip, _resent_rows) }
   comparisons = comparison.compare_all(copy all_trips, region, percent)
   resent_comparisons = comparison.compare_all(copy resent_trips, region, percent)
   prove every i, once in comparisons {
@@ -71,6 +79,10 @@ pub fn compare_both(
   (comparisons, resent_comparisons)
 }
 
+spec fn is_gathered_from(trip: Trip, rows: [Row]) -> Bool {
+  trips.is_entry_for(:valid(trip), trips.readings_for(trip.id, rows))
+}
+
 spec fn has_same_fixes(trip: Trip, other: Trip) -> Bool {
   trip.region == other.region
     and (every fix in trip.fixes() { other.fixes().has(fix) })
@@ -84,9 +96,36 @@ spec fn are_measured_alike(once: Comparison, again: Comparison) -> Bool {
 }
 
 proof fn same_rows_same_fixes(trip: Trip, rows: [Row], other: Trip, other_rows: [Row]) {
-  require trips.is_gathered_from(trip, rows), trips.is_gathered_from(other, other_rows)
+  require is_gathered_from(trip, rows), is_gathered_from(other, other_rows)
   require trip.id == other.id, are_among(rows, other_rows), are_among(other_rows, rows)
   claim has_same_fixes(trip, other)
+
+  prove every at in 0..trip.records.size {
+    trip.region == other.region and other.fixes().has(trip.records[at].fix)
+  } by {
+    record_is_in_both(trip, rows, other, other_rows, at)
+  }
+
+  prove every at in 0..other.records.size { trip.fixes().has(other.records[at].fix) } by {
+    record_is_in_both(other, other_rows, trip, rows, at)
+  }
+}
+
+proof fn record_is_in_both(trip: Trip, rows: [Row], other: Trip, other_rows: [Row], at: Int) {
+  require is_gathered_from(trip, rows), is_gathered_from(other, other_rows)
+  require trip.id == other.id, are_among(rows, other_rows), 0 <= at < trip.records.size
+  claim trip.region == other.region and other.fixes().has(trip.records[at].fix)
+
+  prove trips.readings_for(trip.id, rows)[at] == :good(trip.region, trip.records[at])
+  prove any row in rows {
+    row.id == trip.id and row.reading == :good(trip.region, trip.records[at])
+  }
+
+  prove any reading in trips.readings_for(other.id, other_rows) {
+    reading is :good(region, record)
+      and region == trip.region
+      and record.fix == trip.records[at].fix
+  }
 }
 
 proof fn same_fixes_same_measure(

@@ -3,7 +3,7 @@ import ./explanation { Cause }
 import ./helpers { trip_of }
 
 test "the rows can be read back, and depend on the seed" {
-  read = trips.read(header() + rows(1, 0) + rows(1, 1))
+  read = trips.all_valid(trips.read(header() + rows(1, 0) + rows(1, 1), :fails_the_file))
   expect read.map(trip => "{trip.id} {trip.region}") == ["1-clean jakarta", "2-spikes bandung"]
   expect rows(1, 0) != rows(2, 0)
 }

@@ -104,7 +104,7 @@ fn row_of(id: Id, spot: Spot, flaw: Flaw?) -> Text {
 
 fn outcomes_of(rows: [Text]) -> List<Outcome> {
   text = csv_header + rows.join("")
-  settle_all(trips.read_entries(text), none, usual_terms)
+  settle_all(trips.read(text, :spoils_its_trip), none, usual_terms)
 }
 
 test "each trip is settled as it is alone, in the order of first rows" (

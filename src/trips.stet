@@ -33,117 +33,20 @@ InvalidLine is Shown {
 
 pub const columns: List<Text> = ["trip", "region", "time", "latitude", "longitude"]
 
-pub data Row { id: Text, region: Region, record: Record }
-
-// The file's rows, one by one. Only claims and tests call this, as it keeps an id for each row.
-pub fn rows_of(text: Str) -> List<Row> {
-  var reader = csv.named_reader(text, ','), rows = List<Row>()
-  while reader.next() { rows.push(read_row(reader)) }
-  rows
-}
-
-fn read_row(row: csv.Reader) -> Row {
-  Row { id: cell(row, "trip"), region: read_region(row), record: read_record(row) }
-}
-
-// The trip has all the rows with its id and no others, and they're all in its region.
-pub spec fn is_gathered_from(trip: Trip, rows: [Row]) -> Bool {
-  trip.records == rows.filter(row => row.id == trip.id).map(row => row.record)
-    and every row in rows {
-      if row.id == trip.id { row.region == trip.region }
-    }
-}
-
-spec fn are_gathered_from(trips: Map<Text, Trip>, rows: [Row]) -> Bool {
-  (every id, trip in trips { trip.id == id and is_gathered_from(trip, rows) })
-    and every row in rows { trips.has(row.id) }
-}
-
-pub spec fn is_each_row_in_one_trip(trips: [Trip], rows: [Row]) -> Bool {
-  (every trip in trips { is_gathered_from(trip, rows) })
-    and (every row in rows {
-      any trip in trips { trip.id == row.id }
-    })
-    and every j in 0..trips.size {
-      every i in 0..j { trips[i].id != trips[j].id }
-    }
-}
-
-// Returns the trips in the order of their first rows. Different trips' rows may be mixed.
-pub fn read(text: Str) -> List<Trip> {
-  claim if succeeds {
-    if rows_of(text) returns rows { is_each_row_in_one_trip(result, rows) }
-  }
-
-  var reader = csv.named_reader(text, ','), trips = Map<Text, Trip>()
-  check_header(reader)
-
-  // The proof follows `rows_of` row by row.
-  spec var count = 0
-  spec var done = List<Row>()
-  while reader.next() {
-    invariant if rows_of(text) returns _ {
-      identical(reader, rows_of.given(text).after(count).reader)
-    }
-
-    invariant if rows_of(text) returns _ { identical(done, rows_of.given(text).after(count).rows) }
-    invariant are_gathered_from(trips, done)
-
-    {
-      id = cell(reader, "trip")
-      if id.is_empty() { fail Problem.blank_trip }
-      add_row(edit trips, id, read_region(reader), read_record(reader), proof_only(done))
-    } catch problem {
-      fail InvalidLine { line: reader.line, problem }
-    }
-
-    spec count += 1
-    spec done += [read_row(reader)]
-  }
-
-  proof values_hold_each_row(trips, done)
-  trips.values()
-}
-
-proof fn values_hold_each_row(trips: Map<Text, Trip>, rows: [Row]) {
-  require are_gathered_from(trips, rows)
-  claim is_each_row_in_one_trip(trips.values(), rows)
-}
-
-fn add_row(
-  edit trips: Map<Text, Trip>,
-  id: Str,
-  region: Region,
-  record: Record,
-  done: ProofOnly<List<Row>>,
-) {
-  proved require are_gathered_from(trips, done)
-  claim if succeeds {
-    are_gathered_from(trips, done + [Row { id, region, record }])
-  }
-
-  if edit trips.get(id) is some(trip) {
-    if trip.region != region { fail Problem.second_region }
-    trip.records.push(record)
-  } else {
-    trips[id] = Trip { id, region, records: [record] }
-  }
-}
-
 // A trip, or the first of its rows that's bad.
 pub type Entry = valid(Trip) | invalid(id: Text, first_bad: InvalidLine)
 
 // What a row says by itself.
 pub type Reading = good(Region, Record) | bad(InvalidLine)
 
-pub data AnyRow { id: Text, reading: Reading }
+pub data Row { id: Text, reading: Reading }
 
 // The file's rows, good and bad. Only claims and tests call this, as it keeps an id for each row.
-pub fn all_rows_of(text: Str) -> List<AnyRow> {
-  var reader = csv.named_reader(text, ','), rows = List<AnyRow>()
+pub fn rows_of(text: Str) -> List<Row> {
+  var reader = csv.named_reader(text, ','), rows = List<Row>()
   check_header(reader)
   while reader.next() {
-    rows.push(AnyRow { id: cell(reader, "trip"), reading: reading_of(reader) })
+    rows.push(Row { id: cell(reader, "trip"), reading: reading_of(reader) })
   }
 
   rows
@@ -172,7 +75,7 @@ spec fn fault_at(own: [Reading], at: Int) -> InvalidLine? {
 
 // A valid trip has just these rows, which are all good and in its region. An invalid one has the
 // first fault in them.
-spec fn is_entry_for(entry: Entry, own: [Reading]) -> Bool {
+pub spec fn is_entry_for(entry: Entry, own: [Reading]) -> Bool {
   match entry {
     :valid(trip) => own.size == trip.records.size
       and every i in 0..own.size { own[i] == :good(trip.region, trip.records[i]) }
@@ -182,18 +85,18 @@ spec fn is_entry_for(entry: Entry, own: [Reading]) -> Bool {
   }
 }
 
-spec fn readings_for(id: Str, rows: [AnyRow]) -> [Reading] {
+pub spec fn readings_for(id: Str, rows: [Row]) -> [Reading] {
   rows.filter(row => row.id == id).map(row => row.reading)
 }
 
-spec fn are_entries_for(entries: Map<Text, Entry>, rows: [AnyRow]) -> Bool {
+spec fn are_entries_for(entries: Map<Text, Entry>, rows: [Row]) -> Bool {
   (every id, entry in entries {
     id_of(entry) == id and is_entry_for(entry, readings_for(id, rows))
   }) and every row in rows { entries.has(row.id) }
 }
 
 // There's one entry for each id, which is made from the rows with that id and no others.
-pub spec fn is_each_row_in_one_entry(entries: [Entry], rows: [AnyRow]) -> Bool {
+pub spec fn is_each_row_in_one_entry(entries: [Entry], rows: [Row]) -> Bool {
   (every entry in entries { is_entry_for(entry, readings_for(id_of(entry), rows)) })
     and (every row in rows {
       any entry in entries { id_of(entry) == row.id }
@@ -203,38 +106,60 @@ pub spec fn is_each_row_in_one_entry(entries: [Entry], rows: [AnyRow]) -> Bool {
     }
 }
 
-// Unlike in `read`, a bad row spoils only its own trip. One that could be any trip's still fails.
-pub fn read_entries(text: Str) -> List<Entry> {
+// What a bad row does. One that could be any trip's always fails the file.
+pub type BadRow = fails_the_file | spoils_its_trip
+
+// Returns the trips in the order of their first rows. Different trips' rows may be mixed. It fails
+// at the first row that calls for it, whatever is wrong further on.
+pub fn read(text: Str, bad_row: BadRow) -> List<Entry> {
   claim if succeeds {
-    if all_rows_of(text) returns rows { is_each_row_in_one_entry(result, rows) }
+    if rows_of(text) returns rows { is_each_row_in_one_entry(result, rows) }
   }
 
   var reader = csv.named_reader(text, ','), entries = Map<Text, Entry>()
   check_header(reader)
 
-  // The proof follows `all_rows_of` row by row.
+  // The proof follows `rows_of` row by row.
   spec var count = 0
-  spec var done = List<AnyRow>()
+  spec var done = List<Row>()
   while reader.next() {
-    invariant if all_rows_of(text) returns _ {
-      identical(reader, all_rows_of.given(text).after(count).reader)
-        and identical(done, all_rows_of.given(text).after(count).rows)
+    invariant if rows_of(text) returns _ {
+      identical(reader, rows_of.given(text).after(count).reader)
+        and identical(done, rows_of.given(text).after(count).rows)
     }
 
     invariant are_entries_for(entries, done)
 
     id = cell(reader, "trip")
     if id.is_empty() { fail InvalidLine { line: reader.line, problem: :blank_trip } }
-    add_reading(edit entries, id, reading_of(reader), proof_only(done))
+    first_bad = add_reading(edit entries, id, reading_of(reader), proof_only(done))
+    if first_bad is some(invalid) and bad_row == :fails_the_file { fail invalid }
     spec count += 1
-    spec done += [AnyRow { id, reading: reading_of(reader) }]
+    spec done += [Row { id, reading: reading_of(reader) }]
   }
 
   proof entries_hold_each_row(entries, done)
   entries.values()
 }
 
-proof fn entries_hold_each_row(entries: Map<Text, Entry>, rows: [AnyRow]) {
+pub spec fn are_trips_in(trips: [Trip], entries: [Entry]) -> Bool {
+  trips.size == entries.size and every i, trip in trips { entries[i] == :valid(trip) }
+}
+
+// The trips of a file that no bad row has spoiled.
+pub fn all_valid(take entries: List<Entry>) -> List<Trip> {
+  claim are_trips_in(result, entries)
+
+  var trips = List<Trip>()
+  for entry in take entries {
+    :valid(trip) = take entry else panic("a bad row fails the file")
+    trips.push(trip)
+  }
+
+  trips
+}
+
+proof fn entries_hold_each_row(entries: Map<Text, Entry>, rows: [Row]) {
   require are_entries_for(entries, rows)
   claim is_each_row_in_one_entry(entries.values(), rows)
 }
@@ -245,29 +170,39 @@ fn reading_of(row: csv.Reader) -> Reading {
   }
 }
 
+// Returns the trip's first bad row, if it now has one.
 fn add_reading(
   edit entries: Map<Text, Entry>,
   id: Str,
   reading: Reading,
-  done: ProofOnly<List<AnyRow>>,
-) {
+  done: ProofOnly<List<Row>>,
+) -> InvalidLine? {
   proved require are_entries_for(entries, done)
-  claim are_entries_for(entries, done + [AnyRow { id, reading }])
+  claim are_entries_for(entries, done + [Row { id, reading }])
 
   prove every other: Text {
-    readings_for(other, done + [AnyRow { id, reading }])
+    readings_for(other, done + [Row { id, reading }])
       == if other == id { readings_for(id, done) + [reading] } else { readings_for(other, done) }
   }
 
   if edit entries.get(id) is some(entry) {
     entry.add(reading, proof_only(readings_for(id, done)))
-  } else {
-    entries[id] = match reading {
-      :good(region, record) => :valid(Trip { id, region, records: [record] })
-      :bad(invalid) => :invalid(id, invalid)
-    }
+    return entry.first_bad()
+  }
 
-    prove readings_for(id, done).size == 0
+  entries[id] = match reading {
+    :good(region, record) => :valid(Trip { id, region, records: [record] })
+    :bad(invalid) => :invalid(id, invalid)
+  }
+
+  prove readings_for(id, done).size == 0
+  entries[id].first_bad()
+}
+
+fn Entry.first_bad(self) -> InvalidLine? {
+  match self {
+    :valid(_) => none
+    :invalid(_, first_bad) => first_bad
   }
 }
 
