@@ -242,18 +242,8 @@ pub proof fn clean_trips_are_billed_in_full(sent: [Fix], limit: SpeedLimit) {
   }
 }
 
-// Only which fixes were sent matters, and not how often or in what order.
-pub proof fn repeats_change_nothing(sent: [Fix], resent: [Fix], limit: SpeedLimit) {
-  require not sent.is_empty(), not resent.is_empty()
-  require every fix in sent { resent.has(fix) }
-  require every fix in resent { sent.has(fix) }
-  claim if measure(sent, limit) returns measured { identical(measure(resent, limit), measured) }
-
-  same_members_sorted(distinct_in_order(sent), distinct_in_order(resent), (a, b) => a < b)
-}
-
 // They're billed the same hops, and are moving and waiting for just as long.
-spec fn is_billed_alike(measured: Measurement, other: Measurement) -> Bool {
+pub spec fn is_billed_alike(measured: Measurement, other: Measurement) -> Bool {
   measured.believed == other.believed
     and measured.billed == other.billed
     and measured.millimeters == other.millimeters
@@ -261,27 +251,7 @@ spec fn is_billed_alike(measured: Measurement, other: Measurement) -> Bool {
     and measured.timeline.waiting == other.timeline.waiting
 }
 
-// These are the fixes that were sent and aren't copies, in any order and number.
-pub spec fn are_originals_of(originals: [Fix], sent: [Fix]) -> Bool {
-  every fix: Fix {
-    originals.has(fix) == copies.originals(distinct_in_order(sent)).has(fix)
-  }
-}
-
-// A trip is billed as it would be with its copies left out of the file.
-pub proof fn copies_change_nothing(sent: [Fix], originals: [Fix], limit: SpeedLimit) {
-  require not sent.is_empty(), not originals.is_empty()
-  require are_originals_of(originals, sent)
-  claim if measure(sent, limit) returns measured and measure(originals, limit) returns without {
-    is_billed_alike(measured, without) and measured.originals == without.originals
-  }
-
-  fixes = distinct_in_order(sent)
-  same_members_sorted(distinct_in_order(originals), copies.split(fixes).originals, (a, b) => a < b)
-  copies.originals_have_no_copies(fixes)
-}
-
-fn distinct_in_order(sent: [Fix]) -> List<Fix> {
+pub fn distinct_in_order(sent: [Fix]) -> List<Fix> {
   claim result.strictly_sorted((a, b) => a < b) and is_sorted_without_repeats(result)
   claim every fix in sent { result.has(fix) }
   claim every fix in result { sent.has(fix) }

@@ -1,13 +1,83 @@
-// Proves that repeating a record never changes the new fare, from a file's text to the rupiah.
-//
-// The command doesn't use this. A lemma can't call the Go module, so this is a function that takes
-// the command's steps for two files.
+// Proves that repeats, copies and the order of records change no distance, and that repeating a
+// record never changes the new fare. The command doesn't use this module.
+import ./blind { Pace }
 import ./comparison { Comparison }
+import ./copies
+import ./fixes { Fix }
 import ./legacy { Legacy }
-import ./measurement
-import ./regions { Region }
+import ./measurement { distinct_in_order, is_billed_alike, measure }
+import ./regions { Region, SpeedLimit }
+import ./settlement { distances_of }
 import ./trips { Row, Trip }
-import ./winding { Percent }
+import ./winding { Percent, distance_of }
+
+// Only which fixes were sent matters, and not how often or in what order.
+pub proof fn repeats_change_nothing(sent: [Fix], resent: [Fix], limit: SpeedLimit) {
+  require not sent.is_empty(), not resent.is_empty()
+  require every fix in sent { resent.has(fix) }
+  require every fix in resent { sent.has(fix) }
+  claim if measure(sent, limit) returns measured { identical(measure(resent, limit), measured) }
+
+  same_members_sorted(distinct_in_order(sent), distinct_in_order(resent), (a, b) => a < b)
+}
+
+// These are the fixes that were sent and aren't copies, in any order and number.
+spec fn are_originals_of(originals: [Fix], sent: [Fix]) -> Bool {
+  every fix: Fix {
+    originals.has(fix) == copies.originals(distinct_in_order(sent)).has(fix)
+  }
+}
+
+// A trip is billed as it would be with its copies left out of the file.
+pub proof fn copies_change_nothing(sent: [Fix], originals: [Fix], limit: SpeedLimit) {
+  require not sent.is_empty(), not originals.is_empty()
+  require are_originals_of(originals, sent)
+  claim if measure(sent, limit) returns measured and measure(originals, limit) returns without {
+    is_billed_alike(measured, without) and measured.originals == without.originals
+  }
+
+  fixes = distinct_in_order(sent)
+  same_members_sorted(distinct_in_order(originals), copies.split(fixes).originals, (a, b) => a < b)
+  copies.originals_have_no_copies(fixes)
+}
+
+// Only which fixes were sent matters, and not how often or in what order.
+pub proof fn repeats_change_no_distance(
+  sent: [Fix],
+  resent: [Fix],
+  limit: SpeedLimit,
+  percent: Percent,
+  pace: Pace,
+) {
+  require not sent.is_empty(), not resent.is_empty()
+  require every fix in sent { resent.has(fix) }
+  require every fix in resent { sent.has(fix) }
+  claim if measure(sent, limit) returns measured {
+    distances_of(measure(resent, limit), limit, percent, pace)
+      == distances_of(measured, limit, percent, pace)
+  }
+
+  repeats_change_nothing(sent, resent, limit)
+}
+
+// A trip has the new, low and high distances that it would with its copies left out of the file.
+pub proof fn copies_change_no_distance(
+  sent: [Fix],
+  originals: [Fix],
+  limit: SpeedLimit,
+  percent: Percent,
+  pace: Pace,
+) {
+  require not sent.is_empty(), not originals.is_empty()
+  require are_originals_of(originals, sent)
+  claim if measure(sent, limit) returns measured and measure(originals, limit) returns without {
+    distance_of(measured, limit, percent) == distance_of(without, limit, percent)
+      and distances_of(measured, limit, percent, pace)
+        == distances_of(without, limit, percent, pace)
+  }
+
+  copies_change_nothing(sent, originals, limit)
+}
 
 // Each good row has one among the others for the same trip, region, time and place, on any line.
 spec fn are_among(rows: [Row], others: [Row]) -> Bool {
@@ -33,6 +103,8 @@ spec fn are_tariffs_steady() -> Bool {
 }
 
 // Returns the comparisons of two files, which have the same records in any order and number.
+// Its claim reaches from a file's text to the rupiah. A lemma can't call the Go module, so this is
+// a function that takes the command's steps.
 pub fn compare_both(
   text: Str,
   resent: Str,
@@ -139,5 +211,5 @@ proof fn same_fixes_same_measure(
   require comparison.is_measured(once, trip, percent), comparison.is_measured(again, other, percent)
   claim are_measured_alike(once, again)
 
-  measurement.repeats_change_nothing(trip.fixes(), other.fixes(), trip.region.speed_limit)
+  repeats_change_nothing(trip.fixes(), other.fixes(), trip.region.speed_limit)
 }

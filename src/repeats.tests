@@ -1,7 +1,6 @@
 // These tests call the real Go code.
 import random
 import time
-import ./fixes { Fix }
 import ./helpers { Spot, csv_header }
 
 fn row(id: Str, fix: Fix) -> Text {

@@ -1,9 +1,9 @@
 // Decides what to refund for a trip now, and whether a person should look at it.
-import ./blind { Pace, Stretch }
+import ./blind { Distances, Pace, Stretch }
 import ./comparison { Bill }
 import ./explanation
-import ./measurement
-import ./regions { Region }
+import ./measurement { Measurement }
+import ./regions { Region, SpeedLimit }
 import ./trips { Entry, InvalidLine, Trip }
 import ./winding { Percent }
 
@@ -69,13 +69,30 @@ pub spec fn is_safe_to_pay(settled: Settlement) -> Bool {
       and if settled.decision == :review { left >= settled.bills.high.rupiah })
 }
 
+// The low and high distances of a measured trip.
+pub spec fn distances_of(
+  measured: Measurement,
+  limit: SpeedLimit,
+  percent: Percent,
+  pace: Pace,
+) -> Distances? {
+  if winding.distance_of(measured, limit, percent) is none { return none }
+  allowance = winding.allow(measured, limit, percent)
+  if not (blind.stretches(measured) returns _) { return none }
+  found = blind.stretches(measured)
+  if not (winding.with_gains(found, allowance.gains) returns _) { return none }
+  wound = winding.with_gains(found, allowance.gains)
+  if not (blind.distances(allowance.millimeters, wound, pace) returns _) { return none }
+  blind.distances(allowance.millimeters, wound, pace)
+}
+
 // The three distances are those of all the trip's fixes, under its region's limit.
 spec fn are_measured(bills: Bills, trip: Trip, terms: Terms) -> Bool {
   (sent, limit) = (trip.fixes(), trip.region.speed_limit)
   measurement.measure(sent, limit) returns _
     and winding.distance_of(measurement.measure(sent, limit), limit, terms.winding)
       == bills.new.millimeters
-    and winding.distances_of(measurement.measure(sent, limit), limit, terms.winding, terms.pace)
+    and distances_of(measurement.measure(sent, limit), limit, terms.winding, terms.pace)
       is some(distances)
     and (bills.low.millimeters, bills.high.millimeters) == (distances.low, distances.high)
 }

@@ -1,7 +1,7 @@
 // Allows for the bends in a road that the phone didn't see, by billing more than the straight line.
 part proofs/winding
 
-import ./blind { Distances, Pace, Stretch, is_across, microseconds }
+import ./blind { Stretch, is_across, microseconds }
 import ./fixes {
   Fix, can_reach, distance, is_sorted_without_repeats, is_within_limit, times_increase,
 }
@@ -308,71 +308,6 @@ pub spec fn distance_of(measured: Measurement, limit: SpeedLimit, percent: Perce
   } else {
     none
   }
-}
-
-// The low and high distances of a measured trip.
-pub spec fn distances_of(
-  measured: Measurement,
-  limit: SpeedLimit,
-  percent: Percent,
-  pace: Pace,
-) -> Distances? {
-  if distance_of(measured, limit, percent) is none { return none }
-  allowance = allow(measured, limit, percent)
-  if blind.stretches(measured) returns _
-      and with_gains(blind.stretches(measured), allowance.gains) returns _
-      and blind.distances(
-        allowance.millimeters,
-        with_gains(blind.stretches(measured), allowance.gains),
-        pace,
-      ) returns _ {
-    blind.distances(
-      allowance.millimeters,
-      with_gains(blind.stretches(measured), allowance.gains),
-      pace,
-    )
-  } else {
-    none
-  }
-}
-
-// Only which fixes were sent matters, and not how often or in what order.
-pub proof fn repeats_change_no_distance(
-  sent: [Fix],
-  resent: [Fix],
-  limit: SpeedLimit,
-  percent: Percent,
-  pace: Pace,
-) {
-  require not sent.is_empty(), not resent.is_empty()
-  require every fix in sent { resent.has(fix) }
-  require every fix in resent { sent.has(fix) }
-  claim if measurement.measure(sent, limit) returns measured {
-    distances_of(measurement.measure(resent, limit), limit, percent, pace)
-      == distances_of(measured, limit, percent, pace)
-  }
-
-  measurement.repeats_change_nothing(sent, resent, limit)
-}
-
-// A trip has the new, low and high distances that it would with its copies left out of the file.
-pub proof fn copies_change_no_distance(
-  sent: [Fix],
-  originals: [Fix],
-  limit: SpeedLimit,
-  percent: Percent,
-  pace: Pace,
-) {
-  require not sent.is_empty(), not originals.is_empty()
-  require measurement.are_originals_of(originals, sent)
-  claim if measurement.measure(sent, limit) returns measured
-      and measurement.measure(originals, limit) returns without {
-    distance_of(measured, limit, percent) == distance_of(without, limit, percent)
-      and distances_of(measured, limit, percent, pace)
-        == distances_of(without, limit, percent, pace)
-  }
-
-  measurement.copies_change_nothing(sent, originals, limit)
 }
 
 // A higher percentage never lowers the new distance.
