@@ -94,6 +94,21 @@ pub fn stretches(measured: Measurement) -> List<Stretch> {
   find(measured.originals, measured.believed, measured.billed)
 }
 
+// What a trip's records show of where it went. It has nothing of the repeats and the copies.
+pub data Track { originals: [Fix], believed: [Fix], stretches: List<Stretch> }
+
+pub fn track_of(measured: Measurement) -> Track {
+  proved require is_sound(measured)
+  claim result.originals == measured.originals and result.believed == measured.believed
+  claim result.stretches == stretches(measured)
+
+  Track {
+    originals: measured.originals,
+    believed: measured.believed,
+    stretches: stretches(measured),
+  }
+}
+
 // This sees nothing of the repeats and the copies, so they can't change what it finds.
 fn find(originals: [Fix], believed: [Fix], billed: [Hop]) -> List<Stretch> {
   proved require is_sorted_without_repeats(originals)

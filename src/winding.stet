@@ -1,7 +1,7 @@
 // Allows for the bends in a road that the phone didn't see, by billing more than the straight line.
 part proofs/winding
 
-import ./blind { Stretch, is_across, microseconds }
+import ./blind { Stretch, Track, is_across, microseconds }
 import ./fixes {
   Fix, can_reach, distance, is_sorted_without_repeats, is_within_limit, times_increase,
 }
@@ -44,13 +44,14 @@ spec fn has_stood_a_minute(hop: Hop, stretch: Stretch, believed: [Fix]) -> Bool 
 }
 
 // Only a hop across a blind stretch gains, and it gains all of this unless it's out of a long stop.
-spec fn is_share(added: Int, full: Int, hop: Hop, found: [Stretch], believed: [Fix]) -> Bool {
+spec fn is_share(added: Int, full: Int, hop: Hop, track: Track) -> Bool {
   0 <= added <= full
-    and (added == 0 or any stretch in found { is_across(hop, stretch.from, stretch.to) })
+    and (added == 0 or any stretch in track.stretches { is_across(hop, stretch.from, stretch.to) })
     and (added == full
-      or every stretch in found { not is_across(hop, stretch.from, stretch.to) }
-      or any stretch in found {
-        is_across(hop, stretch.from, stretch.to) and has_stood_a_minute(hop, stretch, believed)
+      or every stretch in track.stretches { not is_across(hop, stretch.from, stretch.to) }
+      or any stretch in track.stretches {
+        is_across(hop, stretch.from, stretch.to)
+          and has_stood_a_minute(hop, stretch, track.believed)
       })
 }
 
@@ -64,38 +65,28 @@ spec fn gains_follow_each_other(gains: [Gain]) -> Bool {
 // Each hop that gains anything is listed, and no other is.
 spec fn are_gains_of(
   gains: [Gain],
-  found: [Stretch],
-  originals: [Fix],
-  believed: [Fix],
+  track: Track,
   billed: [Hop],
   limit: SpeedLimit,
   percent: Int,
 ) -> Bool {
   (every hop in billed {
-    added = gain_of(hop, found, originals, believed, limit, percent)
-    is_share(added, min(length(hop) * percent / 100, spare(hop, limit)), hop, found, believed)
+    added = gain_of(hop, track, limit, percent)
+    is_share(added, min(length(hop) * percent / 100, spare(hop, limit)), hop, track)
       and (added == 0 or any gain in gains { gain.hop == hop })
   })
     and (every gain in gains {
       billed.has(gain.hop)
         and gain.millimeters > 0
-        and gain.millimeters == gain_of(gain.hop, found, originals, believed, limit, percent)
+        and gain.millimeters == gain_of(gain.hop, track, limit, percent)
     })
-    and total(gains) == billed.sum(hop => gain_of(hop, found, originals, believed, limit, percent))
+    and total(gains) == billed.sum(hop => gain_of(hop, track, limit, percent))
 }
 
 pub fn allow(measured: Measurement, limit: SpeedLimit, percent: Percent) -> Allowance {
   proved require blind.is_sound(measured)
   claim result.millimeters == measured.millimeters + total(result.gains)
-  claim are_gains_of(
-    result.gains,
-    blind.stretches(measured),
-    measured.originals,
-    measured.believed,
-    measured.billed,
-    limit,
-    percent,
-  )
+  claim are_gains_of(result.gains, blind.track_of(measured), measured.billed, limit, percent)
   claim gains_follow_each_other(result.gains)
   claim if percent == 0 {
     result.gains.is_empty() and result.millimeters == measured.millimeters
@@ -115,77 +106,46 @@ pub fn allow(measured: Measurement, limit: SpeedLimit, percent: Percent) -> Allo
     return Allowance { gains: [], millimeters: measured.millimeters }
   }
 
-  gains = gains_of(
-    blind.stretches(measured),
-    measured.originals,
-    measured.believed,
-    measured.billed,
-    limit,
-    percent,
-  )
+  gains = gains_of(blind.track_of(measured), measured.billed, limit, percent)
   Allowance { gains, millimeters: measured.millimeters + gains.sum(gain => gain.millimeters) }
 }
 
 // This sees nothing of the repeats and the copies, so they can't change what it adds.
-fn gains_of(
-  found: [Stretch],
-  originals: [Fix],
-  believed: [Fix],
-  billed: [Hop],
-  limit: SpeedLimit,
-  percent: Percent,
-) -> List<Gain> {
-  proved require blind.hops_follow_each_other(billed)
-    and stretches_follow_each_other(found)
-    and times_increase(believed)
-  proved require is_sorted_without_repeats(originals)
-    and every hop in billed { believed.has(hop.from) }
-  claim are_gains_of(result, found, originals, believed, billed, limit, percent)
-    and gains_follow_each_other(result)
+fn gains_of(track: Track, billed: [Hop], limit: SpeedLimit, percent: Percent) -> List<Gain> {
+  proved require is_well_formed(track) and blind.hops_follow_each_other(billed)
+  proved require every hop in billed { track.believed.has(hop.from) }
+  claim are_gains_of(result, track, billed, limit, percent) and gains_follow_each_other(result)
 
   var gains = List<Gain>()
   for at, hop in billed {
-    invariant are_gains_of(gains, found, originals, believed, billed[..at], limit, percent)
+    invariant are_gains_of(gains, track, billed[..at], limit, percent)
     invariant gains_follow_each_other(gains)
 
-    added = added_to(hop, found, originals, believed, limit, percent)
+    added = added_to(hop, track, limit, percent)
     if added > 0 { gains.push(Gain { hop, millimeters: added }) }
   }
 
   gains
 }
 
-fn added_to(
-  hop: Hop,
-  found: [Stretch],
-  originals: [Fix],
-  believed: [Fix],
-  limit: SpeedLimit,
-  percent: Percent,
-) -> Int {
-  proved require can_have_room(hop, found, originals, believed)
-  claim result == gain_of(hop, found, originals, believed, limit, percent)
-  claim is_share(result, min(length(hop) * percent / 100, spare(hop, limit)), hop, found, believed)
+fn added_to(hop: Hop, track: Track, limit: SpeedLimit, percent: Percent) -> Int {
+  proved require can_have_room(hop, track)
+  claim result == gain_of(hop, track, limit, percent)
+  claim is_share(result, min(length(hop) * percent / 100, spare(hop, limit)), hop, track)
 
-  room = room_in(hop, found, originals, believed, limit)
+  room = room_in(hop, track, limit)
   if room == 0 { 0 } else { min(distance(hop.from, hop.to) * percent / 100, room) }
 }
 
 // The most that a hop can gain, whatever the percentage.
-fn room_in(
-  hop: Hop,
-  found: [Stretch],
-  originals: [Fix],
-  believed: [Fix],
-  limit: SpeedLimit,
-) -> Int {
-  proved require can_have_room(hop, found, originals, believed)
-  claim is_share(result, spare(hop, limit), hop, found, believed)
+fn room_in(hop: Hop, track: Track, limit: SpeedLimit) -> Int {
+  proved require can_have_room(hop, track)
+  claim is_share(result, spare(hop, limit), hop, track)
 
-  stretch = stretch_in(hop, found) else return 0
+  stretch = stretch_in(hop, track.stretches) else return 0
   var time = hop.to.time - hop.from.time
-  if standing_before(stretch, hop, originals, believed) is some(stood) {
-    if could_have_gained_nothing(stood, stretch.to, originals, limit) { return 0 }
+  if standing_before(stretch, hop, track.originals, track.believed) is some(stood) {
+    if could_have_gained_nothing(stood, stretch.to, track.originals, limit) { return 0 }
     left = if stood.is_frozen(stretch.to, limit) { stretch.from } else { stood.last }
     time -= left.time - max(stood.since, hop.from.time)
   }
@@ -339,14 +299,7 @@ pub proof fn trips_keep_to_the_limit(sent: [Fix], limit: SpeedLimit, percent: Pe
 
   if measurement.measure(sent, limit) returns measured {
     if distance_of(measured, limit, percent) is not none and not measured.billed.is_empty() {
-      hops_keep_to_the_limit(
-        blind.stretches(measured),
-        measured.originals,
-        measured.believed,
-        measured.billed,
-        limit,
-        percent,
-      )
+      hops_keep_to_the_limit(blind.track_of(measured), measured.billed, limit, percent)
     }
   }
 }
