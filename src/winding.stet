@@ -2,12 +2,10 @@
 part proofs/winding
 
 import ./blind { Stretch, Track, is_across, microseconds }
-import ./fixes {
-  Fix, can_reach, distance, is_sorted_without_repeats, is_within_limit, times_increase,
-}
+import ./fixes { Fix, distance, is_sorted_without_repeats, is_within_limit, times_increase }
 import ./measurement { Hop, Measurement }
 import ./regions { SpeedLimit }
-import ./standstill { is_drift, min_long_stop }
+import ./standing { has_stood_a_minute }
 
 // How much longer than the straight line a road is guessed to be.
 pub type Percent = Int where 0 <= it <= 100
@@ -30,17 +28,6 @@ spec fn length(hop: Hop) -> Int { distance(hop.from, hop.to) }
 // What could be ridden at the speed limit in the hop's time, beyond its straight line.
 spec fn spare(hop: Hop, limit: SpeedLimit) -> Int {
   max(microseconds(hop.from, hop.to) * limit * 1_000_000 / 3_600_000_000 - length(hop), 0)
-}
-
-// A minute or more before the stretch, the phone had come to within 60.1 m of where the hop begins.
-spec fn has_stood_a_minute(hop: Hop, stretch: Stretch, believed: [Fix]) -> Bool {
-  any arrived in believed {
-    arrived.time <= hop.from.time
-      and microseconds(arrived, stretch.from) >= 60_000_000
-      and every fix in believed {
-        if arrived.time <= fix.time < hop.from.time { distance(fix, hop.from) <= 60_100 }
-      }
-  }
 }
 
 // Only a hop across a blind stretch gains, and it gains all of this unless it's out of a long stop.
@@ -143,73 +130,10 @@ fn room_in(hop: Hop, track: Track, limit: SpeedLimit) -> Int {
   claim is_share(result, spare(hop, limit), hop, track)
 
   stretch = stretch_in(hop, track.stretches) else return 0
-  var time = hop.to.time - hop.from.time
-  if standing_before(stretch, hop, track.originals, track.believed) is some(stood) {
-    if could_have_gained_nothing(stood, stretch.to, track.originals, limit) { return 0 }
-    left = if stood.is_frozen(stretch.to, limit) { stretch.from } else { stood.last }
-    time -= left.time - max(stood.since, hop.from.time)
-  }
+  time = standing.time_to_ride(hop, stretch, track, limit)
 
   // No hop is billed as faster than the speed limit.
   max(blind.ridden_in(time, limit) - distance(hop.from, hop.to), 0)
-}
-
-// A stop from the end of its first minute on. It mustn't raise the gain of the hop out of it.
-data Standing {
-  since: Moment,
-  fixes: List<Fix>,  // with the drift that was too fast to be believed
-  last: Fix,
-}
-
-// The ride from this fix to `next` is within the limit, if it begins only as the standing ends.
-fn Standing.can_leave_from(self, fix: Fix, next: Fix, limit: SpeedLimit) -> Bool {
-  can_reach(Fix { ..fix, time: @last.time }, next, limit)
-}
-
-// The motorcycle must have left while the phone still showed it here, so that wasn't standing.
-fn Standing.is_frozen(self, next: Fix, limit: SpeedLimit) -> Bool {
-  not @fixes.any(fix => @can_leave_from(fix, next, limit))
-}
-
-// If the stop had ended at one of its fixes, the hop out of it wouldn't be blind, or would be a
-// jump.
-fn could_have_gained_nothing(
-  stood: Standing,
-  next: Fix,
-  originals: [Fix],
-  limit: SpeedLimit,
-) -> Bool {
-  proved require is_sorted_without_repeats(originals)
-
-  if stood.fixes.any(fix => distance(fix, next) < blind.min_hop_millimeters) { return true }
-  if stood.is_frozen(next, limit) { return false }
-  not blind.hides_a_ride(stood.last, next, originals)
-    or stood.fixes.any(fix => fix < stood.last and not stood.can_leave_from(fix, next, limit))
-}
-
-// It's none unless the stretch begins in such a stop.
-fn standing_before(stretch: Stretch, hop: Hop, originals: [Fix], believed: [Fix]) -> Standing? {
-  proved require times_increase(believed) and believed.has(hop.from)
-  proved require hop.from.time <= stretch.from.time
-  claim if result is some(stood) {
-    stood.since <= stretch.from.time <= stood.last.time
-      and has_stood_a_minute(hop, stretch, believed)
-  }
-
-  before = believed[..believed.partition_point(fix => fix.time <= stretch.from.time)]
-  arrived = standstill.arrival(before, before.partition_point(fix => fix < hop.from))
-  seen = before[before.partition_point(fix => fix.time - arrived < min_long_stop)..]
-  settled = try seen.first()
-  since = arrived + min_long_stop
-  sent = originals[..originals.partition_point(fix => fix < stretch.to)]
-  drift = sent[sent.partition_point(fix => fix.time < since)..].filter(
-    fix => is_drift(settled, fix) or is_drift(stretch.from, fix)
-  )
-  Standing {
-    since,
-    fixes: seen + drift,
-    last: drift.last_where(fix => fix > stretch.from) else stretch.from,
-  }
 }
 
 // The blind stretch that this hop is across.
