@@ -1,21 +1,29 @@
 // Writes settlements out as CSV, for the payment system.
-import ./settlement { Outcome, Settlement }
+import ./settlement { Decision, Outcome, Review, Settlement, refund_of }
 
 const columns: List<Text> = [
   "trip", "region", "decision", "old_fare", "new_fare", "low_fare", "high_fare", "refund", "note",
 ]
+
+spec fn shows_decision(cell: Text, decision: Decision) -> Bool {
+  match decision {
+    :keep => cell == "keep"
+    :refund(_) => cell == "refund"
+    :review(_) => cell == "review"
+  }
+}
 
 // The cells that the claim below expects. Nothing is claimed of the note.
 spec fn shows(row: [Text], outcome: Outcome) -> Bool {
   row.size == 9 and match outcome {
     :settled(settled) => row[0] == settled.id
       and row[1] == settled.region.name
-      and row[2] == settled.decision.name
+      and shows_decision(row[2], settled.decision)
       and row[3].bytes == signed_decimal(settled.bills.paid.rupiah)
       and row[4].bytes == signed_decimal(settled.bills.new.rupiah)
       and row[5].bytes == signed_decimal(settled.bills.low.rupiah)
       and row[6].bytes == signed_decimal(settled.bills.high.rupiah)
-      and row[7].bytes == signed_decimal(settled.refund)
+      and row[7].bytes == signed_decimal(refund_of(settled.decision))
     :invalid(id, _) => row[0] == id
       and row[2] == "invalid"
       and row[7] == "0"
@@ -50,21 +58,29 @@ fn cells(outcome: Outcome) -> List<Text> {
 
 fn settled_cells(settled: Settlement) -> List<Text> {
   bills = settled.bills
+  (decision, refund, note) = match settled.decision {
+    :keep => ("keep", 0, "")
+    :refund(rupiah) => ("refund", rupiah, "")
+    :review(review) => ("review", review.refund, note_for(review))
+  }
+
   [
     settled.id,
     settled.region.name,
-    settled.decision.name,
+    decision,
     "{bills.paid.rupiah}",
     "{bills.new.rupiah}",
     "{bills.low.rupiah}",
     "{bills.high.rupiah}",
-    "{settled.refund}",
-    note(settled),
+    "{refund}",
+    note,
   ]
 }
 
-fn note(settled: Settlement) -> Text {
-  var reasons = settled.to_review.map(stretch => "lines {stretch.earlier} to {stretch.later}")
-  if settled.is_held { reasons.insert(0, "large refund") }
-  reasons.join("; ")
+fn note_for(review: Review) -> Text {
+  stretches = review.blind_stretches.map(stretch => "lines {stretch.earlier} to {stretch.later}")
+  match review.reason {
+    :doubtful_fare => stretches.join("; ")
+    :large_refund => (["large refund"] + stretches).join("; ")
+  }
 }

@@ -20,53 +20,58 @@ pub data Terms { pace: Pace, tolerance: Tolerance, winding: Percent = 0 }
 pub data Bills { paid: Bill, low: Bill, new: Bill, high: Bill }
   where low.rupiah <= new.rupiah <= high.rupiah
 
-pub type Decision = keep | refund | review
-
 // The lines on which a blind stretch's earlier and later records first appear.
 pub data Lines { earlier: Size, later: Size }
 
-pub data Settlement {
-  id: Text,
-  region: Region,
-  bills: Bills,
-  decision: Decision,
-  refund: Int,
-  is_held: Bool,           // the refund would have been too large to pay without review
-  to_review: List<Lines>,  // every blind stretch, if the trip is in review
-}
+pub type Reason =
+  | doubtful_fare  // what's owed could be off by more than the tolerance
+  | large_refund   // the refund is too large to pay unseen, whether or not the fare is in doubt
+
+// What a person is asked to look at, and what's refunded in the meantime.
+pub data Review { reason: Reason, refund: Int, blind_stretches: List<Lines> }
+
+pub type Decision = keep | refund(rupiah: Int) | review(Review)
+
+pub data Settlement { id: Text, region: Region, bills: Bills, decision: Decision }
 
 pub type Outcome = settled(Settlement) | invalid(id: Text, first_bad: InvalidLine)
 
 spec fn overpaid(bills: Bills, fare: Int) -> Int { max(bills.paid.rupiah - fare, 0) }
 
-spec fn is_decided(
-  decision: Decision,
-  refund: Int,
-  is_held: Bool,
-  bills: Bills,
-  tolerance: Int,
-) -> Bool {
+// What's paid out now.
+pub spec fn refund_of(decision: Decision) -> Int {
+  match decision {
+    :keep => 0
+    :refund(rupiah) => rupiah
+    :review(review) => review.refund
+  }
+}
+
+spec fn is_decided(decision: Decision, bills: Bills, tolerance: Int) -> Bool {
   at_new = overpaid(bills, bills.new.rupiah)
   (at_low, at_high) = (overpaid(bills, bills.low.rupiah), overpaid(bills, bills.high.rupiah))
   is_in_doubt = (at_low - at_new).abs() > tolerance or (at_high - at_new).abs() > tolerance
   due = if is_in_doubt { at_high } else { at_new }
-  is_held == (due > 100_000)
-    and refund == (if is_held { 0 } else { due })
-    and if is_in_doubt or is_held {
-      decision == :review
+  is_large = due > 100_000
+  refund_of(decision) == (if is_large { 0 } else { due })
+    and if is_in_doubt or is_large {
+      decision is :review(review) and (review.reason == :large_refund) == is_large
+    } else if due > 0 {
+      decision is :refund(_)
     } else {
-      decision == if refund > 0 { Decision.refund } else { Decision.keep }
+      decision is :keep
     }
 }
 
 // Whatever the rule is, the rider is charged no more, nothing would have to be asked back, and no
 // file, however damaged, pays out over Rp100,000 on a trip.
 pub spec fn is_safe_to_pay(settled: Settlement) -> Bool {
-  left = settled.bills.paid.rupiah - settled.refund
-  settled.refund == 0
-    or (0 < settled.refund <= 100_000
+  refund = refund_of(settled.decision)
+  left = settled.bills.paid.rupiah - refund
+  refund == 0
+    or (0 < refund <= 100_000
       and left >= settled.bills.new.rupiah
-      and if settled.decision == :review { left >= settled.bills.high.rupiah })
+      and if settled.decision is :review(_) { left >= settled.bills.high.rupiah })
 }
 
 // The low and high distances of a measured trip.
@@ -108,7 +113,7 @@ spec fn is_settlement_of(settled: Settlement, trip: Trip, terms: Terms) -> Bool 
     and comparison.is_priced(bills.low, trip.region)
     and comparison.is_priced(bills.new, trip.region)
     and comparison.is_priced(bills.high, trip.region)
-    and is_decided(settled.decision, settled.refund, settled.is_held, bills, terms.tolerance)
+    and is_decided(settled.decision, bills, terms.tolerance)
 }
 
 spec fn is_outcome_of(outcome: Outcome, entry: Entry, region: Region?, terms: Terms) -> Bool {
@@ -160,21 +165,27 @@ pub fn settle(trip: Trip, terms: Terms) -> Settlement {
     high: comparison.bill(trip.region, distances.high),
   }
 
-  (decision, refund, is_held) = decide(bills, terms.tolerance)
-  to_review = if decision == :review { lines_of(stretches, trip) } else { List<Lines>() }
-  Settlement { id: trip.id, region: trip.region, bills, decision, refund, is_held, to_review }
+  decision = decide(bills, terms.tolerance, () => lines_of(stretches, trip))
+  Settlement { id: trip.id, region: trip.region, bills, decision }
 }
 
-// Returns the decision, the rupiah to refund now, and whether a larger refund is held.
-fn decide(bills: Bills, tolerance: Tolerance) -> (Decision, Int, Bool) {
-  claim is_decided(result.0, result.1, result.2, bills, tolerance)
+// Finding the lines of the blind stretches takes time, so it's only done for a review.
+fn decide(bills: Bills, tolerance: Tolerance, find_lines: fn() -> List<Lines>) -> Decision {
+  claim is_decided(result, bills, tolerance)
 
   (most, owed, least) =
     (bills.owed_at(bills.low), bills.owed_at(bills.new), bills.owed_at(bills.high))
   is_in_doubt = most - owed > tolerance or owed - least > tolerance
   refund = if is_in_doubt { least } else { owed }
-  if refund > max_refund { return (:review, 0, true) }
-  (if is_in_doubt { :review } else if refund > 0 { :refund } else { :keep }, refund, false)
+  if refund > max_refund {
+    :review(Review { reason: :large_refund, refund: 0, blind_stretches: find_lines() })
+  } else if is_in_doubt {
+    :review(Review { reason: :doubtful_fare, refund, blind_stretches: find_lines() })
+  } else if refund > 0 {
+    :refund(refund)
+  } else {
+    :keep
+  }
 }
 
 fn Bills.owed_at(self, bill: Bill) -> Int { max(@paid.rupiah - bill.rupiah, 0) }
