@@ -1,25 +1,32 @@
 # ridefare
 
-Works out the billable distance of motorcycle taxi trips, without location jumps or standstill
-jitter, and compares each fare with the one from the older calculation. It also settles a day's
-trips, by saying what to refund now and what a person should look at.
+A motorcycle taxi's fare depends on the distance that the phone reports. The older calculation sums
+every hop from one location record to the next, so a rider pays when the location jumps across town, or
+drifts at a red light. ridefare works out the distance without those jumps and that jitter. It's for the
+regional teams who get the complaints, and it has two jobs:
 
-That older calculation is the Go module in legacy/, which sums every hop and applies the region's
-tariff. The command calls it for the old distance and for every fare, so only the distance is new.
+- `compare` shows each trip's old and new fares, and the lines of the file that explain the difference.
+- `settle` says what to refund for each trip now, and which trips a person should look at.
+
+The older calculation is the Go module in legacy/. The command calls it for the old distance and for
+every fare, so the tariffs are the same and only the distance is new.
 
 ## Running it
-Building needs Go 1.23 or later and a C compiler. Keep the whole of out/ together.
+Building needs Go 1.23 or later and a C compiler. Run this and the examples below from the top of the
+project. If you move the program, keep the whole of out/ together.
 
     stet release -o out/ridefare
-    out/ridefare sample --trips 40 > trips.csv
-    out/ridefare compare trips.csv
-    out/ridefare compare --summary --region bandung trips.csv
-    out/ridefare compare --winding 25 trips.csv
-    out/ridefare settle trips.csv > refunds.csv
 
-`sample` makes up trips, each named for the fault in its records. `compare` prints each trip, and
-then the totals for each region. `--summary` prints only the totals, and `--region` uses one region's
-speed limit and tariff for every trip. A trip looks like this, where the lines are those of the file:
+### Comparing fares
+`sample` makes up trips, and names each for the fault in its records. `compare` prints each trip, and
+then the totals for each region. The second trip here jumped across town twice, on the lines that are
+listed.
+
+    $ out/ridefare sample --trips 2 | out/ridefare compare
+    Trip 1-clean in jakarta
+      old fare  Rp27,000 for 10,104.7 m
+      new fare  Rp27,000 for 10,104.7 m
+      time      1265s moving, 0s waiting, 0s unknown
 
     Trip 2-spikes in bandung
       old fare  Rp57,000 for 28,455.8 m
@@ -29,124 +36,157 @@ speed limit and tariff for every trip. A trip looks like this, where the lines a
         -5,701.9 m  line 349
         -15,481.4 m  lines 366-367
 
-The input is CSV with these columns, in any order. The regions are jakarta, bandung, surabaya,
-denpasar and makassar. Their speed limits are in src/regions.stet, and their tariffs in
-legacy/tariff.go.
+    region   trips  cheaper  dearer  old fares  new fares     change
+    jakarta      1        0       0   Rp27,000   Rp27,000        Rp0
+    bandung      1        1       0   Rp57,000   Rp15,000  -Rp42,000
+    all          2        1       0   Rp84,000   Rp42,000  -Rp42,000
 
+### Settling trips
+Riders have already paid the old fare. `settle` prints CSV for the payment system, with one row for each
+trip and amounts in rupiah. Its decision is to `keep` the payment, to `refund` the difference, or to
+have a person `review` the trip. The low and high fares show how far off the new one could be, where the
+records don't show the ride.
+
+    $ out/ridefare sample --trips 8 | out/ridefare settle
+    trip,region,decision,old_fare,new_fare,low_fare,high_fare,refund,note
+    1-clean,jakarta,keep,27000,27000,27000,27000,0,
+    2-spikes,bandung,refund,57000,15000,15000,15000,42000,
+    3-tower,surabaya,refund,27500,19500,19500,19500,8000,
+    4-wait,denpasar,refund,15000,13500,13500,13500,1500,
+    5-tunnel,makassar,keep,20000,20000,20000,20000,0,
+    6-resent,jakarta,refund,39000,31000,31000,31000,8000,
+    7-delayed,bandung,refund,26500,23500,23500,23500,3000,
+    8-wrong_date,surabaya,review,18500,14000,14000,1274000,0,lines 1623 to 1624
+
+### Using your own trips
+Both commands read the file that you name, or else standard input. It has to be CSV with these columns,
+in any order. The regions are jakarta, bandung, surabaya, denpasar and makassar. Their speed limits are
+in src/regions.stet, and their tariffs are in legacy/tariff.go.
+
+    $ cat examples/tunnel.csv
     trip,region,time,latitude,longitude
     a,jakarta,2027-01-04T08:00:00+07:00,-6.2000,106.8167
+    a,jakarta,2027-01-04T08:00:30+07:00,-6.1970,106.8167
+    a,jakarta,2027-01-04T08:10:30+07:00,-6.1600,106.8167
+    $ out/ridefare compare --summary --region bandung examples/tunnel.csv
+    region   trips  cheaper  dearer  old fares  new fares  change
+    bandung      1        0       0    Rp9,000    Rp9,000     Rp0
+    all          1        0       0    Rp9,000    Rp9,000     Rp0
 
-It exits with 1 if the input is invalid, 2 for a wrong option or a file that can't be read, 3 if
-output was lost, and 4 if the Go module has no tariff for a region. A closed pipe, as after `| head`,
+A bad row stops `compare`. If it's clear which trip the row belongs to, `settle` calls that trip
+`invalid` and goes on.
+
+    $ sed 's/jakarta/solo/' examples/tunnel.csv | out/ridefare settle
+    trip,region,decision,old_fare,new_fare,low_fare,high_fare,refund,note
+    a,,invalid,,,,,0,line 2: there's no such region
+    ridefare: 1 trip is invalid
+
+### Options and exit codes
+The phone is *blind* where its records don't show the ride, as in a tunnel.
+
+| Option | Command | What it does |
+|-|-|-|
+| `--summary` | `compare` | It prints only the totals. |
+| `--region NAME` | both | It uses one region's speed limit and tariff for every trip. |
+| `--winding N` | both | It bills N percent more than the straight line where the phone was blind. The default is 0. |
+| `--pace N` | `settle` | It guesses that the ride went at N km/h where the phone was blind. The default is 25. |
+| `--tolerance N` | `settle` | It reviews a trip if what's owed could be off by over N rupiah. The default is 2,000. |
+
+The command exits with 1 if the input is invalid, 2 for a wrong option or a file that can't be read, 3
+if output was lost, and 4 if the Go module has no tariff for a region. A closed pipe, as after `| head`,
 ends it with 141. `settle` exits with 5 if it printed every trip, but some are invalid.
 
-## Limits to know about
-- **A clock that's set back can double the new fare in `compare`.** The records are taken in order of time,
-  so a hop from the drop-off to the pickup can be billed. `settle` never charges more, but `compare` adds
-  that fare to its totals.
-- **A record that's dated a day ahead gets the good ones blamed as late.** `compare` says that the records
-  after it came late, and takes what they added off again as a long gap.
-- **`settle --region` changes what the rider is taken to have paid,** since the old fare is priced in that
+## The chief limits
+The records can't always show what really happened. "The exact rules" below gives each rule's own
+limits, and these are the ones to know first.
+
+**A rider can still pay too much.**
+- A wrong place can be billed if there was time to ride there. That includes a spike, which is a brief
+  jump, during a long stay at a cell tower.
+- Jitter while moving is billed, and so is drift at a stop that's too brief or too wide to be seen as
+  one.
+
+**A driver can lose part of a ride.**
+- A phone that freezes at the very start or end of a ride costs the driver that part.
+- If the ride after a freeze ends in another jump, that ride can still be cut.
+- A silence is billed as a straight line, and one of over 15 minutes isn't billed at all.
+
+**A wrong refund can go out.**
+- What the rider paid is worked out from the file, so a damaged file changes the refund. One of over
+  Rp100,000 is held for review, but a smaller one is paid.
+- `settle --region` changes what the rider is taken to have paid, since the old fare is priced in that
   region too. The row looks like any other to the payment system.
-- **Spaces around a trip's id are dropped, even in quotes.** So `a` and `"a "` are one trip.
+- A wrong fare can escape review, since the low and high fares rest on a guess at the pace.
 
-## Settling trips
-Riders have paid the old fare. `settle` takes its input and `--region` as `compare` does, and prints
-CSV for the payment system. Each trip has one row, in the same order, and amounts are in rupiah.
+**Wrong times and ids can mislead it.**
+- A clock that's set back can double the new fare in `compare`. The records are taken in order of time,
+  so a hop from the drop-off to the pickup can be billed. `settle` never charges more, but `compare`
+  adds that fare to its totals.
+- A record that's dated a day ahead gets the good ones blamed as late. `compare` says that the records
+  after it came late, and takes what they added off again as a long gap.
+- Spaces around a trip's id are dropped, even in quotes. So `a` and `"a "` are one trip.
 
-    trip,region,decision,old_fare,new_fare,low_fare,high_fare,refund,note
-    clean,jakarta,keep,16000,16000,16000,16000,0,
-    spike,jakarta,refund,36500,16000,16000,16000,20500,
-    first-stay,jakarta,review,26500,16000,16000,19500,7000,lines 72 to 78
-    nowhere,,invalid,,,,,0,line 99: there's no such region
+## What's proved, in short
+The compiler proves these rules for every trip that gets a result:
 
-Take a trip's records in time order, without repeats or copies. A **blind stretch** lasts over 30
-seconds, and runs either:
+- No billed hop is faster than the region's speed limit.
+- Every second of a trip is counted once, as moving, waiting or unknown.
+- Repeating or reordering records never changes the new distance.
+- No refund is negative or over Rp100,000, and none takes the old fare below the new one.
 
-- from the first record to the first believed one, or from the last believed one to the last, or
-- from one believed record to the next, 250 m or more away, if another record comes between them or it
-  lasts over two minutes.
+The length of a single hop is only tested, and so are the Go module's tariffs and the reading of a row's
+cells. Dropping a spike or a tower in the middle of a trip is only tested too. Tests alone check
+that the report names the right lines and causes, and that standing longer doesn't raise what
+`--winding` adds. "What's proved, in full" and "What's only tested" below have the whole account.
 
-Its *usual distance* is its time at 25 km/h, rounded down to a millimeter. `--pace N` sets another speed,
-from 1 to 80. It's billed the hop across it, even one that begins earlier in a stop, or else nothing.
-That includes what `--winding` adds to the hop.
-The **low fare** is for the new distance less the excess of each stretch that's billed more than usual.
-The **high fare** is for the new distance plus the shortfall of each that's billed less. What's *owed* at
-a fare is the old fare minus that one, or 0 if that's negative.
+## Speed
+The whole input is held in memory. 20,000 made-up trips, which are 4.4 million records, take about
+5 seconds and 700 MB to compare or to settle. A trip in which almost no two records fit together takes
+time by the square of its length, such as 13 seconds for 20,000 records. A crawl takes longer the more
+records it has each minute: a whole day of one at ten records a second takes about 5 seconds.
 
-- `review`: what's owed at the low or the high fare is over Rp2,000 from what's owed at the new one.
-  `--tolerance N` sets another amount. The refund is what's owed at the high fare. The note lists every
-  blind stretch in time order, by the lines where its earlier and its later record first appear.
-- `refund` or `keep`: otherwise, the refund is what's owed at the new fare. It's `keep` if that's 0.
-- **A refund that would be over Rp100,000 is held,** even on a trip that's already in review. The decision
-  is `review`, the refund is 0 and the fares are unchanged. The note is `large refund`, and then every
-  blind stretch, all joined by `; `. **A smaller wrong refund can still go out,** since the old fare is
-  worked out from the file, which may be damaged.
-- `invalid`: one of the trip's rows has a bad region, time or coordinate, or a second region. The note
-  gives the first such row. Any other bad input, such as a row with no trip id or too few cells, could
-  belong to any trip. So it stops the run with 1, and nothing is printed.
+## Working on the code
+Run `stet prove --thorough` and then `stet test --thorough --scripts` to check a change. NOTES.md has
+the rules that must always hold.
 
-**The pace is a guess, so a wrong fare can escape review.** So can one with no blind stretch, as when
-the records that are believed are all at one wrong place. **Unknown time alone doesn't send a trip to
-review,** since a sound phone that reports once a minute has nothing but unknown time. **Jitter while
-moving isn't looked for.**
+- src/main.stet is the command, and src/trips.stet reads its input.
+- src/measurement.stet takes a trip through the steps under "How a trip is measured". It calls
+  copies.stet, stays.stet, freezes.stet, chain.stet and standstill.stet, in that order.
+- blind.stet, winding.stet and standing.stet deal with the stretches where the phone was blind.
+- comparison.stet, explanation.stet and report.stet make what `compare` prints. settlement.stet and
+  payments.stet make what `settle` prints.
+- A module's tests are beside it, and its lemmas are in src/proofs/. The tests in src/end_to_end/ run
+  the whole command, and the scripts in test/ run the built program and this page's examples.
 
-## Winding roads
-A blind stretch is billed as a straight line, but roads wind. With `--winding N`, `compare` and `settle`
-bill each billed hop across one N percent longer, rounded down to a millimeter. That's the whole hop,
-even one that begins earlier in a stop. N is a whole number from 0 to 100, and is 0 by default. A stretch
-at an end, or a gap of over 15 minutes, has no billed hop and gets nothing.
+## The exact rules
+A **record** is one row of the file, and a **hop** is the straight line from one record to a later one.
+A record is **believed** if the new distance takes it to be where the motorcycle was. A **jump** is a
+hop of 250 m or more that's over the speed limit. Records are a **stay** if they're all within 250 m of
+the first of them.
 
-**The percentage is a guess.** On made-up city rides, the line across five blind minutes was about a
-fifth shorter than the road, which 25 would make up for. A rider on a straight road pays it too, and a
-driver can earn more than the old fare. `compare` lists what's added after the other causes:
-
-      +Rp1,500 for winding roads
-        +600.0 m  lines 27-28
-
-A hop gains less than the percentage in two cases:
-
-- **It gains no more than brings it to the region's speed limit.**
-- **Standing past a stop's first minute doesn't raise what the hop out of it gains.** That time doesn't
-  count toward the hop's time at the limit, and drift that's too fast to be believed is standing too. The
-  hop gains nothing if it isn't blind from the stop's last record. Nor does it if a record from that time
-  is under 250 m from its end, or if it would have been a jump had the stop ended at an earlier one.
-
-The minute runs from when the phone came to stay within 60.1 m of the hop's first record, and has to end
-at a believed record. Drift is within 60.1 m of that record, or of the last believed one. So:
-
-- Standing while the phone is silent, or only sends copies, can't be seen, and is part of the stretch.
-- **A freeze's late records aren't standing,** since the motorcycle must have left by then. If the stop's
-  last record leaves no time to ride on from anywhere in it, the hop gains as if the phone had been silent
-  after its last believed one. So drift can still change the gain where it decides whether the hop out of
-  the stop is a jump.
-- After a crawl, drift can move where the hop begins, as described under standstills. Its gain follows
-  its length.
-
-## How a trip is measured
-1. Its records are sorted by time, and repeats are dropped. So are copies, which are described below.
-   The other steps see only the records that are left.
-2. If the rule for one tower applies, which is described below, the tower is dropped and that's all for
-   this step and the next. Otherwise a stay at one far-off place is dropped if the phone jumps there and
-   back. Spikes during it don't hide it, if each is out of the stay's reach, and each burst of them goes
-   to at most 20 places and has fewer records than the stay around it.
-3. So is a stay that the phone jumps from as a ride starts, or to as it ends, however long it lasts.
-   Its time is unknown. A jump is a hop of 250 m or more that's over the speed limit. The stay's
-   records have to be within 250 m of the first of them, and those on the other side of the jump, as
-   far as the next one, mustn't be. The records can't always tell this from a frozen phone, so **a
-   driver whose phone freezes at the very start or end loses that part.** If there are several stays
-   or spikes beyond the ride, those after the last one that could have been ridden to are dropped. A
-   place that was out of reach when it was first reported stays so.
-4. Of the rest, it drops those that leave no time to catch up after a freeze, which is described below.
-   Then it believes the longest chain in which no hop is over the speed limit. Of two chains with as
-   many records, it takes the shorter.
+### How a trip is measured
+1. The trip's records are sorted by time, and repeats are dropped. So are copies, which are described
+   below. The other steps see only the records that are left.
+2. If the rule for one tower applies, which is described below, the tower is dropped and the trip goes
+   on to step 4. Otherwise a stay at one far-off place is dropped if the phone jumps there and back.
+   Spikes during it don't hide it, if each is out of the stay's reach, and each burst of them goes to at
+   most 20 places and has fewer records than the stay around it.
+3. A stay is also dropped if the phone jumps from it as a ride starts, or to it as a ride ends, however
+   long it lasts. Its time is unknown. The records on the other side of the jump, as far as the next
+   one, mustn't be a stay. The records can't always tell this from a frozen phone, so **a driver whose
+   phone freezes at the very start or end loses that part.** If there are several stays or spikes beyond
+   the ride, those after the last one that could have been ridden to are dropped. A place that was out
+   of reach when it was first reported stays so.
+4. Records that leave no time to catch up after a freeze are dropped, as described below. Of the rest,
+   the chain with the most records in which no hop is over the speed limit is believed. That's called
+   the longest chain. If two have as many records, the one with less distance wins.
 5. Staying within 30 m of one spot for a minute or more is a standstill, and so is staying within
    30 m of a record for 20 seconds from it. Its time is waiting. Only the hop from its first record
    to the record after it is billed, and not the drift.
 6. Over 30 seconds without a believed record is unknown time. The straight line across it is billed,
    unless the gap is over 15 minutes. Otherwise one record with a wrong date could put any distance on
    the fare. The time before the first believed record and after the last is unknown too.
-7. `--winding` adds to the hops across blind stretches, as above.
+7. `--winding` adds to the hops across blind stretches, as described under "Winding roads".
 
 ### Copies
 Some phones learn a new place only now and then, and keep sending the last one with new times.
@@ -230,16 +270,95 @@ The ride is then believed, even if a longer chain through the freeze would cut i
   a phone that jumps to one place for three minutes, and then to a second that's 3 km from the ride,
   is billed 9,000 m. One record at the second place is enough. A first stay is treated likewise.
 - If the stay spreads more than 250 m from its first record, which makes it a ride. So does a record
-  from elsewhere that follows it after a silence, even one with the wrong date. That goes for a tower
-  in the middle of a trip too.
+  from elsewhere that follows it after a silence, even one with the wrong date. That goes for a tower in
+  the middle of a trip too. There, a spread of exactly 250 m is already too much, unless the rule for
+  one tower applies.
 - If there's no jump, because the place is under 250 m away or could be reached during a silence. That
   includes a silence where copies were left out.
 
-## What's proved
-These hold for every trip that gets a result, and not that a valid file gets one. They take the
-length of a single hop as given, since that formula is only tested. Nothing is proved of the Go code.
-So what's proved of a distance holds for its fare only if the Go tariff gives one fare for a region and
-a distance, and never charges less for a longer ride. That's only tested.
+### Blind stretches and settling
+`settle` prints the trips in the order of their first rows, as `compare` does.
+
+Take a trip's records in time order, without repeats or copies. A **blind stretch** lasts over 30
+seconds, and runs either:
+
+- from the first record to the first believed one, or from the last believed one to the last, or
+- from one believed record to the next, 250 m or more away, if another record comes between them or it
+  lasts over two minutes.
+
+A blind stretch's *usual distance* is its time at 25 km/h, rounded down to a millimeter. `--pace N` sets
+another speed, from 1 to 80. The stretch is billed the hop across it, even one that begins earlier in a
+stop, or else nothing. That includes what `--winding` adds to the hop. The **low fare** is for the new
+distance less the excess of each stretch that's billed more than usual. The **high fare** is for the new
+distance plus the shortfall of each that's billed less. What's *owed* at a fare is the old fare minus
+that one, or 0 if that's negative.
+
+- A trip is in `review` if what's owed at the low or the high fare is over Rp2,000 from what's owed at
+  the new one. `--tolerance N` sets another amount. The refund is what's owed at the high fare. The note
+  lists every blind stretch in time order, by the lines where its earlier and its later record first
+  appear.
+- Otherwise the refund is what's owed at the new fare. The decision is `keep` if that's 0, and `refund`
+  if not.
+- **A refund that would be over Rp100,000 is held,** even on a trip that's already in review. The decision
+  is `review`, the refund is 0 and the fares are unchanged. The note is `large refund`, and then every
+  blind stretch, all joined by `; `. **A smaller wrong refund can still go out,** since the old fare is
+  worked out from the file, which may be damaged.
+- A trip is `invalid` if one of its rows has a bad region, time or coordinate, or a second region. The
+  note gives the first such row. Any other bad input, such as a row with no trip id or too few cells,
+  could belong to any trip. So it stops the run with 1, and nothing is printed.
+
+**The pace is a guess, so a wrong fare can escape review.** So can one with no blind stretch, as when
+the records that are believed are all at one wrong place. **Unknown time alone doesn't send a trip to
+review,** since a sound phone that reports once a minute has nothing but unknown time. **Jitter while
+moving isn't looked for.**
+
+### Winding roads
+A blind stretch is billed as a straight line, but roads wind. With `--winding N`, `compare` and `settle`
+bill each billed hop across one N percent longer, rounded down to a millimeter. That's the whole hop,
+even one that begins earlier in a stop. N is a whole number from 0 to 100, and is 0 by default. A stretch
+at an end, or a gap of over 15 minutes, has no billed hop and gets nothing.
+
+**The percentage is a guess.** On made-up city rides, the line across five blind minutes was about a
+fifth shorter than the road, which 25 would make up for. A rider on a straight road pays it too, and a
+driver can earn more than the old fare. `compare` lists what's added after the other causes:
+
+    $ out/ridefare compare --winding 25 examples/tunnel.csv
+    Trip a in jakarta
+      old fare  Rp12,000 for 4,447.8 m
+      new fare  Rp14,500 for 5,476.4 m
+      time      30s moving, 0s waiting, 600s unknown
+      +Rp2,500 for winding roads
+        +1,028.6 m  lines 3-4
+
+    region   trips  cheaper  dearer  old fares  new fares    change
+    jakarta      1        0       1   Rp12,000   Rp14,500  +Rp2,500
+    all          1        0       1   Rp12,000   Rp14,500  +Rp2,500
+
+A hop gains less than the percentage in two cases:
+
+- **It gains no more than brings it to the region's speed limit.**
+- **Standing past a stop's first minute doesn't raise what the hop out of it gains.** That time doesn't
+  count toward the hop's time at the limit, and drift that's too fast to be believed is standing too.
+  The hop gains nothing if it isn't blind from the stop's last record. It also gains nothing if a record
+  from that time is under 250 m from its end, or if it would have been a jump had the stop ended at an
+  earlier one.
+
+The minute runs from when the phone came to stay within 60.1 m of the hop's first record, and has to end
+at a believed record. Drift is within 60.1 m of that record, or of the last believed one. So:
+
+- Standing while the phone is silent, or only sends copies, can't be seen, and is part of the stretch.
+- **A freeze's late records aren't standing,** since the motorcycle must have left by then. If the stop's
+  last record leaves no time to ride on from anywhere in it, the hop gains as if the phone had been silent
+  after its last believed one. So drift can still change the gain where it decides whether the hop out of
+  the stop is a jump.
+- After a crawl, drift can move where the hop begins, as described under standstills. Its gain follows
+  its length.
+
+## What's proved, in full
+These rules hold for every trip that gets a result. It isn't proved that a valid file always gets one.
+The proofs take the length of a single hop as given, since that formula is only tested. Nothing is
+proved of the Go code. So what's proved of a distance holds for its fare only if the Go tariff gives one
+fare for a region and a distance, and never charges less for a longer ride. That's only tested.
 
 **The hops**
 - No billed hop exceeds the region's speed limit, even with what `--winding` adds. Billed hops join the
@@ -265,7 +384,7 @@ a distance, and never charges less for a longer ride. That's only tested.
 - A trip is billed the same hops and distance as with its copies left out of the file, and is moving
   and waiting for just as long. That they're reported as repeated records is only tested.
 
-**The records that are believed,** of those that aren't copies
+**Which records are believed, once copies are left out**
 - If a trip's only faults are a stay at its start, at its end or at both, within the limits in step 3,
   the whole ride is believed and nothing of the stays is.
 - Whatever else is wrong, an opening stay with a ride right across its jump isn't believed. Nor is a
@@ -330,7 +449,7 @@ a distance, and never charges less for a longer ride. That's only tested.
   the header, the notes, and how cells are quoted and joined are only tested.
 
 ## What's only tested
-Besides what's said above:
+Besides those that are named above, these are tested and not proved:
 
 - Made-up rides come out close to their true length, and the right fault is blamed.
 - The chain is the best that a search of every subset finds, and standstills are those that a plain
@@ -347,12 +466,7 @@ Besides what's said above:
 - A hop is as long as the Go module says, to the millimeter. For one to the far side of the Earth, the
   two languages' floats can differ by about 0.2 m.
 - The low distance is never negative, and a longer ride never costs less.
-- Which input is refused, the exit codes, and the Go module's sums and tariffs.
+- Bad input is refused, and `compare` names the file's first bad row.
+- The exit codes are those given above, and the Go module's sums and tariffs are right.
 
 Coordinates, times and regions are checked as they're read.
-
-## Speed
-The whole input is held in memory. 20,000 made-up trips, which are 4.4 million records, take about
-5 seconds and 700 MB to compare or to settle. A trip in which almost no two records fit together takes
-time by the square of its length, such as 13 seconds for 20,000 records. A crawl takes longer the more
-records it has each minute: a whole day of one at ten records a second takes about 5 seconds.
