@@ -107,8 +107,6 @@ fn discard(
   var findings = List<Finding>(), start = 0
   for end in 0..path.size + 1 {
     invariant 0 <= start <= end and (end <= path.size or start == end)
-    invariant every i in start..end { is_discarded(path[i]) }
-    invariant start == 0 or start > path.size or not is_discarded(path[start - 1])
     invariant {
       done = path[..min(start, path.size)]
       path_length(fixes_of(done)) + total(findings)

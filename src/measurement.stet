@@ -394,7 +394,6 @@ fn believe(fixes: [Fix], limit: SpeedLimit) -> List<Fix> {
 
   believed = chain.longest(kept, limit)
   proof stays.fewer_keep_no_stay(fixes, credible, believed, limit)
-  prove survives_a_freeze(believed, fixes, limit)
   believed
 }
 

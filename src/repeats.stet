@@ -178,6 +178,7 @@ proof fn same_rows_same_fixes(trip: Trip, rows: [Row], other: Trip, other_rows: 
     record_is_in_both(trip, rows, other, other_rows, at)
   }
 
+  // The same goes the other way.
   prove every at in 0..other.records.size { trip.fixes().has(other.records[at].fix) } by {
     record_is_in_both(other, other_rows, trip, rows, at)
   }
@@ -188,7 +189,6 @@ proof fn record_is_in_both(trip: Trip, rows: [Row], other: Trip, other_rows: [Ro
   require trip.id == other.id, are_among(rows, other_rows), 0 <= at < trip.records.size
   claim trip.region == other.region and other.fixes().has(trip.records[at].fix)
 
-  prove trips.readings_for(trip.id, rows)[at] == :good(trip.region, trip.records[at])
   prove any row in rows {
     row.id == trip.id and row.reading == :good(trip.region, trip.records[at])
   }

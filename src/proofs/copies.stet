@@ -206,7 +206,6 @@ pub proof fn originals_have_no_copies(fixes: [Fix]) {
     copies_stay_put(fixes, positions[i], at)
   }
 
-  prove stay_put(positions, left, fixes)
   prove every end in 0..left.size + 1 {
     every start in 0..end {
       if is_one_of_five(left, start, end) { not is_brief(left, start, end) }

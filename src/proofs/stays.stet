@@ -84,7 +84,6 @@ proof fn trimmed_and_cut_are_fairly_kept(
   claim are_fairly_kept(kept, split, fixes, limit)
 
   prove are_within(kept, trimmed)
-  prove are_drawn_from(kept, fixes)
   prove every end in 0..fixes.size + 1 {
     every start in 0..end {
       if is_run(fixes, start, end, limit) { is_trimmed_around(fixes, kept, start, end, limit) }
