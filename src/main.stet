@@ -55,9 +55,10 @@ data Stop { failure: Failure, message: Text }
 fn compare(options: Compare) {
   // What's printed is the report on the trips that were read, and nothing else.
   claim if succeeds {
-    any read_entries(file, _) returned entries {
+    any read_entries(file, bad_row) returned entries {
       any comparison.compare_all(given, region, percent) returned comparisons {
         identical(file, options.file)
+          and bad_row == :fails_the_file
           and trips.are_trips_in(given, entries)
           and region == options.region
           and percent == options.winding
@@ -77,9 +78,10 @@ fn compare(options: Compare) {
 fn settle(options: Settle) {
   // What's printed is the outcome of each trip that was read, and nothing else.
   claim if succeeds or fails Stop { failure: :some_invalid, .. } {
-    any read_entries(file, _) returned entries {
+    any read_entries(file, bad_row) returned entries {
       any settlement.settle_all(given, region, terms) returned outcomes {
         identical(file, options.file)
+          and bad_row == :spoils_its_trip
           and identical(given, entries)
           and region == options.region
           and (terms.pace, terms.tolerance) == (options.pace, options.tolerance)
@@ -116,7 +118,7 @@ fn print(sections: [Text]) {
 
 fn read_entries(file: cli.FileOrDash?, bad_row: BadRow) -> List<Entry> {
   claim if succeeds {
-    last trips.read(_, _) returned entries and identical(entries, result)
+    last trips.read(_, asked) returned entries and asked == bad_row and identical(entries, result)
   }
 
   text = read_text(file)

@@ -116,6 +116,10 @@ pub fn read(text: Str, bad_row: BadRow) -> List<Entry> {
     if rows_of(text) returns rows { is_each_row_in_one_entry(result, rows) }
   }
 
+  claim if succeeds and bad_row == :fails_the_file {
+    every entry in result { entry is :valid(_) }
+  }
+
   var reader = csv.named_reader(text, ','), entries = Map<Text, Entry>()
   check_header(reader)
 
@@ -129,6 +133,9 @@ pub fn read(text: Str, bad_row: BadRow) -> List<Entry> {
     }
 
     invariant are_entries_for(entries, done)
+    invariant if bad_row == :fails_the_file {
+      every _, entry in entries { entry is :valid(_) }
+    }
 
     id = cell(reader, "trip")
     if id.is_empty() { fail InvalidLine { line: reader.line, problem: :blank_trip } }
